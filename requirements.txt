@@ -1,0 +1,1 @@
+# files: legacy/redirect_table.py
