@@ -1,0 +1,39 @@
+fn mistakes_in(moves_text: Str, live_text: Str) -> List<Mistake> {
+  _ = read(moves_text, live_text) catch e { return e.mistakes }
+  []
+}
+
+test "lists may have comments, tabs, repeats, a byte-order mark and Windows line endings" {
+  lists = read("\u{feff}/a\t/b\r\n\r\n  # May\r\n /c   /d/ \r\n/a /b", "# live\n/\n/café\n/\n")
+  expect lists.moves == Map.of_pairs([("/a", "/b"), ("/c", "/d/")])
+  expect lists.live.keys() == ["/", "/café"]
+}
+
+expect read("", "") == Lists { moves: Map(), live: Set() }
+
+test "every wrong line of both lists is reported" {
+  expect mistakes_in("/a\n/a /b\n\n/a /c\n/d e\n/f /g /h", "/x /y\nz") == [
+    Mistake { list: :moves, line_number: 1, reason: :not_two_paths },
+    Mistake { list: :moves, line_number: 4, reason: :moved_twice("/a", "/b", "/c") },
+    Mistake { list: :moves, line_number: 5, reason: :bad_path("e", :no_leading_slash) },
+    Mistake { list: :moves, line_number: 6, reason: :not_two_paths },
+    Mistake { list: :live, line_number: 1, reason: :not_one_path },
+    Mistake { list: :live, line_number: 2, reason: :bad_path("z", :no_leading_slash) },
+  ]
+}
+
+test "a path that a browser would change is refused" {
+  expect flaw_in(each("keep", "https://example.com/a")) == :no_leading_slash
+  expect flaw_in(each("/a?id=1", "/a#top")) == :query
+  expect flaw_in(each("//example.com", "/a//b", `/\example.com`)) == :double_slash
+  expect flaw_in(each("/a/../b", "/.", "/a/%2E%2e/b")) == :dot_segment
+  expect flaw_in(each("/a\u{a0}", "/a\u{200b}", "/a\x1b[0m", "/a\0")) == :invisible
+}
+
+test "an unusual path is accepted" {
+  expect flaw_in(each("/", "/.well-known/", "/a..b", "/...", "/a%20b", "/~ann,1", "/日本")) is none
+}
+
+test "any text is either read or refused" (moves_text: Text, live_text: Text) {
+  _ = mistakes_in(moves_text, live_text)
+}
