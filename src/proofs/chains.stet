@@ -1,0 +1,42 @@
+part of chains
+
+proof fn leads_in(moves: Map<Text, Text>, path: Str, steps: Steps) {
+  require steps.count >= 0
+  claim leads_to(moves, path, after(moves, path, steps.count))
+}
+
+proof fn no_moves(moves: Map<Text, Text>, path: Str) {
+  claim leads_to(moves, path, path)
+
+  leads_in(moves, path, Steps { count: 0 })
+}
+
+proof fn one_move(moves: Map<Text, Text>, path: Str, next: Str) {
+  require moves.get(path) == next
+  claim leads_to(moves, path, next)
+
+  prove after(moves, path, 0) == path
+
+  leads_in(moves, path, Steps { count: 1 })
+}
+
+proof fn steps_add_up(moves: Map<Text, Text>, path: Str, first: Int, second: Int) {
+  require first >= 0, second >= 0
+  claim after(moves, after(moves, path, first), second) == after(moves, path, first + second)
+
+  if second > 0 { steps_add_up(moves, path, first, second - 1) }
+}
+
+proof fn joined(moves: Map<Text, Text>, path: Str, middle: Str, end: Str) {
+  require leads_to(moves, path, middle), leads_to(moves, middle, end)
+  claim leads_to(moves, path, end)
+
+  prove every first: Steps, second: Steps {
+    if first.count >= 0 and second.count >= 0 {
+      leads_to(moves, path, after(moves, after(moves, path, first.count), second.count))
+    }
+  } by {
+    steps_add_up(moves, path, first.count, second.count)
+    leads_in(moves, path, Steps { count: first.count + second.count })
+  }
+}
