@@ -40,3 +40,28 @@ proof fn joined(moves: Map<Text, Text>, path: Str, middle: Str, end: Str) {
     leads_in(moves, path, Steps { count: first.count + second.count })
   }
 }
+
+proof fn stays_in_circle(moves: Map<Text, Text>, circle: [Text], steps: Int) {
+  require is_circle(moves, circle)
+  claim circle.has(after(moves, circle[0], steps))
+
+  if steps > 0 {
+    stays_in_circle(moves, circle, steps - 1)
+    if circle.find(after(moves, circle[0], steps - 1)) is some(i) {
+      prove after(moves, circle[0], steps) == circle[if i + 1 < circle.size { i + 1 } else { 0 }]
+    }
+  }
+}
+
+pub proof fn circle_has_no_end(moves: Map<Text, Text>, circle: [Text], end: Str) {
+  require is_circle(moves, circle)
+  claim moves.has(circle[0]) and not ends_at(moves, circle[0], end)
+
+  prove every i in 0..circle.size { moves.has(circle[i]) } by {
+    prove moves.get(circle[i]) == circle[if i + 1 < circle.size { i + 1 } else { 0 }]
+  }
+
+  prove every steps: Steps { moves.has(after(moves, circle[0], steps.count)) } by {
+    stays_in_circle(moves, circle, steps.count)
+  }
+}

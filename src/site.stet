@@ -1,0 +1,62 @@
+// What should happen to each known path. Lists that no table could satisfy are refused here.
+import ./chains
+import ./lists { Lists }
+
+// `moved` gives each old path its final destination. `staying` has the paths that mustn't be
+// redirected, which are the live pages and those destinations.
+pub type Site { pub readonly moved: Map<Text, Text>, pub readonly staying: Set<Text> }
+  claim every from, to in @moved { not @staying.has(from) and @staying.has(to) }
+
+pub data Contradictions { circles: List<List<Text>>, moved_but_live: List<Text> }
+
+pub fn Site.new(lists: Lists) -> Site {
+  claim if succeeds {
+    every from, _ in lists.moves {
+      result.moved.get(from) is some(end) and chains.ends_at(lists.moves, from, end)
+    }
+  }
+
+  claim if succeeds {
+    every path in lists.live { result.staying.has(path) }
+  }
+
+  claim every circle: List<Text> {
+    if chains.is_circle(lists.moves, circle) { fails }
+  }
+
+  // Lists are only refused for something that's really wrong with them.
+  claim if fails Contradictions { circles, moved_but_live } {
+    circles.size + moved_but_live.size > 0
+      and (every circle in circles { chains.is_circle(lists.moves, circle) })
+      and every path in moved_but_live { lists.moves.has(path) and lists.live.has(path) }
+  }
+
+  chains.Chains { ends, circles } = chains.follow(lists.moves)
+  moved_but_live = lists.live.keys().filter(path => lists.moves.has(path))
+  if not circles.is_empty() or not moved_but_live.is_empty() {
+    fail Contradictions { circles, moved_but_live }
+  }
+
+  prove every circle: List<Text> { not chains.is_circle(lists.moves, circle) } by {
+    if chains.is_circle(lists.moves, circle) {
+      chains.circle_has_no_end(lists.moves, circle, ends.get(circle[0]) else "")
+    }
+  }
+
+  var staying = copy lists.live
+  for _, end in ends {
+    invariant every path in staying { not lists.moves.has(path) }
+
+    staying.add(end)
+  }
+
+  Site { moved: ends, staying }
+}
+
+// Every path that either list names, once.
+pub fn Site.known_paths(self) -> List<Text> { @moved.keys() + @staying.keys() }
+
+pub fn Contradictions.messages(self) -> List<Text> {
+  @circles.map(circle => "these moves go in a circle: {circle.join(" -> ")} -> {circle[0]}")
+    + @moved_but_live.map(path => "{path} is listed both as moved and as still live")
+}
