@@ -1,0 +1,75 @@
+// Redirect tables, in the format that legacy/redirect_table.py reads.
+import ./site { Site }
+
+part proofs/redirects
+
+pub type Kind = page | folder
+
+// A rule with no target is an exception: what it matches isn't redirected.
+pub data Rule { kind: Kind, source: Text, target: Text? }
+
+pub spec fn applies(rule: Rule, path: [u8]) -> Bool {
+  match rule.kind {
+    :page => rule.source.bytes == path
+    :folder => rule.source.bytes.is_prefix_of(path)
+  }
+}
+
+// What a table means: where one redirect sends `path`, or none if it isn't redirected.
+pub spec fn redirect(rules: [Rule], path: [u8]) -> [u8]? {
+  first = rules.find_where(rule => applies(rule, path)) else return none
+  target = rules[first].target else return none
+  target.bytes + path[rules[first].source.size..]
+}
+
+pub spec fn serves(rules: [Rule], site: Site) -> Bool {
+  (every from, to in site.moved { redirect(rules, from.bytes) == to.bytes })
+    and every path in site.staying { redirect(rules, path.bytes) is none }
+}
+
+fn Rule.matches(self, path: Str) -> Bool {
+  claim result == applies(self, path.bytes)
+
+  match @kind {
+    :page => path == @source
+    :folder => path.starts_with(@source)
+  }
+}
+
+pub fn resolve(rules: [Rule], path: Str) -> Text? {
+  claim match result {
+    some(to) => redirect(rules, path.bytes) == to.bytes
+    none => redirect(rules, path.bytes) is none
+  }
+
+  first = try rules.find_where(rule => rule.matches(path))
+  target = try rules[first].target
+  target + path[rules[first].source.size..]
+}
+
+// Puts a page rule in front of `folder_rules` for each known path that they get wrong. So the table
+// is right whichever folder rules were chosen, and a poor choice only makes it longer.
+pub fn with_page_rules(site: Site, folder_rules: [Rule]) -> List<Rule> {
+  claim serves(result, site)
+
+  missed =
+    site.known_paths().sorted().filter(path => resolve(folder_rules, path) != site.moved.get(path))
+  page_rules = missed.map(path => Rule { kind: :page, source: path, target: site.moved.get(path) })
+  spec rules = page_rules + folder_rules
+  prove every path, to in site.moved { redirect(rules, path.bytes) == to.bytes } by {
+    page_rules_come_first(site, missed, page_rules, folder_rules, path)
+  }
+
+  prove every path in site.staying { redirect(rules, path.bytes) is none } by {
+    prove site.moved.get(path) is none
+    prove site.known_paths().has(path)
+    prove missed.has(path) or resolve(folder_rules, path) is none
+    page_rules_come_first(site, missed, page_rules, folder_rules, path)
+  }
+
+  page_rules + folder_rules
+}
+
+pub fn table_text(rules: [Rule]) -> Text {
+  rules.map(rule => "{rule.kind.name} {rule.source} {rule.target else "keep"}\n").join("")
+}
