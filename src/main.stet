@@ -3,6 +3,7 @@
 // Writes a redirect table for the pages that moved, once the old reader has tested it.
 import cli
 import io
+import ./folders
 import ./lists
 import ./reader_check
 import ./redirects
@@ -62,7 +63,7 @@ fn run(options: Options) {
   claim before publish(text) { reader_check.check(table_text: text) returned _ }
 
   site = read_site(options)
-  rules = redirects.with_page_rules(site, [])
+  rules = redirects.with_page_rules(site, folders.choose_rules(site))
   table_text = redirects.table_text(rules)
   reader_check.check(site, table_text) catch e {
     fail Failure { cause: :reader_disagrees, messages: [e.message()] }

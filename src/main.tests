@@ -65,3 +65,12 @@ test "output that's lost is reported" with scenarios {
     expect process.wait_for_exit(1m) == 3
   })
 }
+
+test "a folder that moved takes one rule, after an exception for its live page" with scenarios {
+  with_lists("/blog/a /news/a\n/blog/b /news/b\n/blog/c /news/c\n", "/blog/about\n", () => {
+    expect run_command("moves live") == CommandResult {
+      stdout: "page /blog/about keep\nfolder /blog/ /news/\n",
+      stderr: "redirects: 2 rules for 3 moves. The old reader passed 7 known paths.\n",
+    }
+  })
+}

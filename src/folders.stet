@@ -1,0 +1,97 @@
+// Finds the folders that moved together, and chooses the folder rules that give the shortest table.
+//
+// Each page or subfolder votes for where its folder would have to move for it to need no rule of
+// its own. So /blog/a, which moved to /news/a, votes for /blog/ to move to /news/, and a page that
+// stays votes for /blog/ itself. A subfolder votes for each of the targets that won its own vote,
+// since under any other it needs just one more rule. This is how routing tables are compressed
+// (Draves and others, "Constructing Optimal IP Routing Tables").
+import ./redirects { Rule }
+import ./site { Site }
+
+const root = "/"
+
+// The number of votes for each target of one folder.
+type Votes = Map<Text, Int>
+
+// Splits a page's path after its last slash. A folder's own page, such as /blog/, has no name.
+fn split_page(path: Str) -> (Str, Str) {
+  slash = path.find_last('/') else panic("a listed path starts with a slash")
+  (path[..slash + 1], path[slash + 1..])
+}
+
+// Splits /blog/2020/ into /blog/ and 2020/. The root has no parent.
+fn split_folder(folder: Str) -> (Str, Str)? {
+  slash = try folder.trim_suffix("/").find_last('/')
+  (folder[..slash + 1], folder[slash + 1..])
+}
+
+// Something that was renamed as it moved has no vote, since no rule for its folder could serve it.
+fn vote(edit votes: Votes, name: Str, destination: Str) {
+  if destination.strip_suffix(name) is some(target) and target.ends_with("/") {
+    votes.increment(target)
+  }
+}
+
+fn winners(votes: Votes) -> List<Text> {
+  most = votes.values().max() else return []
+  votes.filter((_, count) => count == most).keys()
+}
+
+// Returns the votes of every folder that has a known path anywhere below it.
+fn count_votes(site: Site) -> Map<Text, Votes> {
+  var folders = Map<Text, Votes>()
+  for path in site.known_paths() {
+    for at, byte in path.bytes {
+      if byte == '/' { _ = folders.get_or_insert(path[..at + 1], Map()) }
+    }
+
+    (folder, name) = split_page(path)
+    vote(edit folders[folder], name, site.moved.get(path) else path)
+  }
+
+  // A folder sorts before everything inside it, so its subfolders have voted by its turn.
+  for folder in reverse folders.keys().sorted() {
+    (parent, name) = split_folder(folder) else continue
+    for target in winners(folders[folder]) { vote(edit folders[parent], name, target) }
+  }
+
+  folders
+}
+
+// Returns where a folder should go, given where the rules above it would send it. Between tables of
+// the same length, this chooses the one that redirects fewer unlisted paths.
+fn best_target(site: Site, folder: Str, votes: Votes, inherited: Str) -> Text {
+  // A rule for the root also catches /robots.txt and whatever else nobody thought to list.
+  allowed = votes.filter((target, _) => folder != root or site.moved.get(root) == target)
+  best = winners(allowed).min_by(target => (target != folder, target[..])) else return inherited
+
+  // The folder's own rule costs one of the rules that it saves.
+  saved = votes[best] - (votes.get(inherited) else 0)
+  if saved > 1 or (saved == 1 and best == folder) { best } else { inherited }
+}
+
+// The deepest folders come first, so that the first match is the closest one.
+pub fn choose_rules(site: Site) -> List<Rule> {
+  folders = count_votes(site)
+  var rules = List<Rule>(), targets = Map<Text, Text>()
+  for folder in folders.keys().sorted() {
+    inherited: Text = if split_folder(folder) is some((parent, name)) {
+      targets[parent] + name
+    } else {
+      root
+    }
+
+    target = best_target(site, folder, folders[folder], inherited)
+    if target != inherited {
+      rules.push(Rule {
+        kind: :folder,
+        source: folder,
+        target: if target == folder { none } else { target },
+      })
+    }
+
+    targets[folder] = target
+  }
+
+  rules.sorted_by(rule => -rule.source.count("/"))
+}

@@ -1,0 +1,57 @@
+import ./lists
+
+// Returns the lines of the whole table.
+fn table_for(moves: [Str], live: [Str] = []) -> List<Text> {
+  site = Site(lists.read(moves.join("\n"), live.join("\n")))
+  rules = redirects.with_page_rules(site, choose_rules(site))
+  redirects.table_text(rules).lines().map(line => "{line}")
+}
+
+test "a folder that moved takes one rule, with its own page and its subfolders" {
+  expect table_for(["/blog/ /news/", "/blog/a /news/a", "/blog/2020/b /news/2020/b"], ["/blogroll"])
+    == ["folder /blog/ /news/"]
+}
+
+test "one page doesn't move its folder" { expect table_for(["/a/1 /b/1"]) == ["page /a/1 /b/1"] }
+
+test "a name has to match as a whole" {
+  expect table_for(["/a/1 /b/x1", "/a/2 /b/x2"]) == ["page /a/1 /b/x1", "page /a/2 /b/x2"]
+}
+
+test "the rule goes on the narrowest folder that has all the moves" {
+  expect table_for(["/a/x/1 /b/x/1", "/a/x/2 /b/x/2"]) == ["folder /a/x/ /b/x/"]
+}
+
+test "a folder that moved twice goes straight to its last place" {
+  expect table_for(["/a/1 /b/1", "/a/2 /b/2", "/b/1 /c/1", "/b/2 /c/2"])
+    == ["folder /a/ /c/", "folder /b/ /c/"]
+}
+
+test "exceptions come before their folder's rule" {
+  moves = [
+    "/a/1 /b/1", "/a/2 /b/2", "/a/3 /b/3", "/a/4 /b/4", "/a/odd /c", "/a/x/1 /d/1", "/a/x/2 /d/2",
+  ]
+  expect table_for(moves, ["/a/live", "/a/kept/1"]) == [
+    "page /a/live keep",
+    "page /a/odd /c",
+    "folder /a/kept/ keep",
+    "folder /a/x/ /d/",
+    "folder /a/ /b/",
+  ]
+}
+
+test "a folder gets no rule unless that saves one" {
+  expect table_for(["/a/1 /b/1", "/a/2 /b/2"], ["/a/live"]) == ["page /a/1 /b/1", "page /a/2 /b/2"]
+}
+
+test "a folder can move into itself, or up a level" {
+  expect table_for(["/a/1 /a/v1/1", "/a/2 /a/v1/2", "/a/3 /a/v1/3"])
+    == ["folder /a/v1/ keep", "folder /a/ /a/v1/"]
+  expect table_for(["/old/1 /1", "/old/2 /2"]) == ["folder /old/ /"]
+}
+
+test "the whole site only moves if its home page does" {
+  expect table_for(["/1 /en/1", "/2 /en/2", "/3 /en/3"])
+    == ["page /1 /en/1", "page /2 /en/2", "page /3 /en/3"]
+  expect table_for(["/1 /en/1", "/2 /en/2", "/ /en/"]) == ["folder /en/ keep", "folder / /en/"]
+}
