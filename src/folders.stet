@@ -60,38 +60,51 @@ fn count_votes(site: Site) -> Map<Text, Votes> {
 
 // Returns where a folder should go, given where the rules above it would send it. Between tables of
 // the same length, this chooses the one that redirects fewer unlisted paths.
-fn best_target(site: Site, folder: Str, votes: Votes, inherited: Str) -> Text {
-  // A rule for the root also catches /robots.txt and whatever else nobody thought to list.
-  allowed = votes.filter((target, _) => folder != root or site.moved.get(root) == target)
-  best = winners(allowed).min_by(target => (target != folder, target[..])) else return inherited
+fn best_target(folder: Str, votes: Votes, inherited: Str, is_allowed: fn(Str) -> Bool) -> Text {
+  allowed = winners(votes.filter((target, _) => is_allowed(target)))
+  best = allowed.min_by(target => (target != folder, target[..])) else return inherited
 
   // The folder's own rule costs one of the rules that it saves.
   saved = votes[best] - (votes.get(inherited) else 0)
   if saved > 1 or (saved == 1 and best == folder) { best } else { inherited }
 }
 
+fn folder_rule(folder: Str, target: Str) -> Rule {
+  Rule { kind: :folder, source: folder, target: if target == folder { none } else { target } }
+}
+
 // The deepest folders come first, so that the first match is the closest one.
-pub fn choose_rules(site: Site) -> List<Rule> {
-  folders = count_votes(site)
+fn shortest_rules(site: Site, folders: Map<Text, Votes>, banned: Set<Rule>) -> List<Rule> {
+  claim every rule in result { rule.kind == :folder }
+
   var rules = List<Rule>(), targets = Map<Text, Text>()
   for folder in folders.keys().sorted() {
-    inherited: Text = if split_folder(folder) is some((parent, name)) {
-      targets[parent] + name
-    } else {
-      root
-    }
+    inherited = split_folder(folder).map(((parent, name)) => targets[parent] + name) else root
+    target = best_target(folder, folders[folder], inherited, candidate => {
+      // A rule for the root also catches /robots.txt, and whatever else nobody thought to list.
+      (folder != root or site.moved.get(root) == candidate)
+        and not banned.has(folder_rule(folder, candidate))
+    })
 
-    target = best_target(site, folder, folders[folder], inherited)
-    if target != inherited {
-      rules.push(Rule {
-        kind: :folder,
-        source: folder,
-        target: if target == folder { none } else { target },
-      })
-    }
-
+    if target != inherited { rules.push(folder_rule(folder, target)) }
     targets[folder] = target
   }
 
   rules.sorted_by(rule => -rule.source.count("/"))
+}
+
+// The votes only see known paths. Two rules can be right for all of those and still pass an
+// unlisted path back and forth, so a rule that leads into a redirected folder is banned, and the
+// rest are chosen again. Each round bans a new rule, so the rounds end.
+pub fn choose_rules(site: Site) -> List<Rule> {
+  claim redirects.is_settled(result)
+
+  folders = count_votes(site)
+  var banned = Set<Rule>()
+  loop {
+    rules = shortest_rules(site, folders, banned)
+    unsettled = redirects.unsettled(rules)
+    if unsettled.is_empty() { return rules }
+    banned.extend(unsettled)
+  }
 }

@@ -1,7 +1,7 @@
 import ./lists
 
 // Returns the lines of the whole table.
-fn table_for(moves: [Str], live: [Str] = []) -> List<Text> {
+fn table_for(moves: [Text], live: [Str] = []) -> List<Text> {
   site = Site(lists.read(moves.join("\n"), live.join("\n")))
   rules = redirects.with_page_rules(site, choose_rules(site))
   redirects.table_text(rules).lines().map(line => "{line}")
@@ -28,7 +28,7 @@ test "a folder that moved twice goes straight to its last place" {
 }
 
 test "exceptions come before their folder's rule" {
-  moves = [
+  moves: List<Text> = [
     "/a/1 /b/1", "/a/2 /b/2", "/a/3 /b/3", "/a/4 /b/4", "/a/odd /c", "/a/x/1 /d/1", "/a/x/2 /d/2",
   ]
   expect table_for(moves, ["/a/live", "/a/kept/1"]) == [
@@ -54,4 +54,37 @@ test "the whole site only moves if its home page does" {
   expect table_for(["/1 /en/1", "/2 /en/2", "/3 /en/3"])
     == ["page /1 /en/1", "page /2 /en/2", "page /3 /en/3"]
   expect table_for(["/1 /en/1", "/2 /en/2", "/ /en/"]) == ["folder /en/ keep", "folder / /en/"]
+}
+
+test "no rule leads into a folder that's redirected" {
+  var moves: List<Text> = ["/beta/x /docs/x", "/beta/y /docs/y"]
+  for page in 1..=4 { moves.push("/docs/{page} /v1/{page}") }
+  expect table_for(moves) == [
+    "page /beta/x /docs/x",
+    "page /beta/y /docs/y",
+    "page /docs/x keep",
+    "page /docs/y keep",
+    "folder /docs/ /v1/",
+  ]
+}
+
+test "three folders that passed pages around don't trap an unlisted path" {
+  var moves = List<Text>()
+  for (first, second, third) in [("a", "b", "c"), ("b", "c", "a"), ("c", "a", "b")] {
+    for subfolder in ["{first}1", "{first}2"] {
+      moves.push("/{first}/{subfolder}/1 /{second}/{subfolder}/1")
+      for page in 2..=3 {
+        moves.push("/{second}/{subfolder}/{page} /{third}/{subfolder}/{page}")
+      }
+    }
+  }
+
+  site = Site(lists.read(moves.join("\n"), ""))
+  shortest = shortest_rules(site, count_votes(site), banned: Set())
+  expect redirects.resolve(shortest, "/a/unlisted") == "/b/unlisted"
+  expect redirects.resolve(shortest, "/b/unlisted") == "/c/unlisted"
+  expect redirects.resolve(shortest, "/c/unlisted") == "/a/unlisted"
+
+  expect redirects.resolve(choose_rules(site), each("/a/unlisted", "/b/unlisted", "/c/unlisted"))
+    is none
 }

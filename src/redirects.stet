@@ -27,6 +27,20 @@ pub spec fn serves(rules: [Rule], site: Site) -> Bool {
     and every path in site.staying { redirect(rules, path.bytes) is none }
 }
 
+// A visitor who asks for `path` gets a page, or a 404, after at most this many redirects.
+pub spec fn stops_within(rules: [Rule], path: [u8], hops: Int) -> Bool {
+  next = redirect(rules, path) else return true
+  hops > 0 and stops_within(rules, next, hops - 1)
+}
+
+// These are all folder rules, and none leads into a folder that they redirect.
+pub spec fn is_settled(folder_rules: [Rule]) -> Bool {
+  every rule in folder_rules {
+    rule.kind == :folder
+      and if rule.target is some(target) { redirect(folder_rules, target.bytes) is none }
+  }
+}
+
 fn Rule.matches(self, path: Str) -> Bool {
   claim result == applies(self, path.bytes)
 
@@ -47,10 +61,21 @@ pub fn resolve(rules: [Rule], path: Str) -> Text? {
   target + path[rules[first].source.size..]
 }
 
+pub fn unsettled(folder_rules: [Rule]) -> List<Rule> {
+  proved require every rule in folder_rules { rule.kind == :folder }
+  claim result.is_empty() == is_settled(folder_rules)
+
+  folder_rules.filter(rule => rule.target is some(to) and resolve(folder_rules, to) is not none)
+}
+
 // Puts a page rule in front of `folder_rules` for each known path that they get wrong. So the table
 // is right whichever folder rules were chosen, and a poor choice only makes it longer.
 pub fn with_page_rules(site: Site, folder_rules: [Rule]) -> List<Rule> {
+  proved require is_settled(folder_rules)
   claim serves(result, site)
+
+  // Nobody is redirected forever, even from a path that's on neither list.
+  claim every path: Text { stops_within(result, path.bytes, path.size + 2) }
 
   missed =
     site.known_paths().sorted().filter(path => resolve(folder_rules, path) != site.moved.get(path))
@@ -65,6 +90,10 @@ pub fn with_page_rules(site: Site, folder_rules: [Rule]) -> List<Rule> {
     prove site.known_paths().has(path)
     prove missed.has(path) or resolve(folder_rules, path) is none
     page_rules_come_first(site, missed, page_rules, folder_rules, path)
+  }
+
+  prove every path: Text { stops_within(rules, path.bytes, path.size + 2) } by {
+    every_path_stops(page_rules, folder_rules, path.bytes)
   }
 
   page_rules + folder_rules

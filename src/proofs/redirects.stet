@@ -19,3 +19,66 @@ proof fn page_rules_come_first(
       redirect(folder_rules, path.bytes)
     }
 }
+
+// The page rules match one path each, and lead to paths that the whole table leaves alone.
+spec fn pages_are_final(page_rules: [Rule], folder_rules: [Rule]) -> Bool {
+  every rule in page_rules {
+    rule.kind == :page
+      and if rule.target is some(to) { redirect(page_rules + folder_rules, to.bytes) is none }
+  }
+}
+
+proof fn page_or_folder(page_rules: [Rule], folder_rules: [Rule], path: [u8]) {
+  require pages_are_final(page_rules, folder_rules)
+  claim stops_within(page_rules + folder_rules, path, 1)
+    or redirect(page_rules + folder_rules, path) == redirect(folder_rules, path)
+  claim if redirect(page_rules + folder_rules, path) is some(next) {
+    redirect(page_rules + folder_rules, next) is none or redirect(folder_rules, path) == next
+  }
+}
+
+// Below a folder that isn't redirected, only a rule for a deeper folder can redirect a path. That
+// uses up some of `rest`, so it can't go on forever.
+proof fn stops_below(
+  page_rules: [Rule],
+  folder_rules: [Rule],
+  folder: [u8],
+  rest: [u8],
+  hops: Int,
+) {
+  require pages_are_final(page_rules, folder_rules), is_settled(folder_rules)
+  require redirect(folder_rules, folder) is none, hops > rest.size
+  claim stops_within(page_rules + folder_rules, folder + rest, hops)
+  decreases rest.size
+
+  path = folder + rest
+  page_or_folder(page_rules, folder_rules, path)
+  if folder_rules.find_where(rule => applies(rule, path)) is some(first)
+      and folder_rules[first].target is some(target) {
+    prove folder_rules[first].source.size > folder.size
+    stops_below(
+      page_rules,
+      folder_rules,
+      target.bytes,
+      path[folder_rules[first].source.size..],
+      hops - 1,
+    )
+  }
+}
+
+proof fn every_path_stops(page_rules: [Rule], folder_rules: [Rule], path: [u8]) {
+  require pages_are_final(page_rules, folder_rules), is_settled(folder_rules)
+  claim stops_within(page_rules + folder_rules, path, path.size + 2)
+
+  page_or_folder(page_rules, folder_rules, path)
+  if folder_rules.find_where(rule => applies(rule, path)) is some(first)
+      and folder_rules[first].target is some(target) {
+    stops_below(
+      page_rules,
+      folder_rules,
+      target.bytes,
+      path[folder_rules[first].source.size..],
+      path.size + 1,
+    )
+  }
+}
