@@ -1,4 +1,5 @@
 import ./lists
+import ./sample_sites { Change }
 
 // Returns the lines of the whole table.
 fn table_for(moves: [Text], live: [Str] = []) -> List<Text> {
@@ -87,4 +88,56 @@ test "three folders that passed pages around don't trap an unlisted path" {
 
   expect redirects.resolve(choose_rules(site), each("/a/unlisted", "/b/unlisted", "/c/unlisted"))
     is none
+}
+
+fn folders_above(path: Str) -> List<Text> {
+  var above = List<Text>()
+  for end in 1..=path.size {
+    if path[end - 1] == '/' { above.push(path[..end]) }
+  }
+
+  above
+}
+
+// The model: the fewest rules that serve the paths in `folder`, if the rules above send it to
+// `inherited`. It tries each of `targets` for each folder, and knows nothing of votes.
+fn fewest_rules(wanted: Map<Text, Text>, targets: Set<Text>, folder: Str, inherited: Str) -> Int {
+  var fewest = fewest_rules_inside(wanted, targets, folder, inherited)
+  for target in targets {
+    if folder == "/" and wanted.get("/") != target { continue }
+    fewest = min(fewest, 1 + fewest_rules_inside(wanted, targets, folder, target))
+  }
+
+  fewest
+}
+
+fn fewest_rules_inside(
+  wanted: Map<Text, Text>,
+  targets: Set<Text>,
+  folder: Str,
+  target: Str,
+) -> Int {
+  var page_rules = 0, subfolders = Set<Text>()
+  for path, destination in wanted {
+    rest = path.strip_prefix(folder) else continue
+    if rest.cut('/') is (name, some(_)) {
+      subfolders.add("{name}/")
+    } else if destination != target + rest {
+      page_rules += 1
+    }
+  }
+
+  page_rules
+    + subfolders.keys().sum(name => fewest_rules(wanted, targets, folder + name, target + name))
+}
+
+test "until a rule is banned, no table is shorter" (changes: List<Change>) {
+  site = Site(sample_sites.lists_after(changes))
+  var wanted = copy site.moved
+  for path in site.staying { wanted[path] = path }
+  targets = Set.of(wanted.values().flat_map(path => folders_above(path)))
+
+  rules = shortest_rules(site, count_votes(site), banned: Set())
+  page_rules = wanted.count((path, to) => (redirects.resolve(rules, path) else path) != to)
+  expect rules.size + page_rules == fewest_rules(wanted, targets, "/", "/")
 }

@@ -1,6 +1,7 @@
 // These tests run the real main on a simulated machine, with the real Python module.
 import server/scenarios { CommandResult, run_command, start_command }
 import ./old_module { OldModule }
+import ./sample_sites { Change }
 
 fn with_lists(moves: Str, live: Str, scene: fn()) {
   scenarios.run(main, autostart: false, files: [("moves", moves), ("live", live)], scene)
@@ -72,5 +73,39 @@ test "a folder that moved takes one rule, after an exception for its live page" 
       stdout: "page /blog/about keep\nfolder /blog/ /news/\n",
       stderr: "redirects: 2 rules for 3 moves. The old reader passed 7 known paths.\n",
     }
+  })
+}
+
+test "one redirect goes where all the old writer's went, and live pages stay" (
+  changes: List<Change>,
+) with scenarios {
+  listed = sample_sites.lists_after(changes)
+  old_paths = listed.moves.keys()
+  old_table = OldModule.write_table(listed.moves.map((from, to) => (from, to)))
+  var last_places = copy old_paths
+  for _ in old_paths {
+    for i, next in OldModule.resolve_all(old_table, copy last_places) {
+      if next is some(place) { last_places[i] = place }
+    }
+  }
+
+  moves_text = listed.moves.map((from, to) => "{from} {to}\n").join("")
+  with_lists(moves_text, listed.live.keys().join("\n"), () => {
+    written = run_command("moves live")
+    expect written.exit_code == 0
+    expect OldModule.resolve_all(written.stdout, old_paths) == last_places.map(place => some(place))
+    expect OldModule.resolve_all(written.stdout, listed.live.keys() + last_places)
+      .all(to => to is none)
+  })
+}
+
+test "the order of the lines doesn't change the table" (changes: List<Change>) with scenarios {
+  listed = sample_sites.lists_after(changes)
+  moves = listed.moves.map((from, to) => "{from} {to}")
+  with_lists(moves.join("\n"), listed.live.keys().join("\n"), () => {
+    forward = run_command("moves live")
+    scenarios.write_file("moves", moves.reversed().join("\n"))
+    scenarios.write_file("live", listed.live.keys().reversed().join("\n"))
+    expect run_command("moves live") == forward
   })
 }
