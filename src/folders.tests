@@ -45,6 +45,13 @@ test "a folder gets no rule unless that saves one" {
   expect table_for(["/a/1 /b/1", "/a/2 /b/2"], ["/a/live"]) == ["page /a/1 /b/1", "page /a/2 /b/2"]
 }
 
+test "a subfolder that's split evenly supports either target" {
+  expect table_for(["/a/1 /b/1", "/a/x/1 /c/x/1", "/a/x/2 /b/x/2"])
+    == ["page /a/x/1 /c/x/1", "folder /a/ /b/"]
+  expect table_for(["/a/1 /c/1", "/a/x/1 /c/x/1", "/a/x/2 /b/x/2"])
+    == ["page /a/x/2 /b/x/2", "folder /a/ /c/"]
+}
+
 test "a folder can move into itself, or up a level" {
   expect table_for(["/a/1 /a/v1/1", "/a/2 /a/v1/2", "/a/3 /a/v1/3"])
     == ["folder /a/v1/ keep", "folder /a/ /a/v1/"]
