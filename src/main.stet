@@ -1,4 +1,4 @@
-// redirects MOVES LIVE
+// redirects MOVES LIVE [--out FILE] [--max-rules N]
 //
 // Writes a redirect table for the pages that moved, once the old reader has tested it.
 import cli
@@ -11,15 +11,21 @@ import ./site { Site }
 
 // Writes a short redirect table for a site's moved pages, which leaves its live pages alone.
 data Options {
-  moves: cli.File,  // the moved pages, with an old path and a new path on each line
-  live: cli.File,   // the pages that are still live, with a path on each line
+  moves: cli.File,        // the moved pages, with an old path and a new path on each line
+  live: cli.File,         // the pages that are still live, with a path on each line
+  out: cli.File?,         // save the table in this file, in place of printing it
+  max_rules: RuleLimit?,  // refuse a table that has more than N rules
 }
 
-Options is cli.Cli { moves as "MOVES", live as "LIVE" }
+type RuleLimit = Int where it >= 1
+
+Options is cli.Cli {
+  moves as "MOVES", live as "LIVE", out as "-o --out FILE", max_rules as "--max-rules N"
+}
 
 table Cause        | exit_code: u8 {
   refused          | 1
-  unreadable       | 2
+  bad_argument     | 2
   unwritable       | 3
   reader_disagrees | 4
 }
@@ -27,7 +33,7 @@ table Cause        | exit_code: u8 {
 type Failure { cause: Cause, messages: List<Text> }
 
 fn read_list(file: cli.File) -> Text {
-  io.read_text(file.path()) catch e { fail Failure { cause: :unreadable, messages: ["{e}"] } }
+  io.read_text(file.path()) catch e { fail Failure { cause: :bad_argument, messages: ["{e}"] } }
 }
 
 fn describe(mistake: lists.Mistake, options: Options) -> Text {
@@ -52,24 +58,51 @@ fn read_site(options: Options) -> Site {
   Site(listed) catch e { fail Failure { cause: :refused, messages: e.messages() } }
 }
 
-fn publish(table_text: Str) {
-  io.write_stdout(table_text) catch e {
+fn check_out_is_not_a_list(options: Options) {
+  out = options.out else return
+  for list in [options.moves, options.live] {
+    is_same = io.is_same_file(out.path(), list.path()) catch e {
+      fail Failure { cause: :bad_argument, messages: ["{e}"] }
+    }
+
+    if is_same {
+      fail Failure { cause: :bad_argument, messages: ["--out would overwrite {list.text()}"] }
+    }
+  }
+}
+
+// A file is replaced whole or not at all.
+fn publish(out: Path?, table_text: Str) {
+  {
+    match out {
+      some(path) => io.save_or_print(path, add => add(table_text))
+      none => io.write_stdout(table_text)
+    }
+  } catch e {
     fail Failure { cause: :unwritable, messages: ["couldn't write the table: {e}"] }
   }
 }
 
 fn run(options: Options) {
   // Only a table that the old reader has passed is written.
-  claim before publish(text) { reader_check.check(table_text: text) returned _ }
+  claim before publish(_, text) { reader_check.check(table_text: text) returned _ }
+  claim never uses files except [files.read, publish]
+  claim never uses Stdout except [publish]
 
+  check_out_is_not_a_list(options)
   site = read_site(options)
   rules = redirects.with_page_rules(site, folders.choose_rules(site))
+  if options.max_rules is some(limit) and rules.size > limit {
+    message = "the table needs {rules.size.with_noun("rule")}, but --max-rules is {limit}"
+    fail Failure { cause: :refused, messages: [message] }
+  }
+
   table_text = redirects.table_text(rules)
   reader_check.check(site, table_text) catch e {
     fail Failure { cause: :reader_disagrees, messages: [e.message()] }
   }
 
-  publish(table_text)
+  publish(options.out?.path(), table_text)
   moves = site.moved.size.with_noun("move")
   paths = site.known_paths().size.with_noun("known path")
   say("{rules.size.with_noun("rule")} for {moves}. The old reader passed {paths}.")

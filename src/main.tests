@@ -1,5 +1,7 @@
 // These tests run the real main on a simulated machine, with the real Python module.
-import server/scenarios { CommandResult, run_command, start_command }
+import server/scenarios {
+  CommandResult, check_all_or_nothing, read_file, run_command, start_command, write_file,
+}
 import ./old_module { OldModule }
 import ./sample_sites { Change }
 
@@ -104,8 +106,54 @@ test "the order of the lines doesn't change the table" (changes: List<Change>) w
   moves = listed.moves.map((from, to) => "{from} {to}")
   with_lists(moves.join("\n"), listed.live.keys().join("\n"), () => {
     forward = run_command("moves live")
-    scenarios.write_file("moves", moves.reversed().join("\n"))
-    scenarios.write_file("live", listed.live.keys().reversed().join("\n"))
+    write_file("moves", moves.reversed().join("\n"))
+    write_file("live", listed.live.keys().reversed().join("\n"))
     expect run_command("moves live") == forward
+  })
+}
+
+test "a table may have as many rules as --max-rules, and no more" with scenarios {
+  with_lists("/a /b\n/c /d\n", "", () => {
+    expect run_command("moves live --max-rules 2").stdout == "page /a /b\npage /c /d\n"
+    expect run_command("moves live --max-rules 1")
+      == failure(1, ["the table needs 2 rules, but --max-rules is 1"])
+    expect run_command("moves live --max-rules 0").exit_code == 2
+  })
+}
+
+test "--out saves the table, and a run that fails leaves it as it was" with scenarios {
+  with_lists("/a /b\n", "", () => {
+    expect run_command("moves live --out table") is CommandResult { exit_code: 0, stdout: "", .. }
+    expect read_file("table") == "page /a /b\n"
+
+    write_file("moves", "/c /d\n/d /c\n")
+    expect run_command("moves live --out table").exit_code == 1
+    write_file("moves", "/c /d\n/e /f\n")
+    expect run_command("moves live --out table --max-rules 1").exit_code == 1
+    OldModule.resolve_all.answer_next([])
+    expect run_command("moves live --out table").exit_code == 4
+    expect read_file("table") == "page /a /b\n"
+  })
+}
+
+test "--out can't be one of the lists" with scenarios {
+  with_lists("/a /b\n", "/\n", () => {
+    list = each("moves", "live")
+    expect run_command("moves live --out ./{list}") == failure(2, ["--out would overwrite {list}"])
+    expect read_file("moves") == "/a /b\n" and read_file("live") == "/\n"
+  })
+}
+
+test "a table that can't be saved is reported" with scenarios {
+  with_lists("/a /b\n", "", () => {
+    expect run_command("moves live --out missing/table")
+      == failure(3, [`couldn't write the table: "missing/table": no such file or folder`])
+  })
+}
+
+test "after a crash or a failing disk, the table is the old one or the new one" with scenarios {
+  with_lists("/a /b\n", "", () => {
+    write_file("table", "page /old /older\n")
+    check_all_or_nothing("moves live --out table")
   })
 }

@@ -24,10 +24,15 @@ printf 'page /a /c\npage /b /c\n' > expected
 expect_exit 0 "$PROGRAM" moves live
 diff expected out
 
+expect_exit 0 "$PROGRAM" moves live --out table
+diff expected table
+
 printf '/c /a\n' >> moves
 expect_exit 1 "$PROGRAM" moves live
 expect_text err '/a -> /b -> /c -> /a'
 test ! -s out
+expect_exit 1 "$PROGRAM" moves live --out table
+diff expected table
 
 expect_exit 2 "$PROGRAM" missing live
 expect_text err 'no such file or folder'
