@@ -1,0 +1,32 @@
+#!/bin/sh
+# Runs the built program, $PROGRAM, on lists far longer than the hundreds of pages that it's for.
+set -eu
+
+# 50 folders of 1,000 pages moved twice. Each left one page behind, and renamed one.
+awk 'BEGIN {
+  for (folder = 0; folder < 50; folder++) {
+    for (page = 0; page < 1000; page++) {
+      print "/first/" folder "/" page, "/second/s" folder "/" page > "moves"
+      print "/second/s" folder "/" page, "/third/t" folder "/" page > "moves"
+    }
+    print "/first/" folder "/renamed", "/renamed-" folder > "moves"
+    print "/first/" folder "/live" > "live"
+  }
+}'
+"$PROGRAM" moves live > table
+test "$(wc -l < table)" -eq 200
+grep -qx 'folder /first/7/ /third/t7/' table
+grep -qx 'page /first/7/live keep' table
+
+# One chain of 2,000 renames, which no folder rule can help with.
+: > live
+awk 'BEGIN { for (page = 0; page < 2000; page++) print "/" page, "/" page + 1 }' > moves
+"$PROGRAM" moves live > table
+test "$(grep -c ' /2000$' table)" -eq 2000
+
+# A circle of 100,000 paths is shown whole.
+awk 'BEGIN { for (page = 0; page < 100000; page++) print "/" page, "/" (page + 1) % 100000 }' > moves
+code=0
+"$PROGRAM" moves live > table 2> err || code=$?
+test "$code" -eq 1
+test "$(tr ' ' '\n' < err | grep '^/' | sort -u | wc -l)" -eq 100000
