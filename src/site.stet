@@ -54,7 +54,11 @@ pub fn Site.new(lists: Lists) -> Site {
 }
 
 // Every path that either list names, once.
-pub fn Site.known_paths(self) -> List<Text> { @moved.keys() + @staying.keys() }
+pub fn Site.known_paths(self) -> List<Text> {
+  claim every path: Text { result.has(path) == (@moved.has(path) or @staying.has(path)) }
+
+  @moved.keys() + @staying.keys()
+}
 
 pub fn Contradictions.messages(self) -> List<Text> {
   @circles.map(circle => "these moves go in a circle: {circle.join(" -> ")} -> {circle[0]}")
