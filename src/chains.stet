@@ -43,12 +43,9 @@ pub fn follow(moves: Map<Text, Text>) -> Chains {
   var ends = Map<Text, Text>(), circles = List<List<Text>>(), seen = Set<Text>()
   for start, _ in moves {
     invariant every path, end in ends { moves.has(path) and ends_at(moves, path, end) }
-    invariant every circle in circles { is_circle(moves, circle) }
     invariant if circles.is_empty() {
       every path in seen { ends.has(path) }
     }
-
-    invariant every path, _ in moves { _rest.has(path) or seen.has(path) }
 
     spec seen_before = seen
     var trail = List<Text>(), at = copy start
@@ -69,11 +66,9 @@ pub fn follow(moves: Map<Text, Text>) -> Chains {
 
     known_end: Text? = if moves.has(at) { ends.get(at) } else { at }
     if known_end is some(end) {
-      proof no_moves(moves, at)
-      prove every path in trail { ends_at(moves, path, end) } by { joined(moves, path, at, end) }
+      prove every path in trail { ends_at(moves, path, end) }
       spec ends_before = ends
       for done, path in trail {
-        invariant every other, last in ends { moves.has(other) and ends_at(moves, other, last) }
         invariant every other, _ in ends_before { ends.has(other) }
         invariant every other in trail[..done] { ends.has(other) }
 

@@ -5,12 +5,6 @@ proof fn leads_in(moves: Map<Text, Text>, path: Str, steps: Steps) {
   claim leads_to(moves, path, after(moves, path, steps.count))
 }
 
-proof fn no_moves(moves: Map<Text, Text>, path: Str) {
-  claim leads_to(moves, path, path)
-
-  leads_in(moves, path, Steps { count: 0 })
-}
-
 proof fn one_move(moves: Map<Text, Text>, path: Str, next: Str) {
   require moves.get(path) == next
   claim leads_to(moves, path, next)
@@ -37,7 +31,6 @@ proof fn joined(moves: Map<Text, Text>, path: Str, middle: Str, end: Str) {
     }
   } by {
     steps_add_up(moves, path, first.count, second.count)
-    leads_in(moves, path, Steps { count: first.count + second.count })
   }
 }
 
@@ -45,21 +38,12 @@ proof fn stays_in_circle(moves: Map<Text, Text>, circle: [Text], steps: Int) {
   require is_circle(moves, circle)
   claim circle.has(after(moves, circle[0], steps))
 
-  if steps > 0 {
-    stays_in_circle(moves, circle, steps - 1)
-    if circle.find(after(moves, circle[0], steps - 1)) is some(i) {
-      prove after(moves, circle[0], steps) == circle[if i + 1 < circle.size { i + 1 } else { 0 }]
-    }
-  }
+  if steps > 0 { stays_in_circle(moves, circle, steps - 1) }
 }
 
 pub proof fn circle_has_no_end(moves: Map<Text, Text>, circle: [Text], end: Str) {
   require is_circle(moves, circle)
   claim moves.has(circle[0]) and not ends_at(moves, circle[0], end)
-
-  prove every i in 0..circle.size { moves.has(circle[i]) } by {
-    prove moves.get(circle[i]) == circle[if i + 1 < circle.size { i + 1 } else { 0 }]
-  }
 
   prove every steps: Steps { moves.has(after(moves, circle[0], steps.count)) } by {
     stays_in_circle(moves, circle, steps.count)

@@ -28,15 +28,6 @@ spec fn pages_are_final(page_rules: [Rule], folder_rules: [Rule]) -> Bool {
   }
 }
 
-proof fn page_or_folder(page_rules: [Rule], folder_rules: [Rule], path: [u8]) {
-  require pages_are_final(page_rules, folder_rules)
-  claim stops_within(page_rules + folder_rules, path, 1)
-    or redirect(page_rules + folder_rules, path) == redirect(folder_rules, path)
-  claim if redirect(page_rules + folder_rules, path) is some(next) {
-    redirect(page_rules + folder_rules, next) is none or redirect(folder_rules, path) == next
-  }
-}
-
 // Below a folder that isn't redirected, only a rule for a deeper folder can redirect a path. That
 // uses up some of `rest`, so it can't go on forever.
 proof fn stops_below(
@@ -52,9 +43,9 @@ proof fn stops_below(
   decreases rest.size
 
   path = folder + rest
-  page_or_folder(page_rules, folder_rules, path)
   if folder_rules.find_where(rule => applies(rule, path)) is some(first)
       and folder_rules[first].target is some(target) {
+    // A rule for `folder` or one above it would have redirected `folder` too.
     prove folder_rules[first].source.size > folder.size
     stops_below(
       page_rules,
@@ -70,7 +61,6 @@ proof fn every_path_stops(page_rules: [Rule], folder_rules: [Rule], path: [u8]) 
   require pages_are_final(page_rules, folder_rules), is_settled(folder_rules)
   claim stops_within(page_rules + folder_rules, path, path.size + 2)
 
-  page_or_folder(page_rules, folder_rules, path)
   if folder_rules.find_where(rule => applies(rule, path)) is some(first)
       and folder_rules[first].target is some(target) {
     stops_below(
