@@ -7,6 +7,7 @@ pub data Lists { moves: Map<Text, Text>, live: Set<Text> }
 pub type ListKind = moves | live
 
 pub type Reason =
+  | stray_return
   | not_two_paths
   | not_one_path
   | bad_path(path: Text, flaw: Flaw)
@@ -58,20 +59,24 @@ fn Lists.add_live(edit self, words: [Str]) {
   @live.add(path)
 }
 
+fn Lists.add_line(edit self, list: ListKind, line: Str) {
+  // An editor shows a new line there, which would be lost if this one is a comment.
+  if line.trim().has('\r') { fail Reason.stray_return }
+
+  words = line.words().list()
+  if words.is_empty() or words[0].starts_with("#") { return }
+  match list {
+    :moves => @add_move(words)
+    :live => @add_live(words)
+  }
+}
+
 // Fails with every line that's wrong, so that a long list can be mended in one go.
 pub fn read(moves_text: Str, live_text: Str) -> Lists {
   var lists = Lists { moves: Map(), live: Set() }, mistakes = List<Mistake>()
   for (list, text) in [(ListKind.moves, moves_text), (ListKind.live, live_text)] {
     for index, line in text.lines() {
-      words = line.words().list()
-      if words.is_empty() or words[0].starts_with("#") { continue }
-
-      {
-        match list {
-          :moves => lists.add_move(words)
-          :live => lists.add_live(words)
-        }
-      } catch reason {
+      lists.add_line(list, line) catch reason {
         mistakes.push(Mistake { list, line_number: index + 1, reason })
       }
     }
@@ -83,6 +88,7 @@ pub fn read(moves_text: Str, live_text: Str) -> Lists {
 
 pub fn Reason.message(self) -> Text {
   match self {
+    :stray_return => "has a carriage return inside it, but lines have to end with LF or CR LF"
     :not_two_paths => "expected an old path and a new path, with spaces or a tab between them"
     :not_one_path => "expected one path"
     :bad_path(path, flaw) => "{path} {flaw.message}"

@@ -22,6 +22,17 @@ test "every wrong line of both lists is reported" {
   ]
 }
 
+test "a comment can't hide the lines of a list that ends them with CR alone" {
+  expect mistakes_in("# moved\r/a /b\r", "# live\r/b/about\r/home\r") == [
+    Mistake { list: :moves, line_number: 1, reason: :stray_return },
+    Mistake { list: :live, line_number: 1, reason: :stray_return },
+  ]
+}
+
+test "a CR at either end of a line hides nothing, so it's allowed" {
+  expect read("", "# live\r\r\n\r/a\r").live.keys() == ["/a"]
+}
+
 test "a path that a browser would change is refused" {
   expect flaw_in(each("keep", "https://example.com/a")) == :no_leading_slash
   expect flaw_in(each("/a?id=1", "/a#top")) == :query

@@ -46,6 +46,16 @@ test "wrong lines are named by file and number, and made safe to show" with scen
   })
 }
 
+test "a line of the wrong shape is told what's expected" with scenarios {
+  with_lists("/a\n", "/a /b\n# live\r/b/about\r", () => {
+    expect run_command("moves live") == failure(1, [
+      "moves:1: expected an old path and a new path, with spaces or a tab between them",
+      "live:1: expected one path",
+      "live:2: has a carriage return inside it, but lines have to end with LF or CR LF",
+    ])
+  })
+}
+
 test "the list of live pages can't be left out" with scenarios {
   with_lists("/a /b\n", "", () => {
     expect run_command("moves").exit_code == 2
