@@ -6,6 +6,31 @@ pub data Lists { moves: Map<Text, Text>, live: Set<Text> }
 
 pub type ListKind = moves | live
 
+// What a line lists, which is its words. A comment lists nothing.
+pub spec fn entry(line: Str) -> [[u8]] {
+  words = line.bytes.word_list()
+  if words.size > 0 and words[0].starts_with("#") { [] } else { words }
+}
+
+// Each of the lines is among the moves, byte for byte, and each move is on one of the lines.
+pub spec fn spells_moves(lines: [Str], moves: Map<Text, Text>) -> Bool {
+  (every line in lines {
+    entry(line).size == 0 or any from, to in moves { entry(line) == [from.bytes, to.bytes] }
+  })
+    and every from, to in moves {
+      any line in lines { entry(line) == [from.bytes, to.bytes] }
+    }
+}
+
+pub spec fn spells_live(lines: [Str], live: Set<Text>) -> Bool {
+  (every line in lines {
+    entry(line).size == 0 or any path in live { entry(line) == [path.bytes] }
+  })
+    and every path in live {
+      any line in lines { entry(line) == [path.bytes] }
+    }
+}
+
 pub type Reason =
   | stray_return
   | not_two_paths
@@ -45,45 +70,62 @@ fn check_path(path: Str) {
   if flaw_in(path) is some(flaw) { fail Reason.bad_path(path, flaw) }
 }
 
-fn Lists.add_move(edit self, words: [Str]) {
-  [from, to] = words else fail Reason.not_two_paths
-  check_path(from)
-  check_path(to)
-  if @moves.get(from) is some(first) and first != to { fail Reason.moved_twice(from, first, to) }
-  @moves[from] = to
-}
+fn entry_on(line: Str) -> List<Str> {
+  claim if succeeds { result.map(word => word.bytes) == entry(line) }
 
-fn Lists.add_live(edit self, words: [Str]) {
-  [path] = words else fail Reason.not_one_path
-  check_path(path)
-  @live.add(path)
-}
-
-fn Lists.add_line(edit self, list: ListKind, line: Str) {
   // An editor shows a new line there, which would be lost if this one is a comment.
   if line.trim().has('\r') { fail Reason.stray_return }
 
   words = line.words().list()
-  if words.is_empty() or words[0].starts_with("#") { return }
-  match list {
-    :moves => @add_move(words)
-    :live => @add_live(words)
-  }
+  if words.is_empty() or words[0].starts_with("#") { [] } else { words }
+}
+
+fn add_move(edit moves: Map<Text, Text>, line: Str) {
+  words = entry_on(line)
+  if words.is_empty() { return }
+  [from, to] = words else fail Reason.not_two_paths
+  check_path(from)
+  check_path(to)
+  if moves.get(from) is some(first) and first != to { fail Reason.moved_twice(from, first, to) }
+  moves[from] = to
+}
+
+fn add_live(edit live: Set<Text>, line: Str) {
+  words = entry_on(line)
+  if words.is_empty() { return }
+  [path] = words else fail Reason.not_one_path
+  check_path(path)
+  live.add(path)
 }
 
 // Fails with every line that's wrong, so that a long list can be mended in one go.
 pub fn read(moves_text: Str, live_text: Str) -> Lists {
-  var lists = Lists { moves: Map(), live: Set() }, mistakes = List<Mistake>()
-  for (list, text) in [(ListKind.moves, moves_text), (ListKind.live, live_text)] {
-    for index, line in text.lines() {
-      lists.add_line(list, line) catch reason {
-        mistakes.push(Mistake { list, line_number: index + 1, reason })
-      }
+  // No line is lost, no path is changed, and nothing is made up.
+  claim if succeeds { spells_moves(moves_text.lines(), result.moves) }
+  claim if succeeds { spells_live(live_text.lines(), result.live) }
+
+  var moves = Map<Text, Text>(), live = Set<Text>(), mistakes = List<Mistake>()
+  move_lines = moves_text.lines()
+  for index, line in move_lines {
+    invariant if mistakes.is_empty() { spells_moves(move_lines[..index], moves) }
+
+    add_move(edit moves, line) catch reason {
+      mistakes.push(Mistake { list: :moves, line_number: index + 1, reason })
+    }
+  }
+
+  live_lines = live_text.lines()
+  for index, line in live_lines {
+    invariant if mistakes.is_empty() { spells_moves(move_lines, moves) }
+    invariant if mistakes.is_empty() { spells_live(live_lines[..index], live) }
+
+    add_live(edit live, line) catch reason {
+      mistakes.push(Mistake { list: :live, line_number: index + 1, reason })
     }
   }
 
   if not mistakes.is_empty() { fail BadLines { mistakes } }
-  lists
+  Lists { moves, live }
 }
 
 pub fn Reason.message(self) -> Text {

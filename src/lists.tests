@@ -48,3 +48,18 @@ test "an unusual path is accepted" {
 test "any text is either read or refused" (moves_text: Text, live_text: Text) {
   _ = mistakes_in(moves_text, live_text)
 }
+
+// Generated lists are short and plain, so this one is long, with paths that differ only in ways
+// that a reader might be tempted to tidy.
+test "long lists are read whole, with each path as it's spelled" {
+  var moves = Map<Text, Text>(), live = Set<Text>()
+  for number in 0..100 {
+    for name in ["about", "About", "about/", "café", "cafe\u{301}", "caf%C3%A9", "caf%c3%a9"] {
+      moves["/old/{number}/{name}"] = "/New/{number}/{name}"
+      live.add("/Live/{number}/{name}")
+    }
+  }
+
+  moves_text = moves.map((from, to) => "{from} {to}").join("\n")
+  expect read(moves_text, live.keys().join("\n")) == Lists { moves, live }
+}
