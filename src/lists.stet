@@ -70,6 +70,27 @@ fn check_path(path: Str) {
   if flaw_in(path) is some(flaw) { fail Reason.bad_path(path, flaw) }
 }
 
+// The line is blank, or a comment, or has `count` paths without a flaw.
+spec fn is_well_formed(line: Str, count: Int) -> Bool {
+  not line.trim().has('\r')
+    and (entry(line).size == 0
+      or (entry(line).size == count
+        and every word in line.words().list() { flaw_in(word) is none }))
+}
+
+// No old path is given two new paths.
+spec fn are_consistent(lines: [Str]) -> Bool {
+  every one in lines {
+    every other in lines {
+      if entry(one) is [from, to]
+          and entry(other) is [other_from, other_to]
+          and from == other_from {
+        to == other_to
+      }
+    }
+  }
+}
+
 fn entry_on(line: Str) -> List<Str> {
   claim if succeeds { result.map(word => word.bytes) == entry(line) }
 
@@ -104,20 +125,32 @@ pub fn read(moves_text: Str, live_text: Str) -> Lists {
   claim if succeeds { spells_moves(moves_text.lines(), result.moves) }
   claim if succeeds { spells_live(live_text.lines(), result.live) }
 
+  // The lists are refused if a line is wrong, and only then.
+  claim succeeds
+    == ((every line in moves_text.lines() { is_well_formed(line, 2) })
+      and are_consistent(moves_text.lines())
+      and every line in live_text.lines() { is_well_formed(line, 1) })
+
   var moves = Map<Text, Text>(), live = Set<Text>(), mistakes = List<Mistake>()
   move_lines = moves_text.lines()
   for index, line in move_lines {
     invariant if mistakes.is_empty() { spells_moves(move_lines[..index], moves) }
+    invariant mistakes.is_empty()
+      == (are_consistent(move_lines[..index])
+        and every done in move_lines[..index] { is_well_formed(done, 2) })
 
     add_move(edit moves, line) catch reason {
       mistakes.push(Mistake { list: :moves, line_number: index + 1, reason })
     }
   }
 
+  spec moves_are_right = mistakes.is_empty()
   live_lines = live_text.lines()
   for index, line in live_lines {
     invariant if mistakes.is_empty() { spells_moves(move_lines, moves) }
     invariant if mistakes.is_empty() { spells_live(live_lines[..index], live) }
+    invariant mistakes.is_empty()
+      == (moves_are_right and every done in live_lines[..index] { is_well_formed(done, 1) })
 
     add_live(edit live, line) catch reason {
       mistakes.push(Mistake { list: :live, line_number: index + 1, reason })
