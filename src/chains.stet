@@ -29,6 +29,13 @@ pub spec fn is_circle(moves: Map<Text, Text>, paths: [Text]) -> Bool {
     and every i in 1..paths.size { moves.get(paths[i - 1]) == paths[i] }
 }
 
+// One of `shown` has each path in the circle, though it may start from another of them.
+pub spec fn is_among(circle: [Text], shown: [List<Text>]) -> Bool {
+  any paths in shown {
+    every path in circle { paths.has(path) }
+  }
+}
+
 // An old path has no entry in `ends` if it's in a circle or leads into one.
 pub data Chains { ends: Map<Text, Text>, circles: List<List<Text>> }
 
@@ -36,6 +43,10 @@ pub data Chains { ends: Map<Text, Text>, circles: List<List<Text>> }
 pub fn follow(moves: Map<Text, Text>) -> Chains {
   claim every path, end in result.ends { moves.has(path) and ends_at(moves, path, end) }
   claim every circle in result.circles { is_circle(moves, circle) }
+  claim every circle: List<Text> {
+    if is_circle(moves, circle) { is_among(circle, result.circles) }
+  }
+
   claim if result.circles.is_empty() {
     every path, _ in moves { result.ends.has(path) }
   }
@@ -46,6 +57,8 @@ pub fn follow(moves: Map<Text, Text>) -> Chains {
     invariant if circles.is_empty() {
       every path in seen { ends.has(path) }
     }
+
+    invariant has_circles_through(moves, seen, circles)
 
     spec seen_before = seen
     var trail = List<Text>(), at = copy start
@@ -64,6 +77,7 @@ pub fn follow(moves: Map<Text, Text>) -> Chains {
       at = next
     }
 
+    spec whole_trail = trail
     known_end: Text? = if moves.has(at) { ends.get(at) } else { at }
     if known_end is some(end) {
       prove every path in trail { ends_at(moves, path, end) }
@@ -77,6 +91,28 @@ pub fn follow(moves: Map<Text, Text>) -> Chains {
     } else if trail.find(at) is some(first) {
       circles.push(trail.split_off(first))
     }
+
+    prove every circle: List<Text> {
+      if is_circle(moves, circle) and any path in circle { seen.has(path) } {
+        is_among(circle, circles)
+      }
+    } by {
+      if whole_trail.first_where(path => circle.has(path)) is some(path) {
+        stays_in_circle(moves, circle, path, at)
+        prove every end: Text { not ends_at(moves, at, end) } by {
+          circle_has_no_end(moves, circle, at, end)
+        }
+
+        if whole_trail.find(at) is some(first) {
+          circles_that_meet(moves, circle, whole_trail[first..], at)
+        }
+      }
+    }
+  }
+
+  prove every path, _ in moves { seen.has(path) }
+  prove every circle: List<Text> {
+    if is_circle(moves, circle) { seen.has(circle[0]) and is_among(circle, circles) }
   }
 
   Chains { ends, circles }

@@ -21,7 +21,15 @@ pub fn Site.new(lists: Lists) -> Site {
   }
 
   claim every circle: List<Text> {
-    if chains.is_circle(lists.moves, circle) { fails }
+    if chains.is_circle(lists.moves, circle) {
+      fails Contradictions { circles, .. } and chains.is_among(circle, circles)
+    }
+  }
+
+  claim every path in lists.live {
+    if lists.moves.has(path) {
+      fails Contradictions { moved_but_live, .. } and moved_but_live.has(path)
+    }
   }
 
   // Lists are only refused for something that's really wrong with them.
@@ -35,12 +43,6 @@ pub fn Site.new(lists: Lists) -> Site {
   moved_but_live = lists.live.keys().filter(path => lists.moves.has(path))
   if not circles.is_empty() or not moved_but_live.is_empty() {
     fail Contradictions { circles, moved_but_live }
-  }
-
-  prove every circle: List<Text> { not chains.is_circle(lists.moves, circle) } by {
-    if chains.is_circle(lists.moves, circle) {
-      chains.circle_has_no_end(lists.moves, circle, ends.get(circle[0]) else "")
-    }
   }
 
   var staying = copy lists.live

@@ -34,18 +34,59 @@ proof fn joined(moves: Map<Text, Text>, path: Str, middle: Str, end: Str) {
   }
 }
 
-proof fn stays_in_circle(moves: Map<Text, Text>, circle: [Text], steps: Int) {
-  require is_circle(moves, circle)
-  claim circle.has(after(moves, circle[0], steps))
+proof fn steps_stay_in_circle(moves: Map<Text, Text>, circle: [Text], path: Str, steps: Int) {
+  require is_circle(moves, circle), circle.has(path)
+  claim circle.has(after(moves, path, steps))
 
-  if steps > 0 { stays_in_circle(moves, circle, steps - 1) }
+  if steps > 0 { steps_stay_in_circle(moves, circle, path, steps - 1) }
 }
 
-pub proof fn circle_has_no_end(moves: Map<Text, Text>, circle: [Text], end: Str) {
-  require is_circle(moves, circle)
-  claim moves.has(circle[0]) and not ends_at(moves, circle[0], end)
+proof fn stays_in_circle(moves: Map<Text, Text>, circle: [Text], path: Str, later: Str) {
+  require is_circle(moves, circle), circle.has(path), leads_to(moves, path, later)
+  claim circle.has(later) and moves.has(later)
 
-  prove every steps: Steps { moves.has(after(moves, circle[0], steps.count)) } by {
-    stays_in_circle(moves, circle, steps.count)
+  prove every steps: Steps { circle.has(after(moves, path, steps.count)) } by {
+    steps_stay_in_circle(moves, circle, path, steps.count)
+  }
+}
+
+proof fn circle_has_no_end(moves: Map<Text, Text>, circle: [Text], path: Str, end: Str) {
+  require is_circle(moves, circle), circle.has(path)
+  claim not ends_at(moves, path, end)
+
+  if leads_to(moves, path, end) { stays_in_circle(moves, circle, path, end) }
+}
+
+proof fn shares_later_paths(
+  moves: Map<Text, Text>,
+  one: [Text],
+  other: [Text],
+  from: Int,
+  to: Int,
+) {
+  require is_circle(moves, one), is_circle(moves, other)
+  require 0 <= from <= to < one.size, other.has(one[from])
+  claim other.has(one[to])
+
+  if to > from { shares_later_paths(moves, one, other, from, to - 1) }
+}
+
+// A path has only one move, so circles that share a path share them all.
+proof fn circles_that_meet(moves: Map<Text, Text>, one: [Text], other: [Text], path: Str) {
+  require is_circle(moves, one), is_circle(moves, other), one.has(path), other.has(path)
+  claim every each in one { other.has(each) }
+
+  if one.find(path) is some(at) { shares_later_paths(moves, one, other, at, one.size - 1) }
+  prove every i in 0..one.size { other.has(one[i]) } by {
+    shares_later_paths(moves, one, other, 0, i)
+  }
+}
+
+// Each circle that goes through one of these paths has been found.
+spec fn has_circles_through(moves: Map<Text, Text>, paths: Set<Text>, found: [List<Text>]) -> Bool {
+  every circle: List<Text> {
+    if is_circle(moves, circle) and any path in circle { paths.has(path) } {
+      is_among(circle, found)
+    }
   }
 }
