@@ -42,6 +42,10 @@ pub data Chains { ends: Map<Text, Text>, circles: List<List<Text>> }
 // Visits each move once, however long the chains are.
 pub fn follow(moves: Map<Text, Text>) -> Chains {
   claim every path, end in result.ends { moves.has(path) and ends_at(moves, path, end) }
+  claim every _, end in result.ends {
+    any _, to in moves { to == end }
+  }
+
   claim every circle in result.circles { is_circle(moves, circle) }
   claim every circle: List<Text> {
     if is_circle(moves, circle) { is_among(circle, result.circles) }
@@ -54,6 +58,10 @@ pub fn follow(moves: Map<Text, Text>) -> Chains {
   var ends = Map<Text, Text>(), circles = List<List<Text>>(), seen = Set<Text>()
   for start, _ in moves {
     invariant every path, end in ends { moves.has(path) and ends_at(moves, path, end) }
+    invariant every _, end in ends {
+      any _, to in moves { to == end }
+    }
+
     invariant if circles.is_empty() {
       every path in seen { ends.has(path) }
     }

@@ -5,13 +5,22 @@
 // stays votes for /blog/ itself. A subfolder votes for each of the targets that won its own vote,
 // since under any other it needs just one more rule. This is how routing tables are compressed
 // (Draves and others, "Constructing Optimal IP Routing Tables").
-import ./redirects { Rule }
+import ./lists { is_plain }
+import ./redirects { Rule, are_writable, is_folder }
 import ./site { Site }
 
 const root = "/"
 
 // The number of votes for each target of one folder.
 type Votes = Map<Text, Int>
+
+spec fn are_for_folders(votes: Votes) -> Bool {
+  every target, _ in votes { is_folder(target.bytes) }
+}
+
+spec fn has_only_folders(folders: Map<Text, Votes>) -> Bool {
+  every folder, votes in folders { is_folder(folder.bytes) and are_for_folders(votes) }
+}
 
 // Splits a page's path after its last slash. A folder's own page, such as /blog/, has no name.
 fn split_page(path: Str) -> (Str, Str) {
@@ -27,6 +36,9 @@ fn split_folder(folder: Str) -> (Str, Str)? {
 
 // Something that was renamed as it moved has no vote, since no rule for its folder could serve it.
 fn vote(edit votes: Votes, name: Str, destination: Str) {
+  proved require are_for_folders(votes), is_plain(destination.bytes)
+  claim are_for_folders(votes)
+
   if destination.strip_suffix(name) is some(target) and target.ends_with("/") {
     votes.increment(target)
   }
@@ -39,9 +51,15 @@ fn winners(votes: Votes) -> List<Text> {
 
 // Returns the votes of every folder that has a known path anywhere below it.
 fn count_votes(site: Site) -> Map<Text, Votes> {
+  claim has_only_folders(result)
+
   var folders = Map<Text, Votes>()
   for path in site.known_paths() {
+    invariant has_only_folders(folders)
+
     for at, byte in path.bytes {
+      invariant has_only_folders(folders)
+
       if byte == '/' { _ = folders.get_or_insert(path[..at + 1], Map()) }
     }
 
@@ -51,6 +69,8 @@ fn count_votes(site: Site) -> Map<Text, Votes> {
 
   // A folder sorts before everything inside it, so its subfolders have voted by its turn.
   for folder in reverse folders.keys().sorted() {
+    invariant has_only_folders(folders)
+
     (parent, name) = split_folder(folder) else continue
     for target in winners(folders[folder]) { vote(edit folders[parent], name, target) }
   }
@@ -61,6 +81,8 @@ fn count_votes(site: Site) -> Map<Text, Votes> {
 // Returns where a folder should go, given where the rules above it would send it. Between tables of
 // the same length, this chooses the one that redirects fewer unlisted paths.
 fn best_target(folder: Str, votes: Votes, inherited: Str, is_allowed: fn(Str) -> Bool) -> Text {
+  claim result == inherited or votes.has(result)
+
   allowed = winners(votes.filter((target, _) => is_allowed(target)))
   best = allowed.min_by(target => (target != folder, target[..])) else return inherited
 
@@ -75,10 +97,14 @@ fn folder_rule(folder: Str, target: Str) -> Rule {
 
 // The deepest folders come first, so that the first match is the closest one.
 fn shortest_rules(site: Site, folders: Map<Text, Votes>, banned: Set<Rule>) -> List<Rule> {
+  proved require has_only_folders(folders)
   claim every rule in result { rule.kind == :folder }
+  claim are_writable(result)
 
   var rules = List<Rule>(), targets = Map<Text, Text>()
   for folder in folders.keys().sorted() {
+    invariant are_writable(rules)
+
     inherited = split_folder(folder).map(((parent, name)) => targets[parent] + name) else root
     target = best_target(folder, folders[folder], inherited, candidate => {
       // A rule for the root also catches /robots.txt, and whatever else nobody thought to list.
@@ -97,7 +123,7 @@ fn shortest_rules(site: Site, folders: Map<Text, Votes>, banned: Set<Rule>) -> L
 // unlisted path back and forth, so a rule that leads into a redirected folder is banned, and the
 // rest are chosen again. Each round bans a new rule, so the rounds end.
 pub fn choose_rules(site: Site) -> List<Rule> {
-  claim redirects.is_settled(result)
+  claim redirects.is_settled(result) and are_writable(result)
 
   folders = count_votes(site)
   var banned = Set<Rule>()

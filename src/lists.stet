@@ -57,7 +57,24 @@ fn is_invisible(char: Char) -> Bool {
 
 fn is_dot_segment(segment: Str) -> Bool { segment.lower_ascii().replace("%2e", ".") is "." | ".." }
 
+pub spec fn is_one_field(text: [u8]) -> Bool {
+  every byte in text { byte is not ' ' | '\n' | '\r' }
+}
+
+// What the old reader needs of a path, to read it in a rule and to redirect it.
+pub spec fn is_plain(path: [u8]) -> Bool {
+  opaque
+  is_one_field(path) and path.starts_with("/") and not path.contains("//") and not path.has('\\')
+}
+
+pub spec fn has_plain_paths(lists: Lists) -> Bool {
+  (every from, to in lists.moves { is_plain(from.bytes) and is_plain(to.bytes) })
+    and every path in lists.live { is_plain(path.bytes) }
+}
+
 fn flaw_in(path: Str) -> Flaw? {
+  claim if result is none and is_one_field(path.bytes) { is_plain(path.bytes) }
+
   if path.chars.any(is_invisible) { return :invisible }
   if not path.starts_with("/") { return :no_leading_slash }
   if path.has('?') or path.has('#') { return :query }
@@ -93,6 +110,9 @@ spec fn are_consistent(lines: [Str]) -> Bool {
 
 fn entry_on(line: Str) -> List<Str> {
   claim if succeeds { result.map(word => word.bytes) == entry(line) }
+  claim if succeeds {
+    every word in result { is_one_field(word.bytes) }
+  }
 
   // An editor shows a new line there, which would be lost if this one is a comment.
   if line.trim().has('\r') { fail Reason.stray_return }
@@ -124,6 +144,8 @@ pub fn read(moves_text: Str, live_text: Str) -> Lists {
   // No line is lost, no path is changed, and nothing is made up.
   claim if succeeds { spells_moves(moves_text.lines(), result.moves) }
   claim if succeeds { spells_live(live_text.lines(), result.live) }
+
+  claim if succeeds { has_plain_paths(result) }
 
   // The lists are refused if a line is wrong, and only then.
   claim succeeds

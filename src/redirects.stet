@@ -1,4 +1,5 @@
 // Redirect tables, in the format that legacy/redirect_table.py reads.
+import ./lists { is_plain }
 import ./site { Site }
 
 part proofs/redirects
@@ -7,6 +8,23 @@ pub type Kind = page | folder
 
 // A rule with no target is an exception: what it matches isn't redirected.
 pub data Rule { kind: Kind, source: Text, target: Text? }
+
+pub spec fn is_folder(path: [u8]) -> Bool { is_plain(path) and path.ends_with("/") }
+
+spec fn suits(kind: Kind, path: [u8]) -> Bool {
+  match kind {
+    :page => is_plain(path)
+    :folder => is_folder(path)
+  }
+}
+
+// The format can spell each of these rules.
+pub spec fn are_writable(rules: [Rule]) -> Bool {
+  every rule in rules {
+    suits(rule.kind, rule.source.bytes)
+      and if rule.target is some(to) { suits(rule.kind, to.bytes) }
+  }
+}
 
 pub spec fn applies(rule: Rule, path: [u8]) -> Bool {
   match rule.kind {
@@ -71,7 +89,8 @@ pub fn unsettled(folder_rules: [Rule]) -> List<Rule> {
 // Puts a page rule in front of `folder_rules` for each known path that they get wrong. So the table
 // is right whichever folder rules were chosen, and a poor choice only makes it longer.
 pub fn with_page_rules(site: Site, folder_rules: [Rule]) -> List<Rule> {
-  proved require is_settled(folder_rules)
+  proved require is_settled(folder_rules), are_writable(folder_rules)
+  claim are_writable(result)
   claim serves(result, site)
 
   // Nobody is redirected forever, even from a path that's on neither list.

@@ -1,15 +1,18 @@
 // What should happen to each known path. Lists that no table could satisfy are refused here.
 import ./chains
-import ./lists { Lists }
+import ./lists { Lists, has_plain_paths, is_plain }
 
 // `moved` gives each old path its final destination. `staying` has the paths that mustn't be
 // redirected, which are the live pages and those destinations.
 pub type Site { pub readonly moved: Map<Text, Text>, pub readonly staying: Set<Text> }
   claim every from, to in @moved { not @staying.has(from) and @staying.has(to) }
+  claim every path, _ in @moved { is_plain(path.bytes) }
+  claim every path in @staying { is_plain(path.bytes) }
 
 pub data Contradictions { circles: List<List<Text>>, moved_but_live: List<Text> }
 
 pub fn Site.new(lists: Lists) -> Site {
+  proved require has_plain_paths(lists)
   claim if succeeds {
     every from, _ in lists.moves {
       result.moved.get(from) is some(end) and chains.ends_at(lists.moves, from, end)
