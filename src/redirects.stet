@@ -1,8 +1,9 @@
 // Redirect tables, in the format that legacy/redirect_table.py reads.
-import ./lists { is_plain }
+import ./lists { is_one_field, is_plain }
+import ./reader_model
 import ./site { Site }
 
-part proofs/redirects
+part proofs/redirects, proofs/table_text
 
 pub type Kind = page | folder
 
@@ -119,5 +120,42 @@ pub fn with_page_rules(site: Site, folder_rules: [Rule]) -> List<Rule> {
 }
 
 pub fn table_text(rules: [Rule]) -> Text {
-  rules.map(rule => "{rule.kind.name} {rule.source} {rule.target else "keep"}\n").join("")
+  proved require are_writable(rules)
+
+  // The old reader finds these rules in the text, and no others.
+  claim reader_model.can_read(result.bytes)
+  claim every path: Text {
+    if is_plain(path.bytes) {
+      reader_model.resolve(result.bytes, path.bytes) == redirect(rules, path.bytes)
+    }
+  }
+
+  claim every path: Text {
+    if stops_within(rules, path.bytes, path.size + 2) {
+      reader_model.stops_within(result.bytes, path.bytes, path.size + 2)
+    }
+  }
+
+  lines = rules.map(rule => "{rule.kind.name} {rule.source} {rule.target else "keep"}\n")
+  text = lines.join("")
+  proof lines_read_back(rules, lines.map(line => line.bytes))
+  prove spells(text.bytes, rules)
+  proof is_readable(text.bytes, rules)
+  prove every path: Text {
+    if is_plain(path.bytes) {
+      reader_model.resolve(text.bytes, path.bytes) == redirect(rules, path.bytes)
+    }
+  } by {
+    resolves_alike(text.bytes, rules, path.bytes)
+  }
+
+  prove every path: Text {
+    if stops_within(rules, path.bytes, path.size + 2) {
+      reader_model.stops_within(text.bytes, path.bytes, path.size + 2)
+    }
+  } by {
+    stops_alike(text.bytes, rules, path.bytes, path.size + 2)
+  }
+
+  text
 }
