@@ -4,10 +4,33 @@
 import cli
 import io
 import ./folders
-import ./lists
+import ./lists { Lists }
+import ./promises
 import ./reader_check
 import ./redirects
 import ./site { Site }
+
+// Whatever is published keeps the promises, for the lists in the files that the user named.
+claim before publish(_, table_text) {
+  any cli.read<Options>(_, _, _, _, _) returned options {
+    any read_lists(given) returned listed {
+      identical(given, options) and promises.are_kept(table_text.bytes, listed)
+    }
+  }
+}
+
+// It goes where the user asked.
+claim before publish(out, _) {
+  any cli.read<Options>(_, _, _, _, _) returned options { out == options.out?.path() }
+}
+
+// Only a table that the old reader has passed is published.
+claim before publish(_, text) { reader_check.check(table_text: text) returned _ }
+
+// There's no other way to write a table, or to add to one. cli prints the help.
+claim never uses files except [files.read, publish]
+claim never uses Stdout except [cli.read, cli.report, publish]
+claim before publish(_, _) { publish never called }
 
 // Writes a short redirect table for a site's moved pages, which leaves its live pages alone.
 data Options {
@@ -45,17 +68,29 @@ fn describe(mistake: lists.Mistake, options: Options) -> Text {
   "{file.text()}:{mistake.line_number}: {mistake.reason.message()}"
 }
 
-fn read_site(options: Options) -> Site {
+fn read_lists(options: Options) -> Lists {
+  claim if succeeds {
+    any io.read_text(path, _) returned text {
+      path == options.moves.path() and lists.spells_moves(text.lines(), result.moves)
+    }
+  }
+
+  claim if succeeds {
+    any io.read_text(path, _) returned text {
+      path == options.live.path() and lists.spells_live(text.lines(), result.live)
+    }
+  }
+
+  claim if succeeds { lists.has_plain_paths(result) }
+
   moves_text = read_list(options.moves)
   live_text = read_list(options.live)
-  listed = lists.read(moves_text, live_text) catch e {
+  lists.read(moves_text, live_text) catch e {
     fail Failure {
       cause: :refused,
       messages: e.mistakes.map(mistake => describe(mistake, options)),
     }
   }
-
-  Site(listed) catch e { fail Failure { cause: :refused, messages: e.messages() } }
 }
 
 fn check_out_is_not_a_list(options: Options) {
@@ -73,6 +108,14 @@ fn check_out_is_not_a_list(options: Options) {
 
 // A file is replaced whole or not at all.
 fn publish(out: Path?, table_text: Str) {
+  claim before io.write_stdout(bytes) { out is none and bytes == table_text.bytes }
+  claim before io.save_or_print(path, _) { path == out }
+  claim io.write_stdout.calls.size + io.save_or_print.calls.size <= 1
+  claim if succeeds { io.write_stdout returned _ or io.save_or_print returned _ }
+  claim if fails Failure { cause, .. } { cause == :unwritable }
+  claim never uses files except [io.save_or_print]
+  claim never uses Stdout except [io.save_or_print, io.write_stdout]
+
   {
     match out {
       some(path) => io.save_or_print(path, add => add(table_text))
@@ -84,13 +127,15 @@ fn publish(out: Path?, table_text: Str) {
 }
 
 fn run(options: Options) {
-  // Only a table that the old reader has passed is written.
-  claim before publish(_, text) { reader_check.check(table_text: text) returned _ }
-  claim never uses files except [files.read, publish]
   claim never uses Stdout except [publish]
+  claim if succeeds { publish returned _ }
+
+  // A run that's refused doesn't touch the old table.
+  claim if fails Failure { cause, .. } and cause != :unwritable { publish never called }
 
   check_out_is_not_a_list(options)
-  site = read_site(options)
+  listed = read_lists(options)
+  site = Site(listed) catch e { fail Failure { cause: :refused, messages: e.messages() } }
   rules = redirects.with_page_rules(site, folders.choose_rules(site))
   if options.max_rules is some(limit) and rules.size > limit {
     message = "the table needs {rules.size.with_noun("rule")}, but --max-rules is {limit}"
@@ -98,6 +143,7 @@ fn run(options: Options) {
   }
 
   table_text = redirects.table_text(rules)
+  prove promises.are_kept(table_text.bytes, listed)
   reader_check.check(site, table_text) catch e {
     fail Failure { cause: :reader_disagrees, messages: [e.message()] }
   }

@@ -1,0 +1,34 @@
+// What every table that's written has to do. main.stet claims this of all that it publishes.
+//
+// It's stated for the table's text and the lists alone, and names nothing that builds a table, so a
+// slip in that code can't change what it means.
+import ./chains { ends_at }
+import ./lists { Lists }
+import ./reader_model { can_read, resolve, stops_within }
+
+// Every listed old path reaches its final destination in one redirect, and stays there.
+spec fn moves_take_one_redirect(table_text: [u8], moves: Map<Text, Text>) -> Bool {
+  every from, _ in moves {
+    any end: Text {
+      ends_at(moves, from, end)
+        and resolve(table_text, from.bytes) == end.bytes
+        and resolve(table_text, end.bytes) is none
+    }
+  }
+}
+
+spec fn live_pages_stay(table_text: [u8], live: Set<Text>) -> Bool {
+  every path in live { resolve(table_text, path.bytes) is none }
+}
+
+// Nobody is redirected forever, even from a path that's on neither list.
+spec fn never_loops(table_text: [u8]) -> Bool {
+  every path: Text { stops_within(table_text, path.bytes, path.size + 2) }
+}
+
+pub spec fn are_kept(table_text: [u8], listed: Lists) -> Bool {
+  can_read(table_text)
+    and moves_take_one_redirect(table_text, listed.moves)
+    and live_pages_stay(table_text, listed.live)
+    and never_loops(table_text)
+}
