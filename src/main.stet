@@ -3,6 +3,7 @@
 // Writes a redirect table for the pages that moved, once the old reader has tested it.
 import cli
 import io
+import ./chains
 import ./folders
 import ./lists { Lists }
 import ./promises
@@ -133,9 +134,34 @@ fn run(options: Options) {
   // A run that's refused doesn't touch the old table.
   claim if fails Failure { cause, .. } and cause != :unwritable { publish never called }
 
+  claim every read_lists(_) returned listed {
+    every circle: List<Text> {
+      if chains.is_circle(listed.moves, circle) {
+        fails Failure { cause: :refused, messages }
+          and any message in messages { promises.shows(message.bytes, circle) }
+      }
+    }
+  }
+
   check_out_is_not_a_list(options)
   listed = read_lists(options)
-  site = Site(listed) catch e { fail Failure { cause: :refused, messages: e.messages() } }
+  site = Site(listed) catch e {
+    messages = e.messages()
+    prove every circle: List<Text> {
+      if chains.is_circle(listed.moves, circle) {
+        any message in messages { promises.shows(message.bytes, circle) }
+      }
+    } by {
+      if e.circles.first_where(shown => circle.all(path => shown.has(path))) is some(shown) {
+        prove every message in messages {
+          if promises.shows(message.bytes, shown) { promises.shows(message.bytes, circle) }
+        }
+      }
+    }
+
+    fail Failure { cause: :refused, messages }
+  }
+
   rules = redirects.with_page_rules(site, folders.choose_rules(site))
   if options.max_rules is some(limit) and rules.size > limit {
     message = "the table needs {rules.size.with_noun("rule")}, but --max-rules is {limit}"
@@ -155,14 +181,44 @@ fn run(options: Options) {
 }
 
 // This escapes any control character that a wrong line held.
-fn say(message: Str) { io.print_error("redirects: {message}") }
+fn say(message: Str) {
+  claim any io.print_error(line) returned _ { line.bytes.ends_with(message.bytes) }
 
-fn main() -> u8 {
-  options = cli.read<Options>("redirects") catch e { return cli.report(e) }
-  run(options) catch failure {
-    for message in failure.messages { say(message) }
-    return failure.cause.exit_code
+  io.print_error("redirects: {message}")
+}
+
+fn report(failure: Failure) -> u8 {
+  claim result == failure.cause.exit_code
+  claim every message in failure.messages {
+    any say(said) returned _ { said == message }
   }
 
+  for at, message in failure.messages {
+    invariant every done in failure.messages[..at] {
+      any say(said) returned _ { said == done }
+    }
+
+    say(message)
+  }
+
+  failure.cause.exit_code
+}
+
+fn main() -> u8 {
+  claim if result == 0 { publish returned _ or cli.report called }
+
+  // A circle of moves is refused, with each path in the circle shown.
+  claim after read_lists(_) returned listed {
+    every circle: List<Text> {
+      if chains.is_circle(listed.moves, circle) {
+        result == 1
+          and publish never called
+          and any say(message) returned _ { promises.shows(message.bytes, circle) }
+      }
+    }
+  }
+
+  options = cli.read<Options>("redirects") catch e { return cli.report(e) }
+  run(options) catch failure { return report(failure) }
   0
 }

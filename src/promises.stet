@@ -32,3 +32,19 @@ pub spec fn are_kept(table_text: [u8], listed: Lists) -> Bool {
     and live_pages_stay(table_text, listed.live)
     and never_loops(table_text)
 }
+
+// The path is a whole word of the message, so /about doesn't pass for /a.
+pub spec fn names(message: [u8], path: [u8]) -> Bool {
+  opaque
+  message.contains([' '] + path + [' '])
+}
+
+pub spec fn shows(message: [u8], circle: [Text]) -> Bool {
+  every path in circle { names(message, path.bytes) }
+}
+
+pub proof fn is_named(front: [u8], path: [u8], back: [u8]) {
+  claim names(front + [' '] + path + [' '] + back, path)
+
+  prove appears_at(front + [' '] + path + [' '] + back, [' '] + path + [' '], front.size)
+}

@@ -1,6 +1,9 @@
 // What should happen to each known path. Lists that no table could satisfy are refused here.
 import ./chains
 import ./lists { Lists, has_plain_paths, is_plain }
+import ./promises
+
+part proofs/site
 
 // `moved` gives each old path its final destination. `staying` has the paths that mustn't be
 // redirected, which are the live pages and those destinations.
@@ -65,7 +68,22 @@ pub fn Site.known_paths(self) -> List<Text> {
   @moved.keys() + @staying.keys()
 }
 
+fn circle_message(circle: [Text]) -> Text {
+  claim promises.shows(result.bytes, circle)
+
+  message = "these moves go in a circle: {circle.join(" -> ")} -> {circle[0]}"
+  prove promises.shows(message.bytes, circle) by {
+    chain_shows("these moves go in a circle:", circle, "-> ".bytes + circle[0].bytes)
+  }
+
+  message
+}
+
 pub fn Contradictions.messages(self) -> List<Text> {
-  @circles.map(circle => "these moves go in a circle: {circle.join(" -> ")} -> {circle[0]}")
+  claim every circle in @circles {
+    any message in result { promises.shows(message.bytes, circle) }
+  }
+
+  @circles.map(circle => circle_message(circle))
     + @moved_but_live.map(path => "{path} is listed both as moved and as still live")
 }
