@@ -71,6 +71,13 @@ test "a table that the old reader disagrees with isn't written" with scenarios {
   })
 }
 
+test "a table that the old reader can't read isn't written" with scenarios {
+  with_lists("/a /b\n", "", () => {
+    OldModule.resolve_all.answer_next(old_module.UnreadableTable { message: "line 1" })
+    expect run_command("moves live") == failure(4, ["the old reader can't read the table: line 1"])
+  })
+}
+
 test "output that's lost is reported" with scenarios {
   with_lists("/a /b\n", "", () => {
     process = start_command("moves live")
@@ -119,6 +126,64 @@ test "the order of the lines doesn't change the table" (changes: List<Change>) w
     write_file("moves", moves.reversed().join("\n"))
     write_file("live", listed.live.keys().reversed().join("\n"))
     expect run_command("moves live") == forward
+  })
+}
+
+test "the real reader sends no unlisted path around forever" (changes: List<Change>)
+    with scenarios {
+  listed = sample_sites.lists_after(changes)
+  moves_text = listed.moves.map((from, to) => "{from} {to}\n").join("")
+  with_lists(moves_text, listed.live.keys().join("\n"), () => {
+    written = run_command("moves live")
+    expect written.exit_code == 0
+
+    // Each redirect after the first uses up one of a path's folders, and these have at most four.
+    var visitors =
+      sample_sites.Folder.all.flat_map(folder => ["{folder.path}x", "{folder.path}a/b/x"])
+    for _ in 0..6 {
+      visitors = OldModule.resolve_all(written.stdout, copy visitors).filter_map(to => to)
+    }
+
+    expect visitors.is_empty()
+  })
+}
+
+test "hundreds of lines give just the rules that they need, printed or saved" with scenarios {
+  var moves = "", live = "", page_rules = "", folder_rules = ""
+  for number in 0..each(1, 15, 150) {
+    (old_folder, new_folder) = ("/Old{number.zero_pad(3)}/", "/new/é{number}/")
+    for page in ["about", "Index.html", "caf%C3%A9"] {
+      moves.add("{old_folder}{page} {new_folder}{page}\n")
+    }
+
+    live.add("{new_folder}about\n{old_folder}About\n")
+    moves.add("{old_folder} {new_folder}\n")
+    page_rules.add("page {old_folder}About keep\n")
+    folder_rules.add("folder {old_folder} {new_folder}\n")
+  }
+
+  with_lists(moves, live, () => {
+    expect run_command("moves live").stdout == page_rules + folder_rules
+    expect run_command("moves live --out table").exit_code == 0
+    expect read_file("table") == page_rules + folder_rules
+  })
+}
+
+test "every circle is shown, and no table is written" with scenarios {
+  with_lists("/a /b\n/x /y\n/b /a\n/in /y\n/y /z\n/z /x\n/ok /new\n", "/ok\n", () => {
+    expect run_command("moves live --out table") == failure(1, [
+      "these moves go in a circle: /a -> /b -> /a",
+      "these moves go in a circle: /x -> /y -> /z -> /x",
+      "/ok is listed both as moved and as still live",
+    ])
+    expect read_file("table") is none
+  })
+}
+
+test "a list that isn't UTF-8 is refused, and not read in part" with scenarios {
+  with_lists("/a /b\n", "", () => {
+    write_file("live", concat(["/caf", [0xe9], "\n"]))
+    expect run_command("moves live") is CommandResult { exit_code: 2, stdout: "", .. }
   })
 }
 

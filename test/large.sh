@@ -17,12 +17,17 @@ awk 'BEGIN {
 test "$(wc -l < table)" -eq 200
 grep -qx 'folder /first/7/ /third/t7/' table
 grep -qx 'page /first/7/live keep' table
+test "$(grep -c '/live keep$' table)" -eq 50
+"$PROGRAM" moves live --out saved
+cmp table saved
 
 # One chain of 2,000 renames, which no folder rule can help with.
 : > live
 awk 'BEGIN { for (page = 0; page < 2000; page++) print "/" page, "/" page + 1 }' > moves
 "$PROGRAM" moves live > table
 test "$(grep -c ' /2000$' table)" -eq 2000
+"$PROGRAM" moves live --out saved
+cmp table saved
 
 # A circle of 100,000 paths is shown whole.
 awk 'BEGIN { for (page = 0; page < 100000; page++) print "/" page, "/" (page + 1) % 100000 }' > moves

@@ -27,6 +27,11 @@ diff expected out
 expect_exit 0 "$PROGRAM" moves live --out table
 diff expected table
 
+# A link to a list is that list.
+ln -s live link
+expect_exit 2 "$PROGRAM" moves live --out link
+test "$(cat live)" = /
+
 printf '/c /a\n' >> moves
 expect_exit 1 "$PROGRAM" moves live
 expect_text err '/a -> /b -> /c -> /a'
