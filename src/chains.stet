@@ -58,10 +58,6 @@ pub fn follow(moves: Map<Text, Text>) -> Chains {
   var ends = Map<Text, Text>(), circles = List<List<Text>>(), seen = Set<Text>()
   for start, _ in moves {
     invariant every path, end in ends { moves.has(path) and ends_at(moves, path, end) }
-    invariant every _, end in ends {
-      any _, to in moves { to == end }
-    }
-
     invariant if circles.is_empty() {
       every path in seen { ends.has(path) }
     }
@@ -71,6 +67,7 @@ pub fn follow(moves: Map<Text, Text>) -> Chains {
     spec seen_before = seen
     var trail = List<Text>(), at = copy start
     while moves.get(at) is some(next) and not seen.has(at) {
+      // Whatever becomes of `at` becomes of the whole trail.
       invariant every path in trail { moves.has(path) and leads_to(moves, path, at) }
       invariant every i in 1..trail.size { moves.get(trail[i - 1]) == trail[i] }
       invariant if trail.size > 0 { moves.get(trail[trail.size - 1]) == at }
@@ -100,6 +97,8 @@ pub fn follow(moves: Map<Text, Text>) -> Chains {
       circles.push(trail.split_off(first))
     }
 
+    // A trail that enters a circle can't leave it or find an end. So it stops at a path that was
+    // seen before, whose circle is known, or on itself, and then that's the circle just added.
     prove every circle: List<Text> {
       if is_circle(moves, circle) and any path in circle { seen.has(path) } {
         is_among(circle, circles)
@@ -119,9 +118,5 @@ pub fn follow(moves: Map<Text, Text>) -> Chains {
   }
 
   prove every path, _ in moves { seen.has(path) }
-  prove every circle: List<Text> {
-    if is_circle(moves, circle) { seen.has(circle[0]) and is_among(circle, circles) }
-  }
-
   Chains { ends, circles }
 }

@@ -193,13 +193,7 @@ fn report(failure: Failure) -> u8 {
     any say(said) returned _ { said == message }
   }
 
-  for at, message in failure.messages {
-    invariant every done in failure.messages[..at] {
-      any say(said) returned _ { said == done }
-    }
-
-    say(message)
-  }
+  for message in failure.messages { say(message) }
 
   failure.cause.exit_code
 }

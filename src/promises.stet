@@ -42,9 +42,3 @@ pub spec fn names(message: [u8], path: [u8]) -> Bool {
 pub spec fn shows(message: [u8], circle: [Text]) -> Bool {
   every path in circle { names(message, path.bytes) }
 }
-
-pub proof fn is_named(front: [u8], path: [u8], back: [u8]) {
-  claim names(front + [' '] + path + [' '] + back, path)
-
-  prove appears_at(front + [' '] + path + [' '] + back, [' '] + path + [' '], front.size)
-}

@@ -101,6 +101,12 @@ pub fn with_page_rules(site: Site, folder_rules: [Rule]) -> List<Rule> {
     site.known_paths().sorted().filter(path => resolve(folder_rules, path) != site.moved.get(path))
   page_rules = missed.map(path => Rule { kind: :page, source: path, target: site.moved.get(path) })
   spec rules = page_rules + folder_rules
+
+  // A page rule has only the site's own paths, which are plain.
+  prove every path in missed { is_plain(path.bytes) }
+  prove every _, to in site.moved { is_plain(to.bytes) }
+  prove are_writable(page_rules) and are_writable(rules)
+
   prove every path, to in site.moved { redirect(rules, path.bytes) == to.bytes } by {
     page_rules_come_first(site, missed, page_rules, folder_rules, path)
   }
@@ -110,6 +116,13 @@ pub fn with_page_rules(site: Site, folder_rules: [Rule]) -> List<Rule> {
     prove site.known_paths().has(path)
     prove missed.has(path) or resolve(folder_rules, path) is none
     page_rules_come_first(site, missed, page_rules, folder_rules, path)
+  }
+
+  // A page rule leads to a final destination, so only folder rules could keep a visitor going.
+  prove pages_are_final(page_rules, folder_rules) by {
+    prove every rule in page_rules {
+      if rule.target is some(to) { site.staying.has(to) }
+    }
   }
 
   prove every path: Text { stops_within(rules, path.bytes, path.size + 2) } by {
@@ -139,7 +152,6 @@ pub fn table_text(rules: [Rule]) -> Text {
   lines = rules.map(rule => "{rule.kind.name} {rule.source} {rule.target else "keep"}\n")
   text = lines.join("")
   proof lines_read_back(rules, lines.map(line => line.bytes))
-  prove spells(text.bytes, rules)
   proof is_readable(text.bytes, rules)
   prove every path: Text {
     if is_plain(path.bytes) {

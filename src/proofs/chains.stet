@@ -76,6 +76,7 @@ proof fn circles_that_meet(moves: Map<Text, Text>, one: [Text], other: [Text], p
   require is_circle(moves, one), is_circle(moves, other), one.has(path), other.has(path)
   claim every each in one { other.has(each) }
 
+  // Follow `one` from that path to its last, which moves to its first, and then all the way along.
   if one.find(path) is some(at) { shares_later_paths(moves, one, other, at, one.size - 1) }
   prove every i in 0..one.size { other.has(one[i]) } by {
     shares_later_paths(moves, one, other, 0, i)

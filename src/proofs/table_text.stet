@@ -27,19 +27,12 @@ proof fn line_reads_back(rule: Rule) {
   prove is_one_field(kind_field(rule))
     and is_one_field(rule.source.bytes)
     and is_one_field(target_field(rule))
-
-  parts_join(kind_field(rule), ' ', rule.source.bytes)
-  parts_join(kind_field(rule) + [' '] + rule.source.bytes, ' ', target_field(rule))
-  prove line_of(rule).parts(' ') == fields_of(rule)
-  prove not line_of(rule).ends_with("\r")
 }
 
 proof fn line_comes_first(line: [u8], rest: [u8]) {
   require not line.has('\n')
   claim reader_model.rules_in(line + ['\n'] + rest)
     == reader_model.rule_on(line) + reader_model.rules_in(rest)
-
-  parts_join(line, '\n', rest)
 }
 
 // `rest` is the text that comes after the lines, which the induction needs.
@@ -70,21 +63,12 @@ proof fn lines_read_back(rules: [Rule], lines: [[u8]]) {
 proof fn is_readable(text: [u8], rules: [Rule]) {
   require are_writable(rules), spells(text, rules)
   claim reader_model.can_read(text)
-
-  prove every rule in rules { reader_model.is_rule(fields_of(rule)) }
 }
 
 proof fn resolves_alike(text: [u8], rules: [Rule], path: [u8]) {
   require are_writable(rules), spells(text, rules)
   claim reader_model.resolve(text, path)
     == if path.contains("//") or path.has('\\') { none } else { redirect(rules, path) }
-
-  prove every rule in rules {
-    reader_model.matches(fields_of(rule), path) == applies(rule, path)
-  }
-
-  prove reader_model.rules_in(text).find_where(fields => reader_model.matches(fields, path))
-    == rules.find_where(rule => applies(rule, path))
 }
 
 proof fn stops_alike(text: [u8], rules: [Rule], path: [u8], hops: Int) {
