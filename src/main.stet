@@ -25,8 +25,12 @@ claim before publish(out, _) {
   any cli.read<Options>(_, _, _, _, _) returned options { out == options.out?.path() }
 }
 
-// Only a table that the old reader has passed is published.
-claim before publish(_, text) { reader_check.check(table_text: text) returned _ }
+// Only a table that the old reader has passed is published, and it was asked about these lists.
+claim before publish(_, table_text) {
+  any reader_check.check(site, text) returned _ {
+    text == table_text and any read_lists(_) returned listed { site.covers(listed) }
+  }
+}
 
 // There's no other way to write a table, or to add to one. cli prints the help.
 claim never uses files except [files.read, publish]

@@ -14,18 +14,16 @@ pub type Site { pub readonly moved: Map<Text, Text>, pub readonly staying: Set<T
 
 pub data Contradictions { circles: List<List<Text>>, moved_but_live: List<Text> }
 
+// The site has each listed move, with its final destination, and each live page.
+pub spec fn Site.covers(self, lists: Lists) -> Bool {
+  (every from, _ in lists.moves {
+    @moved.get(from) is some(end) and chains.ends_at(lists.moves, from, end)
+  }) and every path in lists.live { @staying.has(path) }
+}
+
 pub fn Site.new(lists: Lists) -> Site {
   proved require has_plain_paths(lists)
-  claim if succeeds {
-    every from, _ in lists.moves {
-      result.moved.get(from) is some(end) and chains.ends_at(lists.moves, from, end)
-    }
-  }
-
-  claim if succeeds {
-    every path in lists.live { result.staying.has(path) }
-  }
-
+  claim if succeeds { result.covers(lists) }
   claim every circle: List<Text> {
     if chains.is_circle(lists.moves, circle) {
       fails Contradictions { circles, .. } and chains.is_among(circle, circles)
