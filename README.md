@@ -30,17 +30,28 @@ That prints this table, in which the first match decides and `keep` means no red
 legacy/redirect_table.py is the old module, and describes the format. NOTES.md has the open questions and the smaller rules.
 
 ## What's proved
-For any lists that have been read, with a table taken to mean "the first match decides":
+These hold for lists of any length, from the text of the two files that you name to the text of the table. src/promises.stet states the rules for a table, and src/main.stet claims them of whatever it writes.
+- Reading the lists loses no line, changes no path and makes none up.
+- The old reader can read the table.
 - Every listed old path reaches the end of its chain in one redirect, and isn't redirected from there.
 - A page listed as live is never redirected.
 - No path, listed or not, is redirected forever.
-- Lists with a circle are refused. Each circle that's reported is a real one, with all of its paths. The only other contradiction that's reported is a page that really is both moved and live.
+- If every line is well formed but the moves have circles, the run exits with 1 and writes no table, and each circle has a message that names all of its paths.
+- Lists are only found to be wrong if they have a malformed line, an old path with two new ones, a real circle, or a page that's both moved and live. Each of those is always refused.
+- A run writes at most one table, only where you asked, and no other file. A run that's refused doesn't touch `--out`.
+
+## Where the proofs stop
+- **At the Python.** They're about src/reader_model.stet, a model of the old reader. That the real one agrees with it is only tested, and checked for the known paths on every run.
+- **At the save.** The printed text is proved to be the table. For `--out`, the one line that passes the table to the saving function is only tested, as is surviving a crash or a failing disk.
+- **At which paths are allowed.** An accepted path is proved to start with a slash, and to have no space, line break, backslash or `//`. That the other flaws in NOTES.md are refused, and that no other path is, is only tested.
+- **At runs that end.** That good lists do get a table, without a hang or a panic, is only tested.
 
 ## What's checked on every run
-The old reader resolves each old path, final destination and live page from the table's own text. It's proved that no table is written unless all of its answers were right.
+The old reader resolves each old path, final destination and live page from the table's own text. It's proved that no table is written unless all of its answers were right. It isn't asked about unlisted paths.
 
 ## What's only tested
-- Reading the lists, the messages, `--max-rules`, and that a saved table survives a crash or a failing disk.
-- That each circle is reported, when there are several.
-- That the table is as short as it can be, within the rules in NOTES.md on the root folder and on loops. The second of those can cost more rules than it has to.
-- The Python module, and that it reads a table as the proofs assume. Only the check above ties the two together on a real run, and it doesn't try unlisted paths.
+- That every wrong line is reported, with its number, and that no circle is reported twice.
+- The messages, apart from a circle's paths, and the exit codes, apart from a circle's.
+- `--max-rules`, and that `--out` can't name one of the lists.
+- The order of the rules, and that the table is as short as it can be, within the rules in NOTES.md on the root folder and on loops. The second of those can cost more rules than it has to.
+- The Python module.
