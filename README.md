@@ -37,14 +37,14 @@ These hold for lists of any length, from the text of the two files that you name
 - A page listed as live is never redirected.
 - No path, listed or not, is redirected forever.
 - If every line is well formed but the moves have circles, the run exits with 1 and writes no table, and each circle has a message that names all of its paths.
-- Lists are only found to be wrong if they have a malformed line, an old path with two new ones, a real circle, or a page that's both moved and live. Each of those is always refused.
+- The two checks of the lists, `lists.read` and `Site.new`, fail just when there's a malformed line, an old path with two new ones, a real circle, or a page that's both moved and live.
 - A run writes at most one table, only where you asked, and no other file. A run that's refused doesn't touch `--out`.
 
 ## Where the proofs stop
 - **At the Python.** They're about src/reader_model.stet, a model of the old reader. That the real one agrees with it is only tested, and checked for the known paths on every run.
 - **At the save.** The printed text is proved to be the table. For `--out`, the one line that passes the table to the saving function is only tested, as is surviving a crash or a failing disk.
 - **At which paths are allowed.** An accepted path is proved to start with a slash, and to have no space, line break, backslash or `//`. That the other flaws in NOTES.md are refused, and that no other path is, is only tested.
-- **At runs that end.** That good lists do get a table, without a hang or a panic, is only tested.
+- **At getting a table at all.** That lists which pass those checks do get one, without a hang, a panic or some other refusal, is only tested.
 
 ## What's checked on every run
 The old reader resolves each old path, final destination and live page from the table's own text. It's proved that no table is written unless all of its answers were right. It isn't asked about unlisted paths.
