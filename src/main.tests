@@ -56,6 +56,13 @@ test "a line of the wrong shape is told what's expected" with scenarios {
   })
 }
 
+test "a live page isn't lost when a soft line break follows a comment" with scenarios {
+  moves = "/blog/a /news/a\n/blog/b /news/b\n/blog/c /news/c\n"
+  with_lists(moves, "# still live\u{2028}/blog/about\n", () => {
+    expect run_command("moves live") is CommandResult { exit_code: 1, stdout: "", .. }
+  })
+}
+
 test "the list of live pages can't be left out" with scenarios {
   with_lists("/a /b\n", "", () => {
     expect run_command("moves").exit_code == 2
