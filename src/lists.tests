@@ -29,6 +29,24 @@ test "a comment can't hide the lines of a list that ends them with CR alone" {
   ]
 }
 
+// Everything that ends a line in Unicode's rules for showing text (UAX #14).
+const line_ends = ["\n", "\r\n", "\r", "\x0b", "\x0c", "\u{85}", "\u{2028}", "\u{2029}"]
+
+test "each path that an editor shows on a line is read, or else the list is refused" {
+  (start, first_end, second_end) = (each("", "#", "  # note "), each(line_ends), each(line_ends))
+  live_text = "{start}{first_end}/a\n# note{second_end}/b\n"
+  if mistakes_in("", live_text).is_empty() {
+    live = read("", live_text).live
+    expect live.has("/a") and live.has("/b")
+  }
+
+  moves_text = "{start}{first_end}/a /new\n# note{second_end}/b /new\n"
+  if mistakes_in(moves_text, "").is_empty() {
+    moves = read(moves_text, "").moves
+    expect moves.has("/a") and moves.has("/b")
+  }
+}
+
 test "a CR at either end of a line hides nothing, so it's allowed" {
   expect read("", "# live\r\r\n\r/a\r").live.keys() == ["/a"]
 }
