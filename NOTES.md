@@ -21,7 +21,7 @@
 - An old path with two different new paths is refused, even if they end at the same page. A repeated line is fine.
 - A page that moves to itself is a circle of one.
 - Every wrong line is reported in one run. Once there are none, so is every circle, and every page that's both moved and live.
-- A line ends with LF or CR LF. One that has a CR between its words is refused, even if it's a comment.
+- A line ends with LF or CR LF. One that has any other line break inside it is refused, even if it's a comment. Those are a lone CR, a vertical tab, a form feed, U+0085, U+2028 and U+2029.
 - A path starts with `/`. It can't have `?`, `#`, `//`, a backslash, a `.` or `..` part, or an invisible character.
 - A folder gets a redirect only if that makes the table shorter. Where `keep` for a whole subfolder costs no more than `keep` for its pages, the subfolder gets it.
 - The root folder gets a rule only if the home page, `/`, is listed as moving to the same target.

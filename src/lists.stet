@@ -32,7 +32,7 @@ pub spec fn spells_live(lines: [Str], live: Set<Text>) -> Bool {
 }
 
 pub type Reason =
-  | stray_return
+  | stray_break
   | not_two_paths
   | not_one_path
   | bad_path(path: Text, flaw: Flaw)
@@ -87,9 +87,14 @@ fn check_path(path: Str) {
   if flaw_in(path) is some(flaw) { fail Reason.bad_path(path, flaw) }
 }
 
+// These are Unicode's line endings, apart from LF.
+fn has_stray_break(line: Str) -> Bool {
+  line.trim().chars.any(char => char is '\r' | '\x0b' | '\x0c' | '\u{85}' | '\u{2028}' | '\u{2029}')
+}
+
 // The line is blank, or a comment, or has `count` paths without a flaw.
 spec fn is_well_formed(line: Str, count: Int) -> Bool {
-  not line.trim().has('\r')
+  not has_stray_break(line)
     and (entry(line).size == 0
       or (entry(line).size == count
         and every word in line.words().list() { flaw_in(word) is none }))
@@ -115,7 +120,7 @@ fn entry_on(line: Str) -> List<Str> {
   }
 
   // An editor shows a new line there, which would be lost if this one is a comment.
-  if line.trim().has('\r') { fail Reason.stray_return }
+  if has_stray_break(line) { fail Reason.stray_break }
 
   words = line.words().list()
   if words.is_empty() or words[0].starts_with("#") { [] } else { words }
@@ -185,7 +190,7 @@ pub fn read(moves_text: Str, live_text: Str) -> Lists {
 
 pub fn Reason.message(self) -> Text {
   match self {
-    :stray_return => "has a carriage return inside it, but lines have to end with LF or CR LF"
+    :stray_break => "has a line break inside it, but lines have to end with LF or CR LF"
     :not_two_paths => "expected an old path and a new path, with spaces or a tab between them"
     :not_one_path => "expected one path"
     :bad_path(path, flaw) => "{path} {flaw.message}"

@@ -24,8 +24,8 @@ test "every wrong line of both lists is reported" {
 
 test "a comment can't hide the lines of a list that ends them with CR alone" {
   expect mistakes_in("# moved\r/a /b\r", "# live\r/b/about\r/home\r") == [
-    Mistake { list: :moves, line_number: 1, reason: :stray_return },
-    Mistake { list: :live, line_number: 1, reason: :stray_return },
+    Mistake { list: :moves, line_number: 1, reason: :stray_break },
+    Mistake { list: :live, line_number: 1, reason: :stray_break },
   ]
 }
 
@@ -49,6 +49,10 @@ test "each path that an editor shows on a line is read, or else the list is refu
 
 test "a CR at either end of a line hides nothing, so it's allowed" {
   expect read("", "# live\r\r\n\r/a\r").live.keys() == ["/a"]
+}
+
+test "a comment may have tabs, and the marks that right-to-left text needs" {
+  expect read("", "#\tlive \u{200f}\u{a0}…\n/a").live.keys() == ["/a"]
 }
 
 test "a path that a browser would change is refused" {

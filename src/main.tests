@@ -51,7 +51,7 @@ test "a line of the wrong shape is told what's expected" with scenarios {
     expect run_command("moves live") == failure(1, [
       "moves:1: expected an old path and a new path, with spaces or a tab between them",
       "live:1: expected one path",
-      "live:2: has a carriage return inside it, but lines have to end with LF or CR LF",
+      "live:2: has a line break inside it, but lines have to end with LF or CR LF",
     ])
   })
 }
