@@ -46,6 +46,15 @@ test "wrong lines are named by file and number, and made safe to show" with scen
   })
 }
 
+test "a color code in a path is shown, so it can't hide the messages after it" with scenarios {
+  with_lists("/a\x1b[8m /b\n/c d\n", "", () => {
+    expect run_command("moves live") == failure(1, [
+      `moves:1: /a\x1b[8m has an invisible character`,
+      "moves:2: d doesn't start with /",
+    ])
+  })
+}
+
 test "a line of the wrong shape is told what's expected" with scenarios {
   with_lists("/a\n", "/a /b\n# live\r/b/about\r", () => {
     expect run_command("moves live") == failure(1, [
