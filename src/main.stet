@@ -3,6 +3,7 @@
 // Writes a redirect table for the pages that moved, once the old reader has tested it.
 import cli
 import io
+import system
 import ./chains
 import ./folders
 import ./lists { Lists }
@@ -70,7 +71,8 @@ fn describe(mistake: lists.Mistake, options: Options) -> Text {
     :live => options.live
   }
 
-  "{file.text()}:{mistake.line_number}: {mistake.reason.message()}"
+  // The reason may quote a path that has control characters, and `say` lets color codes through.
+  "{file.text()}:{mistake.line_number}: {system.unquoted_line(mistake.reason.message())}"
 }
 
 fn read_lists(options: Options) -> Lists {
@@ -184,7 +186,6 @@ fn run(options: Options) {
   say("{rules.size.with_noun("rule")} for {moves}. The old reader passed {paths}.")
 }
 
-// This escapes any control character that a wrong line held.
 fn say(message: Str) {
   claim any io.print_error(line) returned _ { line.bytes.ends_with(message.bytes) }
 
