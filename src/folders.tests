@@ -76,6 +76,19 @@ test "no rule leads into a folder that's redirected" {
   ]
 }
 
+test "a folder gets no rule if its subfolders' exceptions cost more than it saves" {
+  var moves: List<Text> = ["/a/1 /b/1", "/a/2 /b/2"]
+  for subfolder in ["x", "y", "z"] {
+    for page in 1..=3 { moves.push("/a/{subfolder}/{page} /c/{page}") }
+  }
+
+  // This keeps the subfolders from having rules that lead to /c/.
+  for page in 4..=20 { moves.push("/c/{page} /d/{page}") }
+
+  rules = table_for(moves, ["/a/x/live", "/a/y/live", "/a/z/live"])
+  expect rules.filter(rule => rule.starts_with("folder")) == ["folder /c/ /d/"]
+}
+
 test "three folders that passed pages around don't trap an unlisted path" {
   var moves = List<Text>()
   for (first, second, third) in [("a", "b", "c"), ("b", "c", "a"), ("c", "a", "b")] {
