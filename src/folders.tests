@@ -119,26 +119,31 @@ fn folders_above(path: Str) -> List<Text> {
   above
 }
 
-// The model: the fewest rules that serve the paths in `folder`, if the rules above send it to
-// `inherited`. It tries each of `targets` for each folder, and knows nothing of votes.
-fn fewest_rules(wanted: Map<Text, Text>, targets: Set<Text>, folder: Str, inherited: Str) -> Int {
-  var fewest = fewest_rules_inside(wanted, targets, folder, inherited)
-  for target in targets {
-    if folder == "/" and wanted.get("/") != target { continue }
-    fewest = min(fewest, 1 + fewest_rules_inside(wanted, targets, folder, target))
+// The model, which tries each of `targets` for each folder, and knows nothing of votes.
+type Model { wanted: Map<Text, Text>, targets: Set<Text>, banned: Set<Rule> }
+
+fn Model.new(site: Site, banned: Set<Rule>) -> Model {
+  var wanted = copy site.moved
+  for path in site.staying { wanted[path] = path }
+  targets = Set.of(wanted.values().flat_map(path => folders_above(path)))
+  Model { wanted, targets, banned }
+}
+
+// The fewest rules that serve the paths in `folder`, if the rules above send it to `inherited`.
+fn Model.fewest_rules(self, folder: Str, inherited: Str) -> Int {
+  var fewest = @fewest_rules_inside(folder, inherited)
+  for target in @targets {
+    if folder == "/" and @wanted.get("/") != target { continue }
+    if @banned.has(Rule { kind: :folder, source: folder, target }) { continue }
+    fewest = min(fewest, 1 + @fewest_rules_inside(folder, target))
   }
 
   fewest
 }
 
-fn fewest_rules_inside(
-  wanted: Map<Text, Text>,
-  targets: Set<Text>,
-  folder: Str,
-  target: Str,
-) -> Int {
+fn Model.fewest_rules_inside(self, folder: Str, target: Str) -> Int {
   var page_rules = 0, subfolders = Set<Text>()
-  for path, destination in wanted {
+  for path, destination in @wanted {
     rest = path.strip_prefix(folder) else continue
     if rest.cut('/') is (name, some(_)) {
       subfolders.add("{name}/")
@@ -147,17 +152,19 @@ fn fewest_rules_inside(
     }
   }
 
-  page_rules
-    + subfolders.keys().sum(name => fewest_rules(wanted, targets, folder + name, target + name))
+  page_rules + subfolders.keys().sum(name => @fewest_rules(folder + name, target + name))
 }
 
-test "until a rule is banned, no table is shorter" (changes: List<Change>) {
+test "whichever rules are banned, no table is shorter" (changes: List<Change>) {
   site = Site(sample_sites.lists_after(changes))
-  var wanted = copy site.moved
-  for path in site.staying { wanted[path] = path }
-  targets = Set.of(wanted.values().flat_map(path => folders_above(path)))
+  var banned = Set<Rule>()
 
-  rules = shortest_rules(site, count_votes(site), banned: Set())
-  page_rules = wanted.count((path, to) => (redirects.resolve(rules, path) else path) != to)
-  expect rules.size + page_rules == fewest_rules(wanted, targets, "/", "/")
+  // Start with no bans, and then ban each redirect that's chosen, until there are none.
+  loop {
+    rules = shortest_rules(site, count_votes(site), banned)
+    model = Model(site, banned)
+    page_rules = model.wanted.count((path, to) => (redirects.resolve(rules, path) else path) != to)
+    expect rules.size + page_rules == model.fewest_rules("/", "/")
+    banned.add(rules.first_where(rule => rule.target is not none) else break)
+  }
 }
