@@ -2,9 +2,10 @@
 //
 // Each page or subfolder votes for where its folder would have to move for it to need no rule of
 // its own. So /blog/a, which moved to /news/a, votes for /blog/ to move to /news/, and a page that
-// stays votes for /blog/ itself. A subfolder votes for each of the targets that won its own vote,
-// since under any other it needs just one more rule. This is how routing tables are compressed
-// (Draves and others, "Constructing Optimal IP Routing Tables").
+// stays votes for /blog/ itself. A subfolder gives a target one vote for each rule that it would
+// save. That's usually one, for the winner of its own vote, since under any other target it needs
+// just one more rule. This is how routing tables are compressed (Draves and others, "Constructing
+// Optimal IP Routing Tables").
 import ./lists { is_plain }
 import ./redirects { Rule, are_writable, is_folder }
 import ./site { Site }
@@ -35,12 +36,12 @@ fn split_folder(folder: Str) -> (Str, Str)? {
 }
 
 // Something that was renamed as it moved has no vote, since no rule for its folder could serve it.
-fn vote(edit votes: Votes, name: Str, destination: Str) {
+fn vote(edit votes: Votes, name: Str, destination: Str, count: Int) {
   proved require are_for_folders(votes), is_plain(destination.bytes)
   claim are_for_folders(votes)
 
   if destination.strip_suffix(name) is some(target) and target.ends_with("/") {
-    votes.increment(target)
+    votes.get_or_insert(target, 0) += count
   }
 }
 
@@ -49,8 +50,13 @@ fn winners(votes: Votes) -> List<Text> {
   votes.filter((_, count) => count == most).keys()
 }
 
-// Returns the votes of every folder that has a known path anywhere below it.
-fn count_votes(site: Site) -> Map<Text, Votes> {
+fn is_allowed(site: Site, banned: Set<Rule>, folder: Str, target: Str) -> Bool {
+  // A rule for the root also catches /robots.txt, and whatever else nobody thought to list.
+  (folder != root or site.moved.get(root) == target) and not banned.has(folder_rule(folder, target))
+}
+
+// Returns the pages' votes, for every folder that has a known path anywhere below it.
+fn page_votes(site: Site) -> Map<Text, Votes> {
   claim has_only_folders(result)
 
   var folders = Map<Text, Votes>()
@@ -64,15 +70,37 @@ fn count_votes(site: Site) -> Map<Text, Votes> {
     }
 
     (folder, name) = split_page(path)
-    vote(edit folders[folder], name, site.moved.get(path) else path)
+    vote(edit folders[folder], name, site.moved.get(path) else path, 1)
   }
+
+  folders
+}
+
+fn with_subfolder_votes(
+  site: Site,
+  pages: Map<Text, Votes>,
+  banned: Set<Rule>,
+) -> Map<Text, Votes> {
+  proved require has_only_folders(pages)
+  claim has_only_folders(result)
+
+  var folders = copy pages
 
   // A folder sorts before everything inside it, so its subfolders have voted by its turn.
   for folder in reverse folders.keys().sorted() {
     invariant has_only_folders(folders)
 
     (parent, name) = split_folder(folder) else continue
-    for target in winners(folders[folder]) { vote(edit folders[parent], name, target) }
+    votes = copy folders[folder]
+
+    // A rule of its own saves this many others, so the parent's target has to do better.
+    allowed = votes.filter((target, _) => is_allowed(site, banned, folder, target))
+    saved_alone = (allowed.values().max() else 1) - 1
+    for target, count in votes {
+      if count > saved_alone {
+        vote(edit folders[parent], name, target, count - saved_alone)
+      }
+    }
   }
 
   folders
@@ -80,10 +108,10 @@ fn count_votes(site: Site) -> Map<Text, Votes> {
 
 // Returns where a folder should go, given where the rules above it would send it. Between tables of
 // the same length, this chooses the one that redirects fewer unlisted paths.
-fn best_target(folder: Str, votes: Votes, inherited: Str, is_allowed: fn(Str) -> Bool) -> Text {
+fn best_target(folder: Str, votes: Votes, inherited: Str, may_go_to: fn(Str) -> Bool) -> Text {
   claim result == inherited or votes.has(result)
 
-  allowed = winners(votes.filter((target, _) => is_allowed(target)))
+  allowed = winners(votes.filter((target, _) => may_go_to(target)))
   best = allowed.min_by(target => (target != folder, target[..])) else return inherited
 
   // The folder's own rule costs one of the rules that it saves.
@@ -96,20 +124,19 @@ fn folder_rule(folder: Str, target: Str) -> Rule {
 }
 
 // The deepest folders come first, so that the first match is the closest one.
-fn shortest_rules(site: Site, folders: Map<Text, Votes>, banned: Set<Rule>) -> List<Rule> {
-  proved require has_only_folders(folders)
+fn shortest_rules(site: Site, pages: Map<Text, Votes>, banned: Set<Rule>) -> List<Rule> {
+  proved require has_only_folders(pages)
   claim every rule in result { rule.kind == :folder }
   claim are_writable(result)
 
+  folders = with_subfolder_votes(site, pages, banned)
   var rules = List<Rule>(), targets = Map<Text, Text>()
   for folder in folders.keys().sorted() {
     invariant are_writable(rules)
 
     inherited = split_folder(folder).map(((parent, name)) => targets[parent] + name) else root
     target = best_target(folder, folders[folder], inherited, candidate => {
-      // A rule for the root also catches /robots.txt, and whatever else nobody thought to list.
-      (folder != root or site.moved.get(root) == candidate)
-        and not banned.has(folder_rule(folder, candidate))
+      is_allowed(site, banned, folder, candidate)
     })
 
     if target != inherited { rules.push(folder_rule(folder, target)) }
@@ -125,10 +152,10 @@ fn shortest_rules(site: Site, folders: Map<Text, Votes>, banned: Set<Rule>) -> L
 pub fn choose_rules(site: Site) -> List<Rule> {
   claim redirects.is_settled(result) and are_writable(result)
 
-  folders = count_votes(site)
+  pages = page_votes(site)
   var banned = Set<Rule>()
   loop {
-    rules = shortest_rules(site, folders, banned)
+    rules = shortest_rules(site, pages, banned)
     unsettled = redirects.unsettled(rules)
     if unsettled.is_empty() { return rules }
     banned.extend(unsettled)

@@ -101,7 +101,7 @@ test "three folders that passed pages around don't trap an unlisted path" {
   }
 
   site = Site(lists.read(moves.join("\n"), ""))
-  shortest = shortest_rules(site, count_votes(site), banned: Set())
+  shortest = shortest_rules(site, page_votes(site), banned: Set())
   expect redirects.resolve(shortest, "/a/unlisted") == "/b/unlisted"
   expect redirects.resolve(shortest, "/b/unlisted") == "/c/unlisted"
   expect redirects.resolve(shortest, "/c/unlisted") == "/a/unlisted"
@@ -161,7 +161,7 @@ test "whichever rules are banned, no table is shorter" (changes: List<Change>) {
 
   // Start with no bans, and then ban each redirect that's chosen, until there are none.
   loop {
-    rules = shortest_rules(site, count_votes(site), banned)
+    rules = shortest_rules(site, page_votes(site), banned)
     model = Model(site, banned)
     page_rules = model.wanted.count((path, to) => (redirects.resolve(rules, path) else path) != to)
     expect rules.size + page_rules == model.fewest_rules("/", "/")
