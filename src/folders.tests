@@ -76,6 +76,27 @@ test "no rule leads into a folder that's redirected" {
   ]
 }
 
+test "folders that were merged into one keep their rules, though other pages left that one" {
+  var moves = List<Text>()
+  for version in 0..10 {
+    for page in 0..50 { moves.push("/v{version}/new{page} /docs/new{page}") }
+  }
+
+  for page in 0..52 { moves.push("/docs/old{page} /archive/old{page}") }
+
+  expect table_for(moves).size == 10 + 52
+}
+
+test "a folder keeps its rule if the folder that it leads to isn't redirected after all" {
+  var moves = List<Text>()
+  for (from, to, pages) in [("a", "b", 10), ("b", "c", 25), ("c", "d", 60)] {
+    for page in 0..pages { moves.push("/{from}/{from}{page} /{to}/{from}{page}") }
+  }
+
+  expect table_for(moves).filter(rule => rule.starts_with("folder"))
+    == ["folder /a/ /b/", "folder /c/ /d/"]
+}
+
 test "a folder gets no rule if its subfolders' exceptions cost more than it saves" {
   var moves: List<Text> = ["/a/1 /b/1", "/a/2 /b/2"]
   for subfolder in ["x", "y", "z"] {
