@@ -189,3 +189,36 @@ test "whichever rules are banned, no table is shorter" (changes: List<Change>) {
     banned.add(rules.first_where(rule => rule.target is not none) else break)
   }
 }
+
+// Tries every table that has at most one rule for each folder, and none into a redirected folder.
+fn shortest_settled_size(site: Site, folders: [Str], rules: [Rule]) -> Int {
+  [folder, ..] = folders else {
+    return if redirects.unsettled(rules).is_empty() {
+      redirects.with_page_rules(site, rules).size
+    } else {
+      Int.max_value()
+    }
+  }
+
+  var fewest = shortest_settled_size(site, folders[1..], rules)
+  for target in ["/c/", "/d/", "/docs/"] {
+    rule = Rule { kind: :folder, source: folder, target }
+    fewest = min(fewest, shortest_settled_size(site, folders[1..], rules + [rule]))
+  }
+
+  fewest
+}
+
+test "if pages both enter and leave one folder, no table without loops is shorter" {
+  var moves = List<Text>(), live = List<Text>()
+  for page in 0..each(0, 2, 3, 6) { moves.push("/a/new{page} /docs/new{page}") }
+  for page in 0..each(0, 2, 6) { moves.push("/b/new{page} /docs/new{page}") }
+  for page in 0..each(0, 2, 5) { moves.push("/a/other{page} /c/other{page}") }
+  for page in 0..each(4, 5, 8, 9, 12, 20) { moves.push("/docs/old{page} /d/old{page}") }
+  for page in 0..each(0, 3) { live.push("/a/live{page}") }
+  for page in 0..each(0, 1) { live.push("/docs/live{page}") }
+
+  site = Site(lists.read(moves.join("\n"), live.join("\n")))
+  expect redirects.with_page_rules(site, choose_rules(site)).size
+    == shortest_settled_size(site, ["/a/", "/b/", "/docs/"], [])
+}
