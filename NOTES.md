@@ -25,7 +25,7 @@
 - A path starts with `/`. It can't have `?`, `#`, `//`, a backslash, a `.` or `..` part, or an invisible character.
 - A folder gets a redirect only if that makes the table shorter. Where `keep` for a whole subfolder costs no more than `keep` for its pages, the subfolder gets it.
 - The root folder gets a rule only if the home page, `/`, is listed as moving to the same target.
-- To rule out loops, no folder rule leads into a folder that's itself redirected. Those pages get narrower rules instead.
+- To rule out loops, no folder rule leads into a folder that's itself redirected. So where pages both enter and leave a folder, either that folder or those that lead into it get narrower rules instead, whichever takes fewer. On a tie, that folder keeps its rule.
 - `folder /blog/` doesn't match `/blog`, which needs a move of its own.
 - Page rules come first, sorted by path, and then folder rules, deepest first. The order of the lists' lines makes no difference.
 - `--out` can't name either list.

@@ -15,6 +15,11 @@ const root = "/"
 // The number of votes for each target of one folder.
 type Votes = Map<Text, Int>
 
+// No rule may lead into a folder that's redirected. So a folder that pages both enter and leave is
+// given a role: no rule leads into a `source`, and a `destination` is never redirected.
+type Role = source | destination
+type Roles = Map<Text, Role>
+
 spec fn are_for_folders(votes: Votes) -> Bool {
   every target, _ in votes { is_folder(target.bytes) }
 }
@@ -50,9 +55,12 @@ fn winners(votes: Votes) -> List<Text> {
   votes.filter((_, count) => count == most).keys()
 }
 
-fn is_allowed(site: Site, banned: Set<Rule>, folder: Str, target: Str) -> Bool {
+fn is_allowed(site: Site, roles: Roles, folder: Str, target: Str) -> Bool {
+  if target == folder { return true }
+
   // A rule for the root also catches /robots.txt, and whatever else nobody thought to list.
-  (folder != root or site.moved.get(root) == target) and not banned.has(folder_rule(folder, target))
+  if folder == root and site.moved.get(root) != target { return false }
+  roles.get(folder) != :destination and roles.get(target) != :source
 }
 
 // Returns the pages' votes, for every folder that has a known path anywhere below it.
@@ -76,11 +84,7 @@ fn page_votes(site: Site) -> Map<Text, Votes> {
   folders
 }
 
-fn with_subfolder_votes(
-  site: Site,
-  pages: Map<Text, Votes>,
-  banned: Set<Rule>,
-) -> Map<Text, Votes> {
+fn with_subfolder_votes(site: Site, pages: Map<Text, Votes>, roles: Roles) -> Map<Text, Votes> {
   proved require has_only_folders(pages)
   claim has_only_folders(result)
 
@@ -91,10 +95,16 @@ fn with_subfolder_votes(
     invariant has_only_folders(folders)
 
     (parent, name) = split_folder(folder) else continue
-    votes = copy folders[folder]
 
-    // A rule of its own saves this many others, so the parent's target has to do better.
-    allowed = votes.filter((target, _) => is_allowed(site, banned, folder, target))
+    // A destination needs a rule to keep it in place, unless its parent stays too.
+    if roles.get(folder) == :destination {
+      vote(edit folders[parent], name, folder, 1)
+      continue
+    }
+
+    // A rule of its own would save `saved_alone` others, so the parent's target has to do better.
+    votes = copy folders[folder]
+    allowed = votes.filter((target, _) => is_allowed(site, roles, folder, target))
     saved_alone = (allowed.values().max() else 1) - 1
     for target, count in votes {
       if count > saved_alone {
@@ -124,20 +134,21 @@ fn folder_rule(folder: Str, target: Str) -> Rule {
 }
 
 // The deepest folders come first, so that the first match is the closest one.
-fn shortest_rules(site: Site, pages: Map<Text, Votes>, banned: Set<Rule>) -> List<Rule> {
-  proved require has_only_folders(pages)
+fn shortest_rules(site: Site, folders: Map<Text, Votes>, roles: Roles) -> List<Rule> {
+  proved require has_only_folders(folders)
   claim every rule in result { rule.kind == :folder }
   claim are_writable(result)
 
-  folders = with_subfolder_votes(site, pages, banned)
   var rules = List<Rule>(), targets = Map<Text, Text>()
   for folder in folders.keys().sorted() {
     invariant are_writable(rules)
 
     inherited = split_folder(folder).map(((parent, name)) => targets[parent] + name) else root
-    target = best_target(folder, folders[folder], inherited, candidate => {
-      is_allowed(site, banned, folder, candidate)
-    })
+    target = if roles.get(folder) == :destination {
+      folder
+    } else {
+      best_target(folder, folders[folder], inherited, to => is_allowed(site, roles, folder, to))
+    }
 
     if target != inherited { rules.push(folder_rule(folder, target)) }
     targets[folder] = target
@@ -146,18 +157,62 @@ fn shortest_rules(site: Site, pages: Map<Text, Votes>, banned: Set<Rule>) -> Lis
   rules.sorted_by(rule => -rule.source.count("/"))
 }
 
+// How many rules a folder saves by going to its best target, and not staying where it is.
+fn rules_saved(folder: Str, votes: Votes, may_go_to: fn(Str) -> Bool) -> Int {
+  most = votes.filter((target, _) => may_go_to(target)).values().max() else return 0
+  max(most - (votes.get(folder) else 0) - 1, 0)
+}
+
+// How many more rules the table would need under each role for one folder. It's an estimate, which
+// leaves out any rules for the folders above.
+type RoleCosts { as_source: Int, as_destination: Int }
+
+fn role_costs(
+  site: Site,
+  folders: Map<Text, Votes>,
+  roles: Roles,
+  folder: Str,
+  rules_in: [Rule],
+) -> RoleCosts {
+  as_source = rules_in.sum(rule => {
+    from = rule.source
+    votes = folders[from]
+    rules_saved(from, votes, to => is_allowed(site, roles, from, to))
+      - rules_saved(from, votes, to => is_allowed(site, roles, from, to) and to != folder)
+  })
+
+  as_destination = rules_saved(folder, folders[folder], to => is_allowed(site, roles, folder, to))
+  RoleCosts { as_source, as_destination }
+}
+
+// Gives the cheaper role to each folder that one of `unsettled` leads into. One choice can make
+// another free, so those with the most at stake come first.
+fn assign_roles(site: Site, folders: Map<Text, Votes>, edit roles: Roles, unsettled: [Rule]) {
+  rules_into = unsettled.group_by(rule => rule.target else panic("an exception leads nowhere"))
+  by_stake = rules_into.keys().sorted_by(folder => {
+    costs = role_costs(site, folders, roles, folder, rules_into[folder])
+    -max(costs.as_source, costs.as_destination)
+  })
+
+  for folder in by_stake {
+    costs = role_costs(site, folders, roles, folder, rules_into[folder])
+    roles[folder] = if costs.as_destination < costs.as_source { :destination } else { :source }
+  }
+}
+
 // The votes only see known paths. Two rules can be right for all of those and still pass an
-// unlisted path back and forth, so a rule that leads into a redirected folder is banned, and the
-// rest are chosen again. Each round bans a new rule, so the rounds end.
+// unlisted path back and forth, so a redirected folder that a rule leads into is given a role, and
+// the rules are chosen again. Each round gives a new folder its role, so the rounds end.
 pub fn choose_rules(site: Site) -> List<Rule> {
   claim redirects.is_settled(result) and are_writable(result)
 
   pages = page_votes(site)
-  var banned = Set<Rule>()
+  var roles: Roles = Map()
   loop {
-    rules = shortest_rules(site, pages, banned)
+    folders = with_subfolder_votes(site, pages, roles)
+    rules = shortest_rules(site, folders, roles)
     unsettled = redirects.unsettled(rules)
     if unsettled.is_empty() { return rules }
-    banned.extend(unsettled)
+    assign_roles(site, folders, edit roles, unsettled)
   }
 }

@@ -8,6 +8,10 @@ fn table_for(moves: [Text], live: [Str] = []) -> List<Text> {
   redirects.table_text(rules).lines().map(line => "{line}")
 }
 
+fn rules_under(site: Site, roles: Roles) -> List<Rule> {
+  shortest_rules(site, with_subfolder_votes(site, page_votes(site), roles), roles)
+}
+
 test "a folder that moved takes one rule, with its own page and its subfolders" {
   expect table_for(["/blog/ /news/", "/blog/a /news/a", "/blog/2020/b /news/2020/b"], ["/blogroll"])
     == ["folder /blog/ /news/"]
@@ -122,13 +126,14 @@ test "three folders that passed pages around don't trap an unlisted path" {
   }
 
   site = Site(lists.read(moves.join("\n"), ""))
-  shortest = shortest_rules(site, page_votes(site), banned: Set())
+  shortest = rules_under(site, roles: Map())
   expect redirects.resolve(shortest, "/a/unlisted") == "/b/unlisted"
   expect redirects.resolve(shortest, "/b/unlisted") == "/c/unlisted"
   expect redirects.resolve(shortest, "/c/unlisted") == "/a/unlisted"
 
-  expect redirects.resolve(choose_rules(site), each("/a/unlisted", "/b/unlisted", "/c/unlisted"))
-    is none
+  chosen = choose_rules(site)
+  expect redirects.resolve(chosen, "/c/unlisted") == "/a/unlisted"
+  expect redirects.resolve(chosen, each("/a/unlisted", "/b/unlisted")) is none
 }
 
 fn folders_above(path: Str) -> List<Text> {
@@ -141,21 +146,25 @@ fn folders_above(path: Str) -> List<Text> {
 }
 
 // The model, which tries each of `targets` for each folder, and knows nothing of votes.
-type Model { wanted: Map<Text, Text>, targets: Set<Text>, banned: Set<Rule> }
+type Model { wanted: Map<Text, Text>, targets: Set<Text>, roles: Roles }
 
-fn Model.new(site: Site, banned: Set<Rule>) -> Model {
+fn Model.new(site: Site, roles: Roles) -> Model {
   var wanted = copy site.moved
   for path in site.staying { wanted[path] = path }
   targets = Set.of(wanted.values().flat_map(path => folders_above(path)))
-  Model { wanted, targets, banned }
+  Model { wanted, targets, roles }
 }
 
 // The fewest rules that serve the paths in `folder`, if the rules above send it to `inherited`.
 fn Model.fewest_rules(self, folder: Str, inherited: Str) -> Int {
+  if @roles.get(folder) == :destination {
+    return @fewest_rules_inside(folder, folder) + if inherited == folder { 0 } else { 1 }
+  }
+
   var fewest = @fewest_rules_inside(folder, inherited)
   for target in @targets {
     if folder == "/" and @wanted.get("/") != target { continue }
-    if @banned.has(Rule { kind: :folder, source: folder, target }) { continue }
+    if target != folder and @roles.get(target) == :source { continue }
     fewest = min(fewest, 1 + @fewest_rules_inside(folder, target))
   }
 
@@ -176,17 +185,25 @@ fn Model.fewest_rules_inside(self, folder: Str, target: Str) -> Int {
   page_rules + subfolders.keys().sum(name => @fewest_rules(folder + name, target + name))
 }
 
-test "whichever rules are banned, no table is shorter" (changes: List<Change>) {
+test "whatever roles the folders have, no table is shorter" (
+  changes: List<Change>,
+  drawn: List<(sample_sites.Folder, Role)>,
+) {
   site = Site(sample_sites.lists_after(changes))
-  var banned = Set<Rule>()
+  var roles: Roles = Map()
+  if each(false, true) {
+    for (folder, role) in drawn { roles[folder.path] = role }
+  }
 
-  // Start with no bans, and then ban each redirect that's chosen, until there are none.
+  // Then ban each target that's chosen, so that the next best has to be found.
   loop {
-    rules = shortest_rules(site, page_votes(site), banned)
-    model = Model(site, banned)
+    rules = rules_under(site, roles)
+    model = Model(site, roles)
     page_rules = model.wanted.count((path, to) => (redirects.resolve(rules, path) else path) != to)
     expect rules.size + page_rules == model.fewest_rules("/", "/")
-    banned.add(rules.first_where(rule => rule.target is not none) else break)
+
+    target = rules.filter_map(rule => rule.target).first_where(to => not roles.has(to)) else break
+    roles[target] = :source
   }
 }
 
