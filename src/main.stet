@@ -116,7 +116,7 @@ fn check_out_is_not_a_list(options: Options) {
 // A file is replaced whole or not at all.
 fn publish(out: Path?, table_text: Str) {
   claim before io.write_stdout(bytes) { out is none and bytes == table_text.bytes }
-  claim before io.save_or_print(path, _) { path == out }
+  claim before io.save_or_print(path, _) { out is not none and path == out }
   claim io.write_stdout.calls.size + io.save_or_print.calls.size <= 1
   claim if succeeds { io.write_stdout returned _ or io.save_or_print returned _ }
   claim if fails Failure { cause, .. } { cause == :unwritable }
