@@ -3,8 +3,9 @@
 ## Open questions
 - **What is the private format?** SPEC.md only says that it uses the first match. We made one up, with `page` and `folder` rules and `keep` for exceptions. legacy/redirect_table.py defines it.
 - **How many rules does it hold?** SPEC.md says "few" and gives no number. So we keep the table short, and there's no limit unless `--max-rules` gives one.
-- **Is the list of live pages complete?** We assume so. A path that's on neither list, such as a picture, moves with its folder.
-- **Can one page have two spellings?** We assume not. Paths are compared exactly, so `/Blog`, `/blog` and `/blog/` are three pages, and `/café` isn't `/caf%C3%A9`.
+- **Is the list of live pages complete?** We assume so. A path that's on neither list, such as a picture, moves with its folder. An empty list is accepted.
+- **Can one page have two spellings?** We assume not. Paths are compared exactly, so `/Blog`, `/blog` and `/blog/` are three pages, and `/café` isn't `/caf%C3%A9`. Browsers send the second of those. So if the server doesn't decode it, a live `/blog/café` is still redirected by a rule for `/blog/`. So is `/blog/`, if only `/blog` is listed as live.
+- **May a path have a joiner or an emoji's variation selector?** Persian words often have U+200C, and ❤️ has U+FE0F. They're refused as invisible, so such a path has to be listed percent-encoded.
 - **Can a page move to another host, or have a query?** SPEC.md speaks only of paths, so both are refused.
 
 ## Rules that must always hold

@@ -53,5 +53,6 @@ The old reader resolves each old path, final destination and live page from the 
 - That every wrong line is reported, with its number, and that no circle is reported twice.
 - The messages, apart from a circle's paths, and the exit codes, apart from a circle's.
 - `--max-rules`, and that `--out` can't name one of the lists.
-- The order of the rules, and that the table is as short as it can be, within the rule in NOTES.md on the root folder. Where pages both enter and leave a folder, ruling out loops costs more rules, and not always the fewest possible.
+- That the root folder only gets a rule if the home page moved, and the order of the rules.
+- That the table is as short as it can be. Where pages both enter and leave a folder, ruling out loops costs more rules, and not always the fewest possible.
 - The Python module.
