@@ -248,3 +248,39 @@ test "after a crash or a failing disk, the table is the old one or the new one" 
     check_all_or_nothing("moves live --out table")
   })
 }
+
+test "pages with accents get rules for what a browser sends" with scenarios {
+  moves = "/blog/a /news/a\n/blog/b /news/b\n/blog/c /news/c\n/menü /food\n"
+  with_lists(moves, "/blog/café\n", () => {
+    written = run_command("moves live")
+    expect OldModule.resolve_all(written.stdout, ["/blog/caf%C3%A9", "/men%C3%BC"])
+      == [none, some("/food")]
+    expect written.exit_code == 0
+    expect written.stdout
+      == "page /blog/caf%C3%A9 keep\npage /men%C3%BC /food\nfolder /blog/ /news/\n"
+  })
+}
+
+test "two spellings are one page in chains, folders, repeated lines and the counts" with scenarios {
+  with_lists("/é/a /ü/a\n/%C3%A9/a /%C3%BC/a\n/%C3%A9/b /ü/b\n/old /%C3%A9/a\n", "/\n", () => {
+    expect run_command("moves live") == CommandResult {
+      stdout: "page /old /%C3%BC/a\nfolder /%C3%A9/ /%C3%BC/\n",
+      stderr: "redirects: 2 rules for 3 moves. The old reader passed 6 known paths.\n",
+    }
+  })
+}
+
+test "the table is sorted by the browser's spelling, which keeps escapes as typed" with scenarios {
+  with_lists("/z /1\n/a\{b} /<2>\n/caf%c3%a9 /3\n/日 /4\n/100%|^ /5\n", "/café\n", () => {
+    written = run_command("moves live")
+    expect written.exit_code == 0
+    expect written.stdout == """
+      page /%E6%97%A5 /4
+      page /100%|^ /5
+      page /a%7Bb%7D /%3C2%3E
+      page /caf%c3%a9 /3
+      page /z /1
+
+      """
+  })
+}
