@@ -1,18 +1,22 @@
 // Reads the two lists that support staff are given: the pages that moved, and those still live.
 import unicode
+import ./browser { as_sent }
 
 // `moves` gives each old path the new path that its line names, which may have moved again.
 pub data Lists { moves: Map<Text, Text>, live: Set<Text> }
 
 pub type ListKind = moves | live
 
-// What a line lists, which is its words. A comment lists nothing.
-pub spec fn entry(line: Str) -> [[u8]] {
+// The paths that are typed on a line, which are its words. A comment has none.
+pub spec fn typed_on(line: Str) -> [[u8]] {
   words = line.bytes.word_list()
   if words.size > 0 and words[0].starts_with("#") { [] } else { words }
 }
 
-// Each of the lines is among the moves, byte for byte, and each move is on one of the lines.
+// What a line lists. Each path stands for what a browser sends for it.
+pub spec fn entry(line: Str) -> [[u8]] { typed_on(line).map(path => as_sent(path)) }
+
+// Each of the lines is among the moves, and each move is on one of the lines.
 pub spec fn spells_moves(lines: [Str], moves: Map<Text, Text>) -> Bool {
   (every line in lines {
     entry(line).size == 0 or any from, to in moves { entry(line) == [from.bytes, to.bytes] }
@@ -114,7 +118,7 @@ spec fn are_consistent(lines: [Str]) -> Bool {
 }
 
 fn entry_on(line: Str) -> List<Str> {
-  claim if succeeds { result.map(word => word.bytes) == entry(line) }
+  claim if succeeds { result.map(word => word.bytes) == typed_on(line) }
   claim if succeeds {
     every word in result { is_one_field(word.bytes) }
   }
@@ -146,7 +150,7 @@ fn add_live(edit live: Set<Text>, line: Str) {
 
 // Fails with every line that's wrong, so that a long list can be mended in one go.
 pub fn read(moves_text: Str, live_text: Str) -> Lists {
-  // No line is lost, no path is changed, and nothing is made up.
+  // No line is lost, each path is what a browser sends for it, and nothing is made up.
   claim if succeeds { spells_moves(moves_text.lines(), result.moves) }
   claim if succeeds { spells_live(live_text.lines(), result.live) }
 

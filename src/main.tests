@@ -1,4 +1,5 @@
 // These tests run the real main on a simulated machine, with the real Python module.
+import random
 import server/scenarios {
   CommandResult, check_all_or_nothing, read_file, run_command, start_command, write_file,
 }
@@ -282,5 +283,60 @@ test "the table is sorted by the browser's spelling, which keeps escapes as type
       page /z /1
 
       """
+  })
+}
+
+// The sample sites' paths are made of a, b, 1, 2 and 3, so each can stand for a harder name.
+table Name | plain: Char | typed: Str    | sent: Str {
+  accent   | 'a'         | "é"           | "%C3%A9"
+  marks    | 'b'         | "<\"`\{}>"    | "%3C%22%60%7B%7D%3E"
+  mixed    | '1'         | "日%E6%9C%AC" | "%E6%97%A5%E6%9C%AC"
+  emoji    | '2'         | "%^|🙂"       | "%^|%F0%9F%99%82"
+}
+
+fn with_hard_names(path: Str, spell: fn(Name) -> Text) -> Text {
+  var spelled = ""
+  for char in path.chars {
+    match Name.all.first_where(name => name.plain == char) {
+      some(name) => spelled.add(spell(name))
+      none => spelled.push_char(char)
+    }
+  }
+
+  spelled
+}
+
+fn as_requested(path: Str) -> Text { with_hard_names(path, name => name.sent) }
+
+test "however each line spells a page, the table is the same, and right for a browser" (
+  changes: List<Change>,
+  seed: u64,
+) with scenarios {
+  listed = sample_sites.lists_after(changes)
+  moves = listed.moves.map((from, to) => "{from} {to}\n").join("")
+  live = listed.live.keys().join("\n")
+  with_lists(as_requested(moves), as_requested(live), () => {
+    all_escaped = run_command("moves live")
+    var rng = random.new(seed)
+    for (file, text) in [("moves", moves), ("live", live)] {
+      write_file(file, with_hard_names(text, name => if rng.below(2) == 0 {
+        name.typed
+      } else {
+        name.sent
+      }))
+    }
+
+    written = run_command("moves live")
+    expect written.exit_code == 0 and written == all_escaped
+
+    paths = listed.moves.keys() + listed.live.keys()
+    expect OldModule.resolve_all(written.stdout, paths.map(path => as_requested(path)))
+      == paths.map(path => {
+        if listed.moves.has(path) {
+          some(as_requested(sample_sites.last_place(listed, path)))
+        } else {
+          none
+        }
+      })
   })
 }
