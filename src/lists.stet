@@ -2,7 +2,10 @@
 import unicode
 import ./browser { as_sent }
 
-// `moves` gives each old path the new path that its line names, which may have moved again.
+part proofs/lists
+
+// `moves` gives each old path the new path that its line names, which may have moved again. Every
+// path is in the browser's spelling, so a page is one path however it was typed.
 pub data Lists { moves: Map<Text, Text>, live: Set<Text> }
 
 pub type ListKind = moves | live
@@ -87,8 +90,12 @@ fn flaw_in(path: Str) -> Flaw? {
   none
 }
 
-fn check_path(path: Str) {
-  if flaw_in(path) is some(flaw) { fail Reason.bad_path(path, flaw) }
+// Flaws are looked for in the path as it's typed, since an escape would hide an invisible
+// character.
+fn read_path(typed: Str) -> Text {
+  if flaw_in(typed) is some(flaw) { fail Reason.bad_path(typed, flaw) }
+  proof is_sent_plain(typed.bytes)
+  browser.request_for(typed)
 }
 
 // These are Unicode's line endings, apart from LF.
@@ -117,7 +124,7 @@ spec fn are_consistent(lines: [Str]) -> Bool {
   }
 }
 
-fn entry_on(line: Str) -> List<Str> {
+fn words_on(line: Str) -> List<Str> {
   claim if succeeds { result.map(word => word.bytes) == typed_on(line) }
   claim if succeeds {
     every word in result { is_one_field(word.bytes) }
@@ -131,21 +138,23 @@ fn entry_on(line: Str) -> List<Str> {
 }
 
 fn add_move(edit moves: Map<Text, Text>, line: Str) {
-  words = entry_on(line)
+  words = words_on(line)
   if words.is_empty() { return }
-  [from, to] = words else fail Reason.not_two_paths
-  check_path(from)
-  check_path(to)
-  if moves.get(from) is some(first) and first != to { fail Reason.moved_twice(from, first, to) }
+  [typed_from, typed_to] = words else fail Reason.not_two_paths
+  from = read_path(typed_from)
+  to = read_path(typed_to)
+  if moves.get(from) is some(first) and first != to {
+    fail Reason.moved_twice(typed_from, first, typed_to)
+  }
+
   moves[from] = to
 }
 
 fn add_live(edit live: Set<Text>, line: Str) {
-  words = entry_on(line)
+  words = words_on(line)
   if words.is_empty() { return }
-  [path] = words else fail Reason.not_one_path
-  check_path(path)
-  live.add(path)
+  [typed] = words else fail Reason.not_one_path
+  live.add(read_path(typed))
 }
 
 // Fails with every line that's wrong, so that a long list can be mended in one go.

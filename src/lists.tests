@@ -6,7 +6,7 @@ fn mistakes_in(moves_text: Str, live_text: Str) -> List<Mistake> {
 test "lists may have comments, tabs, repeats, a byte-order mark and Windows line endings" {
   lists = read("\u{feff}/a\t/b\r\n\r\n  # May\r\n /c   /d/ \r\n/a /b", "# live\n/\n/café\n/\n")
   expect lists.moves == Map.of_pairs([("/a", "/b"), ("/c", "/d/")])
-  expect lists.live.keys() == ["/", "/café"]
+  expect lists.live.keys() == ["/", "/caf%C3%A9"]
 }
 
 expect read("", "") == Lists { moves: Map(), live: Set() }
@@ -73,15 +73,35 @@ test "any text is either read or refused" (moves_text: Text, live_text: Text) {
 
 // Generated lists are short and plain, so this one is long, with paths that differ only in ways
 // that a reader might be tempted to tidy.
-test "long lists are read whole, with each path as it's spelled" {
-  var moves = Map<Text, Text>(), live = Set<Text>()
+test "long lists are read whole, with each path as a browser sends it" {
+  names = [
+    ("about", "about"),
+    ("About", "About"),
+    ("about/", "about/"),
+    ("café", "caf%C3%A9"),
+    ("cafe\u{301}", "cafe%CC%81"),
+    ("caf%C3%A9", "caf%C3%A9"),
+    ("caf%c3%a9", "caf%c3%a9"),
+  ]
+
+  var moves_text = "", live_text = "", moves = Map<Text, Text>(), live = Set<Text>()
   for number in 0..100 {
-    for name in ["about", "About", "about/", "café", "cafe\u{301}", "caf%C3%A9", "caf%c3%a9"] {
-      moves["/old/{number}/{name}"] = "/New/{number}/{name}"
-      live.add("/Live/{number}/{name}")
+    for (typed, sent) in names {
+      moves_text.add("/old/{number}/{typed} /New/{number}/{typed}\n")
+      live_text.add("/Live/{number}/{typed}\n")
+      moves["/old/{number}/{sent}"] = "/New/{number}/{sent}"
+      live.add("/Live/{number}/{sent}")
     }
   }
 
-  moves_text = moves.map((from, to) => "{from} {to}").join("\n")
-  expect read(moves_text, live.keys().join("\n")) == Lists { moves, live }
+  listed = read(moves_text, live_text)
+  expect listed.moves == moves and listed.live == live
+}
+
+test "an invisible character is refused as it's typed, and accepted as escapes" {
+  path = each("/a\u{200c}b", "/❤\u{fe0f}")
+  expect mistakes_in("{path} /b", path).map(mistake => mistake.reason)
+    == [:bad_path(path, :invisible), :bad_path(path, :invisible)]
+  expect read("/é%E2%80%8C /❤%EF%B8%8F", "/").moves
+    == Map.of_pairs([("/%C3%A9%E2%80%8C", "/%E2%9D%A4%EF%B8%8F")])
 }

@@ -176,7 +176,7 @@ test "hundreds of lines give just the rules that they need, printed or saved" wi
     live.add("{new_folder}about\n{old_folder}About\n")
     moves.add("{old_folder} {new_folder}\n")
     page_rules.add("page {old_folder}About keep\n")
-    folder_rules.add("folder {old_folder} {new_folder}\n")
+    folder_rules.add("folder {old_folder} /new/%C3%A9{number}/\n")
   }
 
   with_lists(moves, live, () => {
