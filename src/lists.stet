@@ -1,12 +1,13 @@
 // Reads the two lists that support staff are given: the pages that moved, and those still live.
 import unicode
 import ./browser { as_sent }
+import ./spellings { Spellings }
 
 part proofs/lists
 
 // `moves` gives each old path the new path that its line names, which may have moved again. Every
 // path is in the browser's spelling, so a page is one path however it was typed.
-pub data Lists { moves: Map<Text, Text>, live: Set<Text> }
+pub data Lists { moves: Map<Text, Text>, live: Set<Text>, spellings: Spellings = Spellings() }
 
 pub type ListKind = moves | live
 
@@ -92,10 +93,10 @@ fn flaw_in(path: Str) -> Flaw? {
 
 // Flaws are looked for in the path as it's typed, since an escape would hide an invisible
 // character.
-fn read_path(typed: Str) -> Text {
+fn read_path(edit spellings: Spellings, typed: Str) -> Text {
   if flaw_in(typed) is some(flaw) { fail Reason.bad_path(typed, flaw) }
   proof is_sent_plain(typed.bytes)
-  browser.request_for(typed)
+  spellings.add(typed)
 }
 
 // These are Unicode's line endings, apart from LF.
@@ -137,24 +138,24 @@ fn words_on(line: Str) -> List<Str> {
   if words.is_empty() or words[0].starts_with("#") { [] } else { words }
 }
 
-fn add_move(edit moves: Map<Text, Text>, line: Str) {
+fn add_move(edit moves: Map<Text, Text>, edit spellings: Spellings, line: Str) {
   words = words_on(line)
   if words.is_empty() { return }
   [typed_from, typed_to] = words else fail Reason.not_two_paths
-  from = read_path(typed_from)
-  to = read_path(typed_to)
+  from = read_path(edit spellings, typed_from)
+  to = read_path(edit spellings, typed_to)
   if moves.get(from) is some(first) and first != to {
-    fail Reason.moved_twice(typed_from, first, typed_to)
+    fail Reason.moved_twice(typed_from, spellings.of(first), typed_to)
   }
 
   moves[from] = to
 }
 
-fn add_live(edit live: Set<Text>, line: Str) {
+fn add_live(edit live: Set<Text>, edit spellings: Spellings, line: Str) {
   words = words_on(line)
   if words.is_empty() { return }
   [typed] = words else fail Reason.not_one_path
-  live.add(read_path(typed))
+  live.add(read_path(edit spellings, typed))
 }
 
 // Fails with every line that's wrong, so that a long list can be mended in one go.
@@ -171,7 +172,10 @@ pub fn read(moves_text: Str, live_text: Str) -> Lists {
       and are_consistent(moves_text.lines())
       and every line in live_text.lines() { is_well_formed(line, 1) })
 
-  var moves = Map<Text, Text>(), live = Set<Text>(), mistakes = List<Mistake>()
+  var moves = Map<Text, Text>()
+  var live = Set<Text>()
+  var spellings = Spellings()
+  var mistakes = List<Mistake>()
   move_lines = moves_text.lines()
   for index, line in move_lines {
     invariant if mistakes.is_empty() { spells_moves(move_lines[..index], moves) }
@@ -179,7 +183,7 @@ pub fn read(moves_text: Str, live_text: Str) -> Lists {
       == (are_consistent(move_lines[..index])
         and every done in move_lines[..index] { is_well_formed(done, 2) })
 
-    add_move(edit moves, line) catch reason {
+    add_move(edit moves, edit spellings, line) catch reason {
       mistakes.push(Mistake { list: :moves, line_number: index + 1, reason })
     }
   }
@@ -192,13 +196,13 @@ pub fn read(moves_text: Str, live_text: Str) -> Lists {
     invariant mistakes.is_empty()
       == (moves_are_right and every done in live_lines[..index] { is_well_formed(done, 1) })
 
-    add_live(edit live, line) catch reason {
+    add_live(edit live, edit spellings, line) catch reason {
       mistakes.push(Mistake { list: :live, line_number: index + 1, reason })
     }
   }
 
   if not mistakes.is_empty() { fail BadLines { mistakes } }
-  Lists { moves, live }
+  Lists { moves, live, spellings }
 }
 
 pub fn Reason.message(self) -> Text {

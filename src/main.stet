@@ -144,7 +144,7 @@ fn run(options: Options) {
     every circle: List<Text> {
       if chains.is_circle(listed.moves, circle) {
         fails Failure { cause: :refused, messages }
-          and any message in messages { promises.shows(message.bytes, circle) }
+          and any message in messages { promises.shows(message.bytes, circle, listed.spellings) }
       }
     }
   }
@@ -152,15 +152,17 @@ fn run(options: Options) {
   check_out_is_not_a_list(options)
   listed = read_lists(options)
   site = Site(listed) catch e {
-    messages = e.messages()
+    messages = e.messages(listed.spellings)
     prove every circle: List<Text> {
       if chains.is_circle(listed.moves, circle) {
-        any message in messages { promises.shows(message.bytes, circle) }
+        any message in messages { promises.shows(message.bytes, circle, listed.spellings) }
       }
     } by {
       if e.circles.first_where(shown => circle.all(path => shown.has(path))) is some(shown) {
         prove every message in messages {
-          if promises.shows(message.bytes, shown) { promises.shows(message.bytes, circle) }
+          if promises.shows(message.bytes, shown, listed.spellings) {
+            promises.shows(message.bytes, circle, listed.spellings)
+          }
         }
       }
     }
@@ -177,7 +179,7 @@ fn run(options: Options) {
   table_text = redirects.table_text(rules)
   prove promises.are_kept(table_text.bytes, listed)
   reader_check.check(site, table_text) catch e {
-    fail Failure { cause: :reader_disagrees, messages: [e.message()] }
+    fail Failure { cause: :reader_disagrees, messages: [e.message(listed.spellings)] }
   }
 
   publish(options.out?.path(), table_text)
@@ -210,9 +212,9 @@ fn main() -> u8 {
   claim after read_lists(_) returned listed {
     every circle: List<Text> {
       if chains.is_circle(listed.moves, circle) {
-        result == 1
-          and publish never called
-          and any say(message) returned _ { promises.shows(message.bytes, circle) }
+        result == 1 and publish never called and any say(message) returned _ {
+          promises.shows(message.bytes, circle, listed.spellings)
+        }
       }
     }
   }

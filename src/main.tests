@@ -340,3 +340,39 @@ test "however each line spells a page, the table is the same, and right for a br
       })
   })
 }
+
+test "a circle through two spellings is refused, and shown as it's typed" with scenarios {
+  with_lists("/été /über\n/%C3%BCber /été\n/café /caf%C3%A9\n/%C3%B1 /%C3%B1\n", "/\n", () => {
+    expect run_command("moves live") == failure(1, [
+      "these moves go in a circle: /été -> /über -> /été",
+      "these moves go in a circle: /café -> /café",
+      "these moves go in a circle: /%C3%B1 -> /%C3%B1",
+    ])
+  })
+}
+
+test "a page can't be moved in one spelling and live in another" with scenarios {
+  (moved, live) = each(("/caf%C3%A9", "/café"), ("/café", "/caf%C3%A9"), ("/café", "/café"))
+  with_lists("{moved} /coffee\n", "{live}\n", () => {
+    expect run_command("moves live")
+      == failure(1, ["/café is listed both as moved and as still live"])
+  })
+}
+
+test "a wrong line names its paths as they're typed" with scenarios {
+  with_lists("/é /\"ü\"\n/%C3%A9 /ñ\n/é /%22%C3%BC%22\n/ö /ä?\n", "/\n", () => {
+    expect run_command("moves live") == failure(1, [
+      `moves:2: /%C3%A9 moves to /ñ, but it already moved to /"ü"`,
+      "moves:4: /ä? has a ? or a #, but rules only match paths",
+    ])
+  })
+}
+
+test "a path that the old reader gets wrong is named as it's typed" with scenarios {
+  with_lists("/é /ü\n", "/ñ\n", () => {
+    OldModule.resolve_all.answer_next([some("/%C3%B1"), none, none])
+    expect run_command("moves live")
+      == failure(4, ["the old reader says that /é goes to /ñ, but the lists say it goes to /ü"])
+    expect OldModule.resolve_all.calls[0].args.paths == ["/%C3%A9", "/%C3%B1", "/%C3%BC"]
+  })
+}

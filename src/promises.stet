@@ -5,6 +5,7 @@
 import ./chains { ends_at }
 import ./lists { Lists }
 import ./reader_model { can_read, resolve, stops_within }
+import ./spellings { Spellings }
 
 // Every listed old path reaches its final destination in one redirect, and stays there.
 spec fn moves_take_one_redirect(table_text: [u8], moves: Map<Text, Text>) -> Bool {
@@ -39,6 +40,6 @@ pub spec fn names(message: [u8], path: [u8]) -> Bool {
   message.contains([' '] + path + [' '])
 }
 
-pub spec fn shows(message: [u8], circle: [Text]) -> Bool {
-  every path in circle { names(message, path.bytes) }
+pub spec fn shows(message: [u8], circle: [Text], spellings: Spellings) -> Bool {
+  every path in circle { names(message, spellings.of(path).bytes) }
 }

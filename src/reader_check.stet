@@ -2,6 +2,7 @@
 // rules, so this is what would catch a slip in their text, or a reader that reads them differently.
 import ./old_module { OldModule }
 import ./site { Site }
+import ./spellings { Spellings }
 
 pub type Disagreement =
   | unreadable(message: Text)
@@ -30,15 +31,16 @@ pub fn check(site: Site, table_text: Str) {
   }
 }
 
-fn outcome(target: Text?) -> Text {
-  if target is some(to) { "goes to {to}" } else { "stays" }
+fn outcome(target: Text?, spellings: Spellings) -> Text {
+  if target is some(to) { "goes to {spellings.of(to)}" } else { "stays" }
 }
 
-pub fn Disagreement.message(self) -> Text {
+pub fn Disagreement.message(self, spellings: Spellings) -> Text {
   match self {
     :unreadable(message) => "the old reader can't read the table: {message}"
     :wrong_count => "the old reader didn't give one answer for each path"
     :wrong_answer(path, expected, actual) =>
-      "the old reader says that {path} {outcome(actual)}, but the lists say it {outcome(expected)}"
+      "the old reader says that {spellings.of(path)} {outcome(actual, spellings)}, "
+        + "but the lists say it {outcome(expected, spellings)}"
   }
 }

@@ -2,6 +2,7 @@
 import ./chains
 import ./lists { Lists, has_plain_paths, is_plain }
 import ./promises
+import ./spellings { Spellings }
 
 part proofs/site
 
@@ -66,22 +67,23 @@ pub fn Site.known_paths(self) -> List<Text> {
   @moved.keys() + @staying.keys()
 }
 
-fn circle_message(circle: [Text]) -> Text {
-  claim promises.shows(result.bytes, circle)
+fn circle_message(circle: [Text], spellings: Spellings) -> Text {
+  claim promises.shows(result.bytes, circle, spellings)
 
-  message = "these moves go in a circle: {circle.join(" -> ")} -> {circle[0]}"
-  prove promises.shows(message.bytes, circle) by {
-    chain_shows("these moves go in a circle:", circle, "-> ".bytes + circle[0].bytes)
+  paths: List<Text> = circle.map(path => spellings.of(path))
+  message = "these moves go in a circle: {paths.join(" -> ")} -> {paths[0]}"
+  prove promises.shows(message.bytes, circle, spellings) by {
+    chain_shows("these moves go in a circle:", paths, "-> ".bytes + paths[0].bytes)
   }
 
   message
 }
 
-pub fn Contradictions.messages(self) -> List<Text> {
+pub fn Contradictions.messages(self, spellings: Spellings) -> List<Text> {
   claim every circle in @circles {
-    any message in result { promises.shows(message.bytes, circle) }
+    any message in result { promises.shows(message.bytes, circle, spellings) }
   }
 
-  @circles.map(circle => circle_message(circle))
-    + @moved_but_live.map(path => "{path} is listed both as moved and as still live")
+  @circles.map(circle => circle_message(circle, spellings))
+    + @moved_but_live.map(path => "{spellings.of(path)} is listed both as moved and as still live")
 }

@@ -1,6 +1,6 @@
 fn refusal(moves_text: Str, live_text: Str) -> List<Text> {
   listed = lists.read(moves_text, live_text)
-  _ = Site(listed) catch e { return e.messages() }
+  _ = Site(listed) catch e { return e.messages(listed.spellings) }
   []
 }
 

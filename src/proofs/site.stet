@@ -1,7 +1,10 @@
 part of site
 
 proof fn chain_shows(front: [u8], paths: [Text], back: [u8]) {
-  claim promises.shows(front + [' '] + paths.join(" -> ") + [' '] + back, paths)
+  claim every path in paths {
+    promises.names(front + [' '] + paths.join(" -> ") + [' '] + back, path.bytes)
+  }
+
   decreases paths.size
 
   if paths.size > 1 {
