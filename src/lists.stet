@@ -39,6 +39,18 @@ pub spec fn spells_live(lines: [Str], live: Set<Text>) -> Bool {
     }
 }
 
+spec fn is_typed(lines: [Str], spelling: Str) -> Bool {
+  any line in lines { typed_on(line).has(spelling.bytes) }
+}
+
+// The name that a message gives each old path is a spelling of it, which is on one of the lines.
+pub spec fn names_moves_as_typed(move_lines: [Str], live_lines: [Str], lists: Lists) -> Bool {
+  every from, _ in lists.moves {
+    name = lists.spellings.of(from)
+    as_sent(name.bytes) == from.bytes and (is_typed(move_lines, name) or is_typed(live_lines, name))
+  }
+}
+
 pub type Reason =
   | stray_break
   | not_two_paths
@@ -165,6 +177,9 @@ pub fn read(moves_text: Str, live_text: Str) -> Lists {
   claim if succeeds { spells_live(live_text.lines(), result.live) }
 
   claim if succeeds { has_plain_paths(result) }
+  claim if succeeds {
+    names_moves_as_typed(moves_text.lines(), live_text.lines(), result)
+  }
 
   // The lists are refused if a line is wrong, and only then.
   claim succeeds
@@ -183,6 +198,12 @@ pub fn read(moves_text: Str, live_text: Str) -> Lists {
       == (are_consistent(move_lines[..index])
         and every done in move_lines[..index] { is_well_formed(done, 2) })
 
+    invariant every _, name in spellings.typed { is_typed(move_lines, name) }
+    invariant every from, _ in moves {
+      spellings.typed.has(from)
+        or (is_typed(move_lines, from) and as_sent(from.bytes) == from.bytes)
+    }
+
     add_move(edit moves, edit spellings, line) catch reason {
       mistakes.push(Mistake { list: :moves, line_number: index + 1, reason })
     }
@@ -195,6 +216,15 @@ pub fn read(moves_text: Str, live_text: Str) -> Lists {
     invariant if mistakes.is_empty() { spells_live(live_lines[..index], live) }
     invariant mistakes.is_empty()
       == (moves_are_right and every done in live_lines[..index] { is_well_formed(done, 1) })
+
+    invariant every _, name in spellings.typed {
+      is_typed(move_lines, name) or is_typed(live_lines, name)
+    }
+
+    invariant every from, _ in moves {
+      spellings.typed.has(from)
+        or (is_typed(move_lines, from) and as_sent(from.bytes) == from.bytes)
+    }
 
     add_live(edit live, edit spellings, line) catch reason {
       mistakes.push(Mistake { list: :live, line_number: index + 1, reason })

@@ -89,6 +89,13 @@ fn read_lists(options: Options) -> Lists {
   }
 
   claim if succeeds { lists.has_plain_paths(result) }
+  claim if succeeds {
+    any io.read_text(_, _) returned one {
+      any io.read_text(_, _) returned other {
+        lists.names_moves_as_typed(one.lines(), other.lines(), result)
+      }
+    }
+  }
 
   moves_text = read_list(options.moves)
   live_text = read_list(options.live)
