@@ -376,3 +376,22 @@ test "a path that the old reader gets wrong is named as it's typed" with scenari
     expect OldModule.resolve_all.calls[0].args.paths == ["/%C3%A9", "/%C3%B1", "/%C3%BC"]
   })
 }
+
+fn is_empty_message(file: Str) -> Text {
+  "{file} is empty, but a list that's meant to be empty needs a comment, such as `# none`"
+}
+
+test "an empty list of live pages doesn't let them move with their folder" with scenarios {
+  with_lists("/blog/a /news/a\n/blog/b /news/b\n/blog/c /news/c\n", "", () => {
+    expect run_command("moves live") == failure(1, [is_empty_message("live")])
+  })
+}
+
+test "an empty list of moves doesn't replace a working table" with scenarios {
+  with_lists(each("", "\n  \r\n"), "/\n", () => {
+    write_file("table", "page /a /b\n")
+    refused = run_command("moves live --out table")
+    expect read_file("table") == "page /a /b\n"
+    expect refused == failure(1, [is_empty_message("moves")])
+  })
+}
