@@ -39,6 +39,11 @@ pub spec fn spells_live(lines: [Str], live: Set<Text>) -> Bool {
     }
 }
 
+// A failed export leaves a file like this. `lines` drops a byte order mark.
+pub spec fn is_blank_file(text: Str) -> Bool {
+  every line in text.lines() { line.bytes.word_list().size == 0 }
+}
+
 spec fn is_typed(lines: [Str], spelling: Str) -> Bool {
   any line in lines { typed_on(line).has(spelling.bytes) }
 }

@@ -21,6 +21,11 @@ claim before publish(_, table_text) {
   }
 }
 
+// An empty file never produces a table or replaces one.
+claim before publish(_, _) {
+  every io.read_text(_, _) returned text { not lists.is_blank_file(text) }
+}
+
 // It goes where the user asked.
 claim before publish(out, _) {
   any cli.read<Options>(_, _, _, _, _) returned options { out == options.out?.path() }

@@ -395,3 +395,29 @@ test "an empty list of moves doesn't replace a working table" with scenarios {
     expect refused == failure(1, [is_empty_message("moves")])
   })
 }
+
+table Blank | text: Str {
+  space     | " "
+  tab       | "\t"
+  line_feed | "\n"
+  windows   | "\r\n"
+}
+
+test "a list of only blank lines is refused, until it has a comment" (
+  has_mark: Bool,
+  blanks: List<Blank>,
+) with scenarios {
+  text = (if has_mark { "\u{feff}" } else { "" }) + blanks.map(blank => blank.text).join("")
+  (file, new_table) = each(("moves", ""), ("live", "page /a /b\n"))
+  with_lists("/a /b\n", "/\n", () => {
+    write_file("table", "page /old /older\n")
+    write_file(file, text)
+    expect run_command("moves live") == failure(1, [is_empty_message(file)])
+    expect run_command("moves live --out table") == failure(1, [is_empty_message(file)])
+    expect read_file("table") == "page /old /older\n"
+
+    write_file(file, text + "#")
+    expect run_command("moves live --out table").exit_code == 0
+    expect read_file("table") == new_table
+  })
+}
