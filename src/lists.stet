@@ -7,7 +7,12 @@ part proofs/lists
 
 // `moves` gives each old path the new path that its line names, which may have moved again. Every
 // path is in the browser's spelling, so a page is one path however it was typed.
-pub data Lists { moves: Map<Text, Text>, live: Set<Text>, spellings: Spellings = Spellings() }
+pub data Lists {
+  moves: Map<Text, Text>,
+  live: Set<Text>,
+  spellings: Spellings = Spellings(),
+  empty: List<ListKind> = [],  // These are refused by the caller, so that it can show circles too.
+}
 
 pub type ListKind = moves | live
 
@@ -64,7 +69,7 @@ pub type Reason =
   | moved_twice(path: Text, first: Text, second: Text)
 
 pub data Mistake { list: ListKind, line_number: Int, reason: Reason }
-pub data BadLines { mistakes: List<Mistake> }
+pub data BadLines { mistakes: List<Mistake>, empty: List<ListKind> }
 
 // A browser would change a path that has one of these, so a rule for it could never match, or
 // could lead somewhere that the list doesn't name.
@@ -175,6 +180,8 @@ fn add_live(edit live: Set<Text>, edit spellings: Spellings, line: Str) {
   live.add(read_path(edit spellings, typed))
 }
 
+fn are_blank(lines: [Str]) -> Bool { lines.all(line => line.words().list().is_empty()) }
+
 // Fails with every line that's wrong, so that a long list can be mended in one go.
 pub fn read(moves_text: Str, live_text: Str) -> Lists {
   // No line is lost, each path is what a browser sends for it, and nothing is made up.
@@ -186,7 +193,10 @@ pub fn read(moves_text: Str, live_text: Str) -> Lists {
     names_moves_as_typed(moves_text.lines(), live_text.lines(), result)
   }
 
-  // The lists are refused if a line is wrong, and only then.
+  claim if succeeds { result.empty.has(:moves) == is_blank_file(moves_text) }
+  claim if succeeds { result.empty.has(:live) == is_blank_file(live_text) }
+
+  // It fails if a line is wrong, and only then.
   claim succeeds
     == ((every line in moves_text.lines() { is_well_formed(line, 2) })
       and are_consistent(moves_text.lines())
@@ -236,8 +246,12 @@ pub fn read(moves_text: Str, live_text: Str) -> Lists {
     }
   }
 
-  if not mistakes.is_empty() { fail BadLines { mistakes } }
-  Lists { moves, live, spellings }
+  var empty = List<ListKind>()
+  if are_blank(move_lines) { empty.push(:moves) }
+  if are_blank(live_lines) { empty.push(:live) }
+
+  if not mistakes.is_empty() { fail BadLines { mistakes, empty } }
+  Lists { moves, live, spellings, empty }
 }
 
 pub fn Reason.message(self) -> Text {

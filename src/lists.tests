@@ -9,7 +9,8 @@ test "lists may have comments, tabs, repeats, a byte-order mark and Windows line
   expect lists.live.keys() == ["/", "/caf%C3%A9"]
 }
 
-expect read("", "") == Lists { moves: Map(), live: Set() }
+expect read("", "") == Lists { moves: Map(), live: Set(), empty: [:moves, :live] }
+expect read("# none", "\n #") == Lists { moves: Map(), live: Set() }
 
 test "every wrong line of both lists is reported" {
   expect mistakes_in("/a\n/a /b\n\n/a /c\n/d e\n/f /g /h", "/x /y\nz") == [

@@ -70,11 +70,20 @@ fn read_list(file: cli.File) -> Text {
   io.read_text(file.path()) catch e { fail Failure { cause: :bad_argument, messages: ["{e}"] } }
 }
 
-fn describe(mistake: lists.Mistake, options: Options) -> Text {
-  file = match mistake.list {
-    :moves => options.moves
-    :live => options.live
+fn Options.file(self, list: lists.ListKind) -> read cli.File {
+  match list {
+    :moves => @moves
+    :live => @live
   }
+}
+
+fn describe_empty(list: lists.ListKind, options: Options) -> Text {
+  name = options.file(list).text()
+  "{name} is empty, but a list that's meant to be empty needs a comment, such as `# none`"
+}
+
+fn describe(mistake: lists.Mistake, options: Options) -> Text {
+  file = options.file(mistake.list)
 
   // The reason may quote a path that has control characters, and `say` lets color codes through.
   "{file.text()}:{mistake.line_number}: {system.unquoted_line(mistake.reason.message())}"
@@ -102,12 +111,17 @@ fn read_lists(options: Options) -> Lists {
     }
   }
 
+  claim if succeeds and result.empty.is_empty() {
+    every io.read_text(_, _) returned text { not lists.is_blank_file(text) }
+  }
+
   moves_text = read_list(options.moves)
   live_text = read_list(options.live)
   lists.read(moves_text, live_text) catch e {
     fail Failure {
       cause: :refused,
-      messages: e.mistakes.map(mistake => describe(mistake, options)),
+      messages: e.empty.map(list => describe_empty(list, options))
+        + e.mistakes.map(mistake => describe(mistake, options)),
     }
   }
 }
@@ -163,8 +177,9 @@ fn run(options: Options) {
 
   check_out_is_not_a_list(options)
   listed = read_lists(options)
+  about_empty = listed.empty.map(list => describe_empty(list, options))
   site = Site(listed) catch e {
-    messages = e.messages(listed.spellings)
+    messages = about_empty + e.messages(listed.spellings)
     prove every circle: List<Text> {
       if chains.is_circle(listed.moves, circle) {
         any message in messages { promises.shows(message.bytes, circle, listed.spellings) }
@@ -181,6 +196,8 @@ fn run(options: Options) {
 
     fail Failure { cause: :refused, messages }
   }
+
+  if not about_empty.is_empty() { fail Failure { cause: :refused, messages: about_empty } }
 
   rules = redirects.with_page_rules(site, folders.choose_rules(site))
   if options.max_rules is some(limit) and rules.size > limit {

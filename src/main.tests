@@ -10,6 +10,10 @@ fn with_lists(moves: Str, live: Str, scene: fn()) {
   scenarios.run(main, autostart: false, files: [("moves", moves), ("live", live)], scene)
 }
 
+fn list_of(lines: [Text]) -> Text {
+  if lines.is_empty() { "# none" } else { lines.join("\n") }
+}
+
 fn failure(exit_code: u8, messages: [Str]) -> CommandResult {
   CommandResult { exit_code, stderr: messages.map(message => "redirects: {message}\n").join("") }
 }
@@ -24,7 +28,7 @@ test "a chain takes one redirect" with scenarios {
 }
 
 test "no moves need no rules" with scenarios {
-  with_lists("", "", () => {
+  with_lists("# none\n", "# none\n", () => {
     expect run_command("moves live") == CommandResult {
       stderr: "redirects: 0 rules for 0 moves. The old reader passed 0 known paths.\n",
     }
@@ -32,7 +36,7 @@ test "no moves need no rules" with scenarios {
 }
 
 test "a circle is refused, with each of its paths" with scenarios {
-  with_lists("/in /a\n/a /b\n/b /c\n/c /a\n", "", () => {
+  with_lists("/in /a\n/a /b\n/b /c\n/c /a\n", "# none\n", () => {
     expect run_command("moves live")
       == failure(1, ["these moves go in a circle: /a -> /b -> /c -> /a"])
   })
@@ -48,7 +52,7 @@ test "wrong lines are named by file and number, and made safe to show" with scen
 }
 
 test "a color code in a path is shown, so it can't hide the messages after it" with scenarios {
-  with_lists("/a\x1b[8m /b\n/c d\n", "", () => {
+  with_lists("/a\x1b[8m /b\n/c d\n", "# none\n", () => {
     expect run_command("moves live") == failure(1, [
       `moves:1: /a\x1b[8m has an invisible character`,
       "moves:2: d doesn't start with /",
@@ -74,14 +78,14 @@ test "a live page isn't lost when a soft line break follows a comment" with scen
 }
 
 test "the list of live pages can't be left out" with scenarios {
-  with_lists("/a /b\n", "", () => {
+  with_lists("/a /b\n", "# none\n", () => {
     expect run_command("moves").exit_code == 2
     expect run_command("moves typo") == failure(2, [`"typo": no such file or folder`])
   })
 }
 
 test "a table that the old reader disagrees with isn't written" with scenarios {
-  with_lists("/a /b\n", "", () => {
+  with_lists("/a /b\n", "# none\n", () => {
     OldModule.resolve_all.answer_next([none, none])
     expect run_command("moves live")
       == failure(4, ["the old reader says that /a stays, but the lists say it goes to /b"])
@@ -89,14 +93,14 @@ test "a table that the old reader disagrees with isn't written" with scenarios {
 }
 
 test "a table that the old reader can't read isn't written" with scenarios {
-  with_lists("/a /b\n", "", () => {
+  with_lists("/a /b\n", "# none\n", () => {
     OldModule.resolve_all.answer_next(old_module.UnreadableTable { message: "line 1" })
     expect run_command("moves live") == failure(4, ["the old reader can't read the table: line 1"])
   })
 }
 
 test "output that's lost is reported" with scenarios {
-  with_lists("/a /b\n", "", () => {
+  with_lists("/a /b\n", "# none\n", () => {
     process = start_command("moves live")
     process.close_output()
     expect process.wait_for_exit(1m) == 3
@@ -125,8 +129,8 @@ test "one redirect goes where all the old writer's went, and live pages stay" (
     }
   }
 
-  moves_text = listed.moves.map((from, to) => "{from} {to}\n").join("")
-  with_lists(moves_text, listed.live.keys().join("\n"), () => {
+  moves_text = list_of(listed.moves.map((from, to) => "{from} {to}"))
+  with_lists(moves_text, list_of(listed.live.keys()), () => {
     written = run_command("moves live")
     expect written.exit_code == 0
     expect OldModule.resolve_all(written.stdout, old_paths) == last_places.map(place => some(place))
@@ -138,10 +142,10 @@ test "one redirect goes where all the old writer's went, and live pages stay" (
 test "the order of the lines doesn't change the table" (changes: List<Change>) with scenarios {
   listed = sample_sites.lists_after(changes)
   moves = listed.moves.map((from, to) => "{from} {to}")
-  with_lists(moves.join("\n"), listed.live.keys().join("\n"), () => {
+  with_lists(list_of(moves), list_of(listed.live.keys()), () => {
     forward = run_command("moves live")
-    write_file("moves", moves.reversed().join("\n"))
-    write_file("live", listed.live.keys().reversed().join("\n"))
+    write_file("moves", list_of(moves.reversed()))
+    write_file("live", list_of(listed.live.keys().reversed()))
     expect run_command("moves live") == forward
   })
 }
@@ -149,8 +153,8 @@ test "the order of the lines doesn't change the table" (changes: List<Change>) w
 test "the real reader sends no unlisted path around forever" (changes: List<Change>)
     with scenarios {
   listed = sample_sites.lists_after(changes)
-  moves_text = listed.moves.map((from, to) => "{from} {to}\n").join("")
-  with_lists(moves_text, listed.live.keys().join("\n"), () => {
+  moves_text = list_of(listed.moves.map((from, to) => "{from} {to}"))
+  with_lists(moves_text, list_of(listed.live.keys()), () => {
     written = run_command("moves live")
     expect written.exit_code == 0
 
@@ -198,14 +202,14 @@ test "every circle is shown, and no table is written" with scenarios {
 }
 
 test "a list that isn't UTF-8 is refused, and not read in part" with scenarios {
-  with_lists("/a /b\n", "", () => {
+  with_lists("/a /b\n", "# none\n", () => {
     write_file("live", concat(["/caf", [0xe9], "\n"]))
     expect run_command("moves live") is CommandResult { exit_code: 2, stdout: "", .. }
   })
 }
 
 test "a table may have as many rules as --max-rules, and no more" with scenarios {
-  with_lists("/a /b\n/c /d\n", "", () => {
+  with_lists("/a /b\n/c /d\n", "# none\n", () => {
     expect run_command("moves live --max-rules 2").stdout == "page /a /b\npage /c /d\n"
     expect run_command("moves live --max-rules 1")
       == failure(1, ["the table needs 2 rules, but --max-rules is 1"])
@@ -214,7 +218,7 @@ test "a table may have as many rules as --max-rules, and no more" with scenarios
 }
 
 test "--out saves the table, and a run that fails leaves it as it was" with scenarios {
-  with_lists("/a /b\n", "", () => {
+  with_lists("/a /b\n", "# none\n", () => {
     expect run_command("moves live --out table") is CommandResult { exit_code: 0, stdout: "", .. }
     expect read_file("table") == "page /a /b\n"
 
@@ -237,14 +241,14 @@ test "--out can't be one of the lists" with scenarios {
 }
 
 test "a table that can't be saved is reported" with scenarios {
-  with_lists("/a /b\n", "", () => {
+  with_lists("/a /b\n", "# none\n", () => {
     expect run_command("moves live --out missing/table")
       == failure(3, [`couldn't write the table: "missing/table": no such file or folder`])
   })
 }
 
 test "after a crash or a failing disk, the table is the old one or the new one" with scenarios {
-  with_lists("/a /b\n", "", () => {
+  with_lists("/a /b\n", "# none\n", () => {
     write_file("table", "page /old /older\n")
     check_all_or_nothing("moves live --out table")
   })
@@ -313,8 +317,8 @@ test "however each line spells a page, the table is the same, and right for a br
   seed: u64,
 ) with scenarios {
   listed = sample_sites.lists_after(changes)
-  moves = listed.moves.map((from, to) => "{from} {to}\n").join("")
-  live = listed.live.keys().join("\n")
+  moves = list_of(listed.moves.map((from, to) => "{from} {to}"))
+  live = list_of(listed.live.keys())
   with_lists(as_requested(moves), as_requested(live), () => {
     all_escaped = run_command("moves live")
     var rng = random.new(seed)
@@ -419,5 +423,32 @@ test "a list of only blank lines is refused, until it has a comment" (
     write_file(file, text + "#")
     expect run_command("moves live --out table").exit_code == 0
     expect read_file("table") == new_table
+  })
+}
+
+test "an empty list is reported along with whatever else is wrong" with scenarios {
+  with_lists("", "\u{feff}", () => {
+    expect run_command("moves live")
+      == failure(1, [is_empty_message("moves"), is_empty_message("live")])
+
+    write_file("moves", "/a /b\n/b /a\n")
+    expect run_command("moves live")
+      == failure(1, [is_empty_message("live"), "these moves go in a circle: /a -> /b -> /a"])
+
+    write_file("moves", "/a b\n")
+    expect run_command("moves live")
+      == failure(1, [is_empty_message("live"), "moves:1: b doesn't start with /"])
+
+    write_file("moves", "\n")
+    write_file("live", "/a /b\n")
+    expect run_command("moves live")
+      == failure(1, [is_empty_message("moves"), "live:1: expected one path"])
+  })
+}
+
+test "a list with only comments is accepted" with scenarios {
+  with_lists("/blog/a /news/a\n/blog/b /news/b\n/blog/c /news/c\n", "# none\n", () => {
+    expect run_command("moves live")
+      is CommandResult { exit_code: 0, stdout: "folder /blog/ /news/\n", .. }
   })
 }

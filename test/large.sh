@@ -22,7 +22,7 @@ test "$(grep -c '/live keep$' table)" -eq 50
 cmp table saved
 
 # One chain of 2,000 renames, which no folder rule can help with.
-: > live
+echo '# none' > live
 awk 'BEGIN { for (page = 0; page < 2000; page++) print "/" page, "/" page + 1 }' > moves
 "$PROGRAM" moves live > table
 test "$(grep -c ' /2000$' table)" -eq 2000
