@@ -21,6 +21,12 @@ test "$(grep -c '/live keep$' table)" -eq 50
 "$PROGRAM" moves live --out saved
 cmp table saved
 
+# The same lists with accents give the same table, in the browser's spelling.
+sed 's|/first/|/été/|' moves > accented-moves
+sed 's|/first/|/%C3%A9té/|' live > accented-live
+"$PROGRAM" accented-moves accented-live > accented-table
+sed 's|/first/|/%C3%A9t%C3%A9/|' table | cmp - accented-table
+
 # One chain of 2,000 renames, which no folder rule can help with.
 echo '# none' > live
 awk 'BEGIN { for (page = 0; page < 2000; page++) print "/" page, "/" page + 1 }' > moves
