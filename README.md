@@ -23,6 +23,10 @@ That prints this table, in which the first match decides and `keep` means no red
 
 - The lists are UTF-8 text. Spaces or a tab separate the two paths of a move. Blank lines, and lines that start with #, are ignored.
 - **A path that's on neither list moves with its folder.** So list everything that has to stay, including pictures and downloads.
+- **List each form of a path that visitors use.** `/blog`, `/blog/` and `/Blog` are three pages.
+- A path stands for what a browser sends for it, and the table uses only that spelling, since the server doesn't decode paths. Each character outside ASCII, and each of `"`, `<`, `>`, `{`, `}` and the backtick, becomes its UTF-8 bytes, each as % and two upper-case hex digits. So `/café` and `/caf%C3%A9` are one page.
+- Everything else stays as typed, including `%`, `^`, `|` and escapes. So `/caf%c3%a9` is another page, and so is `/café` typed as an e and a combining accent. List those too if visitors use them.
+- A list that's empty or has only blank lines is refused, since a failed export leaves one. If it's meant to be empty, give it a comment, such as `# none`.
 - `--out FILE` saves the table, and leaves the old one in place if the run is refused. `--max-rules N` refuses a table that's longer than your server holds.
 - It exits with 1 if the lists are refused, 2 for a wrong argument or a list that can't be read, 3 if the table can't be written, and 4 if the old reader disagrees with the table.
 - Hundreds of moves take a tenth of a second, and 100,000 that need 200 rules take 2 seconds. The old reader tries each rule on each path, so a table of 20,000 rules takes half a minute.
@@ -30,28 +34,31 @@ That prints this table, in which the first match decides and `keep` means no red
 legacy/redirect_table.py is the old module, and describes the format. NOTES.md has the open questions and the smaller rules.
 
 ## What's proved
-These hold for lists of any length, from the text of the two files that you name to the text of the table. src/promises.stet states the rules for a table, and src/main.stet claims them of whatever it writes.
-- Reading the lists loses no line, changes no path and makes none up.
+These hold for lists of any length, from the text of the two files that you name to the text of the table. src/promises.stet states the rules for a table, and src/main.stet claims them of whatever it writes. A listed path means what a browser sends for it, which src/browser.stet states.
+- Reading the lists loses no line, makes no path up, and changes a path only to the browser's spelling.
 - The old reader can read the table.
 - Every listed old path reaches the end of its chain in one redirect, and isn't redirected from there.
 - A page listed as live is never redirected.
 - No path, listed or not, is redirected forever.
-- If every line is well formed but the moves have circles, the run exits with 1 and writes no table, and each circle has a message that names all of its paths.
+- If every line is well formed but the moves have circles, the run exits with 1 and writes no table, and each circle has a message that names all of its paths, as the lists spell them.
+- No table is written if either file is empty or has only blank lines.
 - The two checks of the lists, `lists.read` and `Site.new`, fail just when there's a malformed line, an old path with two new ones, a real circle, or a page that's both moved and live.
 - A run writes at most one table, only where you asked, and no other file. A run that's refused doesn't touch `--out`.
 
 ## Where the proofs stop
 - **At the Python.** They're about src/reader_model.stet, a model of the old reader. That the real one agrees with it is only tested, and checked for the known paths on every run.
+- **At the browser.** Which characters it escapes is taken from the rule above, and no real browser is asked.
 - **At the save.** The printed text is proved to be the table. For `--out`, the one line that passes the table to the saving function is only tested, as is surviving a crash or a failing disk.
 - **At which paths are allowed.** An accepted path is proved to start with a slash, and to have no space, line break, backslash or `//`. That the other flaws in NOTES.md are refused, and that no other path is, is only tested.
-- **At getting a table at all.** That lists which pass those checks do get one, without a hang, a panic or some other refusal, is only tested.
+- **At getting a table at all.** That lists which aren't empty and pass those checks do get one, without a hang, a panic or some other refusal, is only tested.
 
 ## What's checked on every run
 The old reader resolves each old path, final destination and live page from the table's own text. It's proved that no table is written unless all of its answers were right. It isn't asked about unlisted paths.
 
 ## What's only tested
+- That the table's text is the same whichever spelling each line uses, and that it has only the browser's.
 - That every wrong line is reported, with its number, and that no circle is reported twice.
-- The messages, apart from a circle's paths, and the exit codes, apart from a circle's.
+- The messages, apart from a circle's paths, and the exit codes, apart from a circle's. That includes those for an empty list.
 - `--max-rules`, and that `--out` can't name one of the lists.
 - That the root folder only gets a rule if the home page moved, and the order of the rules.
 - That the table is as short as it can be. Where pages both enter and leave a folder, ruling out loops costs more rules, and not always the fewest possible.
