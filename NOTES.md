@@ -5,6 +5,7 @@
 - **How many rules does it hold?** SPEC.md says "few" and gives no number. So we keep the table short, and there's no limit unless `--max-rules` gives one.
 - **Is the list of live pages complete?** We assume so. A path that's on neither list, such as a picture, moves with its folder. An export that was only cut short can't be told from a whole one.
 - **Can a page move to another host, or have a query?** SPEC.md speaks only of paths, so both are refused.
+- **Do links that probably never existed count as earlier links?** We take the ticket at its word, so they do. Under `folder /docs/v1/ /docs/`, even /docs/v1/v1/x is one. That costs extra rules where one of a folder's names is inside another, as the last section says.
 
 ## Rules that must always hold
 1. When a browser asks for a listed old path, it reaches its final destination in one redirect.
@@ -15,6 +16,9 @@
 6. A run that's refused leaves the table in `--out` as it was, and a crash never leaves half of one.
 7. The table is the same whichever of a page's spellings each line uses.
 8. An empty file never produces a table or replaces one.
+9. No earlier link is lost: unless the lists name it, any path that the current table redirects ends up where its old destination now ends up.
+
+Rules 1 to 8 hold whatever the current table says, and also when `--out` names it.
 
 ## Other rules
 - Two spellings of a page count as one in chains, circles, folders, repeated lines, the counts, and a page that's both moved and live.
@@ -29,8 +33,20 @@
 - A path starts with `/`. It can't have `?`, `#`, `//`, a backslash, a `.` or `..` part, or an invisible character.
 - U+200C and emoji selectors count as invisible. Staff can type just that character as escapes, such as `%E2%80%8C`.
 - A folder gets a redirect only if that makes the table shorter. Where `keep` for a whole subfolder costs no more than `keep` for its pages, the subfolder gets it.
-- The root folder gets a rule only if the home page, `/`, is listed as moving to the same target.
+- The root folder gets a rule only if the home page, `/`, moves to the same target, or the current table has a rule for the root.
 - To rule out loops, no folder rule leads into a folder that's itself redirected. So where pages both enter and leave a folder, either that folder or those that lead into it get narrower rules instead, whichever takes fewer. On a tie, that folder keeps its rule. Such a table needn't be the shortest possible.
 - `folder /blog/` doesn't match `/blog`, which needs a move of its own.
 - Page rules come first, sorted by the browser's spelling, and then folder rules, deepest first. The order of the lists' lines makes no difference.
 - `--out` can't name either list.
+
+## Other rules with `--current`
+- The table's paths have the lists' spelling and flaws, and its blank lines, comments and line endings are the lists' too. A rule needs just one space between its fields, as the old reader does.
+- A rule that an earlier one hides has no effect, so it's only a wrong line if it's malformed or has a flaw.
+- The table's wrong lines are reported along with whatever is wrong with the lists. Once it has none, so are its circles, and each final destination that it redirects.
+- A page rule counts as a move, and a page with `keep` as live, unless the lists name that page. The rule's final destination is treated as live.
+- A path that a folder rule sent straight to a listed page reaches that page's final destination in one redirect. Other paths that a folder rule redirected may take more.
+- A folder that the table redirects only goes where its old destination goes. Listed pages that go somewhere else from there get page rules, however many they are. So do pages that move into it, unless the folder is moving back.
+- A folder with `keep` stays, unless the pages that moved from inside it would earn it a rule by themselves.
+- When a whole folder moves again, both of its old names get a rule to the new one. When it moves back, its earlier rule goes. So does any exception that's no longer needed.
+- A live page that the table redirected is named only when a table is written, with the place that one redirect sent it to.
+- The counts in the last message include the paths that were carried over.
