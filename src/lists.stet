@@ -115,7 +115,7 @@ fn flaw_in(path: Str) -> Flaw? {
 
 // Flaws are looked for in the path as it's typed, since an escape would hide an invisible
 // character.
-fn read_path(edit spellings: Spellings, typed: Str) -> Text {
+pub fn read_path(edit spellings: Spellings, typed: Str) -> Text {
   if flaw_in(typed) is some(flaw) { fail Reason.bad_path(typed, flaw) }
   proof is_sent_plain(typed.bytes)
   spellings.add(typed)
@@ -147,7 +147,7 @@ spec fn are_consistent(lines: [Str]) -> Bool {
   }
 }
 
-fn words_on(line: Str) -> List<Str> {
+pub fn words_on(line: Str) -> List<Str> {
   claim if succeeds { result.map(word => word.bytes) == typed_on(line) }
   claim if succeeds {
     every word in result { is_one_field(word.bytes) }
@@ -180,7 +180,7 @@ fn add_live(edit live: Set<Text>, edit spellings: Spellings, line: Str) {
   live.add(read_path(edit spellings, typed))
 }
 
-fn are_blank(lines: [Str]) -> Bool { lines.all(line => line.words().list().is_empty()) }
+pub fn are_blank(lines: [Str]) -> Bool { lines.all(line => line.words().list().is_empty()) }
 
 // Fails with every line that's wrong, so that a long list can be mended in one go.
 pub fn read(moves_text: Str, live_text: Str) -> Lists {

@@ -12,7 +12,7 @@ pub data Rule { kind: Kind, source: Text, target: Text? }
 
 pub spec fn is_folder(path: [u8]) -> Bool { is_plain(path) and path.ends_with("/") }
 
-spec fn suits(kind: Kind, path: [u8]) -> Bool {
+pub spec fn suits(kind: Kind, path: [u8]) -> Bool {
   match kind {
     :page => is_plain(path)
     :folder => is_folder(path)
@@ -60,7 +60,7 @@ pub spec fn is_settled(folder_rules: [Rule]) -> Bool {
   }
 }
 
-fn Rule.matches(self, path: Str) -> Bool {
+pub fn Rule.matches(self, path: Str) -> Bool {
   claim result == applies(self, path.bytes)
 
   match @kind {

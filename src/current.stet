@@ -1,0 +1,106 @@
+// Reads the table that the site uses now, which may have been written by hand.
+import ./lists { is_plain }
+import ./redirects { Kind, Rule, are_writable, is_settled }
+import ./spellings { Spellings }
+
+// This has only the rules that can match, in the browser's spelling. So a page's rule comes before
+// any folder's, and a folder's before those of the folders above it.
+pub type Current {
+  pub readonly moves: Map<Text, Text>,
+  pub readonly kept: Set<Text>,
+  pub readonly folders: List<Rule>,
+  pub readonly spellings: Spellings,
+}
+  claim every from, to in @moves { is_plain(from.bytes) and is_plain(to.bytes) }
+  claim every path in @kept { is_plain(path.bytes) }
+  claim are_writable(@folders) and is_settled(@folders)
+
+// The table of a site that has no redirects.
+pub fn Current.new() -> Current {
+  Current { moves: Map(), kept: Set(), folders: [], spellings: Spellings() }
+}
+
+// Where one redirect sends `path`, or none if it isn't redirected.
+pub fn Current.resolve(self, path: Str) -> Text? {
+  if @moves.get(path) is some(to) { return to }
+  if @kept.has(path) { none } else { redirects.resolve(@folders, path) }
+}
+
+pub type Reason =
+  | as_in_a_list(lists.Reason)
+  | not_a_rule
+  | not_a_folder(path: Text)
+  | target_redirected(target: Text, next: Text)
+
+pub data Mistake { line_number: Int, reason: Reason }
+pub data BadTable { mistakes: List<Mistake>, is_empty: Bool }
+
+fn read_path(edit spellings: Spellings, kind: Kind, typed: Str) -> Text {
+  path = lists.read_path(edit spellings, typed) catch e { fail Reason.as_in_a_list(e) }
+  if kind == :folder and not path.ends_with("/") { fail Reason.not_a_folder(typed) }
+  path
+}
+
+fn rule_on(edit spellings: Spellings, line: Str) -> Rule? {
+  words = lists.words_on(line) catch e { fail Reason.as_in_a_list(e) }
+  if words.is_empty() { return none }
+  [kind_name, typed_source, typed_target] = words else fail Reason.not_a_rule
+  kind = Kind.from_name(kind_name) else fail Reason.not_a_rule
+
+  // Unlike a list, the old reader allows no other spaces or tabs.
+  if words.join(" ") != line.trim_suffix("\r") { fail Reason.not_a_rule }
+
+  source = read_path(edit spellings, kind, typed_source)
+  if typed_target == "keep" { return Rule { kind, source, target: none } }
+  Rule { kind, source, target: read_path(edit spellings, kind, typed_target) }
+}
+
+// Fails with every line that's wrong, in order.
+pub fn read(text: Str) -> Current {
+  var moves = Map<Text, Text>(), kept = Set<Text>(), folders = List<Rule>()
+  var spellings = Spellings(), mistakes = List<Mistake>(), folder_lines = Map<Text, Int>()
+  lines = text.lines()
+  for index, line in lines {
+    found = rule_on(edit spellings, line) catch reason {
+      mistakes.push(Mistake { line_number: index + 1, reason })
+      continue
+    }
+
+    rule = found else continue
+    if folders.any(earlier => earlier.matches(rule.source)) { continue }
+    if rule.kind == :folder {
+      folder_lines[rule.source] = index + 1
+      folders.push(rule)
+    } else if not moves.has(rule.source) and not kept.has(rule.source) {
+      match rule.target {
+        some(to) => moves[rule.source] = to
+        none => kept.add(rule.source)
+      }
+    }
+  }
+
+  for rule in folders {
+    if rule.target is some(target) and redirects.resolve(folders, target) is some(next) {
+      reason = Reason.target_redirected(spellings.of(target), spellings.of(next))
+      mistakes.push(Mistake { line_number: folder_lines[rule.source], reason })
+    }
+  }
+
+  is_empty = lists.are_blank(lines)
+  if is_empty or not mistakes.is_empty() {
+    fail BadTable { mistakes: mistakes.sorted_by(mistake => mistake.line_number), is_empty }
+  }
+
+  Current { moves, kept, folders, spellings }
+}
+
+pub fn Reason.message(self) -> Text {
+  match self {
+    :as_in_a_list(reason) => reason.message()
+    :not_a_rule =>
+      "expected page or folder, a path, and a path or keep, with one space between them"
+    :not_a_folder(path) => "{path} doesn't end with /, as a folder has to"
+    :target_redirected(target, next) =>
+      "this leads to {target}, which the table's folder rules redirect to {next}"
+  }
+}
