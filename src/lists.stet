@@ -16,6 +16,9 @@ pub data Lists {
 
 pub type ListKind = moves | live
 
+// Every page on either list, once.
+pub fn Lists.pages(self) -> Set<Text> { Set.of(@moves.keys() + @moves.values() + @live.keys()) }
+
 // The paths that are typed on a line, which are its words. A comment has none.
 pub spec fn typed_on(line: Str) -> [[u8]] {
   words = line.bytes.word_list()

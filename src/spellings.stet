@@ -15,3 +15,8 @@ pub fn Spellings.add(edit self, spelling: Str) -> Text {
 }
 
 pub fn Spellings.of(self, path: Str) -> Str { @typed.get(path) else path }
+
+// Spells this page as `other` does, if that isn't the browser's way.
+pub fn Spellings.adopt(edit self, other: Spellings, path: Str) {
+  if other.typed.get(path) is some(spelling) { @typed[path] = spelling }
+}
