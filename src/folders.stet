@@ -6,6 +6,10 @@
 // save. That's usually one, for the winner of its own vote, since under any other target it needs
 // just one more rule. This is how routing tables are compressed (Draves and others, "Constructing
 // Optimal IP Routing Tables").
+//
+// `earlier` is the current table's folder rules. A folder that they redirect takes no part in the
+// vote, since its unlisted paths have to end up where their old destinations do.
+import ./folder_map { FolderMap, folder_rule }
 import ./lists { is_plain }
 import ./redirects { Rule, are_writable, is_folder }
 import ./site { Site }
@@ -63,28 +67,56 @@ fn is_allowed(site: Site, roles: Roles, folder: Str, target: Str) -> Bool {
   roles.get(folder) != :destination and roles.get(target) != :source
 }
 
-// Returns the pages' votes, for every folder that has a known path anywhere below it.
-fn page_votes(site: Site) -> Map<Text, Votes> {
+fn is_redirected(earlier: [Rule], folder: Str) -> Bool {
+  redirects.resolve(earlier, folder) is not none
+}
+
+fn is_kept(earlier: [Rule], folder: Str) -> Bool {
+  earlier.any(rule => rule.source == folder and rule.target is none)
+}
+
+fn add_folders_of(edit folders: Map<Text, Votes>, path: Str) {
+  proved require has_only_folders(folders), is_plain(path.bytes)
+  claim has_only_folders(folders)
+
+  for at, byte in path.bytes {
+    invariant has_only_folders(folders)
+
+    if byte == '/' { _ = folders.get_or_insert(path[..at + 1], Map()) }
+  }
+}
+
+// Returns the pages' votes, for every folder that has a known path or one of the earlier rules'
+// folders anywhere below it.
+fn page_votes(site: Site, earlier: [Rule]) -> Map<Text, Votes> {
+  proved require are_writable(earlier)
   claim has_only_folders(result)
 
   var folders = Map<Text, Votes>()
   for path in site.known_paths() {
     invariant has_only_folders(folders)
 
-    for at, byte in path.bytes {
-      invariant has_only_folders(folders)
-
-      if byte == '/' { _ = folders.get_or_insert(path[..at + 1], Map()) }
-    }
-
+    add_folders_of(edit folders, path)
     (folder, name) = split_page(path)
     vote(edit folders[folder], name, site.moved.get(path) else path, 1)
+  }
+
+  for rule in earlier {
+    invariant has_only_folders(folders)
+
+    add_folders_of(edit folders, rule.source)
+    if rule.target is some(target) { add_folders_of(edit folders, target) }
   }
 
   folders
 }
 
-fn with_subfolder_votes(site: Site, pages: Map<Text, Votes>, roles: Roles) -> Map<Text, Votes> {
+fn with_subfolder_votes(
+  site: Site,
+  earlier: [Rule],
+  pages: Map<Text, Votes>,
+  roles: Roles,
+) -> Map<Text, Votes> {
   proved require has_only_folders(pages)
   claim has_only_folders(result)
 
@@ -95,10 +127,19 @@ fn with_subfolder_votes(site: Site, pages: Map<Text, Votes>, roles: Roles) -> Ma
     invariant has_only_folders(folders)
 
     (parent, name) = split_folder(folder) else continue
+    if is_redirected(earlier, folder) { continue }
 
     // A destination needs a rule to keep it in place, unless its parent stays too.
     if roles.get(folder) == :destination {
       vote(edit folders[parent], name, folder, 1)
+      continue
+    }
+
+    // A kept folder makes its own choice, whatever its parent does.
+    if is_kept(earlier, folder) {
+      target =
+        best_target(folder, folders[folder], folder, to => is_allowed(site, roles, folder, to))
+      vote(edit folders[parent], name, target, 1)
       continue
     }
 
@@ -129,12 +170,13 @@ fn best_target(folder: Str, votes: Votes, inherited: Str, may_go_to: fn(Str) -> 
   if saved > 1 or (saved == 1 and best == folder) { best } else { inherited }
 }
 
-fn folder_rule(folder: Str, target: Str) -> Rule {
-  Rule { kind: :folder, source: folder, target: if target == folder { none } else { target } }
-}
-
 // The deepest folders come first, so that the first match is the closest one.
-fn shortest_rules(site: Site, folders: Map<Text, Votes>, roles: Roles) -> List<Rule> {
+fn shortest_rules(
+  site: Site,
+  earlier: [Rule],
+  folders: Map<Text, Votes>,
+  roles: Roles,
+) -> List<Rule> {
   proved require has_only_folders(folders)
   claim every rule in result { rule.kind == :folder }
   claim are_writable(result)
@@ -143,14 +185,24 @@ fn shortest_rules(site: Site, folders: Map<Text, Votes>, roles: Roles) -> List<R
   for folder in folders.keys().sorted() {
     invariant are_writable(rules)
 
-    inherited = split_folder(folder).map(((parent, name)) => targets[parent] + name) else root
+    if is_redirected(earlier, folder) { continue }
+
+    // A kept folder only moves with its own pages. It gets a rule here even if it stays, as the
+    // folder above it may be redirected.
+    has_rule = is_kept(earlier, folder)
+    inherited = if not has_rule and split_folder(folder) is some((parent, name)) {
+      targets[parent] + name
+    } else {
+      folder
+    }
+
     target = if roles.get(folder) == :destination {
       folder
     } else {
       best_target(folder, folders[folder], inherited, to => is_allowed(site, roles, folder, to))
     }
 
-    if target != inherited { rules.push(folder_rule(folder, target)) }
+    if has_rule or target != inherited { rules.push(folder_rule(folder, target)) }
     targets[folder] = target
   }
 
@@ -187,7 +239,13 @@ fn role_costs(
 
 // Gives the cheaper role to each folder that one of `unsettled` leads into. One choice can make
 // another free, so those with the most at stake come first.
-fn assign_roles(site: Site, folders: Map<Text, Votes>, edit roles: Roles, unsettled: [Rule]) {
+fn assign_roles(
+  site: Site,
+  earlier: [Rule],
+  folders: Map<Text, Votes>,
+  edit roles: Roles,
+  unsettled: [Rule],
+) {
   rules_into = unsettled.group_by(rule => rule.target else panic("an exception leads nowhere"))
   by_stake = rules_into.keys().sorted_by(folder => {
     costs = role_costs(site, folders, roles, folder, rules_into[folder])
@@ -196,23 +254,36 @@ fn assign_roles(site: Site, folders: Map<Text, Votes>, edit roles: Roles, unsett
 
   for folder in by_stake {
     costs = role_costs(site, folders, roles, folder, rules_into[folder])
-    roles[folder] = if costs.as_destination < costs.as_source { :destination } else { :source }
+    should_stay = costs.as_destination < costs.as_source and not is_redirected(earlier, folder)
+    roles[folder] = if should_stay { :destination } else { :source }
   }
+}
+
+fn merged(earlier: [Rule], chosen: [Rule]) -> List<Rule> {
+  var map = FolderMap()
+  map.add(earlier)
+  map.add(chosen)
+  map.rules()
 }
 
 // The votes only see known paths. Two rules can be right for all of those and still pass an
 // unlisted path back and forth, so a redirected folder that a rule leads into is given a role, and
 // the rules are chosen again. Each round gives a new folder its role, so the rounds end.
-pub fn choose_rules(site: Site) -> List<Rule> {
+pub fn choose_rules(site: Site, earlier: [Rule] = []) -> List<Rule> {
+  proved require redirects.is_settled(earlier), are_writable(earlier)
   claim redirects.is_settled(result) and are_writable(result)
 
-  pages = page_votes(site)
+  pages = page_votes(site, earlier)
   var roles: Roles = Map()
+  for rule in earlier {
+    if rule.target is some(target) { roles[target] = :destination }
+  }
+
   loop {
-    folders = with_subfolder_votes(site, pages, roles)
-    rules = shortest_rules(site, folders, roles)
+    folders = with_subfolder_votes(site, earlier, pages, roles)
+    rules = merged(earlier, shortest_rules(site, earlier, folders, roles))
     unsettled = redirects.unsettled(rules)
     if unsettled.is_empty() { return rules }
-    assign_roles(site, folders, edit roles, unsettled)
+    assign_roles(site, earlier, folders, edit roles, unsettled)
   }
 }

@@ -1,3 +1,4 @@
+import ./current
 import ./lists
 import ./sample_sites { Change }
 
@@ -9,7 +10,7 @@ fn table_for(moves: [Text], live: [Str] = []) -> List<Text> {
 }
 
 fn rules_under(site: Site, roles: Roles) -> List<Rule> {
-  shortest_rules(site, with_subfolder_votes(site, page_votes(site), roles), roles)
+  shortest_rules(site, [], with_subfolder_votes(site, [], page_votes(site, []), roles), roles)
 }
 
 test "a folder that moved takes one rule, with its own page and its subfolders" {
@@ -238,4 +239,39 @@ test "if pages both enter and leave one folder, no table without loops is shorte
   site = Site(lists.read(moves.join("\n"), live.join("\n")))
   expect redirects.with_page_rules(site, choose_rules(site)).size
     == shortest_settled_size(site, ["/a/", "/b/", "/docs/"], [])
+}
+
+// Returns the lines of just the folder rules.
+fn folders_after(table_text: Str, moves: [Text], live: [Str] = []) -> List<Text> {
+  site = Site(lists.read(moves.join("\n"), live.join("\n")))
+  rules = choose_rules(site, current.read(table_text).folders)
+  redirects.table_text(rules).lines().map(line => "{line}")
+}
+
+test "earlier rules are put in order, without those that change nothing" {
+  expect folders_after("folder /z/ /y/\nfolder /a/x/ /b/x/\nfolder /a/ /b/\nfolder /k/ keep", [])
+    == ["folder /a/ /b/", "folder /z/ /y/"]
+}
+
+test "an earlier rule for the root stays, though the home page isn't listed" {
+  expect folders_after("folder /en/ keep\nfolder / /en/", [])
+    == ["folder /en/ keep", "folder / /en/"]
+}
+
+test "pages that leave or enter a redirected folder don't change its rule" {
+  moves: List<Text> =
+    each(["/a/1 /c/1", "/a/2 /c/2"], ["/c/1 /a/1", "/c/2 /a/2"], ["/a/x/1 /1", "/a/x/2 /2"])
+  expect folders_after("folder /a/ /b/", moves) == ["folder /a/ /b/"]
+}
+
+test "a kept folder doesn't move with the pages around it" {
+  expect folders_after("folder /a/k/ keep", ["/a/1 /b/1", "/a/2 /b/2", "/a/3 /b/3"])
+    == ["folder /a/k/ keep", "folder /a/ /b/"]
+}
+
+test "a kept folder moves with its own pages, and its exception goes if it can" {
+  table_text = "folder /a/k/ keep\nfolder /a/ /b/"
+  expect folders_after(table_text, ["/a/k/1 /c/1", "/a/k/2 /c/2"])
+    == ["folder /a/k/ /c/", "folder /a/ /b/"]
+  expect folders_after(table_text, ["/a/k/1 /b/k/1", "/a/k/2 /b/k/2"]) == ["folder /a/ /b/"]
 }

@@ -1,0 +1,48 @@
+// Folder rules in a form that's easy to change, since it has no order.
+import ./redirects { Rule, are_writable, is_folder }
+
+// A path goes with the closest folder above it that's here. A folder that stays is its own target.
+pub type FolderMap { targets: Map<Text, Text> }
+  claim every folder, target in @targets { is_folder(folder.bytes) and is_folder(target.bytes) }
+
+pub fn FolderMap.new() -> FolderMap { FolderMap { targets: Map() } }
+
+// This replaces any rule for the same folder.
+pub fn FolderMap.send(edit self, folder: Str, target: Str) {
+  proved require is_folder(folder.bytes), is_folder(target.bytes)
+
+  @targets[folder] = target
+}
+
+pub fn FolderMap.add(edit self, folder_rules: [Rule]) {
+  proved require every rule in folder_rules { rule.kind == :folder }
+  proved require are_writable(folder_rules)
+
+  for rule in folder_rules { @send(rule.source, rule.target else rule.source) }
+}
+
+// Where the folders above this one would send it.
+fn FolderMap.inherited(self, folder: Str) -> Text {
+  for at in reverse 0..folder.size - 1 {
+    if folder[at] == '/' and @targets.get(folder[..at + 1]) is some(target) {
+      return target + folder[at + 1..]
+    }
+  }
+
+  folder
+}
+
+pub fn folder_rule(folder: Str, target: Str) -> Rule {
+  Rule { kind: :folder, source: folder, target: if target == folder { none } else { target } }
+}
+
+// Leaves out the rules that change nothing. The deepest folders come first, so that the first match
+// is the closest one.
+pub fn FolderMap.rules(self) -> List<Rule> {
+  claim every rule in result { rule.kind == :folder }
+  claim are_writable(result)
+
+  needed = @targets.keys().sorted().filter(folder => @targets[folder] != @inherited(folder))
+  rules = needed.map(folder => folder_rule(folder, @targets[folder]))
+  rules.sorted_by(rule => -rule.source.count("/"))
+}
