@@ -2,22 +2,27 @@
 import ./current { Current }
 import ./lists { Lists }
 
-// A page that the lists need to stay, and where the current table sends it.
-pub data Clash { page: Text, sent_to: Text }
-
-fn clashes(pages: [Text], now: Current) -> List<Clash> {
-  pages.filter_map(page => now.resolve(page).map(sent_to => Clash { page, sent_to }))
+// Each of `pages` that the current table redirects, with where to, as the files spell them.
+fn redirected(pages: [Text], listed: Lists, now: Current) -> List<(Text, Text)> {
+  pages.filter_map(page => {
+    to = try now.resolve(page)
+    ("{listed.spellings.of(page)}", "{now.spellings.of(to)}")
+  })
 }
 
-// These stay from now on.
-pub fn redirected_live_pages(listed: Lists, now: Current) -> List<Clash> {
-  clashes(listed.live.keys(), now)
+// Names each live page that's redirected today.
+pub fn notices(listed: Lists, now: Current) -> List<Text> {
+  redirected(listed.live.keys(), listed, now)
+    .map(((page, to)) => "{page} is listed as live, so it no longer goes to {to}")
 }
 
-// Nothing says whether these pages exist.
-pub fn doubtful_destinations(listed: Lists, now: Current) -> List<Clash> {
+// Names each final destination that may not exist, since it's redirected today.
+pub fn doubts(listed: Lists, now: Current) -> List<Text> {
   ends = listed.moves.values().filter(to => not listed.moves.has(to) and not listed.live.has(to))
-  clashes(Set.of(ends).keys(), now)
+  redirected(Set.of(ends).keys(), listed, now).map(((page, to)) => {
+    "a move ends at {page}, which the current table sends to {to}, "
+      + "so list it as live or correct the move"
+  })
 }
 
 // The paths that a folder rule sends straight to one of `pages`.

@@ -36,6 +36,8 @@ test "a circle through a folder rule is found, unless the lists break it" {
 test "a redirected destination is in doubt, unless it's listed as live or moves on" {
   listed = lists.read("/1 /a/1\n/2 /a/1\n/3 /a/live\n/4 /a/on\n/a/on /5", "/a/live\n/home")
   now = current.read("folder /a/ /b/")
-  expect doubtful_destinations(listed, now) == [Clash { page: "/a/1", sent_to: "/b/1" }]
-  expect redirected_live_pages(listed, now) == [Clash { page: "/a/live", sent_to: "/b/live" }]
+  expect doubts(listed, now) == [
+    "a move ends at /a/1, which the current table sends to /b/1, so list it as live or correct the move",
+  ]
+  expect notices(listed, now) == ["/a/live is listed as live, so it no longer goes to /b/live"]
 }

@@ -1,10 +1,12 @@
-// redirects MOVES LIVE [--out FILE] [--max-rules N]
+// redirects MOVES LIVE [--current TABLE] [--out FILE] [--max-rules N]
 //
 // Writes a redirect table for the pages that moved, once the old reader has tested it.
 import cli
 import io
 import system
+import ./carry
 import ./chains
+import ./current { Current }
 import ./folders
 import ./lists { Lists }
 import ./promises
@@ -47,6 +49,7 @@ claim before publish(_, _) { publish never called }
 data Options {
   moves: cli.File,        // the moved pages, with an old path and a new path on each line
   live: cli.File,         // the pages that are still live, with a path on each line
+  current: cli.File?,     // the table that the site uses now, whose redirects are carried over
   out: cli.File?,         // save the table in this file, in place of printing it
   max_rules: RuleLimit?,  // refuse a table that has more than N rules
 }
@@ -54,7 +57,11 @@ data Options {
 type RuleLimit = Int where it >= 1
 
 Options is cli.Cli {
-  moves as "MOVES", live as "LIVE", out as "-o --out FILE", max_rules as "--max-rules N"
+  moves as "MOVES",
+  live as "LIVE",
+  current as "--current TABLE",
+  out as "-o --out FILE",
+  max_rules as "--max-rules N"
 }
 
 table Cause        | exit_code: u8 {
@@ -77,16 +84,37 @@ fn Options.file(self, list: lists.ListKind) -> read cli.File {
   }
 }
 
-fn describe_empty(list: lists.ListKind, options: Options) -> Text {
-  name = options.file(list).text()
-  "{name} is empty, but a list that's meant to be empty needs a comment, such as `# none`"
+fn describe_empty(file: cli.File, what: Str = "list") -> Text {
+  "{file.text()} is empty, but a {what} that's meant to be empty needs a comment, such as `# none`"
+}
+
+fn describe_line(file: cli.File, line_number: Int, reason: Str) -> Text {
+  // The reason may quote a path that has control characters, and `say` lets color codes through.
+  "{file.text()}:{line_number}: {system.unquoted_line(reason)}"
 }
 
 fn describe(mistake: lists.Mistake, options: Options) -> Text {
-  file = options.file(mistake.list)
+  describe_line(options.file(mistake.list), mistake.line_number, mistake.reason.message())
+}
 
-  // The reason may quote a path that has control characters, and `say` lets color codes through.
-  "{file.text()}:{mistake.line_number}: {system.unquoted_line(mistake.reason.message())}"
+// Returns the current table, and what's wrong with it. A wrong table counts as one with no rules,
+// so that the lists can be checked too before the run is refused.
+fn read_current(options: Options) -> (Current, List<Text>) {
+  claim if succeeds and result.1.is_empty() {
+    every io.read_text(_, _) returned text { not lists.is_blank_file(text) }
+  }
+
+  file = options.current else return (Current(), [])
+  text = read_list(file)
+  now = current.read(text) catch e {
+    if e.is_empty { return (Current(), [describe_empty(file, "table")]) }
+    return (
+      Current(),
+      e.mistakes.map(wrong => describe_line(file, wrong.line_number, wrong.reason.message())),
+    )
+  }
+
+  (now, [])
 }
 
 fn read_lists(options: Options) -> Lists {
@@ -120,7 +148,7 @@ fn read_lists(options: Options) -> Lists {
   lists.read(moves_text, live_text) catch e {
     fail Failure {
       cause: :refused,
-      messages: e.empty.map(list => describe_empty(list, options))
+      messages: e.empty.map(list => describe_empty(options.file(list)))
         + e.mistakes.map(mistake => describe(mistake, options)),
     }
   }
@@ -176,10 +204,14 @@ fn run(options: Options) {
   }
 
   check_out_is_not_a_list(options)
-  listed = read_lists(options)
-  about_empty = listed.empty.map(list => describe_empty(list, options))
-  site = Site(listed) catch e {
-    messages = about_empty + e.messages(listed.spellings)
+  (now, about_table) = read_current(options)
+  listed = read_lists(options) catch e { fail Failure { ..e, messages: e.messages + about_table } }
+
+  about_empty = listed.empty.map(list => describe_empty(options.file(list)))
+  refusals = about_empty + about_table + carry.doubts(listed, now)
+  carried = carry.into_lists(listed, now)
+  site = Site(carried) catch e {
+    messages = refusals + e.messages(carried.spellings)
     prove every circle: List<Text> {
       if chains.is_circle(listed.moves, circle) {
         any message in messages { promises.shows(message.bytes, circle, listed.spellings) }
@@ -197,9 +229,9 @@ fn run(options: Options) {
     fail Failure { cause: :refused, messages }
   }
 
-  if not about_empty.is_empty() { fail Failure { cause: :refused, messages: about_empty } }
+  if not refusals.is_empty() { fail Failure { cause: :refused, messages: refusals } }
 
-  rules = redirects.with_page_rules(site, folders.choose_rules(site))
+  rules = redirects.with_page_rules(site, folders.choose_rules(site, now.folders))
   if options.max_rules is some(limit) and rules.size > limit {
     message = "the table needs {rules.size.with_noun("rule")}, but --max-rules is {limit}"
     fail Failure { cause: :refused, messages: [message] }
@@ -208,10 +240,12 @@ fn run(options: Options) {
   table_text = redirects.table_text(rules)
   prove promises.are_kept(table_text.bytes, listed)
   reader_check.check(site, table_text) catch e {
-    fail Failure { cause: :reader_disagrees, messages: [e.message(listed.spellings)] }
+    fail Failure { cause: :reader_disagrees, messages: [e.message(carried.spellings)] }
   }
 
   publish(options.out?.path(), table_text)
+  for notice in carry.notices(listed, now) { say(notice) }
+
   moves = site.moved.size.with_noun("move")
   paths = site.known_paths().size.with_noun("known path")
   say("{rules.size.with_noun("rule")} for {moves}. The old reader passed {paths}.")

@@ -452,3 +452,143 @@ test "a list with only comments is accepted" with scenarios {
       is CommandResult { exit_code: 0, stdout: "folder /blog/ /news/\n", .. }
   })
 }
+
+fn with_table(table_text: Str, moves: Str, live: Str, scene: fn()) {
+  with_lists(moves, live, () => {
+    write_file("table", table_text)
+    scene()
+  })
+}
+
+const move_again = "moves live --current table"
+
+test "carried page rules take one redirect, and fold into folder rules" with scenarios {
+  blog = "page /blog/a /news/a\npage /blog/b /news/b\npage /blog/c /news/c\n"
+  with_table(blog + "page /menü /food\npage /food /eat\n", "/eat /dine\n", "/blog/about\n", () => {
+    expect run_command(move_again) == CommandResult {
+      stdout: """
+        page /blog/about keep
+        page /eat /dine
+        page /food /dine
+        page /men%C3%BC /dine
+        folder /blog/ /news/
+
+        """,
+      stderr: "redirects: 5 rules for 6 moves. The old reader passed 11 known paths.\n",
+    }
+
+    expect run_command("{move_again} --max-rules 4")
+      == failure(1, ["the table needs 5 rules, but --max-rules is 4"])
+  })
+}
+
+test "the lists come before a table that was written by hand" with scenarios {
+  by_hand = """
+    # by hand
+    folder /shop/img/ keep
+    folder /shop/ /store/
+    page /shop/x /never
+    page /sale /shop/offers
+    page /a /wrong
+
+    """
+  with_table(by_hand, "/a /b\n", "/shop/cart\n", () => {
+    written = run_command(move_again)
+    expect written.exit_code == 0
+    expect written.stdout == """
+      page /a /b
+      page /sale /store/offers
+      page /shop/cart keep
+      folder /shop/img/ keep
+      folder /shop/ /store/
+
+      """
+    expect written.stderr.lines()[0]
+      == "redirects: /shop/cart is listed as live, so it no longer goes to /store/cart"
+  })
+}
+
+test "a destination that the table redirects is refused, until it's listed as live" with scenarios {
+  with_table("page /team /people\n", "/staff /team\n", "/\n", () => {
+    expect run_command(move_again) == failure(1, [
+      "a move ends at /team, which the current table sends to /people, "
+        + "so list it as live or correct the move",
+    ])
+
+    write_file("live", "/team\n")
+    expect run_command(move_again).stdout == "page /staff /team\n"
+  })
+}
+
+test "the table's circles are shown as it spells them, along with the lists'" with scenarios {
+  with_table("page /b/x /a/x\nfolder /a/ /b/\n", "/old /new\n", "/\n", () => {
+    expect run_command(move_again)
+      == failure(1, ["these moves go in a circle: /b/x -> /a/x -> /b/x"])
+
+    write_file("table", "page /é /é\npage /%C3%B1 /z\n")
+    write_file("moves", "/ñ /ñ\n")
+    expect run_command(move_again) == failure(1, [
+      "these moves go in a circle: /ñ -> /ñ",
+      "these moves go in a circle: /é -> /é",
+    ])
+  })
+}
+
+test "the table's wrong lines are reported along with whatever else is wrong" with scenarios {
+  wrong = "table:1: this leads to /b/, which the table's folder rules redirect to /c/"
+  with_table("folder /a/ /b/\nfolder /b/ /c/\n", "/old /new\n", "/\n", () => {
+    expect run_command(move_again) == failure(1, [wrong])
+
+    write_file("moves", "/x /x\n")
+    expect run_command(move_again) == failure(1, [wrong, "these moves go in a circle: /x -> /x"])
+
+    write_file("moves", "/x y\n")
+    write_file("table", "\npage /a\x1b[8m /b\n")
+    expect run_command(move_again) == failure(1, [
+      "moves:1: y doesn't start with /",
+      `table:2: /a\x1b[8m has an invisible character`,
+    ])
+  })
+}
+
+test "an empty or unreadable table is treated as such a list is" with scenarios {
+  with_table(each("", "\n \r\n"), "/a /b\n", "/\n", () => {
+    expect run_command(move_again) == failure(1, [
+      "table is empty, but a table that's meant to be empty needs a comment, such as `# none`",
+    ])
+    expect run_command("moves live --current typo")
+      == failure(2, [`"typo": no such file or folder`])
+
+    write_file("table", concat(["page /caf", [0xe9], " /a\n"]))
+    expect run_command(move_again) is CommandResult { exit_code: 2, stdout: "", .. }
+
+    write_file("table", "# none\n")
+    expect run_command(move_again) == run_command("moves live")
+  })
+}
+
+test "the old reader is asked about what was carried over" with scenarios {
+  with_table("page /a /b\npage /k keep\nfolder /blog/ /news/\n", "/news/d /story\n", "#\n", () => {
+    expect run_command(move_again).exit_code == 0
+    expect OldModule.resolve_all.calls[0].args.paths.sorted()
+      == ["/a", "/b", "/blog/d", "/k", "/news/d", "/story"]
+  })
+}
+
+test "a refused run leaves the current table as it was" with scenarios {
+  in_place = "{move_again} --out table"
+  with_table("page /a /b\n", "/c /d\n", "/\n", () => {
+    expect run_command("{in_place} --max-rules 1").exit_code == 1
+    OldModule.resolve_all.answer_next([])
+    expect run_command(in_place).exit_code == 4
+    write_file("moves", each("/c /a\n", "/c /c\n", "/c\n", ""))
+    expect run_command(in_place).exit_code == 1
+    expect read_file("table") == "page /a /b\n"
+  })
+}
+
+test "after a crash, a table that's updated in place is the old one or the new one" with scenarios {
+  with_table("page /a /b\n", "/b /c\n", "/\n", () => {
+    check_all_or_nothing("{move_again} --out table")
+  })
+}
