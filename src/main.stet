@@ -7,8 +7,8 @@ import system
 import ./carry
 import ./chains
 import ./current { Current }
-import ./folders
 import ./lists { Lists }
+import ./plan
 import ./promises
 import ./reader_check
 import ./redirects
@@ -231,7 +231,7 @@ fn run(options: Options) {
 
   if not refusals.is_empty() { fail Failure { cause: :refused, messages: refusals } }
 
-  rules = redirects.with_page_rules(site, folders.choose_rules(site, now.folders))
+  rules = plan.rules_for(site, now, listed.pages())
   if options.max_rules is some(limit) and rules.size > limit {
     message = "the table needs {rules.size.with_noun("rule")}, but --max-rules is {limit}"
     fail Failure { cause: :refused, messages: [message] }

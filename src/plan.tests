@@ -1,0 +1,107 @@
+import ./carry
+import ./lists { Lists }
+import ./old_module { OldModule }
+import ./sample_sites { Change, Folder, Page }
+
+fn table_after(old_text: Str, listed: Lists) -> Text {
+  now = current.read(old_text)
+  redirects.table_text(rules_for(Site(carry.into_lists(listed, now)), now, listed.pages()))
+}
+
+// The sample sites' pages and an unlisted one, in each of their folders and in some below those.
+fn visitors() -> List<Text> {
+  subfolders = ["", "a/", "b/", "a/a/", "a/b/", "b/a/", "b/b/"]
+  above = Folder.all.flat_map(folder => subfolders.map(subfolder => folder.path + subfolder))
+  Set.of(above.flat_map(folder => ["", "1", "2", "3", "a", "x"].map(name => folder + name))).keys()
+}
+
+fn last_stops(table_text: Str, paths: [Text]) -> List<Text> {
+  var places = copy paths
+  for _ in 0..20 {
+    answers = OldModule.resolve_all(table_text, places)
+    if answers.all(to => to is none) { return places }
+    for i, next in answers {
+      if next is some(place) { places[i] = place }
+    }
+  }
+
+  panic("a visitor is redirected forever")
+}
+
+// This is written from the ticket, and has the old reader say what each table does.
+fn expect_carried_over(old_text: Str, listed: Lists, new_text: Str) {
+  named = listed.moves.keys() + listed.moves.values() + listed.live.keys()
+  answer = OldModule.resolve_all(new_text, named)
+  for i, page in named {
+    expect (answer[i] else page) == sample_sites.last_place(listed, page)
+  }
+
+  paths = visitors().filter(path => not named.has(path))
+  (before, after) = (OldModule.resolve_all(old_text, paths), OldModule.resolve_all(new_text, paths))
+  old_places = List.filled_by(paths.size, i => before[i] else paths[i])
+  ends = last_stops(new_text, old_places)
+  expect last_stops(new_text, paths) == ends
+
+  now = current.read(old_text)
+  moved = listed.moves.keys() + now.moves.keys()
+  for i, path in paths {
+    if now.moves.has(path) or named.has(old_places[i]) { expect after[i] == ends[i] }
+    if now.kept.has(path) { expect after[i] is none }
+    if before[i] is none and now.folders.first_where(rule => rule.matches(path)) is some(kept) {
+      expect after[i] is none or moved.any(page => page.starts_with(kept.source))
+    }
+  }
+
+  // The next move can start from this table.
+  _ = current.read("# moved\n{new_text}")
+}
+
+// Lists each destination that the table redirects as live, as staff are told to.
+fn confirmed(old_text: Str, take listed: Lists) -> Lists {
+  ends = listed.moves.values().filter(to => not listed.moves.has(to))
+  for i, answer in OldModule.resolve_all(old_text, ends) {
+    if answer is not none { listed.live.add(ends[i]) }
+  }
+
+  listed
+}
+
+type Line = folder(Folder, Folder?) | page(Folder, Page, (Folder, Page)?)
+
+fn Line.text(self) -> Text {
+  match self {
+    :folder(from, to) => "folder {from.path} {to?.path else "keep"}\n"
+    :page(folder, page, none) => "page {folder.path}{page.text} keep\n"
+    :page(folder, page, some((to, new))) => "page {folder.path}{page.text} {to.path}{new.text}\n"
+  }
+}
+
+fn is_accepted(table_text: Str) -> Bool {
+  _ = table_after(table_text, lists.read("#", "#")) catch _ { return false }
+  true
+}
+
+test "a table written by hand is carried over" (lines: List<Line>, changes: List<Change>) {
+  // A line that would be refused is left out, so that long tables are tried too.
+  var old_text = "# by hand\n"
+  for line in lines {
+    if is_accepted(old_text + line.text()) { old_text.add(line.text()) }
+  }
+
+  listed = confirmed(old_text, sample_sites.lists_after(changes))
+  expect_carried_over(old_text, listed, table_after(old_text, listed))
+}
+
+test "a site can move again and again" (
+  first: List<Change>,
+  second: List<Change>,
+  third: List<Change>,
+) {
+  var old_text = "# none\n"
+  for changes in [first, second, third] {
+    listed = confirmed(old_text, sample_sites.lists_after(changes))
+    new_text = table_after(old_text, listed)
+    expect_carried_over(old_text, listed, new_text)
+    old_text = "# moved\n{new_text}"
+  }
+}
