@@ -259,31 +259,67 @@ fn assign_roles(
   }
 }
 
-fn merged(earlier: [Rule], chosen: [Rule]) -> List<Rule> {
+// What happens to the folders that the earlier rules lead to.
+pub type OldTargets = stay | may_move
+
+// An earlier rule sent this rule's target to its source.
+fn is_move_back(earlier: [Rule], rule: Rule) -> Bool {
+  rule.target is some(target) and redirects.resolve(earlier, target) == rule.source
+}
+
+// Each earlier rule now leads to wherever `chosen` sends its target.
+fn merged(earlier: [Rule], chosen: [Rule], old_targets: OldTargets) -> List<Rule> {
+  proved require redirects.is_settled(earlier), are_writable(earlier), are_writable(chosen)
+  proved require every rule in chosen { rule.kind == :folder }
+  claim every rule in result { rule.kind == :folder }
+  claim are_writable(result)
+
   var map = FolderMap()
-  map.add(earlier)
+  for rule in earlier {
+    target = rule.target else continue
+    map.send(rule.source, redirects.resolve(chosen, target) else target)
+  }
+
   map.add(chosen)
+  for rule in chosen {
+    target = rule.target else continue
+    if old_targets == :may_move and is_move_back(earlier, rule) { map.send(target, target) }
+  }
+
   map.rules()
 }
 
 // The votes only see known paths. Two rules can be right for all of those and still pass an
 // unlisted path back and forth, so a redirected folder that a rule leads into is given a role, and
 // the rules are chosen again. Each round gives a new folder its role, so the rounds end.
-pub fn choose_rules(site: Site, earlier: [Rule] = []) -> List<Rule> {
+pub fn choose_rules(
+  site: Site,
+  earlier: [Rule] = [],
+  old_targets: OldTargets = :stay,
+) -> List<Rule> {
   proved require redirects.is_settled(earlier), are_writable(earlier)
   claim redirects.is_settled(result) and are_writable(result)
 
   pages = page_votes(site, earlier)
   var roles: Roles = Map()
   for rule in earlier {
-    if rule.target is some(target) { roles[target] = :destination }
+    if old_targets == :stay and rule.target is some(target) { roles[target] = :destination }
   }
 
   loop {
     folders = with_subfolder_votes(site, earlier, pages, roles)
-    rules = merged(earlier, shortest_rules(site, earlier, folders, roles))
+    rules = merged(earlier, shortest_rules(site, earlier, folders, roles), old_targets)
     unsettled = redirects.unsettled(rules)
     if unsettled.is_empty() { return rules }
-    assign_roles(site, earlier, folders, edit roles, unsettled)
+
+    new_rules = unsettled.filter(rule => not is_redirected(earlier, rule.source))
+    assign_roles(site, earlier, folders, edit roles, new_rules)
+
+    // Only earlier rules are left, which followed their targets there. So those targets stay.
+    if new_rules.is_empty() {
+      for target in unsettled.filter_map(rule => redirects.resolve(earlier, rule.source)) {
+        roles[target] = :destination
+      }
+    }
   }
 }

@@ -592,3 +592,33 @@ test "after a crash, a table that's updated in place is the old one or the new o
     check_all_or_nothing("{move_again} --out table")
   })
 }
+
+test "a folder that moves again keeps both of its old names, in place too" with scenarios {
+  moves = "/news/a /press/a\n/news/b /press/b\n/news/c /press/c\n/news/d /story\n"
+  with_table("page /blog/about keep\nfolder /blog/ /news/\n", moves, "/\n", () => {
+    new_table = """
+      page /blog/about keep
+      page /blog/d /story
+      page /news/d /story
+      folder /blog/ /press/
+      folder /news/ /press/
+
+      """
+    expect run_command("{move_again} --out table") is CommandResult { exit_code: 0, stdout: "", .. }
+    expect read_file("table") == new_table
+    expect run_command(move_again).stdout == new_table
+
+    write_file("moves", "# none\n")
+    expect run_command(move_again).stdout == new_table
+  })
+}
+
+test "when a folder moves back, its earlier rule goes, and so do its exceptions" with scenarios {
+  (moves, live) =
+    ("/news/a /blog/a\n/news/b /blog/b\n/news/c /blog/c\n", "/blog/a\n/blog/b\n/blog/c\n")
+  with_table("page /blog/about keep\nfolder /blog/ /news/\n", moves, live, () => {
+    written = run_command(move_again)
+    expect written.exit_code == 0 and written.stdout == "folder /news/ /blog/\n"
+    expect written.stderr.contains("/blog/b is listed as live, so it no longer goes to /news/b\n")
+  })
+}

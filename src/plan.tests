@@ -105,3 +105,67 @@ test "a site can move again and again" (
     old_text = "# moved\n{new_text}"
   }
 }
+
+// Three pages move from one folder to another.
+fn whole_move(from: Str, to: Str) -> Text {
+  ["1", "2", "3"].map(page => "{from}{page} {to}{page}\n").join("")
+}
+
+fn lines_after(old_lines: [Str], moves: Str, live: Str = "") -> List<Text> {
+  old_text = old_lines.join("\n")
+  listed = confirmed(old_text, lists.read(moves, live))
+  new_text = table_after(old_text, listed)
+  expect_carried_over(old_text, listed, new_text)
+  new_text.lines().map(line => "{line}")
+}
+
+test "each old name of a folder follows it, with its exceptions" {
+  moves = whole_move("/b/", "/c/") + "/b/4 /c/4\n/b/5 /c/5\n/b/6 /c/6"
+  expect lines_after(
+    ["page /b/x /y", "folder /b/a/ keep", "folder /b/b/ /d/", "folder /a/ /b/"],
+    moves,
+  )
+    == [
+      "page /a/x /y",
+      "page /b/x /y",
+      "folder /a/a/ /b/a/",
+      "folder /a/b/ /d/",
+      "folder /b/a/ keep",
+      "folder /b/b/ /d/",
+      "folder /a/ /c/",
+      "folder /b/ /c/",
+    ]
+}
+
+test "a rule follows its target when a folder above that moves" {
+  expect lines_after(["folder /a/ /b/a/"], whole_move("/b/", "/c/"))
+    == ["folder /a/ /c/a/", "folder /b/ /c/"]
+}
+
+test "a subfolder's move costs its old name nothing, unless its pages are listed" {
+  expect lines_after(["folder /b/a/ /c/", "folder /a/ /b/"], "")
+    == ["folder /b/a/ /c/", "folder /a/ /b/"]
+}
+
+test "one page doesn't move its folder, though it has two names" {
+  expect lines_after(["folder /a/ /b/"], "/b/1 /c/1")
+    == ["page /a/1 /c/1", "page /b/1 /c/1", "folder /a/ /b/"]
+}
+
+test "a subfolder can move back alone" {
+  expect lines_after(["folder /a/ /b/"], whole_move("/b/a/", "/a/a/"))
+    == ["folder /a/a/ keep", "folder /b/a/ /a/a/", "folder /a/ /b/"]
+}
+
+test "when a folder moves back, its other old names follow it" {
+  expect lines_after(["folder /a/ /b/", "folder /c/ /b/"], whole_move("/b/", "/a/"))
+    == ["folder /b/ /a/", "folder /c/ /a/"]
+}
+
+test "a folder that many rules lead to stays, if their exceptions would cost more" {
+  old_lines = [
+    "page /b/1 /d/1", "page /b/2 /d/2", "page /b/3 /d/3", "page /b/4 /d/4",
+    "folder /a/ /b/", "folder /c/ /b/",
+  ]
+  expect lines_after(old_lines, "", "/b/x\n/b/y") == old_lines.map(line => "{line}")
+}

@@ -60,6 +60,15 @@ pub fn Site.new(lists: Lists) -> Site {
   Site { moved: ends, staying }
 }
 
+// Adds a move that nothing known contradicts, and ignores any other.
+pub fn Site.add_move(edit self, from: Str, to: Str) {
+  proved require is_plain(from.bytes), is_plain(to.bytes)
+
+  if from == to or @moved.has(from) or @staying.has(from) or @moved.has(to) { return }
+  @moved[from] = to
+  @staying.add(to)
+}
+
 // Every path that either list names, once.
 pub fn Site.known_paths(self) -> List<Text> {
   claim every path: Text { result.has(path) == (@moved.has(path) or @staying.has(path)) }
