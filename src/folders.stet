@@ -262,9 +262,14 @@ fn assign_roles(
 // What happens to the folders that the earlier rules lead to.
 pub type OldTargets = stay | may_move
 
-// An earlier rule sent this rule's target to its source.
+// The rule leads back along an earlier one, to a folder that was sent to this rule's own, or into
+// it.
 fn is_move_back(earlier: [Rule], rule: Rule) -> Bool {
-  rule.target is some(target) and redirects.resolve(earlier, target) == rule.source
+  target = rule.target else return false
+  old_target = earlier.first_where(each => each.matches(target))?.target else return false
+  rule.source.starts_with(old_target)
+    and redirects.resolve(earlier, target) is some(sent_to)
+    and sent_to.starts_with(rule.source)
 }
 
 // Each earlier rule now leads to wherever `chosen` sends its target.

@@ -22,10 +22,13 @@ fn hop(rules: [Rule], folder: Str) -> Text {
   target + folder[rules[first].source.size..]
 }
 
-// Two redirects are enough for the tables that we write, and the limit keeps the search finite.
+// A folder whose visitors haven't met by then counts as lost, which keeps the search finite.
+const max_hops = 3
+
 fn trail(rules: [Rule], folder: Str) -> List<Text> {
-  next = hop(rules, folder)
-  [folder, next, hop(rules, next)]
+  var places: List<Text> = [folder]
+  for done in 0..max_hops { places.push(hop(rules, places[done])) }
+  places
 }
 
 // The folders that visitors to `one` and to `other` pass through before they meet, if they do.

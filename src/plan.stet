@@ -13,6 +13,41 @@ import ./site { Site }
 // A round mends one more step of each chain of earlier rules. Longer chains get the longer table.
 const max_rounds = 12
 
+// A rule for this path, or the paths below it, would disturb nothing that we know of.
+fn is_spare(site: Site, now: Current, path: Str) -> Bool {
+  is_kept =
+    now.folders.first_where(rule => rule.matches(path)) is some(rule) and rule.target is none
+  not is_kept and not site.moved.has(path) and not site.staying.any(page => page.starts_with(path))
+}
+
+// Which path needs a rule, if `path` no longer ends up with `next`, its old destination.
+//
+// That's usually `path`. But `folder /docs/v1/ /docs/` also leads /docs/v1/v1/ to /docs/, and so on
+// without end. Once /docs/ has moved to /help/, one rule for /help/v1/ serves all of those.
+fn path_to_mend(site: Site, now: Current, rules: [Rule], path: Str, next: Str) -> Text {
+  is_endless = now.folders.first_where(rule => rule.matches(next)) is some(rule)
+    and rule.target is some(target)
+    and rule.source.starts_with(target)
+  if is_endless and redirects.resolve(rules, path) is some(first) and is_spare(site, now, first) {
+    return first
+  }
+
+  path
+}
+
+fn mend_folder(edit map: FolderMap, site: Site, now: Current, folder_rules: [Rule], folder: Str) {
+  next = redirects.resolve(now.folders, folder) else panic("only a redirected folder is lost")
+  end = last_stop(folder_rules, next)
+
+  // After / has moved to /en/ and that to /de/, /de/ has to stay. Its old destination was /en/de/,
+  // so that has to come back to it from /de/de/.
+  if end.starts_with(folder) and is_spare(site, now, end) {
+    map.send(end, folder)
+  } else {
+    map.send(path_to_mend(site, now, folder_rules, folder, next), end)
+  }
+}
+
 // Adds a rule for each link that's lost. Returns none unless that takes fewer than `to_beat` rules.
 fn mended(
   take site: Site,
@@ -32,16 +67,14 @@ fn mended(
     lost = links.lost(now, named, rules)
     if lost.is_empty() { return rules }
 
-    for folder in lost.folders {
-      next = redirects.resolve(now.folders, folder) else panic("only a redirected folder is lost")
-      map.send(folder, last_stop(folder_rules, next))
-    }
+    for folder in lost.folders { mend_folder(edit map, site, now, folder_rules, folder) }
 
     // A page's rule is never changed, so it waits until the way from its old destination is right.
     if not lost.folders.is_empty() { continue }
     for page in lost.pages {
       next = now.resolve(page) else panic("only a redirected page is lost")
-      if not lost.pages.has(next) { site.add_move(page, last_stop(rules, next)) }
+      if lost.pages.has(next) { continue }
+      site.add_move(path_to_mend(site, now, rules, page, next), last_stop(rules, next))
     }
   }
 

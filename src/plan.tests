@@ -169,3 +169,41 @@ test "a folder that many rules lead to stays, if their exceptions would cost mor
   ]
   expect lines_after(old_lines, "", "/b/x\n/b/y") == old_lines.map(line => "{line}")
 }
+
+test "a site that moved into a folder can move to another, or back" {
+  old_lines = ["folder /a/ keep", "folder / /a/"]
+  expect lines_after(old_lines, whole_move("/a/", "/b/"))
+    == ["folder /b/b/ /b/", "folder /a/ /b/", "folder /b/ keep", "folder / /b/"]
+  expect lines_after(old_lines, whole_move("/a/", "/")) == ["folder /a/ /"]
+}
+
+test "a folder that moved up a level can move again, or back" {
+  old_lines = ["folder /a/a/ /a/"]
+  expect lines_after(old_lines, whole_move("/a/", "/b/"))
+    == ["folder /a/a/ /b/", "folder /b/a/ /b/", "folder /a/ /b/"]
+  expect lines_after(old_lines, whole_move("/a/", "/b/") + "/a/x /story") == [
+    "page /a/a/x /story",
+    "page /a/x /story",
+    "page /b/a/x /story",
+    "folder /a/a/ /b/",
+    "folder /b/a/ /b/",
+    "folder /a/ /b/",
+  ]
+  expect lines_after(old_lines, whole_move("/a/", "/a/a/"))
+    == ["folder /a/a/a/ /a/a/", "folder /a/a/ keep", "folder /a/ /a/a/"]
+}
+
+test "a folder that has a live page isn't redirected to mend a link" {
+  rules = lines_after(["folder /a/a/ /a/"], whole_move("/a/", "/b/"), "/b/a/live")
+  expect rules.filter(rule => rule.starts_with("folder")) == ["folder /a/a/ /a/"]
+}
+
+test "any folder that moves twice gets a rule for both of its old names" {
+  (first, second, third) =
+    (each(Folder.all).path, each(Folder.all).path, each("/c/", "/a/c/", "/b/c/"))
+  if first == second { return }
+  old_text = table_after("#", lists.read(whole_move(first, second) + "{first} {second}", "#"))
+  new_lines = lines_after([old_text], whole_move(second, third) + "{second} {third}")
+  rules = current.read(new_lines.join("\n")).folders
+  expect [first, second].all(name => redirects.resolve(rules, "{name}x") == "{third}x")
+}
