@@ -259,21 +259,19 @@ fn assign_roles(
   }
 }
 
-// What happens to the folders that the earlier rules lead to.
-pub type OldTargets = stay | may_move
-
 // The rule leads back along an earlier one, to a folder that was sent to this rule's own, or into
 // it.
-fn is_move_back(earlier: [Rule], rule: Rule) -> Bool {
+fn is_move_back(earlier: [Rule], fixed: Set<Text>, rule: Rule) -> Bool {
   target = rule.target else return false
   old_target = earlier.first_where(each => each.matches(target))?.target else return false
-  rule.source.starts_with(old_target)
+  not fixed.has(old_target)
+    and rule.source.starts_with(old_target)
     and redirects.resolve(earlier, target) is some(sent_to)
     and sent_to.starts_with(rule.source)
 }
 
 // Each earlier rule now leads to wherever `chosen` sends its target.
-fn merged(earlier: [Rule], chosen: [Rule], old_targets: OldTargets) -> List<Rule> {
+fn merged(earlier: [Rule], chosen: [Rule], fixed: Set<Text>) -> List<Rule> {
   proved require redirects.is_settled(earlier), are_writable(earlier), are_writable(chosen)
   proved require every rule in chosen { rule.kind == :folder }
   claim every rule in result { rule.kind == :folder }
@@ -288,7 +286,7 @@ fn merged(earlier: [Rule], chosen: [Rule], old_targets: OldTargets) -> List<Rule
   map.add(chosen)
   for rule in chosen {
     target = rule.target else continue
-    if old_targets == :may_move and is_move_back(earlier, rule) { map.send(target, target) }
+    if is_move_back(earlier, fixed, rule) { map.send(target, target) }
   }
 
   map.rules()
@@ -297,23 +295,19 @@ fn merged(earlier: [Rule], chosen: [Rule], old_targets: OldTargets) -> List<Rule
 // The votes only see known paths. Two rules can be right for all of those and still pass an
 // unlisted path back and forth, so a redirected folder that a rule leads into is given a role, and
 // the rules are chosen again. Each round gives a new folder its role, so the rounds end.
-pub fn choose_rules(
-  site: Site,
-  earlier: [Rule] = [],
-  old_targets: OldTargets = :stay,
-) -> List<Rule> {
+//
+// `fixed` has the earlier rules' targets that mustn't move, so that those rules stay as they are.
+pub fn choose_rules(site: Site, earlier: [Rule] = [], fixed: Set<Text> = Set()) -> List<Rule> {
   proved require redirects.is_settled(earlier), are_writable(earlier)
   claim redirects.is_settled(result) and are_writable(result)
 
   pages = page_votes(site, earlier)
   var roles: Roles = Map()
-  for rule in earlier {
-    if old_targets == :stay and rule.target is some(target) { roles[target] = :destination }
-  }
+  for folder in fixed { roles[folder] = :destination }
 
   loop {
     folders = with_subfolder_votes(site, earlier, pages, roles)
-    rules = merged(earlier, shortest_rules(site, earlier, folders, roles), old_targets)
+    rules = merged(earlier, shortest_rules(site, earlier, folders, roles), fixed)
     unsettled = redirects.unsettled(rules)
     if unsettled.is_empty() { return rules }
 

@@ -83,15 +83,30 @@ fn mended(
 
 // `named` has the pages on the lists.
 pub fn rules_for(site: Site, now: Current, named: Set<Text>) -> List<Rule> {
-  cautious = redirects.with_page_rules(site, folders.choose_rules(site, now.folders, :stay))
-  if not now.folders.is_empty() {
-    following = folders.choose_rules(site, now.folders, :may_move)
-    if mended(site, now, named, following, cautious.size) is some(shorter) { return shorter }
+  var fixed = Set.of(now.folders.filter_map(rule => rule.target))
+  var best_choice = folders.choose_rules(site, now.folders, fixed)
+  var best = redirects.with_page_rules(site, best_choice)
+
+  // Lets a group of targets move. If that doesn't pay, each half is tried, so that one awkward
+  // folder doesn't hold the others back.
+  var groups = [fixed.keys().sorted()].filter(group => not group.is_empty())
+  while groups.pop() is some(group) {
+    fewer = fixed.difference(Set.of(group))
+    choice = folders.choose_rules(site, now.folders, fewer)
+    if choice == best_choice { continue }
+    if mended(copy site, now, named, choice, best.size) is some(shorter) {
+      fixed = fewer
+      best_choice = choice
+      best = shorter
+    } else if group.size > 1 {
+      groups.push(group[group.size / 2..])
+      groups.push(group[..group.size / 2])
+    }
   }
 
-  if not links.lost(now, named, cautious).is_empty() {
+  if not links.lost(now, named, best).is_empty() {
     panic("a table that keeps the earlier folder rules loses no link")
   }
 
-  cautious
+  best
 }

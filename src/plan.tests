@@ -207,3 +207,10 @@ test "any folder that moves twice gets a rule for both of its old names" {
   rules = current.read(new_lines.join("\n")).folders
   expect [first, second].all(name => redirects.resolve(rules, "{name}x") == "{third}x")
 }
+
+test "a folder whose links can't be mended doesn't hold another back" {
+  moves = whole_move("/a/", "/b/") + whole_move("/q/", "/r/")
+  rules = lines_after(["folder /a/a/ /a/", "folder /p/ /q/"], moves, "/b/a/live")
+  expect rules.filter(rule => rule.starts_with("folder"))
+    == ["folder /a/a/ /a/", "folder /p/ /r/", "folder /q/ /r/"]
+}
