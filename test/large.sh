@@ -27,6 +27,23 @@ sed 's|/first/|/%C3%A9té/|' live > accented-live
 "$PROGRAM" accented-moves accented-live > accented-table
 sed 's|/first/|/%C3%A9t%C3%A9/|' table | cmp - accented-table
 
+# The 50 folders move a third time, in place, and one page of each goes elsewhere.
+awk 'BEGIN {
+  for (folder = 0; folder < 50; folder++) {
+    for (page = 0; page < 1000; page++) print "/third/t" folder "/" page, "/fourth/f" folder "/" page
+    print "/third/t" folder "/odd", "/odd-" folder
+  }
+}' > next-moves
+"$PROGRAM" next-moves live --current saved --out saved
+test "$(wc -l < saved)" -eq 400
+test "$(grep -c '^folder .* /fourth/f7/$' saved)" -eq 3
+test "$(grep -c '/odd /odd-7$' saved)" -eq 3
+
+# The old writer's table, with a rule for each of the first moves, is shortened just as they were.
+echo '# none' > no-moves
+sed 's/^/page /' moves > long-table
+"$PROGRAM" no-moves live --current long-table | cmp - table
+
 # One chain of 2,000 renames, which no folder rule can help with.
 echo '# none' > live
 awk 'BEGIN { for (page = 0; page < 2000; page++) print "/" page, "/" page + 1 }' > moves

@@ -27,6 +27,12 @@ diff expected out
 expect_exit 0 "$PROGRAM" moves live --out table
 diff expected table
 
+# The current table may be updated in place.
+printf '/c /d\n' > next-moves
+cp table current
+expect_exit 0 "$PROGRAM" next-moves live --current current --out current
+printf 'page /a /d\npage /b /d\npage /c /d\n' | diff - current
+
 # A link to a list is that list.
 ln -s live link
 expect_exit 2 "$PROGRAM" moves live --out link
