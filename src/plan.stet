@@ -71,11 +71,13 @@ fn mended(
 
     // A page's rule is never changed, so it waits until the way from its old destination is right.
     if not lost.folders.is_empty() { continue }
-    for page in lost.pages {
+    moves = lost.pages.filter_map(page => {
       next = now.resolve(page) else panic("only a redirected page is lost")
-      if lost.pages.has(next) { continue }
-      site.add_move(path_to_mend(site, now, rules, page, next), last_stop(rules, next))
-    }
+      if lost.pages.has(next) { return none }
+      (path_to_mend(site, now, rules, page, next), last_stop(rules, next))
+    })
+
+    for (from, to) in moves { site.add_move(from, to) }
   }
 
   none

@@ -214,3 +214,11 @@ test "a folder whose links can't be mended doesn't hold another back" {
   expect rules.filter(rule => rule.starts_with("folder"))
     == ["folder /a/a/ /a/", "folder /p/ /r/", "folder /q/ /r/"]
 }
+
+test "folders that moved up into one share the rules that mend their links" {
+  moves = whole_move("/a/", "/b/") + "/a/4 /b/4\n/a/5 /b/5\n/a/x /story"
+  pages = lines_after(["folder /a/a/ /a/", "folder /a/b/ /a/"], moves)
+    .filter(rule => rule.starts_with("page"))
+  expect pages.map(rule => "{rule.words().list()[1]}")
+    == ["/a/a/x", "/a/b/x", "/a/x", "/b/a/x", "/b/b/x"]
+}
