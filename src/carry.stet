@@ -1,6 +1,11 @@
 // Carries the current table's pages over to the lists, which come first.
 import ./current { Current }
-import ./lists { Lists }
+import ./chains
+import ./lists { Lists, has_plain_paths, is_plain }
+import ./redirects
+import ./site { Site }
+
+part proofs/carry
 
 // Each of `pages` that the current table redirects, with where to, as the files spell them.
 fn redirected(pages: [Text], listed: Lists, now: Current) -> List<(Text, Text)> {
@@ -27,12 +32,20 @@ pub fn doubts(listed: Lists, now: Current) -> List<Text> {
 
 // The paths that a folder rule sends straight to one of `pages`.
 fn old_names(pages: Set<Text>, now: Current) -> List<Text> {
+  proved require every page in pages { is_plain(page.bytes) }
+  claim every name in result { is_plain(name.bytes) }
+
   var names = List<Text>()
   for rule in now.folders {
+    invariant every name in names { is_plain(name.bytes) }
+
     target = rule.target else continue
     for page in pages {
+      invariant every name in names { is_plain(name.bytes) }
+
       rest = page.strip_prefix(target) else continue
       name = rule.source + rest
+      proof redirects.moves_to_plain(page.bytes, target.bytes, rule.source.bytes)
       if now.resolve(name) == page { names.push(name) }
     }
   }
@@ -40,14 +53,33 @@ fn old_names(pages: Set<Text>, now: Current) -> List<Text> {
   names
 }
 
+// The lists come first: each of their chains is as it was, and so is how it's spelled.
+pub spec fn includes(carried: Lists, listed: Lists) -> Bool {
+  (every from, to in listed.moves {
+    carried.moves.get(from) == to
+      and carried.moves.has(to) == listed.moves.has(to)
+      and carried.spellings.of(from) == listed.spellings.of(from)
+  }) and every path in listed.live { carried.live.has(path) }
+}
+
 // Adds a move for each page that the current table redirects, for each old name of a listed page,
 // and for each step from there. So chains and circles through both are found as the lists' own are.
 pub fn into_lists(listed: Lists, now: Current) -> Lists {
+  proved require has_plain_paths(listed)
+  claim has_plain_paths(result)
+  claim includes(result, listed)
+
   named = listed.pages()
   var carried = copy listed
   for start in now.moves.keys() + old_names(named, now) {
+    invariant has_plain_paths(carried)
+    invariant includes(carried, listed)
+
     var at = copy start
     while not named.has(at) and not carried.moves.has(at) and now.resolve(at) is some(next) {
+      invariant has_plain_paths(carried) and is_plain(at.bytes)
+      invariant includes(carried, listed)
+
       carried.moves[at] = next
       carried.spellings.adopt(now.spellings, at)
       at = next
@@ -55,6 +87,9 @@ pub fn into_lists(listed: Lists, now: Current) -> Lists {
   }
 
   for page in now.kept {
+    invariant has_plain_paths(carried)
+    invariant includes(carried, listed)
+
     if not named.has(page) { carried.live.add(page) }
   }
 

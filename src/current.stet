@@ -22,6 +22,9 @@ pub fn Current.new() -> Current {
 
 // Where one redirect sends `path`, or none if it isn't redirected.
 pub fn Current.resolve(self, path: Str) -> Text? {
+  claim if is_plain(path.bytes) and result is some(to) { is_plain(to.bytes) }
+
+  proof if is_plain(path.bytes) { redirects.stays_plain(@folders, path.bytes) }
   if @moves.get(path) is some(to) { return to }
   if @kept.has(path) { none } else { redirects.resolve(@folders, path) }
 }
@@ -36,12 +39,16 @@ pub data Mistake { line_number: Int, reason: Reason }
 pub data BadTable { mistakes: List<Mistake>, is_empty: Bool }
 
 fn read_path(edit spellings: Spellings, kind: Kind, typed: Str) -> Text {
+  claim if succeeds and lists.is_one_field(typed.bytes) { redirects.suits(kind, result.bytes) }
+
   path = lists.read_path(edit spellings, typed) catch e { fail Reason.as_in_a_list(e) }
   if kind == :folder and not path.ends_with("/") { fail Reason.not_a_folder(typed) }
   path
 }
 
 fn rule_on(edit spellings: Spellings, line: Str) -> Rule? {
+  claim if succeeds and result is some(rule) { are_writable([rule]) }
+
   words = lists.words_on(line) catch e { fail Reason.as_in_a_list(e) }
   if words.is_empty() { return none }
   [kind_name, typed_source, typed_target] = words else fail Reason.not_a_rule
@@ -57,10 +64,17 @@ fn rule_on(edit spellings: Spellings, line: Str) -> Rule? {
 
 // Fails with every line that's wrong, in order.
 pub fn read(text: Str) -> Current {
+  claim if succeeds { not lists.is_blank_file(text) }
+  claim if fails BadTable { mistakes, is_empty } { is_empty or not mistakes.is_empty() }
+
   var moves = Map<Text, Text>(), kept = Set<Text>(), folders = List<Rule>()
   var spellings = Spellings(), mistakes = List<Mistake>(), folder_lines = Map<Text, Int>()
   lines = text.lines()
   for index, line in lines {
+    invariant every from, to in moves { is_plain(from.bytes) and is_plain(to.bytes) }
+    invariant every path in kept { is_plain(path.bytes) }
+    invariant are_writable(folders) and every rule in folders { rule.kind == :folder }
+
     found = rule_on(edit spellings, line) catch reason {
       mistakes.push(Mistake { line_number: index + 1, reason })
       continue
@@ -79,11 +93,11 @@ pub fn read(text: Str) -> Current {
     }
   }
 
-  for rule in folders {
-    if rule.target is some(target) and redirects.resolve(folders, target) is some(next) {
-      reason = Reason.target_redirected(spellings.of(target), spellings.of(next))
-      mistakes.push(Mistake { line_number: folder_lines[rule.source], reason })
-    }
+  for rule in redirects.unsettled(folders) {
+    target = rule.target else panic("an exception leads nowhere")
+    next = redirects.resolve(folders, target) else panic("its target is redirected")
+    reason = Reason.target_redirected(spellings.of(target), spellings.of(next))
+    mistakes.push(Mistake { line_number: folder_lines[rule.source], reason })
   }
 
   is_empty = lists.are_blank(lines)

@@ -17,7 +17,15 @@ pub data Lists {
 pub type ListKind = moves | live
 
 // Every page on either list, once.
-pub fn Lists.pages(self) -> Set<Text> { Set.of(@moves.keys() + @moves.values() + @live.keys()) }
+pub fn Lists.pages(self) -> Set<Text> {
+  claim every path: Text { result.has(path) == @names(path) }
+
+  Set.of(@moves.keys() + @moves.values() + @live.keys())
+}
+
+pub spec fn Lists.names(self, path: Str) -> Bool {
+  @moves.has(path) or @live.has(path) or any _, to in @moves { to == path }
+}
 
 // The paths that are typed on a line, which are its words. A comment has none.
 pub spec fn typed_on(line: Str) -> [[u8]] {

@@ -187,6 +187,50 @@ fn publish(out: Path?, table_text: Str) {
   }
 }
 
+// `refusals` says what else is wrong, to be shown along with anything that's found here.
+fn site_for(listed: Lists, carried: Lists, refusals: [Text]) -> Site {
+  proved require lists.has_plain_paths(carried), carry.includes(carried, listed)
+  claim if succeeds { result.covers(listed) and result.covers(carried) }
+  claim if fails Failure { cause, .. } { cause == :refused }
+  claim every circle: List<Text> {
+    if chains.is_circle(listed.moves, circle) {
+      fails Failure { cause: :refused, messages }
+        and any message in messages { promises.shows(message.bytes, circle, listed.spellings) }
+    }
+  }
+
+  prove every circle: List<Text> {
+    if chains.is_circle(listed.moves, circle) {
+      chains.is_circle(carried.moves, circle)
+        and every path in circle { carried.spellings.of(path) == listed.spellings.of(path) }
+    }
+  } by {
+    carry.still_a_circle(carried, listed, circle)
+  }
+
+  site = Site(carried) catch e {
+    messages = refusals + e.messages(carried.spellings)
+    prove every circle: List<Text> {
+      if chains.is_circle(listed.moves, circle) {
+        any message in messages { promises.shows(message.bytes, circle, listed.spellings) }
+      }
+    } by {
+      if e.circles.first_where(shown => circle.all(path => shown.has(path))) is some(shown) {
+        prove every message in messages {
+          if promises.shows(message.bytes, shown, carried.spellings) {
+            promises.shows(message.bytes, circle, listed.spellings)
+          }
+        }
+      }
+    }
+
+    fail Failure { cause: :refused, messages }
+  }
+
+  proof carry.still_covers(site, carried, listed)
+  site
+}
+
 fn run(options: Options) {
   claim never uses Stdout except [publish]
   claim if succeeds { publish returned _ }
@@ -210,25 +254,7 @@ fn run(options: Options) {
   about_empty = listed.empty.map(list => describe_empty(options.file(list)))
   refusals = about_empty + about_table + carry.doubts(listed, now)
   carried = carry.into_lists(listed, now)
-  site = Site(carried) catch e {
-    messages = refusals + e.messages(carried.spellings)
-    prove every circle: List<Text> {
-      if chains.is_circle(listed.moves, circle) {
-        any message in messages { promises.shows(message.bytes, circle, listed.spellings) }
-      }
-    } by {
-      if e.circles.first_where(shown => circle.all(path => shown.has(path))) is some(shown) {
-        prove every message in messages {
-          if promises.shows(message.bytes, shown, listed.spellings) {
-            promises.shows(message.bytes, circle, listed.spellings)
-          }
-        }
-      }
-    }
-
-    fail Failure { cause: :refused, messages }
-  }
-
+  site = site_for(listed, carried, refusals)
   if not refusals.is_empty() { fail Failure { cause: :refused, messages: refusals } }
 
   rules = plan.rules_for(site, now, listed.pages())

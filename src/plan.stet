@@ -7,7 +7,8 @@ import ./current { Current }
 import ./folder_map { FolderMap }
 import ./folders
 import ./links { last_stop }
-import ./redirects { Rule }
+import ./lists { is_plain }
+import ./redirects { Rule, always_stop, are_writable, is_folder, is_settled, serves }
 import ./site { Site }
 
 // A round mends one more step of each chain of earlier rules. Longer chains get the longer table.
@@ -25,6 +26,11 @@ fn is_spare(site: Site, now: Current, path: Str) -> Bool {
 // That's usually `path`. But `folder /docs/v1/ /docs/` also leads /docs/v1/v1/ to /docs/, and so on
 // without end. Once /docs/ has moved to /help/, one rule for /help/v1/ serves all of those.
 fn path_to_mend(site: Site, now: Current, rules: [Rule], path: Str, next: Str) -> Text {
+  proved require are_writable(rules), is_plain(path.bytes)
+  claim is_plain(result.bytes)
+  claim if is_settled(rules) and is_folder(path.bytes) { is_folder(result.bytes) }
+
+  proof redirects.stays_plain(rules, path.bytes)
   is_endless = now.folders.first_where(rule => rule.matches(next)) is some(rule)
     and rule.target is some(target)
     and rule.source.starts_with(target)
@@ -36,6 +42,9 @@ fn path_to_mend(site: Site, now: Current, rules: [Rule], path: Str, next: Str) -
 }
 
 fn mend_folder(edit map: FolderMap, site: Site, now: Current, folder_rules: [Rule], folder: Str) {
+  proved require is_settled(folder_rules), are_writable(folder_rules), is_folder(folder.bytes)
+
+  proof redirects.stays_plain(now.folders, folder.bytes)
   next = redirects.resolve(now.folders, folder) else panic("only a redirected folder is lost")
   end = last_stop(folder_rules, next)
 
@@ -48,6 +57,31 @@ fn mend_folder(edit map: FolderMap, site: Site, now: Current, folder_rules: [Rul
   }
 }
 
+fn mend_pages(edit site: Site, now: Current, rules: [Rule], lost: Set<Text>) {
+  proved require are_writable(rules), every page in lost { is_plain(page.bytes) }
+  claim site.includes(old site)
+
+  // Several pages may share a rule, so none is added until all have been worked out.
+  var moves = Map<Text, Text>()
+  for page in lost {
+    invariant every from, to in moves { is_plain(from.bytes) and is_plain(to.bytes) }
+
+    next = now.resolve(page) else panic("only a redirected page is lost")
+    if lost.has(next) { continue }
+    moves[path_to_mend(site, now, rules, page, next)] = last_stop(rules, next)
+  }
+
+  for from, to in moves {
+    invariant site.includes(old site)
+
+    site.add_move(from, to)
+  }
+}
+
+spec fn is_sound(rules: [Rule], site: Site) -> Bool {
+  are_writable(rules) and serves(rules, site) and always_stop(rules)
+}
+
 // Adds a rule for each link that's lost. Returns none unless that takes fewer than `to_beat` rules.
 fn mended(
   take site: Site,
@@ -56,9 +90,14 @@ fn mended(
   chosen: [Rule],
   to_beat: Int,
 ) -> List<Rule>? {
+  proved require is_settled(chosen), are_writable(chosen)
+  claim if result is some(rules) { is_sound(rules, old site) }
+
   var map = FolderMap()
   map.add(chosen)
   for _ in 0..max_rounds {
+    invariant site.includes(old site)
+
     folder_rules = map.rules()
     if not redirects.unsettled(folder_rules).is_empty() { return none }
     rules = redirects.with_page_rules(site, folder_rules)
@@ -70,14 +109,7 @@ fn mended(
     for folder in lost.folders { mend_folder(edit map, site, now, folder_rules, folder) }
 
     // A page's rule is never changed, so it waits until the way from its old destination is right.
-    if not lost.folders.is_empty() { continue }
-    moves = lost.pages.filter_map(page => {
-      next = now.resolve(page) else panic("only a redirected page is lost")
-      if lost.pages.has(next) { return none }
-      (path_to_mend(site, now, rules, page, next), last_stop(rules, next))
-    })
-
-    for (from, to) in moves { site.add_move(from, to) }
+    if lost.folders.is_empty() { mend_pages(edit site, now, rules, lost.pages) }
   }
 
   none
@@ -85,6 +117,8 @@ fn mended(
 
 // `named` has the pages on the lists.
 pub fn rules_for(site: Site, now: Current, named: Set<Text>) -> List<Rule> {
+  claim is_sound(result, site)
+
   var fixed = Set.of(now.folders.filter_map(rule => rule.target))
   var best_choice = folders.choose_rules(site, now.folders, fixed)
   var best = redirects.with_page_rules(site, best_choice)
@@ -93,6 +127,8 @@ pub fn rules_for(site: Site, now: Current, named: Set<Text>) -> List<Rule> {
   // folder doesn't hold the others back.
   var groups = [fixed.keys().sorted()].filter(group => not group.is_empty())
   while groups.pop() is some(group) {
+    invariant is_sound(best, site)
+
     fewer = fixed.difference(Set.of(group))
     choice = folders.choose_rules(site, now.folders, fewer)
     if choice == best_choice { continue }

@@ -52,6 +52,11 @@ pub spec fn stops_within(rules: [Rule], path: [u8], hops: Int) -> Bool {
   hops > 0 and stops_within(rules, next, hops - 1)
 }
 
+// Nobody is redirected forever, even from a path that's on neither list.
+pub spec fn always_stop(rules: [Rule]) -> Bool {
+  every path: Text { stops_within(rules, path.bytes, path.size + 2) }
+}
+
 // These are all folder rules, and none leads into a folder that they redirect.
 pub spec fn is_settled(folder_rules: [Rule]) -> Bool {
   every rule in folder_rules {

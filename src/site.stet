@@ -60,9 +60,16 @@ pub fn Site.new(lists: Lists) -> Site {
   Site { moved: ends, staying }
 }
 
+// Any table that serves this site serves `other` too.
+pub spec fn Site.includes(self, other: Site) -> Bool {
+  (every from, to in other.moved { @moved.get(from) == to })
+    and every path in other.staying { @staying.has(path) }
+}
+
 // Adds a move that nothing known contradicts, and ignores any other.
 pub fn Site.add_move(edit self, from: Str, to: Str) {
   proved require is_plain(from.bytes), is_plain(to.bytes)
+  claim @includes(old self)
 
   if from == to or @moved.has(from) or @staying.has(from) or @moved.has(to) { return }
   @moved[from] = to

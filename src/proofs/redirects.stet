@@ -72,3 +72,24 @@ proof fn every_path_stops(page_rules: [Rule], folder_rules: [Rule], path: [u8]) 
     )
   }
 }
+
+// Putting one folder in place of another makes no double slash.
+pub proof fn moves_to_plain(path: [u8], source: [u8], target: [u8]) {
+  require is_plain(path), is_folder(source), is_folder(target), source.is_prefix_of(path)
+  claim is_plain(target + path[source.size..])
+  claim if is_folder(path) { is_folder(target + path[source.size..]) }
+}
+
+pub proof fn stays_plain(rules: [Rule], path: [u8]) {
+  require are_writable(rules), is_plain(path)
+  claim if redirect(rules, path) is some(next) { is_plain(next) }
+  claim if redirect(rules, path) is some(next) and is_settled(rules) and is_folder(path) {
+    is_folder(next)
+  }
+
+  if rules.find_where(rule => applies(rule, path)) is some(first)
+      and rules[first].kind == :folder
+      and rules[first].target is some(target) {
+    moves_to_plain(path, rules[first].source.bytes, target.bytes)
+  }
+}
