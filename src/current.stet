@@ -20,8 +20,17 @@ pub fn Current.new() -> Current {
   Current { moves: Map(), kept: Set(), folders: [], spellings: Spellings() }
 }
 
+// What the table means: one redirect takes a visitor from `path` to `next`.
+pub spec fn Current.sends(self, path: Str, next: Str) -> Bool {
+  match @moves.get(path) {
+    some(to) => to == next
+    none => not @kept.has(path) and redirects.redirect(@folders, path.bytes) == next.bytes
+  }
+}
+
 // Where one redirect sends `path`, or none if it isn't redirected.
 pub fn Current.resolve(self, path: Str) -> Text? {
+  claim every next: Text { @sends(path, next) == (result == next) }
   claim if is_plain(path.bytes) and result is some(to) { is_plain(to.bytes) }
 
   proof if is_plain(path.bytes) { redirects.stays_plain(@folders, path.bytes) }

@@ -2,7 +2,9 @@
 // rule redirects, but those that no deeper rule tells apart all fare as their folder does.
 import ./current { Current }
 import ./lists { is_plain }
-import ./redirects { Rule, are_writable, is_folder, is_settled }
+import ./redirects { Rule, after, always_stop, applies, are_writable, is_folder, is_settled }
+
+part proofs/links
 
 // These don't end up where their old destinations do. A folder stands for its unlisted paths.
 pub data Lost { folders: Set<Text>, pages: Set<Text> }
@@ -14,14 +16,31 @@ pub spec fn are_plain(folders: Set<Text>, pages: Set<Text>) -> Bool {
     and every page in pages { is_plain(page.bytes) }
 }
 
+pub spec fn end_alike(rules: [Rule], one: Str, other: Str) -> Bool {
+  after(rules, one.bytes, one.size + 2) == after(rules, other.bytes, other.size + 2)
+}
+
+pub spec fn link_is_kept(now: Current, rules: [Rule], path: Str) -> Bool {
+  every next: Text {
+    if now.sends(path, next) { end_alike(rules, path, next) }
+  }
+}
+
+pub spec fn are_kept(now: Current, named: Set<Text>, rules: [Rule]) -> Bool {
+  every path: Text { named.has(path) or link_is_kept(now, rules, path) }
+}
+
 // Where a visitor ends up. No table that we write takes more redirects than this.
 pub fn last_stop(rules: [Rule], path: Str) -> Text {
   proved require are_writable(rules), is_plain(path.bytes)
+  claim result.bytes == after(rules, path.bytes, path.size + 2)
   claim is_plain(result.bytes)
   claim if is_settled(rules) and is_folder(path.bytes) { is_folder(result.bytes) }
 
   var at = copy path
-  for _ in 0..path.size + 2 {
+  for done in 0..path.size + 2 {
+    invariant after(rules, at.bytes, path.size + 2 - done)
+      == after(rules, path.bytes, path.size + 2)
     invariant is_plain(at.bytes)
     invariant if is_settled(rules) and is_folder(path.bytes) { is_folder(at.bytes) }
 
@@ -35,7 +54,7 @@ pub fn last_stop(rules: [Rule], path: Str) -> Text {
 // Where one redirect takes the folder's unlisted paths, which may be nowhere else.
 fn hop(rules: [Rule], folder: Str) -> Text {
   proved require are_writable(rules), is_folder(folder.bytes)
-  claim is_folder(result.bytes)
+  claim is_folder(result.bytes) and result.bytes == hop_of(rules, folder.bytes)
 
   first = rules.find_where(rule => rule.kind == :folder and rule.matches(folder)) else return folder
   target = rules[first].target else return folder
@@ -49,10 +68,12 @@ const max_hops = 3
 fn trail(rules: [Rule], folder: Str) -> List<Text> {
   proved require are_writable(rules), is_folder(folder.bytes)
   claim every place in result { is_folder(place.bytes) }
+  claim is_trail(rules, result) and result[0] == folder
 
   var places: List<Text> = [folder]
   for done in 0..max_hops {
     invariant every place in places { is_folder(place.bytes) }
+    invariant is_trail(rules, places) and places.size == done + 1 and places[0] == folder
 
     places.push(hop(rules, places[done]))
   }
@@ -62,14 +83,21 @@ fn trail(rules: [Rule], folder: Str) -> List<Text> {
 
 // The folders that visitors to `one` and to `other` pass through before they meet, if they do.
 fn before_meeting(rules: [Rule], one: Str, other: Str) -> List<Text>? {
-  proved require are_writable(rules), is_folder(one.bytes), is_folder(other.bytes)
+  proved require are_writable(rules),
+    is_folder(one.bytes),
+    is_folder(other.bytes),
+    always_stop(rules)
+  claim if result is some(places) { go_together(rules, one, other, places) }
   claim if result is some(places) {
     every place in places { is_folder(place.bytes) }
   }
 
   (first, second) = (trail(rules, one), trail(rules, other))
   for i, place in first {
-    if second.find(place) is some(j) { return first[..i] + second[..j] }
+    if second.find(place) is some(j) {
+      proof trails_meet(rules, first, second, i, j)
+      return first[..i] + second[..j]
+    }
   }
 
   none
@@ -83,9 +111,21 @@ fn Suspects.add(edit self, rules: [Rule], folder: Str, place: Str) {
   proved require are_writable(rules), is_folder(folder.bytes), is_folder(place.bytes)
   proved require are_plain(@folders, @pages)
   claim are_plain(@folders, @pages)
+  claim @includes(old self)
+  claim every path: Text {
+    if path.starts_with(folder) {
+      @cover(path) or is_clear(rules, place.bytes, path.bytes[folder.size..])
+    }
+  }
 
-  for rule in rules {
+  for done, rule in rules {
     invariant are_plain(@folders, @pages)
+    invariant @includes(old self)
+    invariant every path: Text {
+      if path.starts_with(folder) {
+        @cover(path) or is_clear(rules[..done], place.bytes, path.bytes[folder.size..])
+      }
+    }
 
     rest = rule.source.strip_prefix(place) else continue
     proof redirects.moves_to_plain(rule.source.bytes, place.bytes, folder.bytes)
@@ -99,40 +139,73 @@ fn Suspects.add(edit self, rules: [Rule], folder: Str, place: Str) {
 
 // Returns none if the folder itself is lost.
 fn suspects_in(now: Current, rules: [Rule], folder: Str) -> Suspects? {
-  proved require are_writable(rules), is_folder(folder.bytes)
+  proved require are_writable(rules), is_folder(folder.bytes), always_stop(rules)
   claim if result is some(found) { are_plain(found.folders, found.pages) }
+  claim if result is some(found) {
+    every path: Text {
+      if path.starts_with(folder) { found.cover(path) or folder_link_is_kept(now, rules, path) }
+    }
+  }
 
   proof redirects.stays_plain(now.folders, folder.bytes)
   var suspects = Suspects {}
   suspects.add(now.folders, folder, folder)
-  if redirects.resolve(now.folders, folder) is some(next) {
-    for place in try before_meeting(rules, folder, next) {
-      invariant are_plain(suspects.folders, suspects.pages)
-
-      suspects.add(rules, folder, place)
+  next = redirects.resolve(now.folders, folder) else {
+    prove every path: Text {
+      if path.starts_with(folder) and not suspects.cover(path) {
+        folder_link_is_kept(now, rules, path)
+      }
+    } by {
+      goes_with_folder(now.folders, folder.bytes, path.bytes[folder.size..])
     }
+
+    return suspects
+  }
+
+  places = try before_meeting(rules, folder, next)
+  for done, place in places {
+    invariant are_plain(suspects.folders, suspects.pages)
+    invariant every path: Text {
+      if path.starts_with(folder) and not suspects.cover(path) {
+        is_clear(now.folders, folder.bytes, path.bytes[folder.size..])
+          and are_clear(rules, places[..done], path.bytes[folder.size..])
+      }
+    }
+
+    suspects.add(rules, folder, place)
+  }
+
+  prove every path: Text {
+    if path.starts_with(folder) and not suspects.cover(path) {
+      folder_link_is_kept(now, rules, path)
+    }
+  } by {
+    goes_with_folder(now.folders, folder.bytes, path.bytes[folder.size..])
   }
 
   suspects
 }
 
-fn is_lost(now: Current, named: Set<Text>, rules: [Rule], page: Str) -> Bool {
-  proved require are_writable(rules), is_plain(page.bytes)
+// Returns the folders that are lost, and every page outside those that may be.
+fn search(now: Current, rules: [Rule]) -> (Set<Text>, Set<Text>) {
+  proved require are_writable(rules), always_stop(rules)
+  claim are_plain(result.0, result.1)
+  claim every path: Text {
+    if result.0.is_empty() and path.starts_with("/") {
+      result.1.has(path) or folder_link_is_kept(now, rules, path)
+    }
+  }
 
-  not named.has(page)
-    and now.resolve(page) is some(next)
-    and last_stop(rules, page) != last_stop(rules, next)
-}
-
-// `named` has the pages on the lists, which go where those say. Nothing is reported from inside a
-// lost folder, apart from the current table's own pages.
-pub fn lost(now: Current, named: Set<Text>, rules: [Rule]) -> Lost {
-  proved require are_writable(rules)
-  claim are_plain(result.folders, result.pages)
-
-  var folders = Set<Text>(), pages = Set.of(now.moves.keys()), waiting: List<Text> = ["/"]
+  var folders = Set<Text>(), pages = Set<Text>(), waiting: List<Text> = ["/"]
   while waiting.pop() is some(folder) {
     invariant are_plain(folders, pages) and every each in waiting { is_folder(each.bytes) }
+    invariant every path: Text {
+      if folders.is_empty() and path.starts_with("/") {
+        pages.has(path)
+          or folder_link_is_kept(now, rules, path)
+          or any each in waiting { path.starts_with(each) }
+      }
+    }
 
     match suspects_in(now, rules, folder) {
       some(suspects) => {
@@ -143,5 +216,34 @@ pub fn lost(now: Current, named: Set<Text>, rules: [Rule]) -> Lost {
     }
   }
 
-  Lost { folders, pages: pages.filter(page => is_lost(now, named, rules, page)) }
+  (folders, pages)
+}
+
+fn lost_among(pages: [Text], now: Current, rules: [Rule]) -> Set<Text> {
+  proved require are_writable(rules), every page in pages { is_plain(page.bytes) }
+  claim every page in result { pages.has(page) }
+  claim every page in pages { result.has(page) or link_is_kept(now, rules, page) }
+
+  var found = Set<Text>()
+  for done, page in pages {
+    invariant every each in found { pages.has(each) }
+    invariant every each in pages[..done] { found.has(each) or link_is_kept(now, rules, each) }
+
+    next = now.resolve(page) else continue
+    if last_stop(rules, page) != last_stop(rules, next) { found.add(page) }
+  }
+
+  found
+}
+
+// `named` has the pages on the lists, which go where those say. Nothing is reported from inside a
+// lost folder, apart from the current table's own pages.
+pub fn lost(now: Current, named: Set<Text>, rules: [Rule]) -> Lost {
+  proved require are_writable(rules), always_stop(rules)
+  claim are_plain(result.folders, result.pages)
+  claim if result.is_empty() { are_kept(now, named, rules) }
+
+  (folders, suspects) = search(now, rules)
+  pages = (now.moves.keys() + suspects.keys()).filter(page => not named.has(page))
+  Lost { folders, pages: lost_among(pages, now, rules) }
 }

@@ -23,6 +23,17 @@ claim before publish(_, table_text) {
   }
 }
 
+// It loses none of the links in the current table that the user named.
+claim before publish(_, table_text) {
+  any cli.read<Options>(_, _, _, _, _) returned options {
+    any read_current(given) returned (now, _) {
+      any read_lists(_) returned listed {
+        identical(given, options) and promises.links_are_kept(table_text.bytes, listed, now)
+      }
+    }
+  }
+}
+
 // An empty file never produces a table or replaces one.
 claim before publish(_, _) {
   every io.read_text(_, _) returned text { not lists.is_blank_file(text) }
@@ -265,6 +276,13 @@ fn run(options: Options) {
 
   table_text = redirects.table_text(rules)
   prove promises.are_kept(table_text.bytes, listed)
+  prove every path: Text, next: Text {
+    if lists.is_plain(path.bytes) and now.sends(path, next) { lists.is_plain(next.bytes) }
+  } by {
+    redirects.stays_plain(now.folders, path.bytes)
+  }
+
+  prove promises.links_are_kept(table_text.bytes, listed, now)
   reader_check.check(site, table_text) catch e {
     fail Failure { cause: :reader_disagrees, messages: [e.message(carried.spellings)] }
   }

@@ -91,7 +91,9 @@ fn mended(
   to_beat: Int,
 ) -> List<Rule>? {
   proved require is_settled(chosen), are_writable(chosen)
-  claim if result is some(rules) { is_sound(rules, old site) }
+  claim if result is some(rules) {
+    is_sound(rules, old site) and links.are_kept(now, named, rules)
+  }
 
   var map = FolderMap()
   map.add(chosen)
@@ -117,7 +119,7 @@ fn mended(
 
 // `named` has the pages on the lists.
 pub fn rules_for(site: Site, now: Current, named: Set<Text>) -> List<Rule> {
-  claim is_sound(result, site)
+  claim is_sound(result, site) and links.are_kept(now, named, result)
 
   var fixed = Set.of(now.folders.filter_map(rule => rule.target))
   var best_choice = folders.choose_rules(site, now.folders, fixed)

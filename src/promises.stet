@@ -3,8 +3,9 @@
 // It's stated for the table's text and the lists alone, and names nothing that builds a table, so a
 // slip in that code can't change what it means.
 import ./chains { ends_at }
-import ./lists { Lists }
-import ./reader_model { can_read, resolve, stops_within }
+import ./current { Current }
+import ./lists { Lists, is_plain }
+import ./reader_model { after, can_read, resolve, stops_within }
 import ./spellings { Spellings }
 
 // Every listed old path reaches its final destination in one redirect, and stays there.
@@ -32,6 +33,16 @@ pub spec fn are_kept(table_text: [u8], listed: Lists) -> Bool {
     and moves_take_one_redirect(table_text, listed.moves)
     and live_pages_stay(table_text, listed.live)
     and never_loops(table_text)
+}
+
+// No earlier link is lost: unless the lists name it, any path that the current table redirects ends
+// up where its old destination now ends up. By `never_loops`, no more redirects follow these.
+pub spec fn links_are_kept(table_text: [u8], listed: Lists, now: Current) -> Bool {
+  every path: Text, next: Text {
+    if is_plain(path.bytes) and not listed.names(path) and now.sends(path, next) {
+      after(table_text, path.bytes, path.size + 2) == after(table_text, next.bytes, next.size + 2)
+    }
+  }
 }
 
 // The path is a whole word of the message, so /about doesn't pass for /a.

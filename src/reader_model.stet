@@ -42,3 +42,9 @@ pub spec fn stops_within(text: [u8], path: [u8], hops: Int) -> Bool {
   next = resolve(text, path) else return true
   hops > 0 and stops_within(text, next, hops - 1)
 }
+
+// Where that visitor is after this many redirects, or all that there are.
+pub spec fn after(text: [u8], path: [u8], hops: Int) -> [u8] {
+  next = resolve(text, path) else return path
+  if hops > 0 { after(text, next, hops - 1) } else { path }
+}

@@ -52,6 +52,12 @@ pub spec fn stops_within(rules: [Rule], path: [u8], hops: Int) -> Bool {
   hops > 0 and stops_within(rules, next, hops - 1)
 }
 
+// Where that visitor is after this many redirects, or all that there are.
+pub spec fn after(rules: [Rule], path: [u8], hops: Int) -> [u8] {
+  next = redirect(rules, path) else return path
+  if hops > 0 { after(rules, next, hops - 1) } else { path }
+}
+
 // Nobody is redirected forever, even from a path that's on neither list.
 pub spec fn always_stop(rules: [Rule]) -> Bool {
   every path: Text { stops_within(rules, path.bytes, path.size + 2) }
@@ -154,6 +160,13 @@ pub fn table_text(rules: [Rule]) -> Text {
     }
   }
 
+  claim every path: Text {
+    if is_plain(path.bytes) {
+      reader_model.after(result.bytes, path.bytes, path.size + 2)
+        == after(rules, path.bytes, path.size + 2)
+    }
+  }
+
   lines = rules.map(rule => "{rule.kind.name} {rule.source} {rule.target else "keep"}\n")
   text = lines.join("")
   proof lines_read_back(rules, lines.map(line => line.bytes))
@@ -172,6 +185,15 @@ pub fn table_text(rules: [Rule]) -> Text {
     }
   } by {
     stops_alike(text.bytes, rules, path.bytes, path.size + 2)
+  }
+
+  prove every path: Text {
+    if is_plain(path.bytes) {
+      reader_model.after(text.bytes, path.bytes, path.size + 2)
+        == after(rules, path.bytes, path.size + 2)
+    }
+  } by {
+    ends_alike(text.bytes, rules, path.bytes, path.size + 2)
   }
 
   text

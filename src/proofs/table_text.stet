@@ -79,3 +79,13 @@ proof fn stops_alike(text: [u8], rules: [Rule], path: [u8], hops: Int) {
   resolves_alike(text, rules, path)
   if redirect(rules, path) is some(next) { stops_alike(text, rules, next, hops - 1) }
 }
+
+proof fn ends_alike(text: [u8], rules: [Rule], path: [u8], hops: Int) {
+  require are_writable(rules), spells(text, rules), is_plain(path)
+  claim reader_model.after(text, path, hops) == after(rules, path, hops)
+  decreases hops
+
+  resolves_alike(text, rules, path)
+  stays_plain(rules, path)
+  if hops > 0 and redirect(rules, path) is some(next) { ends_alike(text, rules, next, hops - 1) }
+}
