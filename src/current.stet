@@ -1,7 +1,10 @@
 // Reads the table that the site uses now, which may have been written by hand.
+import ./browser { as_sent }
 import ./lists { is_plain }
 import ./redirects { Kind, Rule, are_writable, is_settled }
 import ./spellings { Spellings }
+
+part proofs/current
 
 // This has only the rules that can match, in the browser's spelling. So a page's rule comes before
 // any folder's, and a folder's before those of the folders above it.
@@ -38,6 +41,30 @@ pub fn Current.resolve(self, path: Str) -> Text? {
   if @kept.has(path) { none } else { redirects.resolve(@folders, path) }
 }
 
+spec fn line_matches(line: Str, path: [u8]) -> Bool {
+  lists.typed_on(line) is [kind, source, _]
+    and (path == as_sent(source) or (kind == "folder" and as_sent(source).is_prefix_of(path)))
+}
+
+spec fn line_redirect(line: Str, path: [u8]) -> [u8]? {
+  [_, source, target] = lists.typed_on(line) else return none
+  if target == "keep" or not line_matches(line, path) { return none }
+  as_sent(target) + path[as_sent(source).size..]
+}
+
+// Where a table's lines send `path`. The first match decides, in the browser's spelling.
+spec fn first_match(lines: [Str], path: [u8]) -> [u8]? {
+  first = lines.find_where(line => line_matches(line, path)) else return none
+  line_redirect(lines[first], path)
+}
+
+// The table sends each path just where the lines do.
+pub spec fn spells(lines: [Str], now: Current) -> Bool {
+  every path: Text, next: Text {
+    now.sends(path, next) == (first_match(lines, path.bytes) == next.bytes)
+  }
+}
+
 pub type Reason =
   | as_in_a_list(lists.Reason)
   | not_a_rule
@@ -49,6 +76,7 @@ pub data BadTable { mistakes: List<Mistake>, is_empty: Bool }
 
 fn read_path(edit spellings: Spellings, kind: Kind, typed: Str) -> Text {
   claim if succeeds and lists.is_one_field(typed.bytes) { redirects.suits(kind, result.bytes) }
+  claim if succeeds { result.bytes == as_sent(typed.bytes) }
 
   path = lists.read_path(edit spellings, typed) catch e { fail Reason.as_in_a_list(e) }
   if kind == :folder and not path.ends_with("/") { fail Reason.not_a_folder(typed) }
@@ -56,7 +84,8 @@ fn read_path(edit spellings: Spellings, kind: Kind, typed: Str) -> Text {
 }
 
 fn rule_on(edit spellings: Spellings, line: Str) -> Rule? {
-  claim if succeeds and result is some(rule) { are_writable([rule]) }
+  claim if succeeds and result is some(rule) { are_writable([rule]) and has_rule(line, rule) }
+  claim if succeeds and result is none { lists.typed_on(line).size == 0 }
 
   words = lists.words_on(line) catch e { fail Reason.as_in_a_list(e) }
   if words.is_empty() { return none }
@@ -71,37 +100,59 @@ fn rule_on(edit spellings: Spellings, line: Str) -> Rule? {
   Rule { kind, source, target: read_path(edit spellings, kind, typed_target) }
 }
 
+// The rules that have been read so far.
+type Draft { moves: Map<Text, Text> = Map(), kept: Set<Text> = Set(), folders: List<Rule> = [] }
+  claim every from, to in @moves { is_plain(from.bytes) and is_plain(to.bytes) }
+  claim every path in @kept { is_plain(path.bytes) }
+  claim are_writable(@folders) and every rule in @folders { rule.kind == :folder }
+
+// Leaves the rule out if an earlier one hides it.
+fn Draft.add(edit self, rule: Rule) {
+  proved require are_writable([rule])
+  claim @extends(old self, rule)
+
+  if @folders.any(earlier => earlier.matches(rule.source)) { return }
+  if rule.kind == :folder {
+    @folders.push(rule)
+  } else if not @moves.has(rule.source) and not @kept.has(rule.source) {
+    match rule.target {
+      some(to) => @moves[rule.source] = to
+      none => @kept.add(rule.source)
+    }
+  }
+}
+
 // Fails with every line that's wrong, in order.
 pub fn read(text: Str) -> Current {
-  claim if succeeds { not lists.is_blank_file(text) }
+  claim if succeeds {
+    spells(text.lines(), result) and not lists.is_blank_file(text)
+  }
+
   claim if fails BadTable { mistakes, is_empty } { is_empty or not mistakes.is_empty() }
 
-  var moves = Map<Text, Text>(), kept = Set<Text>(), folders = List<Rule>()
-  var spellings = Spellings(), mistakes = List<Mistake>(), folder_lines = Map<Text, Int>()
+  var draft = Draft {}, spellings = Spellings()
+  var mistakes = List<Mistake>(), folder_lines = Map<Text, Int>()
   lines = text.lines()
   for index, line in lines {
-    invariant every from, to in moves { is_plain(from.bytes) and is_plain(to.bytes) }
-    invariant every path in kept { is_plain(path.bytes) }
-    invariant are_writable(folders) and every rule in folders { rule.kind == :folder }
+    invariant if mistakes.is_empty() { draft.agrees_with(lines[..index]) }
 
     found = rule_on(edit spellings, line) catch reason {
       mistakes.push(Mistake { line_number: index + 1, reason })
       continue
     }
 
-    rule = found else continue
-    if folders.any(earlier => earlier.matches(rule.source)) { continue }
-    if rule.kind == :folder {
-      folder_lines[rule.source] = index + 1
-      folders.push(rule)
-    } else if not moves.has(rule.source) and not kept.has(rule.source) {
-      match rule.target {
-        some(to) => moves[rule.source] = to
-        none => kept.add(rule.source)
-      }
+    rule = found else {
+      proof if mistakes.is_empty() { skips_line(lines, index, draft) }
+      continue
     }
+
+    if rule.kind == :folder { _ = folder_lines.get_or_insert(rule.source, index + 1) }
+    spec before = draft
+    draft.add(rule)
+    proof if mistakes.is_empty() { adds_line(lines, index, rule, before, draft) }
   }
 
+  Draft { moves, kept, folders } = draft
   for rule in redirects.unsettled(folders) {
     target = rule.target else panic("an exception leads nowhere")
     next = redirects.resolve(folders, target) else panic("its target is redirected")

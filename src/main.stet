@@ -26,9 +26,11 @@ claim before publish(_, table_text) {
 // It loses none of the links in the current table that the user named.
 claim before publish(_, table_text) {
   any cli.read<Options>(_, _, _, _, _) returned options {
-    any read_current(given) returned (now, _) {
+    any read_current(given) returned (now, wrong) {
       any read_lists(_) returned listed {
-        identical(given, options) and promises.links_are_kept(table_text.bytes, listed, now)
+        identical(given, options)
+          and wrong.is_empty()
+          and promises.links_are_kept(table_text.bytes, listed, now)
       }
     }
   }
@@ -111,6 +113,12 @@ fn describe(mistake: lists.Mistake, options: Options) -> Text {
 // Returns the current table, and what's wrong with it. A wrong table counts as one with no rules,
 // so that the lists can be checked too before the run is refused.
 fn read_current(options: Options) -> (Current, List<Text>) {
+  claim if succeeds and result.1.is_empty() and options.current is some(file) {
+    any io.read_text(path, _) returned text {
+      path == file.path() and current.spells(text.lines(), result.0)
+    }
+  }
+
   claim if succeeds and result.1.is_empty() {
     every io.read_text(_, _) returned text { not lists.is_blank_file(text) }
   }
