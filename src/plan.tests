@@ -76,8 +76,21 @@ fn Line.text(self) -> Text {
   }
 }
 
+// A table is refused for a circle just if the old reader would send a visitor around one.
 fn is_accepted(table_text: Str) -> Bool {
-  _ = table_after(table_text, lists.read("#", "#")) catch _ { return false }
+  now = current.read(table_text) catch _ { return false }
+  carried = carry.into_lists(lists.read("#", "#"), now)
+  _ = Site(carried) catch e {
+    expect not e.circles.is_empty()
+    for circle in e.circles {
+      expect OldModule.resolve_all(table_text, circle)
+        == (circle[1..] + circle[..1]).map(path => some(path))
+    }
+
+    return false
+  }
+
+  _ = last_stops(table_text, now.moves.keys())
   true
 }
 
