@@ -97,6 +97,14 @@ fn mended(
 
   var map = FolderMap()
   map.add(chosen)
+
+  // A kept folder may need no rule yet, but one that's added above it mustn't take it along.
+  for kept in now.folders {
+    if kept.target is not none { continue }
+    proof redirects.stays_plain(chosen, kept.source.bytes)
+    map.send(kept.source, redirects.resolve(chosen, kept.source) else kept.source)
+  }
+
   for _ in 0..max_rounds {
     invariant site.includes(old site)
 

@@ -235,3 +235,9 @@ test "folders that moved up into one share the rules that mend their links" {
   expect pages.map(rule => "{rule.words().list()[1]}")
     == ["/a/a/x", "/a/b/x", "/a/x", "/b/a/x", "/b/b/x"]
 }
+
+test "a rule that mends a link leaves the kept folders below it alone" {
+  old_lines = ["folder /a/a/a/ keep", "folder /a/ /b/", "folder /b/a/ keep"]
+  expect lines_after(old_lines, whole_move("/b/", "/a/"))
+    == ["folder /a/a/a/ keep", "folder /a/a/ /b/a/", "folder /b/a/ keep", "folder /b/ /a/"]
+}
