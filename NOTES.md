@@ -6,6 +6,7 @@
 - **Is the list of live pages complete?** We assume so. A path that's on neither list, such as a picture, moves with its folder. An export that was only cut short can't be told from a whole one.
 - **Can a page move to another host, or have a query?** SPEC.md speaks only of paths, so both are refused.
 - **Do links that probably never existed count as earlier links?** We take the ticket at its word, so they do. Under `folder /docs/v1/ /docs/`, even /docs/v1/v1/x is one. That costs extra rules where one of a folder's names is inside another, as the last section says.
+- **Should a table with no rules be written as `# none`?** It's an empty file, as it always was, so `--current` refuses it until someone adds a comment.
 
 ## Rules that must always hold
 1. When a browser asks for a listed old path, it reaches its final destination in one redirect.
@@ -48,5 +49,8 @@ Rules 1 to 8 hold whatever the current table says, and also when `--out` names i
 - A folder that the table redirects only goes where its old destination goes. Listed pages that go somewhere else from there get page rules, however many they are. So do pages that move into it, unless the folder is moving back.
 - A folder with `keep` stays, unless the pages that moved from inside it would earn it a rule by themselves.
 - When a whole folder moves again, both of its old names get a rule to the new one. When it moves back, its earlier rule goes. So does any exception that's no longer needed.
+- A folder that the table leads to only moves if that makes the whole table shorter, counting the exceptions that its old names then need.
+- Where one of a folder's names is inside another, moving it again takes an extra rule. After / has moved to /en/ and that to /de/, `folder /de/de/ /de/` keeps the links to /de/x, which went to /en/de/x. After /docs/v1/ has moved to /docs/ and that to /help/, `folder /help/v1/ /help/` keeps those to /docs/v1/v1/x.
+- If we find no such rules that keep every link, the earlier rule and its target stay as they are, and the pages get page rules. That happens if the extra rule's folder has a live page, or if a folder moves up a level while a rule such as `folder /de/de/ /de/` leads into it. Deleting that rule from the current table gives the short table.
 - A live page that the table redirected is named only when a table is written, with the place that one redirect sent it to.
 - The counts in the last message include the paths that were carried over.

@@ -31,18 +31,50 @@ That prints this table, in which the first match decides and `keep` means no red
 - It exits with 1 if the lists are refused, 2 for a wrong argument or a list that can't be read, 3 if the table can't be written, and 4 if the old reader disagrees with the table.
 - Hundreds of moves take a tenth of a second, and 100,000 that need 200 rules take 2 seconds. The old reader tries each rule on each path, so a table of 20,000 rules takes half a minute.
 
+## Moving again
+Give `--current` the table that the site uses now. The new table replaces it, and serves both its redirects and the lists. If the table above was saved as table.txt:
+
+    cat > moves.txt <<END
+    /news/a /press/a
+    /news/b /press/b
+    /news/2020/c /press/2020/c
+    /news/d /story
+    END
+    out/redirects moves.txt live.txt --current table.txt --out table.txt
+
+That leaves this in table.txt, so links to /blog/ still work:
+
+    page /blog/about keep
+    page /blog/d /story
+    page /contact /help/contact
+    page /news/d /story
+    page /reach-us /help/contact
+    folder /blog/ /press/
+    folder /news/ /press/
+
+- The table's rules may be in any order, and the first match decides. Its paths are read as listed ones are. If it's empty or can't be read, it's refused as such a list is.
+- **A folder rule can't lead to a folder that the table's folder rules redirect.** With `folder /a/ /b/` and `folder /b/ /c/`, the first is a wrong line, so change it to `folder /a/ /c/`. The tables that `redirects` writes never have such a rule.
+- **The lists come first.** A listed old path goes where they say. A live page stays, and if the table redirected it, it's named on standard error with where it used to go.
+- **If a move ends at a page that the table redirects, list that page as live,** or the run is refused. So to move a folder back, list its pages as live under their first names.
+- Any other path that the table redirects ends up where its old destination now does. That takes one redirect if it had a page rule or was sent straight to a listed page, and otherwise may take more. A circle that the lists don't break is refused.
+- A page with `keep` counts as live. A folder with `keep` stays, unless it goes along with pages that moved from inside it.
+- `--max-rules` counts the whole new table.
+- Update a table from one run at a time. If two runs read it at once, the later save loses the other's moves.
+- 50,000 moves on top of a table of 200 rules take 8 seconds.
+
 legacy/redirect_table.py is the old module, and describes the format. NOTES.md has the open questions and the smaller rules.
 
 ## What's proved
-These hold for lists of any length, from the text of the two files that you name to the text of the table. src/promises.stet states the rules for a table, and src/main.stet claims them of whatever it writes. A listed path means what a browser sends for it, which src/browser.stet states.
+These hold for lists of any length, with or without `--current`, from the text of the files that you name to the text of the table. src/promises.stet states the rules for a table, and src/main.stet claims them of whatever it writes. A listed path means what a browser sends for it, which src/browser.stet states.
 - Reading the lists loses no line, makes no path up, and changes a path only to the browser's spelling.
+- Once the current table has been read, it sends each path just where its first matching line does, in the browser's spelling.
 - The old reader can read the table.
 - Every listed old path reaches the end of its chain in one redirect, and isn't redirected from there.
 - A page listed as live is never redirected.
 - No path, listed or not, is redirected forever.
-- If every line is well formed but the moves have circles, the run exits with 1 and writes no table, and each circle has a message that names all of its paths, as the lists spell them.
-- No table is written if either file is empty or has only blank lines.
-- The two checks of the lists, `lists.read` and `Site.new`, fail just when there's a malformed line, an old path with two new ones, a real circle, or a page that's both moved and live.
+- If the files can be read and the lists' lines are well formed, but their moves have circles, the run exits with 1 and writes no table, and each circle has a message that names all of its paths, as the lists spell them.
+- No table is written if either list, or the current table, is empty or has only blank lines.
+- The two checks of the lists, `lists.read` and `Site.new`, fail just when there's a malformed line, an old path with two new ones, a real circle, or a page that's both moved and live. With `--current`, `Site.new` also sees the moves that were carried over.
 - A run writes at most one table, only where you asked, and no other file. A run that's refused doesn't touch `--out`.
 
 ## Where the proofs stop
@@ -50,10 +82,12 @@ These hold for lists of any length, from the text of the two files that you name
 - **At the browser.** Which characters it escapes is taken from the rule above, and no real browser is asked.
 - **At the save.** The printed text is proved to be the table. For `--out`, the one line that passes the table to the saving function is only tested, as is surviving a crash or a failing disk.
 - **At which paths are allowed.** An accepted path is proved to start with a slash, and to have no space, line break, backslash or `//`. That the other flaws in NOTES.md are refused, and that no other path is, is only tested.
-- **At getting a table at all.** That lists which aren't empty and pass those checks do get one, without a hang, a panic or some other refusal, is only tested.
+- **At getting a table at all.** That lists which aren't empty and pass those checks do get one, without a hang, a panic or some other refusal, is only tested. The same goes for a current table.
 
 ## What's checked on every run
-The old reader resolves each old path, final destination and live page from the table's own text. It's proved that no table is written unless all of its answers were right. It isn't asked about unlisted paths.
+The old reader resolves each old path, final destination and live page from the table's own text. It's proved that no table is written unless all of its answers were right. With `--current`, it's also asked about the table's pages and their final destinations, and the paths that it sent straight to a listed page. It isn't asked about other paths.
+
+**No earlier link is lost:** unless the lists name it, any path that the current table redirects ends up where its old destination now ends up. src/links.stet checks this of each new table. It's proved that the check covers every path with no space or line break, listed anywhere or not, and that no table is written unless it passes.
 
 ## What's only tested
 - That the table's text is the same whichever spelling each line uses, and that it has only the browser's.
@@ -62,4 +96,5 @@ The old reader resolves each old path, final destination and live page from the 
 - `--max-rules`, and that `--out` can't name one of the lists.
 - That the root folder only gets a rule if the home page moved, and the order of the rules.
 - That the table is as short as it can be. Where pages both enter and leave a folder, ruling out loops costs more rules, and not always the fewest possible.
+- With `--current`: which lines of the table are wrong, that its circles and doubtful destinations are refused, and the messages about live pages. That carried pages and the old names of listed pages take one redirect, that they're all among the paths that the old reader is asked about, and that pages and folders with `keep` stay. That a folder's old names follow it, and that rules which aren't needed go.
 - The Python module.
