@@ -37,12 +37,8 @@ fn old_names(pages: Set<Text>, now: Current) -> List<Text> {
 
   var names = List<Text>()
   for rule in now.folders {
-    invariant every name in names { is_plain(name.bytes) }
-
     target = rule.target else continue
     for page in pages {
-      invariant every name in names { is_plain(name.bytes) }
-
       rest = page.strip_prefix(target) else continue
       name = rule.source + rest
       proof redirects.moves_to_plain(page.bytes, target.bytes, rule.source.bytes)

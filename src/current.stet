@@ -141,10 +141,7 @@ pub fn read(text: Str) -> Current {
       continue
     }
 
-    rule = found else {
-      proof if mistakes.is_empty() { skips_line(lines, index, draft) }
-      continue
-    }
+    rule = found else continue
 
     if rule.kind == :folder { _ = folder_lines.get_or_insert(rule.source, index + 1) }
     spec before = draft

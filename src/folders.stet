@@ -80,8 +80,6 @@ fn add_folders_of(edit folders: Map<Text, Votes>, path: Str) {
   claim has_only_folders(folders)
 
   for at, byte in path.bytes {
-    invariant has_only_folders(folders)
-
     if byte == '/' { _ = folders.get_or_insert(path[..at + 1], Map()) }
   }
 }

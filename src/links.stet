@@ -41,8 +41,6 @@ pub fn last_stop(rules: [Rule], path: Str) -> Text {
   for done in 0..path.size + 2 {
     invariant after(rules, at.bytes, path.size + 2 - done)
       == after(rules, path.bytes, path.size + 2)
-    invariant is_plain(at.bytes)
-    invariant if is_settled(rules) and is_folder(path.bytes) { is_folder(at.bytes) }
 
     proof redirects.stays_plain(rules, at.bytes)
     at = redirects.resolve(rules, at) else break
@@ -58,7 +56,6 @@ fn hop(rules: [Rule], folder: Str) -> Text {
 
   first = rules.find_where(rule => rule.kind == :folder and rule.matches(folder)) else return folder
   target = rules[first].target else return folder
-  proof redirects.moves_to_plain(folder.bytes, rules[first].source.bytes, target.bytes)
   target + folder[rules[first].source.size..]
 }
 
@@ -71,13 +68,7 @@ fn trail(rules: [Rule], folder: Str) -> List<Text> {
   claim is_trail(rules, result) and result[0] == folder
 
   var places: List<Text> = [folder]
-  for done in 0..max_hops {
-    invariant every place in places { is_folder(place.bytes) }
-    invariant is_trail(rules, places) and places.size == done + 1 and places[0] == folder
-
-    places.push(hop(rules, places[done]))
-  }
-
+  for done in 0..max_hops { places.push(hop(rules, places[done])) }
   places
 }
 
@@ -120,7 +111,6 @@ fn Suspects.add(edit self, rules: [Rule], folder: Str, place: Str) {
 
   for done, rule in rules {
     invariant are_plain(@folders, @pages)
-    invariant @includes(old self)
     invariant every path: Text {
       if path.starts_with(folder) {
         @cover(path) or is_clear(rules[..done], place.bytes, path.bytes[folder.size..])
@@ -150,21 +140,10 @@ fn suspects_in(now: Current, rules: [Rule], folder: Str) -> Suspects? {
   proof redirects.stays_plain(now.folders, folder.bytes)
   var suspects = Suspects {}
   suspects.add(now.folders, folder, folder)
-  next = redirects.resolve(now.folders, folder) else {
-    prove every path: Text {
-      if path.starts_with(folder) and not suspects.cover(path) {
-        folder_link_is_kept(now, rules, path)
-      }
-    } by {
-      goes_with_folder(now.folders, folder.bytes, path.bytes[folder.size..])
-    }
-
-    return suspects
-  }
+  next = redirects.resolve(now.folders, folder) else return suspects
 
   places = try before_meeting(rules, folder, next)
   for done, place in places {
-    invariant are_plain(suspects.folders, suspects.pages)
     invariant every path: Text {
       if path.starts_with(folder) and not suspects.cover(path) {
         is_clear(now.folders, folder.bytes, path.bytes[folder.size..])
@@ -226,7 +205,6 @@ fn lost_among(pages: [Text], now: Current, rules: [Rule]) -> Set<Text> {
 
   var found = Set<Text>()
   for done, page in pages {
-    invariant every each in found { pages.has(each) }
     invariant every each in pages[..done] { found.has(each) or link_is_kept(now, rules, each) }
 
     next = now.resolve(page) else continue

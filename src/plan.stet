@@ -71,11 +71,7 @@ fn mend_pages(edit site: Site, now: Current, rules: [Rule], lost: Set<Text>) {
     moves[path_to_mend(site, now, rules, page, next)] = last_stop(rules, next)
   }
 
-  for from, to in moves {
-    invariant site.includes(old site)
-
-    site.add_move(from, to)
-  }
+  for from, to in moves { site.add_move(from, to) }
 }
 
 spec fn is_sound(rules: [Rule], site: Site) -> Bool {
@@ -137,8 +133,6 @@ pub fn rules_for(site: Site, now: Current, named: Set<Text>) -> List<Rule> {
   // folder doesn't hold the others back.
   var groups = [fixed.keys().sorted()].filter(group => not group.is_empty())
   while groups.pop() is some(group) {
-    invariant is_sound(best, site)
-
     fewer = fixed.difference(Set.of(group))
     choice = folders.choose_rules(site, now.folders, fewer)
     if choice == best_choice { continue }

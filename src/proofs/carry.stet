@@ -36,8 +36,4 @@ pub proof fn still_a_circle(carried: Lists, listed: Lists, circle: [Text]) {
   require includes(carried, listed), chains.is_circle(listed.moves, circle)
   claim chains.is_circle(carried.moves, circle)
   claim every path in circle { carried.spellings.of(path) == listed.spellings.of(path) }
-
-  prove every i in 0..circle.size { listed.moves.has(circle[i]) } by {
-    if i + 1 < circle.size { prove listed.moves.get(circle[i + 1 - 1]) == circle[i + 1] }
-  }
 }

@@ -41,12 +41,6 @@ spec fn Draft.extends(self, before: Draft, rule: Rule) -> Bool {
   }
 }
 
-proof fn skips_line(lines: [Str], index: Int, draft: Draft) {
-  require 0 <= index < lines.size, lists.typed_on(lines[index]).size == 0
-  require draft.agrees_with(lines[..index])
-  claim draft.agrees_with(lines[..index + 1])
-}
-
 proof fn adds_line(lines: [Str], index: Int, rule: Rule, before: Draft, draft: Draft) {
   require 0 <= index < lines.size, has_rule(lines[index], rule)
   require before.agrees_with(lines[..index]), draft.extends(before, rule)

@@ -123,14 +123,6 @@ proof fn trails_meet(rules: [Rule], first: [Text], second: [Text], i: Int, j: In
     }
   } by {
     rest = path.bytes[first[0].size..]
-    prove every k in 0..i { is_clear(rules, first[k].bytes, rest) } by {
-      prove places[k] == first[k]
-    }
-
-    prove every k in 0..j { is_clear(rules, second[k].bytes, rest) } by {
-      prove places[i + k] == second[k]
-    }
-
     follows_trail(rules, first, rest, i)
     follows_trail(rules, second, rest, j)
     meeting_ends_alike(rules, path, next, i, j)
