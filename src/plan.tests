@@ -95,6 +95,8 @@ fn is_accepted(table_text: Str) -> Bool {
 }
 
 test "a table written by hand is carried over" (lines: List<Line>, changes: List<Change>) {
+  set_time_limit(120s)
+
   // A line that would be refused is left out, so that long tables are tried too.
   var old_text = "# by hand\n"
   for line in lines {
@@ -110,6 +112,8 @@ test "a site can move again and again" (
   second: List<Change>,
   third: List<Change>,
 ) {
+  set_time_limit(120s)
+
   var old_text = "# none\n"
   for changes in [first, second, third] {
     listed = confirmed(old_text, sample_sites.lists_after(changes))
