@@ -5,8 +5,8 @@
 - **How many rules does it hold?** SPEC.md says "few" and gives no number. So we keep the table short, and there's no limit unless `--max-rules` gives one.
 - **Is the list of live pages complete?** We assume so. A path that's on neither list, such as a picture, moves with its folder. An export that was only cut short can't be told from a whole one.
 - **Can a page move to another host, or have a query?** SPEC.md speaks only of paths, so both are refused.
-- **Do links that probably never existed count as earlier links?** We take the ticket at its word, so they do. Under `folder /docs/v1/ /docs/`, even /docs/v1/v1/x is one. That costs extra rules where one of a folder's names is inside another, as the last section says.
-- **Should a table with no rules be written as `# none`?** It's an empty file, as it always was, so `--current` refuses it until someone adds a comment.
+- **Should `--either-slash` redirect a form that's a page in its own right?** The ticket gives every form a rule, but that would break rules 1, 2 and 4 where the lists name the form, as with `/about /about/`. So such a form does what the lists say. We also leave a form that the current table keeps, or that one of its page rules ends at, since those count as live.
+- **Should `--either-slash` override the current table?** Rule 9 says no, since the lists don't name a form. So after `folder /blog/ /news/`, the move `/blog/a /story` leaves /blog/a/ going to /news/a/. Rule 9 can also take rules that the ticket doesn't give, as the last section says.
 
 ## Rules that must always hold
 1. When a browser asks for a listed old path, it reaches its final destination in one redirect.
@@ -17,7 +17,8 @@
 6. A run that's refused leaves the table in `--out` as it was, and a crash never leaves half of one.
 7. The table is the same whichever of a page's spellings each line uses.
 8. An empty file never produces a table or replaces one.
-9. No earlier link is lost: unless the lists name it, any path that the current table redirects ends up where its old destination now ends up.
+9. No earlier link is lost: unless the lists name it, any path that the current table redirects ends up where its old destination now ends up. Links that probably never existed count too, such as /docs/v1/v1/x under `folder /docs/v1/ /docs/`.
+10. With `--either-slash`, a link to a listed old path works with or without its last slash, in one redirect, unless that would break a rule above or redirect a page that counts as live.
 
 Rules 1 to 8 hold whatever the current table says, and also when `--out` names it.
 
@@ -36,9 +37,10 @@ Rules 1 to 8 hold whatever the current table says, and also when `--out` names i
 - A folder gets a redirect only if that makes the table shorter. Where `keep` for a whole subfolder costs no more than `keep` for its pages, the subfolder gets it.
 - The root folder gets a rule only if the home page, `/`, moves to the same target, or the current table has a rule for the root.
 - To rule out loops, no folder rule leads into a folder that's itself redirected. So where pages both enter and leave a folder, either that folder or those that lead into it get narrower rules instead, whichever takes fewer. On a tie, that folder keeps its rule. Such a table needn't be the shortest possible.
-- `folder /blog/` doesn't match `/blog`, which needs a move of its own.
+- `folder /blog/` doesn't match `/blog`, which needs a move of its own, or `--either-slash` and a move for `/blog/`.
 - Page rules come first, sorted by the browser's spelling, and then folder rules, deepest first. The order of the lists' lines makes no difference.
 - `--out` can't name either list.
+- A table with no rules is written as the one line `# none`, which `--current` accepts.
 
 ## Other rules with `--current`
 - The table's paths have the lists' spelling and flaws, and its blank lines, comments and line endings are the lists' too. A rule needs just one space between its fields, as the old reader does.
@@ -54,3 +56,13 @@ Rules 1 to 8 hold whatever the current table says, and also when `--out` names i
 - If we find no such rules that keep every link, the earlier rule and its target stay as they are, and the pages get page rules. That happens if the extra rule's folder has a live page, or if a folder moves up a level while a rule such as `folder /de/de/ /de/` leads into it. Deleting that rule from the current table gives the short table.
 - A live page that the table redirected is named only when a table is written, with the place that one redirect sent it to.
 - The counts in the last message include the paths that were carried over.
+
+## Other rules with `--either-slash`
+- Each old path in the list of moves has an other form, even in the middle of a chain. Only a typed dot counts as a dot, so `/a%2Eb` gains a slash.
+- Forms have no say in which folders get rules.
+- A folder rule is only enough for a form if the visitor stays where it leads. So /blog/a/ does get a rule if /news/a/ is itself redirected.
+- A form that the current table redirects ends up where its old destination does. If that's the old path's final destination, with or without a last slash, it gets there in one redirect.
+- If a form's rule would part an earlier link from its old destination, that link gets a page rule too. After `folder /blog/ /news/`, when /news/ moves to /press/ and /news/d to /story, both /news/d/ and /blog/d/ go to /story.
+- If we find no such rules, all the earlier folder rules and their targets stay as they are, and the pages get page rules. That takes a folder that has one of its names inside another.
+- When a table is written, each form that the current table held back is named on standard error.
+- The last message counts the forms as known paths, but not as moves.
