@@ -30,6 +30,7 @@ test "a chain takes one redirect" with scenarios {
 test "no moves need no rules" with scenarios {
   with_lists("# none\n", "# none\n", () => {
     expect run_command("moves live") == CommandResult {
+      stdout: "# none\n",
       stderr: "redirects: 0 rules for 0 moves. The old reader passed 0 known paths.\n",
     }
   })
@@ -412,7 +413,7 @@ test "a list of only blank lines is refused, until it has a comment" (
   blanks: List<Blank>,
 ) with scenarios {
   text = (if has_mark { "\u{feff}" } else { "" }) + blanks.map(blank => blank.text).join("")
-  (file, new_table) = each(("moves", ""), ("live", "page /a /b\n"))
+  (file, new_table) = each(("moves", "# none\n"), ("live", "page /a /b\n"))
   with_lists("/a /b\n", "/\n", () => {
     write_file("table", "page /old /older\n")
     write_file(file, text)
@@ -620,5 +621,13 @@ test "when a folder moves back, its earlier rule goes, and so do its exceptions"
     written = run_command(move_again)
     expect written.exit_code == 0 and written.stdout == "folder /news/ /blog/\n"
     expect written.stderr.contains("/blog/b is listed as live, so it no longer goes to /news/b\n")
+  })
+}
+
+test "a table with no rules can be the current one" with scenarios {
+  with_table("page /x /y\n", "# none\n", "/x\n", () => {
+    expect run_command("{move_again} --out table") is CommandResult { exit_code: 0, stdout: "", .. }
+    expect read_file("table") == "# none\n"
+    expect run_command(move_again) is CommandResult { exit_code: 0, stdout: "# none\n", .. }
   })
 }

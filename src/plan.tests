@@ -53,7 +53,7 @@ fn expect_carried_over(old_text: Str, listed: Lists, new_text: Str) {
   }
 
   // The next move can start from this table.
-  _ = current.read("# moved\n{new_text}")
+  _ = current.read(new_text)
 }
 
 // Lists each destination that the table redirects as live, as staff are told to.
@@ -119,7 +119,7 @@ test "a site can move again and again" (
     listed = confirmed(old_text, sample_sites.lists_after(changes))
     new_text = table_after(old_text, listed)
     expect_carried_over(old_text, listed, new_text)
-    old_text = "# moved\n{new_text}"
+    old_text = new_text
   }
 }
 

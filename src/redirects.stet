@@ -168,7 +168,9 @@ pub fn table_text(rules: [Rule]) -> Text {
   }
 
   lines = rules.map(rule => "{rule.kind.name} {rule.source} {rule.target else "keep"}\n")
-  text = lines.join("")
+
+  // An empty file looks like a failed export, so it couldn't be given to `--current`.
+  text = if rules.is_empty() { "# none\n" } else { lines.join("") }
   proof lines_read_back(rules, lines.map(line => line.bytes))
   proof is_readable(text.bytes, rules)
   prove every path: Text {
