@@ -1,4 +1,4 @@
-// redirects MOVES LIVE [--current TABLE] [--out FILE] [--max-rules N]
+// redirects MOVES LIVE [--current TABLE] [--either-slash] [--out FILE] [--max-rules N]
 //
 // Writes a redirect table for the pages that moved, once the old reader has tested it.
 import cli
@@ -7,6 +7,7 @@ import system
 import ./carry
 import ./chains
 import ./current { Current }
+import ./forms
 import ./lists { Lists }
 import ./plan
 import ./promises
@@ -63,6 +64,7 @@ data Options {
   moves: cli.File,        // the moved pages, with an old path and a new path on each line
   live: cli.File,         // the pages that are still live, with a path on each line
   current: cli.File?,     // the table that the site uses now, whose redirects are carried over
+  either_slash: Bool,     // redirect each old path with or without its last slash
   out: cli.File?,         // save the table in this file, in place of printing it
   max_rules: RuleLimit?,  // refuse a table that has more than N rules
 }
@@ -73,6 +75,7 @@ Options is cli.Cli {
   moves as "MOVES",
   live as "LIVE",
   current as "--current TABLE",
+  either_slash as "--either-slash",
   out as "-o --out FILE",
   max_rules as "--max-rules N"
 }
@@ -276,7 +279,8 @@ fn run(options: Options) {
   site = site_for(listed, carried, refusals)
   if not refusals.is_empty() { fail Failure { cause: :refused, messages: refusals } }
 
-  rules = plan.rules_for(site, now, listed.pages())
+  form_ends = if options.either_slash { forms.destinations(listed, site) } else { Map() }
+  rules = plan.rules_for(site, now, listed.pages(), form_ends)
   if options.max_rules is some(limit) and rules.size > limit {
     message = "the table needs {rules.size.with_noun("rule")}, but --max-rules is {limit}"
     fail Failure { cause: :refused, messages: [message] }

@@ -631,3 +631,122 @@ test "a table with no rules can be the current one" with scenarios {
     expect run_command(move_again) is CommandResult { exit_code: 0, stdout: "# none\n", .. }
   })
 }
+
+const either_slash = "moves live --either-slash"
+
+fn expect_table(command: Str, rules: [Str]) {
+  written = run_command(command)
+  expect written.exit_code == 0
+  expect written.stdout == rules.join("\n") + "\n"
+}
+
+test "each form goes to its old path's final destination, as that's spelled" with scenarios {
+  with_lists("/about /about-us\n/team/ /people/\n/a /b\n/b /c/\n", "/\n", () => {
+    expect_table(either_slash, [
+      "page /a /c/",
+      "page /a/ /c/",
+      "page /about /about-us",
+      "page /about/ /about-us",
+      "page /b /c/",
+      "page /b/ /c/",
+      "page /team /people/",
+      "page /team/ /people/",
+    ])
+  })
+}
+
+test "a form gets no rule if its folder's is enough" with scenarios {
+  moves = "/docs/ /help/\n/docs/a /help/a\n/docs/b/ /help/b/\n/docs/c /help/c\n/docs/old /story\n"
+  with_lists(moves, "/docs/about\n", () => {
+    expect_table(either_slash, [
+      "page /docs /help/",
+      "page /docs/about keep",
+      "page /docs/old /story",
+      "page /docs/old/ /story",
+      "folder /docs/ /help/",
+    ])
+  })
+}
+
+test "a folder's rule isn't enough for a form that would be sent on" with scenarios {
+  moves = "/blog/a /news/a\n/blog/b /news/b\n/news/a/ /story\n"
+  with_lists(moves, "/\n", () => {
+    expect_table(either_slash, [
+      "page /blog/a/ /news/a",
+      "page /news/a/ /story",
+      "folder /blog/ /news/",
+    ])
+  })
+}
+
+test "the root and a file have no other form" with scenarios {
+  moves = "/ /home\n/guide.pdf /files/manual.pdf\n/v1.2/ /latest\n/v1.3/faq /questions\n"
+  with_lists(moves, "# none\n", () => {
+    expect_table(either_slash, [
+      "page / /home",
+      "page /guide.pdf /files/manual.pdf",
+      "page /v1.2 /latest",
+      "page /v1.2/ /latest",
+      "page /v1.3/faq /questions",
+      "page /v1.3/faq/ /questions",
+    ])
+  })
+}
+
+test "forms are sorted by the browser's spelling" with scenarios {
+  with_lists("/café /coffee\n/café-bar/ /\n", "/\n", () => {
+    expect_table(either_slash, [
+      "page /caf%C3%A9 /coffee",
+      "page /caf%C3%A9-bar /",
+      "page /caf%C3%A9-bar/ /",
+      "page /caf%C3%A9/ /coffee",
+    ])
+  })
+}
+
+test "a form that the lists name does what they say" with scenarios {
+  with_lists("/a /a/\n/b /1\n/b/ /2\n/café /3\n/d/ /4\n/e.pdf /d\n", "/caf%C3%A9/\n", () => {
+    expect run_command(either_slash) == run_command("moves live")
+  })
+}
+
+test "--max-rules counts the forms' rules" with scenarios {
+  with_lists("/a /b\n", "/\n", () => {
+    expect run_command("{either_slash} --max-rules 1")
+      == failure(1, ["the table needs 2 rules, but --max-rules is 1"])
+    expect_table("{either_slash} --max-rules 2", ["page /a /b", "page /a/ /b"])
+  })
+}
+
+test "a page that was carried over has no other form" with scenarios {
+  with_table("page /x /a\n", "/a /b\n", "/\n", () => {
+    expect_table("{move_again} --either-slash", ["page /a /b", "page /a/ /b", "page /x /b"])
+  })
+}
+
+test "a form that the current table redirects elsewhere, keeps or ends at is left alone"
+    with scenarios {
+  old_table =
+    each("page /blog/a/ /other", "folder /blog/ /news/", "page /blog/a/ keep", "page /x /blog/a/")
+  with_table(old_table, "/blog/a /story\n", "/\n", () => {
+    expect_table("{move_again} --either-slash", run_command(move_again).stdout.lines())
+  })
+}
+
+test "a form whose earlier link leads to the moved page takes one redirect" with scenarios {
+  with_table("folder /blog/ /news/\n", "/blog/a /news/a\n/news/a /story\n", "/\n", () => {
+    expect_table("{move_again} --either-slash", [
+      "page /blog/a /story",
+      "page /blog/a/ /story",
+      "page /news/a /story",
+      "page /news/a/ /story",
+      "folder /blog/ /news/",
+    ])
+  })
+}
+
+test "--help gives --either-slash" with scenarios {
+  with_lists("", "", () => {
+    expect run_command("--help").stdout.contains("--either-slash")
+  })
+}

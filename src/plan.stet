@@ -6,6 +6,7 @@
 import ./current { Current }
 import ./folder_map { FolderMap }
 import ./folders
+import ./forms
 import ./links { last_stop }
 import ./lists { is_plain }
 import ./redirects { Rule, always_stop, are_writable, is_folder, is_settled, serves }
@@ -121,12 +122,51 @@ fn mended(
   none
 }
 
-// `named` has the pages on the lists.
-pub fn rules_for(site: Site, now: Current, named: Set<Text>) -> List<Rule> {
+// Adds a page rule for each form that needs one, unless that would lose its earlier link.
+fn with_forms(
+  take site: Site,
+  now: Current,
+  named: Set<Text>,
+  folder_rules: [Rule],
+  form_ends: Map<Text, Text>,
+) -> List<Rule>? {
+  for _ in 0..max_rounds {
+    rules = redirects.with_page_rules(site, folder_rules)
+    if not links.lost(now, named, rules).is_empty() { return none }
+
+    astray = form_ends.filter((form, end) => not forms.arrives(rules, form, end))
+    free = astray.filter((form, _) => now.resolve(form) is none)
+    if not free.is_empty() {
+      for form, end in free { site.add_move(form, end) }
+      continue
+    }
+
+    // The rest have to end up where they do already, but may get there sooner.
+    detours = astray.filter((form, end) => forms.are_alike(last_stop(rules, form), end))
+    if detours.is_empty() { return rules }
+    for form, _ in detours { site.add_move(form, last_stop(rules, form)) }
+  }
+
+  none
+}
+
+// `named` has the pages on the lists, and `form_ends` is from `forms.destinations`.
+pub fn rules_for(
+  site: Site,
+  now: Current,
+  named: Set<Text>,
+  form_ends: Map<Text, Text> = Map(),
+) -> List<Rule> {
   claim is_sound(result, site) and links.are_kept(now, named, result)
 
   var fixed = Set.of(now.folders.filter_map(rule => rule.target))
-  var best_choice = folders.choose_rules(site, now.folders, fixed)
+  first_choice = folders.choose_rules(site, now.folders, fixed)
+  if not form_ends.is_empty() {
+    return with_forms(copy site, now, named, first_choice, form_ends)
+      else panic("a table that keeps the earlier folder rules can serve the forms")
+  }
+
+  var best_choice = copy first_choice
   var best = redirects.with_page_rules(site, best_choice)
 
   // Lets a group of targets move. If that doesn't pay, each half is tried, so that one awkward
