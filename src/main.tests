@@ -750,3 +750,39 @@ test "--help gives --either-slash" with scenarios {
     expect run_command("--help").stdout.contains("--either-slash")
   })
 }
+
+test "an earlier link to a form follows it, when its folder moves again" with scenarios {
+  moves = "/news/a /press/a\n/news/b /press/b\n/news/c /press/c\n/news/d /story\n"
+  with_table("folder /blog/ /news/\n", moves, "/\n", () => {
+    expect_table("{move_again} --either-slash", [
+      "page /blog/d /story",
+      "page /blog/d/ /story",
+      "page /news/d /story",
+      "page /news/d/ /story",
+      "folder /blog/ /press/",
+      "folder /news/ /press/",
+    ])
+  })
+}
+
+test "an earlier link that still passes through a form needs no rule" with scenarios {
+  with_table("folder /blog/ /news/\n", "/news/d /story\n", "/\n", () => {
+    expect_table("{move_again} --either-slash", [
+      "page /blog/d /story",
+      "page /news/d /story",
+      "page /news/d/ /story",
+      "folder /blog/ /news/",
+    ])
+  })
+}
+
+test "a form in a folder that moves back has no earlier link to lose" with scenarios {
+  moves = "/news/a /blog/a\n/news/b /blog/b\n/news/c /blog/c\n/blog/d /story\n"
+  with_table("folder /blog/ /news/\n", moves, "/blog/a\n/blog/b\n/blog/c\n", () => {
+    expect_table("{move_again} --either-slash", [
+      "page /blog/d /story",
+      "page /blog/d/ /story",
+      "folder /news/ /blog/",
+    ])
+  })
+}

@@ -79,17 +79,14 @@ spec fn is_sound(rules: [Rule], site: Site) -> Bool {
   are_writable(rules) and serves(rules, site) and always_stop(rules)
 }
 
+// A table, with what it was built from. `site` also has the moves that mend its links.
+data Plan { site: Site, folder_rules: List<Rule>, rules: List<Rule> }
+
 // Adds a rule for each link that's lost. Returns none unless that takes fewer than `to_beat` rules.
-fn mended(
-  take site: Site,
-  now: Current,
-  named: Set<Text>,
-  chosen: [Rule],
-  to_beat: Int,
-) -> List<Rule>? {
+fn mended(take site: Site, now: Current, named: Set<Text>, chosen: [Rule], to_beat: Int) -> Plan? {
   proved require is_settled(chosen), are_writable(chosen)
-  claim if result is some(rules) {
-    is_sound(rules, old site) and links.are_kept(now, named, rules)
+  claim if result is some(plan) {
+    is_sound(plan.rules, old site) and links.are_kept(now, named, plan.rules)
   }
 
   var map = FolderMap()
@@ -111,7 +108,7 @@ fn mended(
     if rules.size >= to_beat { return none }
 
     lost = links.lost(now, named, rules)
-    if lost.is_empty() { return rules }
+    if lost.is_empty() { return Plan { site, folder_rules, rules } }
 
     for folder in lost.folders { mend_folder(edit map, site, now, folder_rules, folder) }
 
@@ -122,7 +119,8 @@ fn mended(
   none
 }
 
-// Adds a page rule for each form that needs one, unless that would lose its earlier link.
+// Adds a page rule for each form that needs one, unless that would lose its earlier link, and for
+// each earlier link that has to follow a form. Returns none if some link can't be mended.
 fn with_forms(
   take site: Site,
   now: Current,
@@ -132,10 +130,18 @@ fn with_forms(
 ) -> List<Rule>? {
   for _ in 0..max_rounds {
     rules = redirects.with_page_rules(site, folder_rules)
-    if not links.lost(now, named, rules).is_empty() { return none }
+    lost = links.lost(now, named, rules)
+    if not lost.is_empty() {
+      mend_pages(edit site, now, rules, lost.pages)
+      continue
+    }
 
+    // A form has no link to lose if it wasn't redirected, or if its old destination now leads to
+    // it.
     astray = form_ends.filter((form, end) => not forms.arrives(rules, form, end))
-    free = astray.filter((form, _) => now.resolve(form) is none)
+    free = astray.filter(
+      (form, _) => now.resolve(form) is none or redirects.resolve(rules, form) is none
+    )
     if not free.is_empty() {
       for form, end in free { site.add_move(form, end) }
       continue
@@ -161,13 +167,9 @@ pub fn rules_for(
 
   var fixed = Set.of(now.folders.filter_map(rule => rule.target))
   first_choice = folders.choose_rules(site, now.folders, fixed)
-  if not form_ends.is_empty() {
-    return with_forms(copy site, now, named, first_choice, form_ends)
-      else panic("a table that keeps the earlier folder rules can serve the forms")
-  }
-
   var best_choice = copy first_choice
   var best = redirects.with_page_rules(site, best_choice)
+  var best_plan: Plan? = none
 
   // Lets a group of targets move. If that doesn't pay, each half is tried, so that one awkward
   // folder doesn't hold the others back.
@@ -179,7 +181,8 @@ pub fn rules_for(
     if mended(copy site, now, named, choice, best.size) is some(shorter) {
       fixed = fewer
       best_choice = choice
-      best = shorter
+      best = shorter.rules
+      best_plan = shorter
     } else if group.size > 1 {
       groups.push(group[group.size / 2..])
       groups.push(group[..group.size / 2])
@@ -190,5 +193,15 @@ pub fn rules_for(
     panic("a table that keeps the earlier folder rules loses no link")
   }
 
-  best
+  if form_ends.is_empty() { return best }
+
+  // The forms come last, so that they have no say in the folder rules, unless no table with those
+  // can serve them.
+  if take best_plan is some(plan)
+      and with_forms(plan.site, now, named, plan.folder_rules, form_ends) is some(rules) {
+    return rules
+  }
+
+  with_forms(copy site, now, named, first_choice, form_ends)
+    else panic("a table that keeps the earlier folder rules can serve the forms")
 }
