@@ -49,7 +49,7 @@ claim before publish(out, _) {
 
 // Only a table that the old reader has passed is published, and it was asked about these lists.
 claim before publish(_, table_text) {
-  any reader_check.check(site, text) returned _ {
+  any reader_check.check(site, text, _) returned _ {
     text == table_text and any read_lists(_) returned listed { site.covers(listed) }
   }
 }
@@ -295,7 +295,8 @@ fn run(options: Options) {
   }
 
   prove promises.links_are_kept(table_text.bytes, listed, now)
-  reader_check.check(site, table_text) catch e {
+  form_answers = Map.of(form_ends.keys(), form => (form, redirects.resolve(rules, form)))
+  reader_check.check(site, table_text, form_answers) catch e {
     fail Failure { cause: :reader_disagrees, messages: [e.message(carried.spellings)] }
   }
 
@@ -303,7 +304,7 @@ fn run(options: Options) {
   for notice in carry.notices(listed, now) { say(notice) }
 
   moves = site.moved.size.with_noun("move")
-  paths = site.known_paths().size.with_noun("known path")
+  paths = (site.known_paths().size + form_ends.size).with_noun("known path")
   say("{rules.size.with_noun("rule")} for {moves}. The old reader passed {paths}.")
 }
 

@@ -786,3 +786,20 @@ test "a form in a folder that moves back has no earlier link to lose" with scena
     ])
   })
 }
+
+test "the old reader is asked about each form, whether or not it has a rule" with scenarios {
+  moves = "/a /b\n/blog/c /news/c\n/blog/d /story\n"
+  with_table("folder /blog/ /news/\n", moves, "#\n", () => {
+    command = "{move_again} --either-slash"
+    expect run_command(command).stderr.lines().last()
+      == "redirects: 4 rules for 3 moves. The old reader passed 9 known paths."
+    asked = OldModule.resolve_all.calls[0].args.paths
+    expect asked[6..] == ["/a/", "/blog/c/", "/blog/d/"]
+
+    var answers = OldModule.resolve_all(run_command(command).stdout, copy asked)
+    answers[6] = none
+    OldModule.resolve_all.answer_next(answers)
+    expect run_command(command)
+      == failure(4, ["the old reader says that /a/ stays, but the lists say it goes to /b"])
+  })
+}

@@ -9,24 +9,29 @@ pub type Disagreement =
   | wrong_count
   | wrong_answer(path: Text, expected: Text?, actual: Text?)
 
-pub fn check(site: Site, table_text: Str) {
+spec fn right_answer(site: Site, forms: Map<Text, Text?>, path: Str) -> Text? {
+  if forms.has(path) { forms[path] } else { site.moved.get(path) }
+}
+
+// `forms` has the other forms that the site doesn't know, with where the table should send each.
+pub fn check(site: Site, table_text: Str, forms: Map<Text, Text?> = Map()) {
   claim if succeeds {
     any OldModule.resolve_all(text, asked) returned answers {
       text == table_text
-        and asked == site.known_paths()
+        and asked == site.known_paths() + forms.keys()
         and answers.size == asked.size
-        and every i, path in asked { answers[i] == site.moved.get(path) }
+        and every i, path in asked { answers[i] == right_answer(site, forms, path) }
     }
   }
 
-  paths = site.known_paths()
+  paths = site.known_paths() + forms.keys()
   resolved = OldModule.resolve_all(table_text, paths) catch e {
     fail Disagreement.unreadable(e.message)
   }
 
   if resolved.size != paths.size { fail Disagreement.wrong_count }
   for i, path in paths {
-    expected = site.moved.get(path)
+    expected = if forms.get(path) is some(to) { to } else { site.moved.get(path) }
     if resolved[i] != expected { fail Disagreement.wrong_answer(path, expected, resolved[i]) }
   }
 }
