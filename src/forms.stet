@@ -30,3 +30,16 @@ pub fn arrives(rules: [Rule], form: Str, end: Str) -> Bool {
   next = redirects.resolve(rules, form) else return false
   are_alike(next, end) and redirects.resolve(rules, next) is none
 }
+
+// Names each old path whose other form doesn't follow it, though the lists don't name that form.
+// Only the current table can be the cause.
+pub fn notices(listed: Lists, site: Site, rules: [Rule]) -> List<Text> {
+  named = listed.pages()
+  listed.moves.keys().filter_map(from => {
+    form = try other_form(from)
+    end = site.moved[from]
+    if named.has(form) or arrives(rules, form, end) { return none }
+    "{form} doesn't follow {listed.spellings.of(from)} to {listed.spellings.of(end)}, "
+      + "since the current table has a use for it, so list it as moved if it should"
+  })
+}

@@ -302,6 +302,9 @@ fn run(options: Options) {
 
   publish(options.out?.path(), table_text)
   for notice in carry.notices(listed, now) { say(notice) }
+  if options.either_slash {
+    for notice in forms.notices(listed, site, rules) { say(notice) }
+  }
 
   moves = site.moved.size.with_noun("move")
   paths = (site.known_paths().size + form_ends.size).with_noun("known path")

@@ -729,7 +729,15 @@ test "a form that the current table redirects elsewhere, keeps or ends at is lef
   old_table =
     each("page /blog/a/ /other", "folder /blog/ /news/", "page /blog/a/ keep", "page /x /blog/a/")
   with_table(old_table, "/blog/a /story\n", "/\n", () => {
-    expect_table("{move_again} --either-slash", run_command(move_again).stdout.lines())
+    command = "{move_again} --either-slash"
+    expect_table(command, run_command(move_again).stdout.lines())
+    expect run_command(command).stderr.lines()[0]
+      == "redirects: /blog/a/ doesn't follow /blog/a to /story, "
+        + "since the current table has a use for it, so list it as moved if it should"
+
+    write_file("moves", "/blog/a /story\n/blog/a/ /story\n")
+    written = run_command(command)
+    expect written.stdout.contains("page /blog/a/ /story\n") and written.stderr.lines().size == 1
   })
 }
 
