@@ -12,7 +12,8 @@ fn table_after(old_text: Str, listed: Lists) -> Text {
 fn visitors() -> List<Text> {
   subfolders = ["", "a/", "b/", "a/a/", "a/b/", "b/a/", "b/b/"]
   above = Folder.all.flat_map(folder => subfolders.map(subfolder => folder.path + subfolder))
-  Set.of(above.flat_map(folder => ["", "1", "2", "3", "a", "x"].map(name => folder + name))).keys()
+  names = ["", "1", "2", "3", "a", "x", "1/", "x/"]
+  Set.of(above.flat_map(folder => names.map(name => folder + name))).keys()
 }
 
 fn last_stops(table_text: Str, paths: [Text]) -> List<Text> {
@@ -29,7 +30,7 @@ fn last_stops(table_text: Str, paths: [Text]) -> List<Text> {
 }
 
 // This is written from the ticket, and has the old reader say what each table does.
-fn expect_carried_over(old_text: Str, listed: Lists, new_text: Str) {
+fn expect_carried_over(old_text: Str, listed: Lists, new_text: Str, other_forms: [Text] = []) {
   named = listed.moves.keys() + listed.moves.values() + listed.live.keys()
   answer = OldModule.resolve_all(new_text, named)
   for i, page in named {
@@ -48,7 +49,9 @@ fn expect_carried_over(old_text: Str, listed: Lists, new_text: Str) {
     if now.moves.has(path) or named.has(old_places[i]) { expect after[i] == ends[i] }
     if now.kept.has(path) { expect after[i] is none }
     if before[i] is none and now.folders.first_where(rule => rule.matches(path)) is some(kept) {
-      expect after[i] is none or moved.any(page => page.starts_with(kept.source))
+      expect after[i] is none
+        or moved.any(page => page.starts_with(kept.source))
+        or other_forms.has(path)
     }
   }
 
@@ -94,15 +97,20 @@ fn is_accepted(table_text: Str) -> Bool {
   true
 }
 
+// A line that would be refused is left out, so that long tables are tried too.
+fn by_hand(lines: [Line]) -> Text {
+  var text = "# by hand\n"
+  for line in lines {
+    if is_accepted(text + line.text()) { text.add(line.text()) }
+  }
+
+  text
+}
+
 test "a table written by hand is carried over" (lines: List<Line>, changes: List<Change>) {
   set_time_limit(120s)
 
-  // A line that would be refused is left out, so that long tables are tried too.
-  var old_text = "# by hand\n"
-  for line in lines {
-    if is_accepted(old_text + line.text()) { old_text.add(line.text()) }
-  }
-
+  old_text = by_hand(lines)
   listed = confirmed(old_text, sample_sites.lists_after(changes))
   expect_carried_over(old_text, listed, table_after(old_text, listed))
 }
@@ -244,4 +252,108 @@ test "a rule that mends a link leaves the kept folders below it alone" {
   old_lines = ["folder /a/a/a/ keep", "folder /a/ /b/", "folder /b/a/ keep"]
   expect lines_after(old_lines, whole_move("/b/", "/a/"))
     == ["folder /a/a/a/ keep", "folder /a/a/ /b/a/", "folder /b/a/ keep", "folder /b/ /a/"]
+}
+
+fn either_slash_table(old_text: Str, listed: Lists) -> Text {
+  now = current.read(old_text)
+  site = Site(carry.into_lists(listed, now))
+  redirects.table_text(rules_for(site, now, listed.pages(), forms.destinations(listed, site)))
+}
+
+fn one_redirect(table_text: Str, path: Str) -> Text? {
+  OldModule.resolve_all(table_text, ["{path}"])[0]
+}
+
+fn is_either(place: Str, end: Str) -> Bool {
+  place == end or place == "{end}/" or "{place}/" == end
+}
+
+fn works_at_once(table_text: Str, form: Str, end: Str) -> Bool {
+  one_redirect(table_text, form) is some(next)
+    and is_either(next, end)
+    and one_redirect(table_text, next) is none
+}
+
+// This is written from the ticket and NOTES.md, and has the old reader say what each table does.
+// Returns the table with `--either-slash`.
+fn expect_either_slash(old_text: Str, listed: Lists) -> Text {
+  (plain_text, new_text) = (table_after(old_text, listed), either_slash_table(old_text, listed))
+
+  // The sample sites' paths have no dots.
+  ends = Map.of(listed.moves.keys().filter(from => from != "/"), from => {
+    form: Text = from.strip_suffix("/") else "{from}/"
+    (form, sample_sites.last_place(listed, from))
+  })
+
+  expect_carried_over(old_text, listed, new_text, ends.keys())
+
+  now = current.read(old_text)
+  pages = listed.pages().keys() + now.kept.keys() + last_stops(plain_text, now.moves.keys())
+  expect OldModule.resolve_all(new_text, pages) == OldModule.resolve_all(plain_text, pages)
+
+  // Only an earlier link that has to end up elsewhere excuses a form.
+  for form, end in ends {
+    if pages.has(form) or works_at_once(new_text, form, end) { continue }
+    old_place = one_redirect(old_text, form) else panic("{form} doesn't follow its old path")
+    last_stop = last_stops(new_text, [old_place])[0]
+    expect not is_either(last_stop, end) and last_stop != form
+  }
+
+  // The table only gains page rules, unless the earlier folder rules had to stay as they were.
+  (plain, new) = (current.read(plain_text), current.read(new_text))
+  if new.folders != plain.folders {
+    expect now.folders.all(
+      rule => rule.target is none or redirects.resolve(new.folders, rule.source) == rule.target
+    )
+    return new_text
+  }
+
+  expect new.kept == plain.kept and plain.moves.all((from, to) => new.moves.get(from) == to)
+  expect new.moves.keys().is_sorted()
+  if now.folders.is_empty() {
+    needed = ends.filter(
+      (form, end) => not pages.has(form)
+        and now.resolve(form) is none
+        and not works_at_once(plain_text, form, end)
+    )
+    expect new.moves.filter((from, _) => not plain.moves.has(from)) == needed
+  }
+
+  new_text
+}
+
+test "with either slash, a first table gains just the rules that its forms need" (
+  changes: List<Change>,
+) {
+  set_time_limit(120s)
+
+  _ = expect_either_slash("# none\n", sample_sites.lists_after(changes))
+}
+
+test "with either slash, a table written by hand is carried over" (
+  lines: List<Line>,
+  changes: List<Change>,
+) {
+  set_time_limit(120s)
+
+  old_text = by_hand(lines)
+  _ = expect_either_slash(old_text, confirmed(old_text, sample_sites.lists_after(changes)))
+}
+
+test "with either slash, a site can move again" (first: List<Change>, second: List<Change>) {
+  set_time_limit(120s)
+
+  old_text = either_slash_table("# none\n", sample_sites.lists_after(first))
+  _ = expect_either_slash(old_text, confirmed(old_text, sample_sites.lists_after(second)))
+}
+
+test "with either slash, any folder can move twice and leave a page out" {
+  set_time_limit(120s)
+
+  (first, second, third) =
+    (each(Folder.all).path, each(Folder.all).path, each("/c/", "/a/c/", "/b/c/"))
+  if first == second { return }
+  old_text = table_after("#", lists.read(whole_move(first, second) + "{first} {second}", "#"))
+  moves = whole_move(second, third) + "{second} {third}\n{second}x /story"
+  _ = expect_either_slash(old_text, confirmed(old_text, lists.read(moves, "#")))
 }
