@@ -63,6 +63,6 @@ Rules 1 to 8 hold whatever the current table says, and also when `--out` names i
 - A folder rule is only enough for a form if the visitor stays where it leads. So /blog/a/ does get a rule if /news/a/ is itself redirected.
 - A form that the current table redirects ends up where its old destination does. If that's the old path's final destination, with or without a last slash, it gets there in one redirect.
 - If a form's rule would part an earlier link from its old destination, that link gets a page rule too. After `folder /blog/ /news/`, when /news/ moves to /press/ and /news/d to /story, both /news/d/ and /blog/d/ go to /story.
-- If we find no such rules, all the earlier folder rules and their targets stay as they are, and the pages get page rules. That takes a folder that has one of its names inside another.
+- If we find no such rules, all the earlier folder rules and their targets stay as they are, and the pages get page rules. That's rare, and we've only seen it where one of a folder's names is inside another.
 - When a table is written, each form that the current table held back is named on standard error.
 - The last message counts the forms as known paths, but not as moves.

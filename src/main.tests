@@ -811,3 +811,16 @@ test "the old reader is asked about each form, whether or not it has a rule" wit
       == failure(4, ["the old reader says that /a/ stays, but the lists say it goes to /b"])
   })
 }
+
+test "in a folder that moves back, a form follows its old destination's form" with scenarios {
+  moves = "/news/a /blog/a\n/news/b /blog/b\n/news/c /blog/c\n/blog/d /story\n/news/d /tale\n"
+  with_table("folder /blog/ /news/\n", moves, "/blog/a\n/blog/b\n/blog/c\n", () => {
+    expect_table("{move_again} --either-slash", [
+      "page /blog/d /story",
+      "page /blog/d/ /tale",
+      "page /news/d /tale",
+      "page /news/d/ /tale",
+      "folder /news/ /blog/",
+    ])
+  })
+}

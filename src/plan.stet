@@ -119,8 +119,38 @@ fn mended(take site: Site, now: Current, named: Set<Text>, chosen: [Rule], to_be
   none
 }
 
-// Adds a page rule for each form that needs one, unless that would lose its earlier link, and for
-// each earlier link that has to follow a form. Returns none if some link can't be mended.
+fn passes_through(rules: [Rule], path: Str, place: Str) -> Bool {
+  var at = copy path
+  while at != place { at = redirects.resolve(rules, at) else return false }
+  true
+}
+
+// The next forms to get page rules, with where to.
+fn moves_for_forms(now: Current, rules: [Rule], form_ends: Map<Text, Text>) -> Map<Text, Text> {
+  astray = form_ends.filter((form, end) => not forms.arrives(rules, form, end))
+
+  // Those that aren't earlier links come first, since the others may have to follow them.
+  fresh = astray.filter((form, _) => now.resolve(form) is none)
+  if not fresh.is_empty() { return fresh }
+
+  // An earlier link has to end up where its old destination does. It may get there sooner, or take
+  // that destination along if it now leads back here.
+  var moves = Map<Text, Text>()
+  for form, end in astray {
+    next = now.resolve(form) else panic("only earlier links are left")
+    stop = last_stop(rules, next)
+    if forms.are_alike(stop, end) {
+      moves[form] = stop
+    } else if passes_through(rules, next, form) {
+      moves[form] = end
+    }
+  }
+
+  moves
+}
+
+// Adds a page rule for each form that needs one, and for each earlier link that has to follow a
+// form. Returns none if some link can't be mended.
 fn with_forms(
   take site: Site,
   now: Current,
@@ -136,21 +166,9 @@ fn with_forms(
       continue
     }
 
-    // A form has no link to lose if it wasn't redirected, or if its old destination now leads to
-    // it.
-    astray = form_ends.filter((form, end) => not forms.arrives(rules, form, end))
-    free = astray.filter(
-      (form, _) => now.resolve(form) is none or redirects.resolve(rules, form) is none
-    )
-    if not free.is_empty() {
-      for form, end in free { site.add_move(form, end) }
-      continue
-    }
-
-    // The rest have to end up where they do already, but may get there sooner.
-    detours = astray.filter((form, end) => forms.are_alike(last_stop(rules, form), end))
-    if detours.is_empty() { return rules }
-    for form, _ in detours { site.add_move(form, last_stop(rules, form)) }
+    moves = moves_for_forms(now, rules, form_ends)
+    if moves.is_empty() { return rules }
+    for form, to in moves { site.add_move(form, to) }
   }
 
   none

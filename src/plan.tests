@@ -295,8 +295,13 @@ fn expect_either_slash(old_text: Str, listed: Lists) -> Text {
   for form, end in ends {
     if pages.has(form) or works_at_once(new_text, form, end) { continue }
     old_place = one_redirect(old_text, form) else panic("{form} doesn't follow its old path")
-    last_stop = last_stops(new_text, [old_place])[0]
-    expect not is_either(last_stop, end) and last_stop != form
+    var at = old_place
+    while one_redirect(new_text, at) is some(next) {
+      expect at != form
+      at = next
+    }
+
+    expect at != form and not is_either(at, end)
   }
 
   // The table only gains page rules, unless the earlier folder rules had to stay as they were.
@@ -356,4 +361,12 @@ test "with either slash, any folder can move twice and leave a page out" {
   old_text = table_after("#", lists.read(whole_move(first, second) + "{first} {second}", "#"))
   moves = whole_move(second, third) + "{second} {third}\n{second}x /story"
   _ = expect_either_slash(old_text, confirmed(old_text, lists.read(moves, "#")))
+}
+
+test "the earlier folder rules stay, if a form would take a mended link somewhere else" {
+  old_text = "folder /a/a/ /b/a/\nfolder /b/ keep\nfolder / /b/a/\n"
+  moves = "/b/a/2 /b/a/\n/b/a/a /a/a\n/b/a/2/ /a/2/\n/b/a/3 /a/3"
+  listed = confirmed(old_text, lists.read(moves, "#"))
+  expect table_after(old_text, listed).ends_with("folder / /a/\n")
+  expect expect_either_slash(old_text, listed).ends_with(old_text)
 }
