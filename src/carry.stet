@@ -34,6 +34,9 @@ pub fn doubts(listed: Lists, now: Current) -> List<Text> {
 fn old_names(pages: Set<Text>, now: Current) -> List<Text> {
   proved require every page in pages { is_plain(page.bytes) }
   claim every name in result { is_plain(name.bytes) }
+  claim every name in result {
+    any page in pages { now.sends(name, page) }
+  }
 
   var names = List<Text>()
   for rule in now.folders {
@@ -58,24 +61,42 @@ pub spec fn includes(carried: Lists, listed: Lists) -> Bool {
   }) and every path in listed.live { carried.live.has(path) }
 }
 
+// Whatever is added to the lists comes from the current table.
+pub spec fn adds_only(carried: Lists, listed: Lists, now: Current) -> Bool {
+  (every from, to in carried.moves {
+    (listed.names(from) or now.involves(from)) and (listed.names(to) or now.involves(to))
+  }) and every path in carried.live { listed.names(path) or now.involves(path) }
+}
+
 // Adds a move for each page that the current table redirects, for each old name of a listed page,
 // and for each step from there. So chains and circles through both are found as the lists' own are.
 pub fn into_lists(listed: Lists, now: Current) -> Lists {
   proved require has_plain_paths(listed)
   claim has_plain_paths(result)
   claim includes(result, listed)
+  claim adds_only(result, listed, now)
 
   named = listed.pages()
   var carried = copy listed
   for start in now.moves.keys() + old_names(named, now) {
     invariant has_plain_paths(carried)
-    invariant includes(carried, listed)
+    invariant includes(carried, listed) and adds_only(carried, listed, now)
 
     var at = copy start
+    spec var hops = -1
     while not named.has(at) and not carried.moves.has(at) and now.resolve(at) is some(next) {
       invariant has_plain_paths(carried) and is_plain(at.bytes)
-      invariant includes(carried, listed)
+      invariant includes(carried, listed) and adds_only(carried, listed, now)
+      invariant if hops < 0 {
+        hops == -1 and at == start
+      } else {
+        named.has(at) or now.leads_to(at, hops)
+      }
 
+      spec hops += 1
+      prove named.has(next) or now.leads_to(next, hops)
+      spec steps = chains.Steps { count: hops }
+      prove named.has(next) or now.leads_to(next, steps.count)
       carried.moves[at] = next
       carried.spellings.adopt(now.spellings, at)
       at = next
@@ -84,7 +105,7 @@ pub fn into_lists(listed: Lists, now: Current) -> Lists {
 
   for page in now.kept {
     invariant has_plain_paths(carried)
-    invariant includes(carried, listed)
+    invariant includes(carried, listed) and adds_only(carried, listed, now)
 
     if not named.has(page) { carried.live.add(page) }
   }

@@ -1,5 +1,6 @@
 // Reads the table that the site uses now, which may have been written by hand.
 import ./browser { as_sent }
+import ./chains
 import ./lists { is_plain }
 import ./redirects { Kind, Rule, are_writable, is_settled }
 import ./spellings { Spellings }
@@ -31,9 +32,30 @@ pub spec fn Current.sends(self, path: Str, next: Str) -> Bool {
   }
 }
 
+pub spec fn Current.redirects(self, path: Str) -> Bool {
+  @moves.has(path) or (not @kept.has(path) and redirects.redirect(@folders, path.bytes) is not none)
+}
+
+// One of the page rules leads to `path`, after this many more redirects.
+pub spec fn Current.leads_to(self, path: Str, hops: Int) -> Bool {
+  if hops <= 0 {
+    return any _, to in @moves { to == path }
+  }
+
+  any earlier: Text { @sends(earlier, path) and @leads_to(earlier, hops - 1) }
+}
+
+// The table redirects `path`, has a page rule that keeps it, or has one that ends up there.
+pub spec fn Current.involves(self, path: Str) -> Bool {
+  @redirects(path)
+    or @kept.has(path)
+    or any hops: chains.Steps { hops.count >= 0 and @leads_to(path, hops.count) }
+}
+
 // Where one redirect sends `path`, or none if it isn't redirected.
 pub fn Current.resolve(self, path: Str) -> Text? {
   claim every next: Text { @sends(path, next) == (result == next) }
+  claim @redirects(path) == (result is not none)
   claim if is_plain(path.bytes) and result is some(to) { is_plain(to.bytes) }
 
   proof if is_plain(path.bytes) { redirects.stays_plain(@folders, path.bytes) }

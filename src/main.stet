@@ -37,6 +37,18 @@ claim before publish(_, table_text) {
   }
 }
 
+// With `--either-slash`, a link to a moved page works with or without its last slash.
+claim before publish(_, table_text) {
+  any cli.read<Options>(_, _, _, _, _) returned options {
+    any read_current(given) returned (now, _) {
+      any read_lists(_) returned listed {
+        identical(given, options)
+          and if options.either_slash { promises.forms_follow(table_text.bytes, listed, now) }
+      }
+    }
+  }
+}
+
 // An empty file never produces a table or replaces one.
 claim before publish(_, _) {
   every io.read_text(_, _) returned text { not lists.is_blank_file(text) }
@@ -212,7 +224,10 @@ fn publish(out: Path?, table_text: Str) {
 // `refusals` says what else is wrong, to be shown along with anything that's found here.
 fn site_for(listed: Lists, carried: Lists, refusals: [Text]) -> Site {
   proved require lists.has_plain_paths(carried), carry.includes(carried, listed)
-  claim if succeeds { result.covers(listed) and result.covers(carried) }
+  claim if succeeds {
+    result.covers(listed) and result.covers(carried) and result.is_within(carried)
+  }
+
   claim if fails Failure { cause, .. } { cause == :refused }
   claim every circle: List<Text> {
     if chains.is_circle(listed.moves, circle) {
@@ -295,7 +310,12 @@ fn run(options: Options) {
   }
 
   prove promises.links_are_kept(table_text.bytes, listed, now)
-  form_answers = Map.of(form_ends.keys(), form => (form, redirects.resolve(rules, form)))
+  prove if options.either_slash { promises.forms_follow(table_text.bytes, listed, now) } by {
+    forms.knows_no_more(site, carried, listed, now)
+    forms.all_follow(table_text.bytes, rules, form_ends, site, listed, now)
+  }
+
+  form_answers = form_ends.map((form, _) => (form, redirects.resolve(rules, form)))
   reader_check.check(site, table_text, form_answers) catch e {
     fail Failure { cause: :reader_disagrees, messages: [e.message(carried.spellings)] }
   }

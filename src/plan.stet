@@ -82,11 +82,17 @@ spec fn is_sound(rules: [Rule], site: Site) -> Bool {
 // A table, with what it was built from. `site` also has the moves that mend its links.
 data Plan { site: Site, folder_rules: List<Rule>, rules: List<Rule> }
 
+spec fn Plan.is_for(self, site: Site) -> Bool {
+  @site.includes(site) and is_settled(@folder_rules) and are_writable(@folder_rules)
+}
+
 // Adds a rule for each link that's lost. Returns none unless that takes fewer than `to_beat` rules.
 fn mended(take site: Site, now: Current, named: Set<Text>, chosen: [Rule], to_beat: Int) -> Plan? {
   proved require is_settled(chosen), are_writable(chosen)
   claim if result is some(plan) {
-    is_sound(plan.rules, old site) and links.are_kept(now, named, plan.rules)
+    plan.is_for(old site)
+      and is_sound(plan.rules, old site)
+      and links.are_kept(now, named, plan.rules)
   }
 
   var map = FolderMap()
@@ -127,26 +133,32 @@ fn passes_through(rules: [Rule], path: Str, place: Str) -> Bool {
 
 // The next forms to get page rules, with where to.
 fn moves_for_forms(now: Current, rules: [Rule], form_ends: Map<Text, Text>) -> Map<Text, Text> {
-  astray = form_ends.filter((form, end) => not forms.arrives(rules, form, end))
+  proved require are_writable(rules), forms.are_plain(form_ends)
+  claim forms.are_plain(result)
+  claim if result.is_empty() { forms.are_served(rules, now, form_ends) }
 
-  // Those that aren't earlier links come first, since the others may have to follow them.
-  fresh = astray.filter((form, _) => now.resolve(form) is none)
-  if not fresh.is_empty() { return fresh }
+  var fresh = Map<Text, Text>(), earlier = Map<Text, Text>()
+  for form, end in form_ends {
+    invariant forms.are_plain(fresh) and forms.are_plain(earlier)
 
-  // An earlier link has to end up where its old destination does. It may get there sooner, or take
-  // that destination along if it now leads back here.
-  var moves = Map<Text, Text>()
-  for form, end in astray {
-    next = now.resolve(form) else panic("only earlier links are left")
+    if forms.arrives(rules, form, end) { continue }
+    next = now.resolve(form) else {
+      fresh[form] = end
+      continue
+    }
+
+    // An earlier link has to end up where its old destination does. It may get there sooner, or
+    // take that destination along if it now leads back here.
     stop = last_stop(rules, next)
     if forms.are_alike(stop, end) {
-      moves[form] = stop
+      earlier[form] = stop
     } else if passes_through(rules, next, form) {
-      moves[form] = end
+      earlier[form] = end
     }
   }
 
-  moves
+  // The earlier links wait, since they may have to follow the others.
+  if fresh.is_empty() { earlier } else { fresh }
 }
 
 // Adds a page rule for each form that needs one, and for each earlier link that has to follow a
@@ -158,7 +170,16 @@ fn with_forms(
   folder_rules: [Rule],
   form_ends: Map<Text, Text>,
 ) -> List<Rule>? {
+  proved require is_settled(folder_rules), are_writable(folder_rules), forms.are_plain(form_ends)
+  claim if result is some(rules) {
+    is_sound(rules, old site)
+      and links.are_kept(now, named, rules)
+      and forms.are_served(rules, now, form_ends)
+  }
+
   for _ in 0..max_rounds {
+    invariant site.includes(old site)
+
     rules = redirects.with_page_rules(site, folder_rules)
     lost = links.lost(now, named, rules)
     if not lost.is_empty() {
@@ -181,7 +202,9 @@ pub fn rules_for(
   named: Set<Text>,
   form_ends: Map<Text, Text> = Map(),
 ) -> List<Rule> {
+  proved require forms.are_plain(form_ends)
   claim is_sound(result, site) and links.are_kept(now, named, result)
+  claim forms.are_served(result, now, form_ends)
 
   var fixed = Set.of(now.folders.filter_map(rule => rule.target))
   first_choice = folders.choose_rules(site, now.folders, fixed)
@@ -193,6 +216,8 @@ pub fn rules_for(
   // folder doesn't hold the others back.
   var groups = [fixed.keys().sorted()].filter(group => not group.is_empty())
   while groups.pop() is some(group) {
+    invariant if best_plan is some(plan) { plan.is_for(site) }
+
     fewer = fixed.difference(Set.of(group))
     choice = folders.choose_rules(site, now.folders, fewer)
     if choice == best_choice { continue }

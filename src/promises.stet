@@ -45,6 +45,40 @@ pub spec fn links_are_kept(table_text: [u8], listed: Lists, now: Current) -> Boo
   }
 }
 
+// A path's other form has its last slash taken off, or one put on. The root and files have none.
+pub spec fn other_form(path: [u8]) -> [u8]? {
+  if path == "/" { return none }
+  if path.ends_with("/") { return path[..path.size - 1] }
+  if any at, byte in path { byte == '.' and not path[at..].has('/') } { none } else { path + ['/'] }
+}
+
+pub spec fn are_alike(one: [u8], other: [u8]) -> Bool {
+  one == other or one == other + ['/'] or one + ['/'] == other
+}
+
+// One redirect takes `form` to `end`, with or without a last slash, and it stays there.
+pub spec fn arrives(table_text: [u8], form: [u8], end: [u8]) -> Bool {
+  resolve(table_text, form) is some(next)
+    and are_alike(next, end)
+    and resolve(table_text, next) is none
+}
+
+// With `--either-slash`, each old path's other form follows it, unless the lists name that form or
+// the current table has a use for it.
+pub spec fn forms_follow(table_text: [u8], listed: Lists, now: Current) -> Bool {
+  every from, _ in listed.moves {
+    every form: Text {
+      if other_form(from.bytes) == form.bytes
+          and not listed.names(form)
+          and not now.involves(form) {
+        any end: Text {
+          ends_at(listed.moves, from, end) and arrives(table_text, form.bytes, end.bytes)
+        }
+      }
+    }
+  }
+}
+
 // The path is a whole word of the message, so /about doesn't pass for /a.
 pub spec fn names(message: [u8], path: [u8]) -> Bool {
   opaque

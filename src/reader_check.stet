@@ -9,31 +9,35 @@ pub type Disagreement =
   | wrong_count
   | wrong_answer(path: Text, expected: Text?, actual: Text?)
 
-spec fn right_answer(site: Site, forms: Map<Text, Text?>, path: Str) -> Text? {
-  if forms.has(path) { forms[path] } else { site.moved.get(path) }
-}
-
 // `forms` has the other forms that the site doesn't know, with where the table should send each.
-pub fn check(site: Site, table_text: Str, forms: Map<Text, Text?> = Map()) {
+pub fn check(site: Site, table_text: Str, forms: [(Text, Text?)] = []) {
   claim if succeeds {
     any OldModule.resolve_all(text, asked) returned answers {
       text == table_text
-        and asked == site.known_paths() + forms.keys()
+        and asked == site.known_paths() + forms.map(form => form.0)
         and answers.size == asked.size
-        and every i, path in asked { answers[i] == right_answer(site, forms, path) }
+        and (every i in 0..asked.size - forms.size { answers[i] == site.moved.get(asked[i]) })
+        and every i, form in forms { answers[asked.size - forms.size + i] == form.1 }
     }
   }
 
-  paths = site.known_paths() + forms.keys()
+  paths = site.known_paths() + forms.map(form => form.0)
   resolved = OldModule.resolve_all(table_text, paths) catch e {
     fail Disagreement.unreadable(e.message)
   }
 
   if resolved.size != paths.size { fail Disagreement.wrong_count }
+  first_form = paths.size - forms.size
   for i, path in paths {
-    expected = if forms.get(path) is some(to) { to } else { site.moved.get(path) }
+    invariant every done in 0..min(i, first_form) { resolved[done] == site.moved.get(paths[done]) }
+    invariant every done in first_form..i { resolved[done] == forms[done - first_form].1 }
+
+    expected = if i < first_form { site.moved.get(path) } else { forms[i - first_form].1 }
     if resolved[i] != expected { fail Disagreement.wrong_answer(path, expected, resolved[i]) }
   }
+
+  prove every i in 0..first_form { resolved[i] == site.moved.get(paths[i]) }
+  prove every i, form in forms { resolved[first_form + i] == form.1 }
 }
 
 fn outcome(target: Text?, spellings: Spellings) -> Text {

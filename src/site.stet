@@ -22,9 +22,15 @@ pub spec fn Site.covers(self, lists: Lists) -> Bool {
   }) and every path in lists.live { @staying.has(path) }
 }
 
+// It knows no path that the lists don't name.
+pub spec fn Site.is_within(self, lists: Lists) -> Bool {
+  (every from, _ in @moved { lists.moves.has(from) })
+    and every path in @staying { lists.names(path) }
+}
+
 pub fn Site.new(lists: Lists) -> Site {
   proved require has_plain_paths(lists)
-  claim if succeeds { result.covers(lists) }
+  claim if succeeds { result.covers(lists) and result.is_within(lists) }
   claim every circle: List<Text> {
     if chains.is_circle(lists.moves, circle) {
       fails Contradictions { circles, .. } and chains.is_among(circle, circles)
@@ -52,7 +58,7 @@ pub fn Site.new(lists: Lists) -> Site {
 
   var staying = copy lists.live
   for _, end in ends {
-    invariant every path in staying { not lists.moves.has(path) }
+    invariant every path in staying { not lists.moves.has(path) and lists.names(path) }
 
     staying.add(end)
   }
