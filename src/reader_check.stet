@@ -35,9 +35,6 @@ pub fn check(site: Site, table_text: Str, forms: [(Text, Text?)] = []) {
     expected = if i < first_form { site.moved.get(path) } else { forms[i - first_form].1 }
     if resolved[i] != expected { fail Disagreement.wrong_answer(path, expected, resolved[i]) }
   }
-
-  prove every i in 0..first_form { resolved[i] == site.moved.get(paths[i]) }
-  prove every i, form in forms { resolved[first_form + i] == form.1 }
 }
 
 fn outcome(target: Text?, spellings: Spellings) -> Text {

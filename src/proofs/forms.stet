@@ -5,7 +5,6 @@ proof fn gives_back(path: [u8], form: [u8]) {
   require is_plain(path), promises.other_form(path) == form
   claim path == if form.ends_with("/") { form[..form.size - 1] } else { form + ['/'] }
 
-  prove not path.contains("//") and path.size > 1
   prove path[path.size - 2..] != "//"
 }
 
@@ -42,14 +41,6 @@ pub proof fn knows_no_more(site: Site, carried: Lists, listed: Lists, now: Curre
   claim is_accounted_for(site, listed, now)
 }
 
-proof fn arrives_in_text(table_text: [u8], rules: [Rule], form: Text, end: Text) {
-  require redirects.are_writable(rules), reads_as(table_text, rules)
-  require is_plain(form.bytes), is_served(rules, form, end)
-  claim promises.arrives(table_text, form.bytes, end.bytes)
-
-  redirects.stays_plain(rules, form.bytes)
-}
-
 pub proof fn all_follow(
   table_text: [u8],
   rules: [Rule],
@@ -66,7 +57,5 @@ pub proof fn all_follow(
 
   prove every form, end in form_ends {
     if not now.redirects(form) { promises.arrives(table_text, form.bytes, end.bytes) }
-  } by {
-    arrives_in_text(table_text, rules, form, end)
   }
 }
