@@ -27,6 +27,12 @@ sed 's|/first/|/%C3%A9té/|' live > accented-live
 "$PROGRAM" accented-moves accented-live > accented-table
 sed 's|/first/|/%C3%A9t%C3%A9/|' table | cmp - accented-table
 
+# With either slash, only the renamed pages' forms need rules.
+"$PROGRAM" moves live --either-slash > either-table
+test "$(wc -l < either-table)" -eq 250
+grep -qx 'page /first/7/renamed/ /renamed-7' either-table
+grep -v '/renamed/ ' either-table | cmp - table
+
 # The 50 folders move a third time, in place, and one page of each goes elsewhere.
 awk 'BEGIN {
   for (folder = 0; folder < 50; folder++) {
@@ -38,6 +44,11 @@ awk 'BEGIN {
 test "$(wc -l < saved)" -eq 400
 test "$(grep -c '^folder .* /fourth/f7/$' saved)" -eq 3
 test "$(grep -c '/odd /odd-7$' saved)" -eq 3
+
+# With either slash, the links to that page's form follow it, from both of its folder's old names.
+"$PROGRAM" next-moves live --current table --either-slash > either-table
+test "$(grep -c '/odd/ /odd-7$' either-table)" -eq 3
+grep -v '/odd/ ' either-table | cmp - saved
 
 # The old writer's table, with a rule for each of the first moves, is shortened just as they were.
 echo '# none' > no-moves
