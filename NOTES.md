@@ -18,7 +18,7 @@
 7. The table is the same whichever of a page's spellings each line uses.
 8. An empty file never produces a table or replaces one.
 9. No earlier link is lost: unless the lists name it, any path that the current table redirects ends up where its old destination now ends up. Links that probably never existed count too, such as /docs/v1/v1/x under `folder /docs/v1/ /docs/`.
-10. With `--either-slash`, a link to a listed old path works with or without its last slash, in one redirect, unless that would break a rule above or redirect a page that counts as live.
+10. With `--either-slash`, a link to a listed old path works with or without its last slash, in one redirect, unless that would break a rule above or redirect a page that counts as live. `/` and paths like /guide.pdf have no other form.
 
 Rules 1 to 8 hold whatever the current table says, and also when `--out` names it.
 

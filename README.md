@@ -23,11 +23,12 @@ That prints this table, in which the first match decides and `keep` means no red
 
 - The lists are UTF-8 text. Spaces or a tab separate the two paths of a move. Blank lines, and lines that start with #, are ignored.
 - **A path that's on neither list moves with its folder.** So list everything that has to stay, including pictures and downloads.
-- **List each form of a path that visitors use.** `/blog`, `/blog/` and `/Blog` are three pages.
+- **List each form of a path that visitors use.** `/blog`, `/blog/` and `/Blog` are three pages. For the last slash of a moved page, `--either-slash` does that for you.
 - A path stands for what a browser sends for it, and the table uses only that spelling, since the server doesn't decode paths. Each character outside ASCII, and each of `"`, `<`, `>`, `{`, `}` and the backtick, becomes its UTF-8 bytes, each as % and two upper-case hex digits. So `/café` and `/caf%C3%A9` are one page.
 - Everything else stays as typed, including `%`, `^`, `|` and escapes. So `/caf%c3%a9` is another page, and so is `/café` typed as an e and a combining accent. List those too if visitors use them.
 - A list that's empty or has only blank lines is refused, since a failed export leaves one. If it's meant to be empty, give it a comment, such as `# none`.
 - `--out FILE` saves the table, and leaves the old one in place if the run is refused. `--max-rules N` refuses a table that's longer than your server holds.
+- A table with no rules is written as the one line `# none`.
 - It exits with 1 if the lists are refused, 2 for a wrong argument or a list that can't be read, 3 if the table can't be written, and 4 if the old reader disagrees with the table.
 - Hundreds of moves take a tenth of a second, and 100,000 that need 200 rules take 2 seconds. The old reader tries each rule on each path, so a table of 20,000 rules takes half a minute.
 
@@ -62,10 +63,26 @@ That leaves this in table.txt, so links to /blog/ still work:
 - Update a table from one run at a time. If two runs read it at once, the later save loses the other's moves.
 - 50,000 moves on top of a table of 200 rules take 8 seconds.
 
+## With or without the last slash
+If your site answers both /about and /about/, add `--either-slash`. Each old path in the list of moves then has an other form, which goes to the same final destination. So the moves `/about /about-us` and `/team/ /people/` give:
+
+    page /about /about-us
+    page /about/ /about-us
+    page /team /people/
+    page /team/ /people/
+
+- A path that ends with a slash loses it, and any other gains one. `/` has no other form, and nor has a path whose last part has a dot, such as /guide.pdf.
+- A form gets no rule if the table already takes it to that destination, with or without a last slash. So `folder /blog/ /news/` is enough for /blog/a/ when /blog/a moves to /news/a.
+- **A form that the lists name does what they say.** If /about/ is live, is a destination or has a move of its own, the option leaves it alone.
+- **The current table's links and pages come before a form.** If that table sends a form somewhere else, keeps it with a page rule or has a page rule that ends there, the form is left alone and named on standard error. To have it follow the page, list it as moved.
+- Paths that `--current` carries over have no other form, but an earlier link to a form may get a rule so that it isn't lost.
+- `--max-rules` counts the forms' rules.
+- There are twice as many old paths to test, so 100,000 moves take 7 seconds.
+
 legacy/redirect_table.py is the old module, and describes the format. NOTES.md has the open questions and the smaller rules.
 
 ## What's proved
-These hold for lists of any length, with or without `--current`, from the text of the files that you name to the text of the table. src/promises.stet states the rules for a table, and src/main.stet claims them of whatever it writes. A listed path means what a browser sends for it, which src/browser.stet states.
+These hold for lists of any length, with or without `--current` and `--either-slash`, from the text of the files that you name to the text of the table. src/promises.stet states the rules for a table, and src/main.stet claims them of whatever it writes. A listed path means what a browser sends for it, which src/browser.stet states.
 - Reading the lists loses no line, makes no path up, and changes a path only to the browser's spelling.
 - Once the current table has been read, it sends each path just where its first matching line does, in the browser's spelling.
 - The old reader can read the table.
@@ -85,9 +102,11 @@ These hold for lists of any length, with or without `--current`, from the text o
 - **At getting a table at all.** That lists which aren't empty and pass those checks do get one, without a hang, a panic or some other refusal, is only tested. The same goes for a current table.
 
 ## What's checked on every run
-The old reader resolves each old path, final destination and live page from the table's own text. It's proved that no table is written unless all of its answers were right. With `--current`, it's also asked about the table's pages and their final destinations, and the paths that it sent straight to a listed page. It isn't asked about other paths.
+The old reader resolves each old path, final destination and live page from the table's own text. It's proved that no table is written unless all of its answers were right. With `--current`, it's also asked about the table's pages and their final destinations, and the paths that it sent straight to a listed page. With `--either-slash`, it's asked about each form. It isn't asked about other paths.
 
 **No earlier link is lost:** unless the lists name it, any path that the current table redirects ends up where its old destination now ends up. src/links.stet checks this of each new table. It's proved that the check covers every path with no space or line break, listed anywhere or not, and that no table is written unless it passes.
+
+**With `--either-slash`, each other form takes one redirect** to its old path's final destination, with or without a last slash, and isn't redirected from there. That leaves out a form that the lists name, or that the current table redirects, keeps with a page rule or leads to from one. src/plan.stet checks this of each new table, and it's proved that no table is written unless it holds.
 
 ## What's only tested
 - That the table's text is the same whichever spelling each line uses, and that it has only the browser's.
@@ -97,4 +116,6 @@ The old reader resolves each old path, final destination and live page from the 
 - That the root folder only gets a rule if the home page moved, and the order of the rules.
 - That the table is as short as it can be. Where pages both enter and leave a folder, ruling out loops costs more rules, and not always the fewest possible.
 - With `--current`: which lines of the table are wrong, that its circles and doubtful destinations are refused, and the messages about live pages. That carried pages and the old names of listed pages take one redirect, that they're all among the paths that the old reader is asked about, and that pages and folders with `keep` stay. That a folder's old names follow it, and that rules which aren't needed go.
+- With `--either-slash`: that the table only gains the page rules that it needs, that those spell the destination as the lists do, that each form is among the paths that the old reader is asked about, and the messages. That a form which the current table redirects takes one redirect to its old path's destination wherever that loses no link. That without the option, no form gets a rule.
+- That a table with no rules is `# none`.
 - The Python module.
