@@ -82,31 +82,36 @@ If your site answers both /about and /about/, add `--either-slash`. Each old pat
 legacy/redirect_table.py is the old module, and describes the format. NOTES.md has the open questions and the smaller rules.
 
 ## What's proved
-These hold for lists of any length, with or without `--current` and `--either-slash`, from the text of the files that you name to the text of the table. src/promises.stet states the rules for a table, and src/main.stet claims them of whatever it writes. A listed path means what a browser sends for it, which src/browser.stet states.
+These hold for lists of any length, with or without `--current` and `--either-slash`. They cover everything from the text of the files that you name to the text of the table.
 - Reading the lists loses no line, makes no path up, and changes a path only to the browser's spelling.
-- Once the current table has been read, it sends each path just where its first matching line does, in the browser's spelling.
-- The old reader can read the table.
+- The current table is taken to mean what it says: each path goes where its first matching line sends it, in the browser's spelling.
+- The old reader can read the new table.
 - Every listed old path reaches the end of its chain in one redirect, and isn't redirected from there.
 - A page listed as live is never redirected.
 - No path, listed or not, is redirected forever.
-- If the files can be read and the lists' lines are well formed, but their moves have circles, the run exits with 1 and writes no table, and each circle has a message that names all of its paths, as the lists spell them.
+- A circle of listed moves is refused: the run exits with 1, writes no table, and names each circle's paths as the lists spell them. If a file can't be read or a list has a wrong line, you hear of that first, and of the circles once it's mended.
 - No table is written if either list, or the current table, is empty or has only blank lines.
-- The two checks of the lists, `lists.read` and `Site.new`, fail just when there's a malformed line, an old path with two new ones, a real circle, or a page that's both moved and live. With `--current`, `Site.new` also sees the moves that were carried over.
+- The checks of the lists always catch a malformed line, an old path with two new ones, a circle, and a page that's both moved and live. They never report one that isn't there. With `--current`, the last two checks include the moves that were carried over.
 - A run writes at most one table, only where you asked, and no other file. A run that's refused doesn't touch `--out`.
 
+src/promises.stet states the rules for a table, src/main.stet claims them of whatever it writes, and src/browser.stet states what a browser sends.
+
 ## Where the proofs stop
-- **At the Python.** They're about src/reader_model.stet, a model of the old reader. That the real one agrees with it is only tested, and checked for the known paths on every run.
+- **At the exact path.** A rule about a listed path covers just what a browser sends for that path. So listing /blog/about as live doesn't protect /blog/about/, even with `--either-slash`. Like any unlisted path, that moves with its folder.
+- **At the Python.** The proofs are about src/reader_model.stet, a model of the old reader. That the real one agrees with it is only tested, and checked for the known paths on every run.
 - **At the browser.** Which characters it escapes is taken from the rule above, and no real browser is asked.
 - **At the save.** The printed text is proved to be the table. For `--out`, the one line that passes the table to the saving function is only tested, as is surviving a crash or a failing disk.
-- **At which paths are allowed.** An accepted path is proved to start with a slash, and to have no space, line break, backslash or `//`. That the other flaws in NOTES.md are refused, and that no other path is, is only tested.
-- **At getting a table at all.** That lists which aren't empty and pass those checks do get one, without a hang, a panic or some other refusal, is only tested. The same goes for a current table.
+- **At which paths are allowed.** An accepted path is proved to start with a slash, and to have no space, line break, backslash or `//`. It's only tested that a path is refused for the other flaws in NOTES.md, and for nothing else.
+- **At getting a table at all.** The proofs say that any table that's written keeps the rules above. It's only tested that good lists and a good current table do get one, without a hang, a panic or some other refusal.
 
 ## What's checked on every run
 The old reader resolves each old path, final destination and live page from the table's own text. It's proved that no table is written unless all of its answers were right. With `--current`, it's also asked about the table's pages and their final destinations, and the paths that it sent straight to a listed page. With `--either-slash`, it's asked about each form. It isn't asked about other paths.
 
-**No earlier link is lost:** unless the lists name it, any path that the current table redirects ends up where its old destination now ends up. src/links.stet checks this of each new table. It's proved that the check covers every path with no space or line break, listed anywhere or not, and that no table is written unless it passes.
+**No earlier link is lost:** unless the lists name it, any path that the current table redirects ends up where its old destination now ends up. src/links.stet checks this of each new table. It's proved that the check covers every path with no space or line break, listed anywhere or not, and that no table is written unless it passes. The check only says that the link and its old destination end up together. It's only tested that they end up at the right page, where the lists don't name that destination.
 
-**With `--either-slash`, each other form takes one redirect** to its old path's final destination, with or without a last slash, and isn't redirected from there. That leaves out a form that the lists name, or that the current table redirects, keeps with a page rule or leads to from one. src/plan.stet checks this of each new table, and it's proved that no table is written unless it holds.
+**With `--either-slash`, each other form takes one redirect** to its old path's final destination, with or without a last slash, and isn't redirected from there. src/plan.stet checks this of each new table, and it's proved that no table is written unless it holds. It leaves out two kinds of form:
+- One that the lists name, even just as a destination. With the moves `/old /team/` and `/team /people`, /team/ doesn't go to /people, and no message says so.
+- One that the current table redirects, keeps with a page rule, or reaches from a page rule.
 
 ## What's only tested
 - That the table's text is the same whichever spelling each line uses, and that it has only the browser's.
@@ -114,8 +119,8 @@ The old reader resolves each old path, final destination and live page from the 
 - The messages, apart from a circle's paths, and the exit codes, apart from a circle's. That includes those for an empty list.
 - `--max-rules`, and that `--out` can't name one of the lists.
 - That the root folder only gets a rule if the home page moved, and the order of the rules.
-- That the table is as short as it can be. Where pages both enter and leave a folder, ruling out loops costs more rules, and not always the fewest possible.
-- With `--current`: which lines of the table are wrong, that its circles and doubtful destinations are refused, and the messages about live pages. That carried pages and the old names of listed pages take one redirect, that they're all among the paths that the old reader is asked about, and that pages and folders with `keep` stay. That a folder's old names follow it, and that rules which aren't needed go.
+- That the table is short. It isn't always the shortest possible where pages both enter and leave a folder. With `--current` it can be far longer: if only a subfolder moves again, each of its listed pages takes a rule under its old name (see REVIEWS.md).
+- With `--current`: which lines of the table are wrong, that its circles and doubtful destinations are refused, and the messages about live pages. That carried pages and the old names of listed pages take one redirect, that they're all among the paths that the old reader is asked about, and that pages and folders with `keep` stay. That a folder's old names follow it when all of it moves again, and that rules which aren't needed go.
 - With `--either-slash`: that the table only gains the page rules that it needs, that those spell the destination as the lists do, that each form is among the paths that the old reader is asked about, and the messages. That a form which the current table redirects takes one redirect to its old path's destination wherever that loses no link. That without the option, no form gets a rule.
 - That a table with no rules is `# none`.
 - The Python module.
