@@ -51,3 +51,48 @@ These follow README.md or NOTES.md, so I don't count them as bugs. I ran each, a
 5. **A file that was cut short is accepted.** A current table that ends `page /contact /he`, with no line ending, gives a table with that rule and none of those that followed it. A live list that ends `/shop/checko` lets /shop/checkout move with its folder. Should a missing last line ending get a warning?
 6. **Two moves are enough to redirect a whole folder.** `/shop/a /store/a` and `/shop/b /store/b` give `folder /shop/ /store/`, which takes every unlisted picture along.
 7. **A `keep` that isn't needed yet is forgotten.** A table of just `page /shop/cart keep` and `folder /shop/img/ keep` becomes `# none`. So if /shop/ moves in a later run, both go with it unless they're listed as live.
+
+## 2027-01-09, second review, at 2cace85
+I found one more bug, which is a very slow run with `--current`. I saw no wrong redirect or panic. The code hasn't changed since the first review, so its two bugs are still open.
+
+### What I tried
+I used the release build, and looked where the first review didn't.
+- A kill, and a disk error, at five points of an in-place save. The table was always the old one or the new one, whole. If only the last sync fails, it exits with 3 and "couldn't write the table", though the new table is in place.
+- The release copied to another folder, reached through a link, and run with no environment, closed streams, or a false redirect_table.py on PYTHONPATH. `--out` keeps the file's owner and mode.
+- 1,500 random tables, each written again from shuffled, repeated and respelled lines, and by the build from before `--either-slash`. They all matched, and the option only ever added page rules. No rule was idle, and without `--current`, each folder redirect made the table shorter.
+- 500 simulated blogs whose many folders were merged, split, nested and renamed, with each run timed. I stopped 73 at 8 seconds, all of which had merged their folders, and followed up only a few (bug 3 and question 11).
+- About 2,400 ways for one folder to move two or three times. Where its names lie inside one another, the table often has a rule for each page, much as in bug 1.
+- A million live pages, paths 2,000 folders deep, and 500 folders that pages both enter and leave. Each took under 6 seconds.
+
+### Bug 3: 360 moves on a table of 120 rules don't finish in 25 minutes
+A blog drops the dates from ten years of posts, and later moves the posts into a subfolder.
+
+    echo / > live.txt
+    for y in $(seq 2017 2026); do for m in $(seq -w 12); do for p in 1 2 3; do
+      echo "/blog/$y/$m/p$y$m$p /blog/p$y$m$p"
+    done; done; done > first.txt
+    redirects first.txt live.txt --out table.txt
+    sed 's|.* /blog/\(.*\)|/blog/\1 /blog/posts/\1|' first.txt > second.txt
+    redirects second.txt live.txt --current table.txt
+
+**The right answer** is a table within seconds. SPEC.md is about lists of hundreds of moves, and README.md gives 8 seconds for 50,000 moves on 200 rules. The same 360 posts take under 2 seconds if they move to /news/ in place of /blog/posts/.
+
+**The program** printed nothing in the second run, and had used 880 MB when I stopped it after 25 minutes. With fewer years it does finish, and sends each post to the right place:
+
+| Years | Current rules | Moves | Time | New rules |
+|-|-|-|-|-|
+| 5 | 60 | 180 | 29 s | 242 |
+| 7 | 84 | 252 | 138 s | 338 |
+| 10 | 120 | 360 | over 1,500 s | |
+
+It's about as slow if the dates were at the root, and the whole site then moves to /en/. Bug 2 needed an unusual live page, and this doesn't. Nor is it question 4's millions of known paths, as the seven-year run has 42,841.
+
+### For the owner to decide
+These follow README.md or NOTES.md, or an owner could have wanted them. I ran each, and each could hurt a user.
+
+8. **Earlier redirects can be dropped with no message.** `--out table.txt` without `--current` replaces a working table with one that has only the new moves. `--current a --current b` ignores a. Both exit with 0. Should either be refused?
+9. **A rule that never worked can replace one that does.** Take a table with `page /café /old-menu`, which no browser's request matches, and then `page /caf%C3%A9 /menu`. The old reader sends visitors to /menu, but with that as `--current`, the new table sends them to /old-menu, with no message. Should two spellings that disagree be named?
+10. **Lines from other formats pass as paths.** With three moves from /blog/ to /news/, the live line `/blog/about,200` gives `page /blog/about,200 keep`, and /blog/about is redirected. The moves `/old/* /new/*`, `/a, /b` and `/c /d;` become page rules just as they're typed. Likewise the live line `/blog/caf%c3%a9`, in lower case, doesn't protect /blog/café. Should any of these get a warning?
+11. **Year pages that stay can turn 20 rules into 3,420.** 300 posts move from /blog/2017/ … /blog/2026/ to /blog/, and the ten year pages stay live. When all of /blog/ then moves to /news/, the table has 3,420 rules and no `folder /blog/ /news/`, so unlisted pictures don't follow. No message says why. NOTES.md allows it, as "the extra rule's folder has a live page". Similarly, 180 posts that left 60 date folders for the root take 11,040 rules when they move on to /blog/.
+12. **A new section inside a redirected folder takes a rule for each page.** After the site has moved to /en/, 300 live pages in /de/ get 300 `keep` rules, and each page that's published there later is redirected to /en/de/. `folder /de/ keep` would do, but rule 9 keeps links to /de/ that never existed. Staff can add that rule by hand, but nothing tells them to.
+13. **A working table can be refused.** The old reader serves `page /faq /help#faq`, but `--current` calls it a wrong line. The only way on is to change or delete that redirect.
