@@ -32,3 +32,25 @@ for years in 7 10; do
   move_again "$years years of posts" --max-rules $((years == 7 ? 338 : 482))
   grep -qx 'folder /blog/2020/01/ /blog/posts/' new-table
 done
+
+# Wherever a folder with 120 old names goes, and whichever pages it leaves out, the run finishes and
+# the table needs only a few rules for each old name. A longer one takes the old reader minutes.
+for move in '/blog/ /blog/posts/' '/blog/ /news/' '/blog/ /' '/ /en/'; do
+  from=${move% *}
+  to=${move#* }
+  posts 10 | awk -v from="$from" '{ print "folder " from $1 "/", from }' | uniq > table
+  for left_out in nothing live renamed; do
+    posts 10 | awk -v from="$from" -v to="$to" '{ print from $2, to $2 }' > moves
+    echo "$from $to" >> moves
+    echo '# none' > live
+    for page in about contact feed tags; do
+      case $left_out in
+        live) echo "$from$page" >> live ;;
+        renamed) echo "$from$page /new-$page" >> moves ;;
+      esac
+    done
+
+    move_again "$from to $to, leaving out $left_out" --max-rules 2000
+    grep -qx "folder ${from}2020/01/ $to" new-table
+  done
+done
