@@ -225,3 +225,12 @@ pub fn lost(now: Current, named: Set<Text>, rules: [Rule]) -> Lost {
   pages = (now.moves.keys() + suspects.keys()).filter(page => not named.has(page))
   Lost { folders, pages: lost_among(pages, now, rules) }
 }
+
+// The folders that are lost, whichever page rules come before these rules.
+pub fn lost_folders(now: Current, folder_rules: [Rule]) -> Set<Text> {
+  proved require are_writable(folder_rules), is_settled(folder_rules)
+  claim every folder in result { is_folder(folder.bytes) }
+
+  proof redirects.settled_rules_stop(folder_rules)
+  search(now, folder_rules).0
+}

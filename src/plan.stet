@@ -110,16 +110,20 @@ fn mended(take site: Site, now: Current, named: Set<Text>, chosen: [Rule], to_be
 
     folder_rules = map.rules()
     if not redirects.unsettled(folder_rules).is_empty() { return none }
+    if folder_rules.size >= to_beat { return none }
+
+    // The folders come first, since one rule for a lost folder may save thousands for its pages.
+    // And a page's rule is never changed, so the way from its old destination has to be right.
+    lost_folders = links.lost_folders(now, folder_rules)
+    for folder in lost_folders { mend_folder(edit map, site, now, folder_rules, folder) }
+    if not lost_folders.is_empty() { continue }
+
     rules = redirects.with_page_rules(site, folder_rules)
     if rules.size >= to_beat { return none }
 
     lost = links.lost(now, named, rules)
     if lost.is_empty() { return Plan { site, folder_rules, rules } }
-
-    for folder in lost.folders { mend_folder(edit map, site, now, folder_rules, folder) }
-
-    // A page's rule is never changed, so it waits until the way from its old destination is right.
-    if lost.folders.is_empty() { mend_pages(edit site, now, rules, lost.pages) }
+    mend_pages(edit site, now, rules, lost.pages)
   }
 
   none

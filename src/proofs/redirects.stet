@@ -73,6 +73,15 @@ proof fn every_path_stops(page_rules: [Rule], folder_rules: [Rule], path: [u8]) 
   }
 }
 
+pub proof fn settled_rules_stop(folder_rules: [Rule]) {
+  require is_settled(folder_rules)
+  claim always_stop(folder_rules)
+
+  prove every path: Text { stops_within(folder_rules, path.bytes, path.size + 2) } by {
+    every_path_stops([], folder_rules, path.bytes)
+  }
+}
+
 // Putting one folder in place of another makes no double slash.
 pub proof fn moves_to_plain(path: [u8], source: [u8], target: [u8]) {
   require is_plain(path), is_folder(source), is_folder(target), source.is_prefix_of(path)
