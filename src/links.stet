@@ -2,6 +2,7 @@
 // rule redirects, but those that no deeper rule tells apart all fare as their folder does.
 import ./current { Current }
 import ./lists { is_plain }
+import ./lookup { Lookup }
 import ./redirects { Rule, after, always_stop, applies, are_writable, is_folder, is_settled }
 
 part proofs/links
@@ -31,62 +32,59 @@ pub spec fn are_kept(now: Current, named: Set<Text>, rules: [Rule]) -> Bool {
 }
 
 // Where a visitor ends up. No table that we write takes more redirects than this.
-pub fn last_stop(rules: [Rule], path: Str) -> Text {
-  proved require are_writable(rules), is_plain(path.bytes)
-  claim result.bytes == after(rules, path.bytes, path.size + 2)
+pub fn last_stop(new: Lookup, path: Str) -> Text {
+  proved require is_plain(path.bytes)
+  claim result.bytes == after(new.rules, path.bytes, path.size + 2)
   claim is_plain(result.bytes)
-  claim if is_settled(rules) and is_folder(path.bytes) { is_folder(result.bytes) }
+  claim if is_settled(new.rules) and is_folder(path.bytes) { is_folder(result.bytes) }
 
   var at = copy path
   for done in 0..path.size + 2 {
-    invariant after(rules, at.bytes, path.size + 2 - done)
-      == after(rules, path.bytes, path.size + 2)
+    invariant after(new.rules, at.bytes, path.size + 2 - done)
+      == after(new.rules, path.bytes, path.size + 2)
 
-    proof redirects.stays_plain(rules, at.bytes)
-    at = redirects.resolve(rules, at) else break
+    proof redirects.stays_plain(new.rules, at.bytes)
+    at = new.resolve(at) else break
   }
 
   at
 }
 
 // Where one redirect takes the folder's unlisted paths, which may be nowhere else.
-fn hop(rules: [Rule], folder: Str) -> Text {
-  proved require are_writable(rules), is_folder(folder.bytes)
-  claim is_folder(result.bytes) and result.bytes == hop_of(rules, folder.bytes)
+fn hop(new: Lookup, folder: Str) -> Text {
+  proved require is_folder(folder.bytes)
+  claim is_folder(result.bytes) and result.bytes == hop_of(new.rules, folder.bytes)
 
-  first = rules.find_where(rule => rule.kind == :folder and rule.matches(folder)) else return folder
-  target = rules[first].target else return folder
-  target + folder[rules[first].source.size..]
+  first = new.first_folder(folder) else return folder
+  target = new.rules[first].target else return folder
+  target + folder[new.rules[first].source.size..]
 }
 
 // A folder whose visitors haven't met by then counts as lost, which keeps the search finite.
 const max_hops = 3
 
-fn trail(rules: [Rule], folder: Str) -> List<Text> {
-  proved require are_writable(rules), is_folder(folder.bytes)
+fn trail(new: Lookup, folder: Str) -> List<Text> {
+  proved require is_folder(folder.bytes)
   claim every place in result { is_folder(place.bytes) }
-  claim is_trail(rules, result) and result[0] == folder
+  claim is_trail(new.rules, result) and result[0] == folder
 
   var places: List<Text> = [folder]
-  for done in 0..max_hops { places.push(hop(rules, places[done])) }
+  for done in 0..max_hops { places.push(hop(new, places[done])) }
   places
 }
 
 // The folders that visitors to `one` and to `other` pass through before they meet, if they do.
-fn before_meeting(rules: [Rule], one: Str, other: Str) -> List<Text>? {
-  proved require are_writable(rules),
-    is_folder(one.bytes),
-    is_folder(other.bytes),
-    always_stop(rules)
-  claim if result is some(places) { go_together(rules, one, other, places) }
+fn before_meeting(new: Lookup, one: Str, other: Str) -> List<Text>? {
+  proved require is_folder(one.bytes), is_folder(other.bytes), always_stop(new.rules)
+  claim if result is some(places) { go_together(new.rules, one, other, places) }
   claim if result is some(places) {
     every place in places { is_folder(place.bytes) }
   }
 
-  (first, second) = (trail(rules, one), trail(rules, other))
+  (first, second) = (trail(new, one), trail(new, other))
   for i, place in first {
     if second.find(place) is some(j) {
-      proof trails_meet(rules, first, second, i, j)
+      proof trails_meet(new.rules, first, second, i, j)
       return first[..i] + second[..j]
     }
   }
@@ -98,17 +96,18 @@ fn before_meeting(rules: [Rule], one: Str, other: Str) -> List<Text>? {
 data Suspects { folders: Set<Text> = Set(), pages: Set<Text> = Set() }
 
 // Paths in `folder` pass through `place`, where a deeper rule may send some of them another way.
-fn Suspects.add(edit self, rules: [Rule], folder: Str, place: Str) {
-  proved require are_writable(rules), is_folder(folder.bytes), is_folder(place.bytes)
+fn Suspects.add(edit self, table: Lookup, folder: Str, place: Str) {
+  proved require is_folder(folder.bytes), is_folder(place.bytes)
   proved require are_plain(@folders, @pages)
   claim are_plain(@folders, @pages)
   claim @includes(old self)
   claim every path: Text {
     if path.starts_with(folder) {
-      @cover(path) or is_clear(rules, place.bytes, path.bytes[folder.size..])
+      @cover(path) or is_clear(table.rules, place.bytes, path.bytes[folder.size..])
     }
   }
 
+  rules = table.rules_inside(place)
   for done, rule in rules {
     invariant are_plain(@folders, @pages)
     invariant every path: Text {
@@ -127,66 +126,69 @@ fn Suspects.add(edit self, rules: [Rule], folder: Str, place: Str) {
   }
 }
 
-// Returns none if the folder itself is lost.
-fn suspects_in(now: Current, rules: [Rule], folder: Str) -> Suspects? {
-  proved require are_writable(rules), is_folder(folder.bytes), always_stop(rules)
+// Returns none if the folder itself is lost. `earlier` has the current table's folder rules.
+fn suspects_in(earlier: Lookup, new: Lookup, folder: Str) -> Suspects? {
+  proved require is_settled(earlier.rules), is_folder(folder.bytes), always_stop(new.rules)
   claim if result is some(found) { are_plain(found.folders, found.pages) }
   claim if result is some(found) {
     every path: Text {
-      if path.starts_with(folder) { found.cover(path) or folder_link_is_kept(now, rules, path) }
+      if path.starts_with(folder) {
+        found.cover(path) or folder_link_is_kept(earlier.rules, new.rules, path)
+      }
     }
   }
 
-  proof redirects.stays_plain(now.folders, folder.bytes)
+  proof redirects.stays_plain(earlier.rules, folder.bytes)
   var suspects = Suspects {}
-  suspects.add(now.folders, folder, folder)
-  next = redirects.resolve(now.folders, folder) else return suspects
+  suspects.add(earlier, folder, folder)
+  next = earlier.resolve(folder) else return suspects
 
-  places = try before_meeting(rules, folder, next)
+  places = try before_meeting(new, folder, next)
   for done, place in places {
     invariant every path: Text {
       if path.starts_with(folder) and not suspects.cover(path) {
-        is_clear(now.folders, folder.bytes, path.bytes[folder.size..])
-          and are_clear(rules, places[..done], path.bytes[folder.size..])
+        is_clear(earlier.rules, folder.bytes, path.bytes[folder.size..])
+          and are_clear(new.rules, places[..done], path.bytes[folder.size..])
       }
     }
 
-    suspects.add(rules, folder, place)
+    suspects.add(new, folder, place)
   }
 
   prove every path: Text {
     if path.starts_with(folder) and not suspects.cover(path) {
-      folder_link_is_kept(now, rules, path)
+      folder_link_is_kept(earlier.rules, new.rules, path)
     }
   } by {
-    goes_with_folder(now.folders, folder.bytes, path.bytes[folder.size..])
+    goes_with_folder(earlier.rules, folder.bytes, path.bytes[folder.size..])
   }
 
   suspects
 }
 
 // Returns the folders that are lost, and every page outside those that may be.
-fn search(now: Current, rules: [Rule]) -> (Set<Text>, Set<Text>) {
-  proved require are_writable(rules), always_stop(rules)
+fn search(now: Current, new: Lookup) -> (Set<Text>, Set<Text>) {
+  proved require always_stop(new.rules)
   claim are_plain(result.0, result.1)
   claim every path: Text {
     if result.0.is_empty() and path.starts_with("/") {
-      result.1.has(path) or folder_link_is_kept(now, rules, path)
+      result.1.has(path) or folder_link_is_kept(now.folders, new.rules, path)
     }
   }
 
+  earlier = Lookup(now.folders)
   var folders = Set<Text>(), pages = Set<Text>(), waiting: List<Text> = ["/"]
   while waiting.pop() is some(folder) {
     invariant are_plain(folders, pages) and every each in waiting { is_folder(each.bytes) }
     invariant every path: Text {
       if folders.is_empty() and path.starts_with("/") {
         pages.has(path)
-          or folder_link_is_kept(now, rules, path)
+          or folder_link_is_kept(now.folders, new.rules, path)
           or any each in waiting { path.starts_with(each) }
       }
     }
 
-    match suspects_in(now, rules, folder) {
+    match suspects_in(earlier, new, folder) {
       some(suspects) => {
         waiting.append(suspects.folders.keys())
         pages.add_all(suspects.pages)
@@ -198,17 +200,17 @@ fn search(now: Current, rules: [Rule]) -> (Set<Text>, Set<Text>) {
   (folders, pages)
 }
 
-fn lost_among(pages: [Text], now: Current, rules: [Rule]) -> Set<Text> {
-  proved require are_writable(rules), every page in pages { is_plain(page.bytes) }
+fn lost_among(pages: [Text], now: Current, new: Lookup) -> Set<Text> {
+  proved require every page in pages { is_plain(page.bytes) }
   claim every page in result { pages.has(page) }
-  claim every page in pages { result.has(page) or link_is_kept(now, rules, page) }
+  claim every page in pages { result.has(page) or link_is_kept(now, new.rules, page) }
 
   var found = Set<Text>()
   for done, page in pages {
-    invariant every each in pages[..done] { found.has(each) or link_is_kept(now, rules, each) }
+    invariant every each in pages[..done] { found.has(each) or link_is_kept(now, new.rules, each) }
 
     next = now.resolve(page) else continue
-    if last_stop(rules, page) != last_stop(rules, next) { found.add(page) }
+    if last_stop(new, page) != last_stop(new, next) { found.add(page) }
   }
 
   found
@@ -216,21 +218,21 @@ fn lost_among(pages: [Text], now: Current, rules: [Rule]) -> Set<Text> {
 
 // `named` has the pages on the lists, which go where those say. Nothing is reported from inside a
 // lost folder, apart from the current table's own pages.
-pub fn lost(now: Current, named: Set<Text>, rules: [Rule]) -> Lost {
-  proved require are_writable(rules), always_stop(rules)
+pub fn lost(now: Current, named: Set<Text>, new: Lookup) -> Lost {
+  proved require always_stop(new.rules)
   claim are_plain(result.folders, result.pages)
-  claim if result.is_empty() { are_kept(now, named, rules) }
+  claim if result.is_empty() { are_kept(now, named, new.rules) }
 
-  (folders, suspects) = search(now, rules)
+  (folders, suspects) = search(now, new)
   pages = (now.moves.keys() + suspects.keys()).filter(page => not named.has(page))
-  Lost { folders, pages: lost_among(pages, now, rules) }
+  Lost { folders, pages: lost_among(pages, now, new) }
 }
 
 // The folders that are lost, whichever page rules come before these rules.
-pub fn lost_folders(now: Current, folder_rules: [Rule]) -> Set<Text> {
-  proved require are_writable(folder_rules), is_settled(folder_rules)
+pub fn lost_folders(now: Current, folders_only: Lookup) -> Set<Text> {
+  proved require is_settled(folders_only.rules)
   claim every folder in result { is_folder(folder.bytes) }
 
-  proof redirects.settled_rules_stop(folder_rules)
-  search(now, folder_rules).0
+  proof redirects.settled_rules_stop(folders_only.rules)
+  search(now, folders_only).0
 }

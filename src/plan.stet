@@ -9,6 +9,7 @@ import ./folders
 import ./forms
 import ./links { last_stop }
 import ./lists { is_plain }
+import ./lookup { Lookup }
 import ./redirects { Rule, always_stop, are_writable, is_folder, is_settled, serves }
 import ./site { Site }
 
@@ -26,40 +27,38 @@ fn is_spare(site: Site, now: Current, path: Str) -> Bool {
 //
 // That's usually `path`. But `folder /docs/v1/ /docs/` also leads /docs/v1/v1/ to /docs/, and so on
 // without end. Once /docs/ has moved to /help/, one rule for /help/v1/ serves all of those.
-fn path_to_mend(site: Site, now: Current, rules: [Rule], path: Str, next: Str) -> Text {
-  proved require are_writable(rules), is_plain(path.bytes)
+fn path_to_mend(site: Site, now: Current, new: Lookup, path: Str, next: Str) -> Text {
+  proved require is_plain(path.bytes)
   claim is_plain(result.bytes)
-  claim if is_settled(rules) and is_folder(path.bytes) { is_folder(result.bytes) }
+  claim if is_settled(new.rules) and is_folder(path.bytes) { is_folder(result.bytes) }
 
-  proof redirects.stays_plain(rules, path.bytes)
+  proof redirects.stays_plain(new.rules, path.bytes)
   is_endless = now.folders.first_where(rule => rule.matches(next)) is some(rule)
     and rule.target is some(target)
     and rule.source.starts_with(target)
-  if is_endless and redirects.resolve(rules, path) is some(first) and is_spare(site, now, first) {
-    return first
-  }
+  if is_endless and new.resolve(path) is some(first) and is_spare(site, now, first) { return first }
 
   path
 }
 
-fn mend_folder(edit map: FolderMap, site: Site, now: Current, folder_rules: [Rule], folder: Str) {
-  proved require is_settled(folder_rules), are_writable(folder_rules), is_folder(folder.bytes)
+fn mend_folder(edit map: FolderMap, site: Site, now: Current, folders_only: Lookup, folder: Str) {
+  proved require is_settled(folders_only.rules), is_folder(folder.bytes)
 
   proof redirects.stays_plain(now.folders, folder.bytes)
   next = redirects.resolve(now.folders, folder) else panic("only a redirected folder is lost")
-  end = last_stop(folder_rules, next)
+  end = last_stop(folders_only, next)
 
   // After / has moved to /en/ and that to /de/, /de/ has to stay. Its old destination was /en/de/,
   // so that has to come back to it from /de/de/.
   if end.starts_with(folder) and is_spare(site, now, end) {
     map.send(end, folder)
   } else {
-    map.send(path_to_mend(site, now, folder_rules, folder, next), end)
+    map.send(path_to_mend(site, now, folders_only, folder, next), end)
   }
 }
 
-fn mend_pages(edit site: Site, now: Current, rules: [Rule], lost: Set<Text>) {
-  proved require are_writable(rules), every page in lost { is_plain(page.bytes) }
+fn mend_pages(edit site: Site, now: Current, new: Lookup, lost: Set<Text>) {
+  proved require every page in lost { is_plain(page.bytes) }
   claim site.includes(old site)
 
   // Several pages may share a rule, so none is added until all have been worked out.
@@ -69,7 +68,7 @@ fn mend_pages(edit site: Site, now: Current, rules: [Rule], lost: Set<Text>) {
 
     next = now.resolve(page) else panic("only a redirected page is lost")
     if lost.has(next) { continue }
-    moves[path_to_mend(site, now, rules, page, next)] = last_stop(rules, next)
+    moves[path_to_mend(site, now, new, page, next)] = last_stop(new, next)
   }
 
   for from, to in moves { site.add_move(from, to) }
@@ -114,38 +113,40 @@ fn mended(take site: Site, now: Current, named: Set<Text>, chosen: [Rule], to_be
 
     // The folders come first, since one rule for a lost folder may save thousands for its pages.
     // And a page's rule is never changed, so the way from its old destination has to be right.
-    lost_folders = links.lost_folders(now, folder_rules)
-    for folder in lost_folders { mend_folder(edit map, site, now, folder_rules, folder) }
+    folders_only = Lookup(folder_rules)
+    lost_folders = links.lost_folders(now, folders_only)
+    for folder in lost_folders { mend_folder(edit map, site, now, folders_only, folder) }
     if not lost_folders.is_empty() { continue }
 
     rules = redirects.with_page_rules(site, folder_rules)
     if rules.size >= to_beat { return none }
 
-    lost = links.lost(now, named, rules)
+    new = Lookup(rules)
+    lost = links.lost(now, named, new)
     if lost.is_empty() { return Plan { site, folder_rules, rules } }
-    mend_pages(edit site, now, rules, lost.pages)
+    mend_pages(edit site, now, new, lost.pages)
   }
 
   none
 }
 
-fn passes_through(rules: [Rule], path: Str, place: Str) -> Bool {
+fn passes_through(new: Lookup, path: Str, place: Str) -> Bool {
   var at = copy path
-  while at != place { at = redirects.resolve(rules, at) else return false }
+  while at != place { at = new.resolve(at) else return false }
   true
 }
 
 // The next forms to get page rules, with where to.
-fn moves_for_forms(now: Current, rules: [Rule], form_ends: Map<Text, Text>) -> Map<Text, Text> {
-  proved require are_writable(rules), forms.are_plain(form_ends)
+fn moves_for_forms(now: Current, new: Lookup, form_ends: Map<Text, Text>) -> Map<Text, Text> {
+  proved require forms.are_plain(form_ends)
   claim forms.are_plain(result)
-  claim if result.is_empty() { forms.are_served(rules, now, form_ends) }
+  claim if result.is_empty() { forms.are_served(new.rules, now, form_ends) }
 
   var fresh = Map<Text, Text>(), earlier = Map<Text, Text>()
   for form, end in form_ends {
     invariant forms.are_plain(fresh) and forms.are_plain(earlier)
 
-    if forms.arrives(rules, form, end) { continue }
+    if forms.arrives(new.rules, form, end) { continue }
     next = now.resolve(form) else {
       fresh[form] = end
       continue
@@ -153,10 +154,10 @@ fn moves_for_forms(now: Current, rules: [Rule], form_ends: Map<Text, Text>) -> M
 
     // An earlier link has to end up where its old destination does. It may get there sooner, or
     // take that destination along if it now leads back here.
-    stop = last_stop(rules, next)
+    stop = last_stop(new, next)
     if forms.are_alike(stop, end) {
       earlier[form] = stop
-    } else if passes_through(rules, next, form) {
+    } else if passes_through(new, next, form) {
       earlier[form] = end
     }
   }
@@ -185,13 +186,14 @@ fn with_forms(
     invariant site.includes(old site)
 
     rules = redirects.with_page_rules(site, folder_rules)
-    lost = links.lost(now, named, rules)
+    new = Lookup(rules)
+    lost = links.lost(now, named, new)
     if not lost.is_empty() {
-      mend_pages(edit site, now, rules, lost.pages)
+      mend_pages(edit site, now, new, lost.pages)
       continue
     }
 
-    moves = moves_for_forms(now, rules, form_ends)
+    moves = moves_for_forms(now, new, form_ends)
     if moves.is_empty() { return rules }
     for form, to in moves { site.add_move(form, to) }
   }
@@ -236,7 +238,7 @@ pub fn rules_for(
     }
   }
 
-  if not links.lost(now, named, best).is_empty() {
+  if not links.lost(now, named, Lookup(best)).is_empty() {
     panic("a table that keeps the earlier folder rules loses no link")
   }
 

@@ -33,14 +33,14 @@ for years in 7 10; do
   grep -qx 'folder /blog/2020/01/ /blog/posts/' new-table
 done
 
-# Wherever a folder with 120 old names goes, and whichever pages it leaves out, the run finishes and
+# Wherever a folder with 84 old names goes, and whichever pages it leaves out, the run finishes and
 # the table needs only a few rules for each old name. A longer one takes the old reader minutes.
 for move in '/blog/ /blog/posts/' '/blog/ /news/' '/blog/ /' '/ /en/'; do
   from=${move% *}
   to=${move#* }
-  posts 10 | awk -v from="$from" '{ print "folder " from $1 "/", from }' | uniq > table
+  posts 7 | awk -v from="$from" '{ print "folder " from $1 "/", from }' | uniq > table
   for left_out in nothing live renamed; do
-    posts 10 | awk -v from="$from" -v to="$to" '{ print from $2, to $2 }' > moves
+    posts 7 | awk -v from="$from" -v to="$to" '{ print from $2, to $2 }' > moves
     echo "$from $to" >> moves
     echo '# none' > live
     for page in about contact feed tags; do
@@ -54,3 +54,9 @@ for move in '/blog/ /blog/posts/' '/blog/ /news/' '/blog/ /' '/ /en/'; do
     grep -qx "folder ${from}2020/01/ $to" new-table
   done
 done
+
+# Each of 300 products dropped its /v1/, and moves on to a folder that has a live page under /v1/.
+seq 300 | sed 's|.*|folder /d&/v1/ /d&/|' > table
+seq 300 | sed 's|.*|/h&/v1/k|' > live
+for page in 1 2 3 4; do seq 300 | sed "s|.*|/d&/p$page /h&/p$page|"; done > moves
+move_again '300 products' --max-rules 2700

@@ -34,9 +34,9 @@ spec fn go_together(rules: [Rule], one: Str, other: Str, places: [Text]) -> Bool
   }
 }
 
-spec fn folder_link_is_kept(now: Current, rules: [Rule], path: Str) -> Bool {
+spec fn folder_link_is_kept(earlier: [Rule], rules: [Rule], path: Str) -> Bool {
   every next: Text {
-    if redirects.redirect(now.folders, path.bytes) == next.bytes { end_alike(rules, path, next) }
+    if redirects.redirect(earlier, path.bytes) == next.bytes { end_alike(rules, path, next) }
   }
 }
 

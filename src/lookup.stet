@@ -1,0 +1,110 @@
+// Finds a table's rules by their paths. A table may have thousands of rules, and far more earlier
+// links to check, so trying each rule on each link would take minutes.
+import ./redirects { Kind, Rule, applies, are_writable, redirect }
+
+// The maps hold positions in `rules`: of the first rule for each page and each folder, and of all
+// the rules for anything inside each folder.
+pub type Lookup {
+  pub readonly rules: List<Rule>,
+  pages: Map<Text, Int>,
+  folders: Map<Text, Int>,
+  inside: Map<Text, List<Int>>,
+}
+  claim are_writable(@rules)
+  claim has_firsts(@rules, :page, @pages) and has_firsts(@rules, :folder, @folders)
+  claim has_insides(@rules, @inside)
+
+spec fn has_firsts(rules: [Rule], kind: Kind, firsts: Map<Text, Int>) -> Bool {
+  (every at, rule in rules {
+    if rule.kind == kind { firsts.get(rule.source) is some(first) and first <= at }
+  })
+    and every source, first in firsts {
+      0 <= first < rules.size and rules[first].kind == kind and rules[first].source == source
+    }
+}
+
+pub spec fn is_inside(rule: Rule, folder: [u8]) -> Bool {
+  folder.ends_with("/")
+    and folder.is_prefix_of(rule.source.bytes)
+    and (rule.kind == :page or folder.size < rule.source.size)
+}
+
+spec fn has_insides(rules: [Rule], inside: Map<Text, List<Int>>) -> Bool {
+  every folder: Text {
+    every at, rule in rules {
+      if is_inside(rule, folder.bytes) { inside.get(folder) is some(found) and found.has(at) }
+    }
+  }
+}
+
+fn firsts_of(rules: [Rule], kind: Kind) -> Map<Text, Int> {
+  claim has_firsts(rules, kind, result)
+
+  var firsts = Map<Text, Int>()
+  for at, rule in rules {
+    invariant has_firsts(rules[..at], kind, firsts)
+
+    if rule.kind == kind and not firsts.has(rule.source) { firsts[rule.source] = at }
+  }
+
+  firsts
+}
+
+fn insides_of(rules: [Rule]) -> Map<Text, List<Int>> {
+  claim has_insides(rules, result)
+
+  var inside = Map<Text, List<Int>>()
+  for at, rule in rules {
+    invariant has_insides(rules[..at], inside)
+
+    for end, byte in rule.source.bytes {
+      if byte == '/' and (rule.kind == :page or end + 1 < rule.source.size) {
+        inside.get_or_insert(rule.source[..end + 1], []).push(at)
+      }
+    }
+  }
+
+  inside
+}
+
+pub fn Lookup.new(take rules: List<Rule>) -> Lookup {
+  proved require are_writable(rules)
+  claim result.rules == old rules
+
+  (pages, folders) = (firsts_of(rules, :page), firsts_of(rules, :folder))
+  inside = insides_of(rules)
+  Lookup { rules, pages, folders, inside }
+}
+
+// The position of the first folder rule that matches `path`.
+pub fn Lookup.first_folder(self, path: Str) -> Int? {
+  claim result == @rules.find_where(rule => rule.kind == :folder and applies(rule, path.bytes))
+
+  var first: Int? = none
+  for end, byte in path.bytes {
+    if byte == '/' and @folders.get(path[..end + 1]) is some(at) { first = min(at, first else at) }
+  }
+
+  first
+}
+
+// Where one redirect sends `path`, or none if it isn't redirected.
+pub fn Lookup.resolve(self, path: Str) -> Text? {
+  claim result?.bytes == redirect(@rules, path.bytes)
+
+  folder = @first_folder(path)
+  first = if @pages.get(path) is some(page) { min(page, folder else page) } else { try folder }
+  target = try @rules[first].target
+  target + path[@rules[first].source.size..]
+}
+
+// The rules for the pages and subfolders in `folder`, at any depth.
+pub fn Lookup.rules_inside(self, folder: Str) -> List<Rule> {
+  claim are_writable(result)
+  claim every rule in @rules {
+    if is_inside(rule, folder.bytes) { result.has(rule) }
+  }
+
+  found = @inside.get(folder) else return []
+  found.map(at => @rules[at])
+}
