@@ -661,6 +661,7 @@ test "a form gets no rule if its folder's is enough" with scenarios {
     expect_table(either_slash, [
       "page /docs /help/",
       "page /docs/about keep",
+      "page /docs/about/ keep",
       "page /docs/old /story",
       "page /docs/old/ /story",
       "folder /docs/ /help/",
@@ -822,5 +823,56 @@ test "in a folder that moves back, a form follows its old destination's form" wi
       "page /news/d/ /tale",
       "folder /news/ /blog/",
     ])
+  })
+}
+
+// Pages that keep their names as they move from one folder to another.
+fn moves_between(from: Str, to: Str, names: [Str]) -> Text {
+  names.map(name => "{from}{name} {to}{name}\n").join("")
+}
+
+test "a live page's or a destination's form is kept, where it would be redirected" with scenarios {
+  moves = moves_between("/blog/", "/news/", ["a", "b", "c", "d", "e", "f"]) + "/x /blog/new\n"
+  with_lists(moves, "/blog/about\n/blog/team/\n/blog/cv.pdf\n/contact\n", () => {
+    expect_table(either_slash, [
+      "page /blog/about keep",
+      "page /blog/about/ keep",
+      "page /blog/cv.pdf keep",
+      "page /blog/new keep",
+      "page /blog/new/ keep",
+      "page /blog/team keep",
+      "page /x /blog/new",
+      "page /x/ /blog/new",
+      "folder /blog/team/ keep",
+      "folder /blog/ /news/",
+    ])
+    expect OldModule.resolve_all.calls[0].args.paths.has(each("/blog/about/", "/contact/"))
+    expect run_command("{either_slash} --max-rules 9")
+      == failure(1, ["the table needs 10 rules, but --max-rules is 9"])
+  })
+}
+
+test "an earlier link to a live page's form still reaches it" with scenarios {
+  moves = moves_between("/news/", "/press/", ["a", "b", "c", "d"])
+  with_table("folder /blog/ /news/\n", moves, "/news/about\n", () => {
+    expect_table("{move_again} --either-slash", [
+      "page /blog/about /news/about",
+      "page /blog/about/ /news/about/",
+      "page /news/about keep",
+      "page /news/about/ keep",
+      "folder /blog/ /press/",
+      "folder /news/ /press/",
+    ])
+  })
+}
+
+test "a live page's form is named if the current table still redirects it" with scenarios {
+  old_table = "page /blog/about keep\nfolder /blog/ /news/\n"
+  with_table(old_table, "#\n", "/blog/about\n", () => {
+    written = run_command("{move_again} --either-slash")
+    expect written.stdout == old_table
+    expect written.stderr.lines()[0]
+      == "redirects: /blog/about/ doesn't stay with /blog/about, "
+        + "since the current table redirects it, so list it as live if it should"
   })
 }
