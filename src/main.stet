@@ -37,13 +37,16 @@ claim before publish(_, table_text) {
   }
 }
 
-// With `--either-slash`, a link to a moved page works with or without its last slash.
+// With `--either-slash`, a link to a moved or live page works with or without its last slash.
 claim before publish(_, table_text) {
   any cli.read<Options>(_, _, _, _, _) returned options {
     any read_current(given) returned (now, _) {
       any read_lists(_) returned listed {
         identical(given, options)
-          and if options.either_slash { promises.forms_follow(table_text.bytes, listed, now) }
+          and if options.either_slash {
+            promises.forms_follow(table_text.bytes, listed, now)
+              and promises.forms_stay(table_text.bytes, listed, now)
+          }
       }
     }
   }

@@ -254,10 +254,12 @@ test "a rule that mends a link leaves the kept folders below it alone" {
     == ["folder /a/a/a/ keep", "folder /a/a/ /b/a/", "folder /b/a/ keep", "folder /b/ /a/"]
 }
 
-fn either_slash_table(old_text: Str, listed: Lists) -> Text {
+// Returns the table, and the messages about its forms.
+fn with_either_slash(old_text: Str, listed: Lists) -> (Text, List<Text>) {
   now = current.read(old_text)
   site = Site(carry.into_lists(listed, now))
-  redirects.table_text(rules_for(site, now, listed.pages(), forms.destinations(listed, site)))
+  rules = rules_for(site, now, listed.pages(), forms.destinations(listed, site))
+  (redirects.table_text(rules), forms.notices(listed, site, rules))
 }
 
 fn one_redirect(table_text: Str, path: Str) -> Text? {
@@ -268,40 +270,51 @@ fn is_either(place: Str, end: Str) -> Bool {
   place == end or place == "{end}/" or "{place}/" == end
 }
 
+// A form that has to stay is its own `end`.
 fn works_at_once(table_text: Str, form: Str, end: Str) -> Bool {
-  one_redirect(table_text, form) is some(next)
-    and is_either(next, end)
-    and one_redirect(table_text, next) is none
+  next = one_redirect(table_text, form) else return form == end
+  form != end and is_either(next, end) and one_redirect(table_text, next) is none
 }
 
-// This is written from the ticket and NOTES.md, and has the old reader say what each table does.
+// The sample sites' paths have no dots.
+fn form_of(page: Str) -> Text { page.strip_suffix("/") else "{page}/" }
+
+// Where the other form of each listed page should end up, unless the lists name it.
+fn wanted_ends(listed: Lists) -> Map<Text, Text> {
+  named = listed.pages()
+  Map.of(named.keys().filter(page => page != "/" and not named.has(form_of(page))), page => {
+    form = form_of(page)
+    (form, if listed.moves.has(page) { sample_sites.last_place(listed, page) } else { form })
+  })
+}
+
+// This is written from the tickets and NOTES.md, and has the old reader say what each table does.
 // Returns the table with `--either-slash`.
 fn expect_either_slash(old_text: Str, listed: Lists) -> Text {
-  (plain_text, new_text) = (table_after(old_text, listed), either_slash_table(old_text, listed))
-
-  // The sample sites' paths have no dots.
-  ends = Map.of(listed.moves.keys().filter(from => from != "/"), from => {
-    form: Text = from.strip_suffix("/") else "{from}/"
-    (form, sample_sites.last_place(listed, from))
-  })
-
-  expect_carried_over(old_text, listed, new_text, ends.keys())
+  plain_text = table_after(old_text, listed)
+  (new_text, notices) = with_either_slash(old_text, listed)
+  ends = wanted_ends(listed)
+  expect_carried_over(old_text, listed, new_text, ends.filter((form, end) => form != end).keys())
 
   now = current.read(old_text)
   pages = listed.pages().keys() + now.kept.keys() + last_stops(plain_text, now.moves.keys())
   expect OldModule.resolve_all(new_text, pages) == OldModule.resolve_all(plain_text, pages)
 
+  // A form works, or else a message names it.
+  held_back = ends.filter((form, end) => not works_at_once(new_text, form, end))
+  expect notices.map(notice => "{notice.cut(' ').0}").sorted() == held_back.keys().sorted()
+
   // Only an earlier link that has to end up elsewhere excuses a form.
-  for form, end in ends {
-    if pages.has(form) or works_at_once(new_text, form, end) { continue }
-    old_place = one_redirect(old_text, form) else panic("{form} doesn't follow its old path")
+  for form, end in held_back {
+    if pages.has(form) { continue }
+    old_place = one_redirect(old_text, form) else panic("{form} doesn't do what its page does")
     var at = old_place
     while one_redirect(new_text, at) is some(next) {
       expect at != form
       at = next
     }
 
-    expect at != form and not is_either(at, end)
+    expect at != form and (form == end or not is_either(at, end))
   }
 
   // The table only gains page rules, unless the earlier folder rules had to stay as they were.
@@ -313,13 +326,22 @@ fn expect_either_slash(old_text: Str, listed: Lists) -> Text {
     return new_text
   }
 
-  expect new.kept == plain.kept and plain.moves.all((from, to) => new.moves.get(from) == to)
+  keeps = ends
+    .filter(
+      (form, end) => form == end
+        and not held_back.has(form)
+        and not works_at_once(plain_text, form, end)
+    )
+    .keys()
+  expect new.kept == plain.kept.union(Set.of(keeps))
+  expect plain.moves.all((from, to) => new.moves.get(from) == to)
   expect new.moves.keys().is_sorted()
   if now.folders.is_empty() {
+    with_keeps = keeps.map(form => "page {form} keep\n").join("") + plain_text
     needed = ends.filter(
       (form, end) => not pages.has(form)
         and now.resolve(form) is none
-        and not works_at_once(plain_text, form, end)
+        and not works_at_once(with_keeps, form, end)
     )
     expect new.moves.filter((from, _) => not plain.moves.has(from)) == needed
   }
@@ -348,7 +370,7 @@ test "with either slash, a table written by hand is carried over" (
 test "with either slash, a site can move again" (first: List<Change>, second: List<Change>) {
   set_time_limit(120s)
 
-  old_text = either_slash_table("# none\n", sample_sites.lists_after(first))
+  (old_text, _) = with_either_slash("# none\n", sample_sites.lists_after(first))
   _ = expect_either_slash(old_text, confirmed(old_text, sample_sites.lists_after(second)))
 }
 

@@ -79,6 +79,20 @@ pub spec fn forms_follow(table_text: [u8], listed: Lists, now: Current) -> Bool 
   }
 }
 
+// Likewise, the other form of each live page and final destination isn't redirected, unless the
+// lists name that form or the current table redirects it.
+pub spec fn forms_stay(table_text: [u8], listed: Lists, now: Current) -> Bool {
+  every page: Text, form: Text {
+    if listed.names(page)
+        and not listed.moves.has(page)
+        and other_form(page.bytes) == form.bytes
+        and not listed.names(form)
+        and not now.redirects(form) {
+      resolve(table_text, form.bytes) is none
+    }
+  }
+}
+
 // The path is a whole word of the message, so /about doesn't pass for /a.
 pub spec fn names(message: [u8], path: [u8]) -> Bool {
   opaque
