@@ -16,13 +16,24 @@ fn destinations_for(moves: Str, live: Str = "") -> Map<Text, Text> {
 }
 
 test "each form gets its old path's final destination, even in the middle of a chain" {
-  expect destinations_for("/a /b/\n/b/ /c\n/ /home\n/d.pdf /e")
-    == Map.of_pairs([("/a/", "/c"), ("/b", "/c")])
+  expect destinations_for("/a /b/\n/b/ /c\n/ /home\n/d.pdf /e") == Map.of_pairs([
+    ("/a/", "/c"),
+    ("/b", "/c"),
+    ("/c/", "/c/"),
+    ("/home/", "/home/"),
+    ("/e/", "/e/"),
+  ])
+}
+
+test "a live page's form is its own end" {
+  expect destinations_for("", "/\n/a\n/b/\n/c.pdf") == Map.of_pairs([("/a/", "/a/"), ("/b", "/b")])
 }
 
 test "a form that the lists name is left out" {
-  expect destinations_for(each("/a /a/", "/a/ /a", "/a /b\n/a/ /c", "/a /b\n/c.pdf /a/")).is_empty()
-  expect destinations_for("/a /b", "/a/").is_empty()
+  expect destinations_for(each("/a /a/", "/a/ /a", "/a /\n/a/ /c.pdf", "/a /\n/c.pdf /a/"))
+    .is_empty()
+  expect destinations_for("/a /", "/a/").is_empty()
+  expect destinations_for("", "/a\n/a/").is_empty()
 }
 
 test "a form arrives where it's sent, with or without a last slash, unless it's sent on" {

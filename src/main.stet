@@ -79,7 +79,7 @@ data Options {
   moves: cli.File,        // the moved pages, with an old path and a new path on each line
   live: cli.File,         // the pages that are still live, with a path on each line
   current: cli.File?,     // the table that the site uses now, whose redirects are carried over
-  either_slash: Bool,     // redirect each old path with or without its last slash
+  either_slash: Bool,     // treat each listed page alike with or without its last slash
   out: cli.File?,         // save the table in this file, in place of printing it
   max_rules: RuleLimit?,  // refuse a table that has more than N rules
 }

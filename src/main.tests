@@ -707,7 +707,10 @@ test "forms are sorted by the browser's spelling" with scenarios {
 
 test "a form that the lists name does what they say" with scenarios {
   with_lists("/a /a/\n/b /1\n/b/ /2\n/café /3\n/d/ /4\n/e.pdf /d\n", "/caf%C3%A9/\n", () => {
-    expect run_command(either_slash) == run_command("moves live")
+    expect run_command(either_slash) == CommandResult {
+      stdout: run_command("moves live").stdout,
+      stderr: "redirects: 6 rules for 6 moves. The old reader passed 17 known paths.\n",
+    }
   })
 }
 
@@ -801,9 +804,9 @@ test "the old reader is asked about each form, whether or not it has a rule" wit
   with_table("folder /blog/ /news/\n", moves, "#\n", () => {
     command = "{move_again} --either-slash"
     expect run_command(command).stderr.lines().last()
-      == "redirects: 4 rules for 3 moves. The old reader passed 9 known paths."
+      == "redirects: 4 rules for 3 moves. The old reader passed 12 known paths."
     asked = OldModule.resolve_all.calls[0].args.paths
-    expect asked[6..] == ["/a/", "/blog/c/", "/blog/d/"]
+    expect asked[6..] == ["/a/", "/blog/c/", "/blog/d/", "/b/", "/news/c/", "/story/"]
 
     var answers = OldModule.resolve_all(run_command(command).stdout, copy asked)
     answers[6] = none

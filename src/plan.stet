@@ -136,34 +136,42 @@ fn passes_through(new: Lookup, path: Str, place: Str) -> Bool {
   true
 }
 
-// The next forms to get page rules, with where to.
-fn moves_for_forms(now: Current, new: Lookup, form_ends: Map<Text, Text>) -> Map<Text, Text> {
+// The next of the forms that aren't earlier links to get page rules, with where to.
+fn fresh_forms(now: Current, rules: [Rule], form_ends: Map<Text, Text>) -> Map<Text, Text> {
   proved require forms.are_plain(form_ends)
   claim forms.are_plain(result)
-  claim if result.is_empty() { forms.are_served(new.rules, now, form_ends) }
+  claim if result.is_empty() { forms.are_served(rules, now, form_ends) }
 
-  var fresh = Map<Text, Text>(), earlier = Map<Text, Text>()
+  unserved = form_ends.filter(
+    (form, end) => now.resolve(form) is none and not forms.arrives(rules, form, end)
+  )
+
+  // Those that stay come first, since a folder rule may take the others to them.
+  staying = unserved.filter((form, end) => form == end)
+  if staying.is_empty() { unserved } else { staying }
+}
+
+// An earlier link has to end up where its old destination does. It may get there sooner, or take
+// that destination along if it now leads back here. Returns the forms that can, with where to.
+fn earlier_forms(now: Current, new: Lookup, form_ends: Map<Text, Text>) -> Map<Text, Text> {
+  proved require forms.are_plain(form_ends)
+  claim forms.are_plain(result)
+
+  var found = Map<Text, Text>()
   for form, end in form_ends {
-    invariant forms.are_plain(fresh) and forms.are_plain(earlier)
+    invariant forms.are_plain(found)
 
+    next = now.resolve(form) else continue
     if forms.arrives(new.rules, form, end) { continue }
-    next = now.resolve(form) else {
-      fresh[form] = end
-      continue
-    }
-
-    // An earlier link has to end up where its old destination does. It may get there sooner, or
-    // take that destination along if it now leads back here.
     stop = last_stop(new, next)
-    if forms.are_alike(stop, end) {
-      earlier[form] = stop
+    if form != end and forms.are_alike(stop, end) {
+      found[form] = stop
     } else if passes_through(new, next, form) {
-      earlier[form] = end
+      found[form] = end
     }
   }
 
-  // The earlier links wait, since they may have to follow the others.
-  if fresh.is_empty() { earlier } else { fresh }
+  found
 }
 
 // Adds a page rule for each form that needs one, and for each earlier link that has to follow a
@@ -186,16 +194,24 @@ fn with_forms(
     invariant site.includes(old site)
 
     rules = redirects.with_page_rules(site, folder_rules)
-    new = Lookup(rules)
-    lost = links.lost(now, named, new)
-    if not lost.is_empty() {
-      mend_pages(edit site, now, new, lost.pages)
-      continue
+    var next_forms = fresh_forms(now, rules, form_ends)
+
+    // The earlier links wait, since they may have to follow the others.
+    if next_forms.is_empty() {
+      new = Lookup(rules)
+      lost = links.lost(now, named, new)
+      if not lost.is_empty() {
+        mend_pages(edit site, now, new, lost.pages)
+        continue
+      }
+
+      next_forms = earlier_forms(now, new, form_ends)
+      if next_forms.is_empty() { return rules }
     }
 
-    moves = moves_for_forms(now, new, form_ends)
-    if moves.is_empty() { return rules }
-    for form, to in moves { site.add_move(form, to) }
+    for form, to in next_forms {
+      if form == to { site.add_live(form) } else { site.add_move(form, to) }
+    }
   }
 
   none

@@ -82,6 +82,14 @@ pub fn Site.add_move(edit self, from: Str, to: Str) {
   @staying.add(to)
 }
 
+// Likewise for a page that stays.
+pub fn Site.add_live(edit self, path: Str) {
+  proved require is_plain(path.bytes)
+  claim @includes(old self)
+
+  if not @moved.has(path) { @staying.add(path) }
+}
+
 // Every path that either list names, once.
 pub fn Site.known_paths(self) -> List<Text> {
   claim every path: Text { result.has(path) == (@moved.has(path) or @staying.has(path)) }

@@ -27,11 +27,12 @@ sed 's|/first/|/%C3%A9té/|' live > accented-live
 "$PROGRAM" accented-moves accented-live > accented-table
 sed 's|/first/|/%C3%A9t%C3%A9/|' table | cmp - accented-table
 
-# With either slash, only the renamed pages' forms need rules.
+# With either slash, only the renamed and live pages' forms need rules.
 "$PROGRAM" moves live --either-slash > either-table
-test "$(wc -l < either-table)" -eq 250
+test "$(wc -l < either-table)" -eq 300
 grep -qx 'page /first/7/renamed/ /renamed-7' either-table
-grep -v '/renamed/ ' either-table | cmp - table
+grep -qx 'page /first/7/live/ keep' either-table
+grep -v -e '/renamed/ ' -e '/live/ ' either-table | cmp - table
 
 # The 50 folders move a third time, in place, and one page of each goes elsewhere.
 awk 'BEGIN {

@@ -8,7 +8,7 @@ proof fn gives_back(path: [u8], form: [u8]) {
   prove path[path.size - 2..] != "//"
 }
 
-proof fn has_one_old_path(one: [u8], other: [u8]) {
+proof fn has_one_page(one: [u8], other: [u8]) {
   require is_plain(one), is_plain(other)
   claim if promises.other_form(one) is some(form) and promises.other_form(other) == form {
     one == other
