@@ -879,3 +879,39 @@ test "a live page's form is named if the current table still redirects it" with 
         + "since the current table redirects it, so list it as live if it should"
   })
 }
+
+fn unclear_end(end: Str, old_path: Str) -> Text {
+  "a move ends at {end}, which is the other form of the old path {old_path}, "
+    + "so list it as live or correct the move"
+}
+
+test "a chain that breaks at a slash is refused, until its end is listed as live" with scenarios {
+  with_lists("/old /team/\n/team /people\n/about /about/\n", "/\n", () => {
+    expect run_command(either_slash) == failure(1, [unclear_end("/team/", "/team")])
+    expect run_command("moves live").exit_code == 0
+
+    write_file("live", "/team/\n")
+    expect_table(either_slash, [
+      "page /about /about/",
+      "page /old /team/",
+      "page /old/ /team/",
+      "page /team /people",
+    ])
+  })
+}
+
+test "each such pair is named as it's typed, along with any circle" with scenarios {
+  with_lists("/é /b/\n/b /é/\n", "/\n", () => {
+    expect run_command(either_slash)
+      == failure(1, [unclear_end("/é/", "/é"), unclear_end("/b/", "/b")])
+
+    write_file("moves", "/a/ /a/\n/x /a\n")
+    expect run_command(either_slash)
+      == failure(1, [unclear_end("/a", "/a/"), "these moves go in a circle: /a/ -> /a/"])
+  })
+}
+
+test "a form may be its own page's final destination, or move on" with scenarios {
+  moves = each("/a /b\n/b /a/\n/x /a/\n", "/a /b\n/x /a/\n/a/ /c\n", "/v1.2 /b\n/x /v1.2/\n")
+  with_lists(moves, "/\n", () => { expect run_command(either_slash).exit_code == 0 })
+}
