@@ -52,6 +52,15 @@ claim before publish(_, table_text) {
   }
 }
 
+// With `--either-slash`, no chain of moves breaks at a slash.
+claim before publish(_, _) {
+  any cli.read<Options>(_, _, _, _, _) returned options {
+    any read_lists(_) returned listed {
+      not options.either_slash or promises.ends_are_clear(listed)
+    }
+  }
+}
+
 // An empty file never produces a table or replaces one.
 claim before publish(_, _) {
   every io.read_text(_, _) returned text { not lists.is_blank_file(text) }

@@ -93,6 +93,18 @@ pub spec fn forms_stay(table_text: [u8], listed: Lists, now: Current) -> Bool {
   }
 }
 
+// Nobody is sent to the other form of a page that moved somewhere else, unless the lists say that
+// it's a live page.
+pub spec fn ends_are_clear(listed: Lists) -> Bool {
+  every from, _ in listed.moves {
+    every _, end in listed.moves {
+      if other_form(from.bytes) == end.bytes and not listed.moves.has(end) {
+        listed.live.has(end) or ends_at(listed.moves, from, end)
+      }
+    }
+  }
+}
+
 // The path is a whole word of the message, so /about doesn't pass for /a.
 pub spec fn names(message: [u8], path: [u8]) -> Bool {
   opaque
