@@ -1,5 +1,6 @@
 // The listed pages' other forms, for `--either-slash`: /about/ for /about, and /team for /team/.
 import ./carry
+import ./chains
 import ./current { Current }
 import ./lists { Lists, is_plain }
 import ./promises
@@ -17,6 +18,21 @@ pub fn other_form(path: Str) -> Text? {
   (folder, some(last_part)) = path.cut_last('/') else panic("a listed path starts with a slash")
   if last_part.is_empty() { return folder }
   if last_part.has('.') { none } else { path + "/" }
+}
+
+// Names each final destination that may not exist, since its page moved somewhere else.
+pub fn doubts(listed: Lists) -> List<Text> {
+  proved require lists.has_plain_paths(listed)
+  claim if result.is_empty() { promises.ends_are_clear(listed) }
+
+  (ends, named) = (chains.follow(listed.moves).ends, listed.pages())
+  listed.moves.keys().filter_map(from => {
+    form = try other_form(from)
+    is_end = named.has(form) and not listed.moves.has(form)
+    if not is_end or listed.live.has(form) or ends.get(from) == form { return none }
+    "a move ends at {listed.spellings.of(form)}, which is the other form of the old path "
+      + "{listed.spellings.of(from)}, so list it as live or correct the move"
+  })
 }
 
 pub spec fn are_plain(form_ends: Map<Text, Text>) -> Bool {

@@ -301,7 +301,8 @@ fn run(options: Options) {
   listed = read_lists(options) catch e { fail Failure { ..e, messages: e.messages + about_table } }
 
   about_empty = listed.empty.map(list => describe_empty(options.file(list)))
-  refusals = about_empty + about_table + carry.doubts(listed, now)
+  about_forms = if options.either_slash { forms.doubts(listed) } else { [] }
+  refusals = about_empty + about_table + carry.doubts(listed, now) + about_forms
   carried = carry.into_lists(listed, now)
   site = site_for(listed, carried, refusals)
   if not refusals.is_empty() { fail Failure { cause: :refused, messages: refusals } }

@@ -671,7 +671,7 @@ test "a form gets no rule if its folder's is enough" with scenarios {
 
 test "a folder's rule isn't enough for a form that would be sent on" with scenarios {
   moves = "/blog/a /news/a\n/blog/b /news/b\n/news/a/ /story\n"
-  with_lists(moves, "/\n", () => {
+  with_lists(moves, "/news/a\n", () => {
     expect_table(either_slash, [
       "page /blog/a/ /news/a",
       "page /news/a/ /story",
@@ -706,7 +706,7 @@ test "forms are sorted by the browser's spelling" with scenarios {
 }
 
 test "a form that the lists name does what they say" with scenarios {
-  with_lists("/a /a/\n/b /1\n/b/ /2\n/café /3\n/d/ /4\n/e.pdf /d\n", "/caf%C3%A9/\n", () => {
+  with_lists("/a /a/\n/b /1\n/b/ /2\n/café /3\n/d/ /4\n/e.pdf /d\n", "/caf%C3%A9/\n/d\n", () => {
     expect run_command(either_slash) == CommandResult {
       stdout: run_command("moves live").stdout,
       stderr: "redirects: 6 rules for 6 moves. The old reader passed 17 known paths.\n",
