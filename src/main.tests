@@ -915,3 +915,71 @@ test "a form may be its own page's final destination, or move on" with scenarios
   moves = each("/a /b\n/b /a/\n/x /a/\n", "/a /b\n/x /a/\n/a/ /c\n", "/v1.2 /b\n/x /v1.2/\n")
   with_lists(moves, "/\n", () => { expect run_command(either_slash).exit_code == 0 })
 }
+
+test "a form follows a correction, if the table sent it where it sent its page" with scenarios {
+  old_table = """
+    page /about /about-us
+    page /about/ /about-us
+    page /faq /help
+    page /faq/ /questions
+    folder /blog/ /news/
+    """
+  with_table(old_table, "/about /company\n/faq /support\n/blog/a /story\n", "/\n", () => {
+    command = "{move_again} --either-slash"
+    expect_table(command, [
+      "page /about /company",
+      "page /about/ /company",
+      "page /blog/a /story",
+      "page /blog/a/ /story",
+      "page /faq /support",
+      "page /faq/ /questions",
+      "folder /blog/ /news/",
+    ])
+    expect run_command(command).stderr.lines().map(line => line.words().get(1)) == ["/faq/", "7"]
+    expect run_command(move_again).stdout.contains("page /about/ /about-us\n")
+  })
+}
+
+test "such a form stays with a page that's live again" with scenarios {
+  old_table = "page /blog/about keep\npage /shop /store\npage /shop/ /store\nfolder /blog/ /news/\n"
+  with_table(old_table, "# none\n", "/blog/about\n/blog/back\n/shop\n", () => {
+    command = "{move_again} --either-slash"
+    expect_table(command, [
+      "page /blog/about keep",
+      "page /blog/back keep",
+      "page /blog/back/ keep",
+      "folder /blog/ /news/",
+    ])
+    expect run_command(command).stderr.contains("/blog/about/ doesn't stay")
+  })
+}
+
+test "earlier links to such a form end up where it does" with scenarios {
+  old_table = "page /a /old\npage /a/ /old/\npage /x /y\npage /y /a/\n"
+  with_table(old_table, "/a /new\n", "/\n", () => {
+    command = "{move_again} --either-slash"
+    expect_table(command, ["page /a /new", "page /a/ /new", "page /x /new", "page /y /new"])
+    expect OldModule.resolve_all.calls[0].args.paths.sorted()
+      == ["/", "/a", "/a/", "/new", "/new/", "/x", "/y"]
+
+    write_file("moves", "# none\n")
+    write_file("live", "/a\n")
+    expect_table(command, ["page /x /a/", "page /y /a/"])
+  })
+}
+
+test "such a form's earlier rule has no say in the folders, and keeps no page live" with scenarios {
+  old_table = ["a", "a/", "b", "b/"]
+    .map(name => "page /shop/{name} /store/{name.trim_suffix("/")}/\n")
+    .join("")
+  moves = "/shop/a /1\n/shop/b /2\n" + moves_between("/store/", "/mall/", ["c", "d"])
+  with_table(old_table, moves, "/\n", () => {
+    expect_table("{move_again} --either-slash", [
+      "page /shop/a /1",
+      "page /shop/a/ /1",
+      "page /shop/b /2",
+      "page /shop/b/ /2",
+      "folder /store/ /mall/",
+    ])
+  })
+}
