@@ -30,14 +30,20 @@ fn last_stops(table_text: Str, paths: [Text]) -> List<Text> {
 }
 
 // This is written from the ticket, and has the old reader say what each table does.
-fn expect_carried_over(old_text: Str, listed: Lists, new_text: Str, other_forms: [Text] = []) {
+fn expect_carried_over(
+  old_text: Str,
+  listed: Lists,
+  new_text: Str,
+  other_forms: [Text] = [],
+  tied: [Text] = [],
+) {
   named = listed.moves.keys() + listed.moves.values() + listed.live.keys()
   answer = OldModule.resolve_all(new_text, named)
   for i, page in named {
     expect (answer[i] else page) == sample_sites.last_place(listed, page)
   }
 
-  paths = visitors().filter(path => not named.has(path))
+  paths = visitors().filter(path => not named.has(path) and not tied.has(path))
   (before, after) = (OldModule.resolve_all(old_text, paths), OldModule.resolve_all(new_text, paths))
   old_places = List.filled_by(paths.size, i => before[i] else paths[i])
   ends = last_stops(new_text, old_places)
@@ -288,16 +294,34 @@ fn wanted_ends(listed: Lists) -> Map<Text, Text> {
   })
 }
 
+// The table takes a visitor from `start` to one of `places`, before any listed page.
+fn leads_through(table_text: Str, listed: Lists, start: Str, places: [Text]) -> Bool {
+  var at = "{start}"
+  while not places.has(at) {
+    if listed.pages().has(at) { return false }
+    at = one_redirect(table_text, at) else return false
+  }
+
+  true
+}
+
 // This is written from the tickets and NOTES.md, and has the old reader say what each table does.
 // Returns the table with `--either-slash`.
 fn expect_either_slash(old_text: Str, listed: Lists) -> Text {
   plain_text = table_after(old_text, listed)
   (new_text, notices) = with_either_slash(old_text, listed)
   ends = wanted_ends(listed)
-  expect_carried_over(old_text, listed, new_text, ends.filter((form, end) => form != end).keys())
+  tied = ends.keys().filter(
+    form => one_redirect(old_text, form) is some(place)
+      and one_redirect(old_text, form_of(form)) is some(page_place)
+      and is_either(place, page_place)
+  )
+  moved_forms = ends.filter((form, end) => form != end).keys()
+  expect_carried_over(old_text, listed, new_text, moved_forms, tied)
 
   now = current.read(old_text)
-  pages = listed.pages().keys() + now.kept.keys() + last_stops(plain_text, now.moves.keys())
+  carried = now.moves.keys().filter(from => not leads_through(old_text, listed, from, tied))
+  pages = listed.pages().keys() + now.kept.keys() + last_stops(plain_text, carried)
   expect OldModule.resolve_all(new_text, pages) == OldModule.resolve_all(plain_text, pages)
 
   // A form works, or else a message names it.
@@ -306,6 +330,7 @@ fn expect_either_slash(old_text: Str, listed: Lists) -> Text {
 
   // Only an earlier link that has to end up elsewhere excuses a form.
   for form, end in held_back {
+    expect not tied.has(form)
     if pages.has(form) { continue }
     old_place = one_redirect(old_text, form) else panic("{form} doesn't do what its page does")
     var at = old_place
@@ -317,7 +342,15 @@ fn expect_either_slash(old_text: Str, listed: Lists) -> Text {
     expect at != form and (form == end or not is_either(at, end))
   }
 
-  // The table only gains page rules, unless the earlier folder rules had to stay as they were.
+  // A tied form's earlier rule goes, and what was chosen for its sake may go with it.
+  named = listed.pages()
+  if carried.size < now.moves.size
+      or tied.any(form => named.has(one_redirect(old_text, form) else form)) {
+    return new_text
+  }
+
+  // Otherwise the table only gains page rules, unless the earlier folder rules had to stay as they
+  // were.
   (plain, new) = (current.read(plain_text), current.read(new_text))
   if new.folders != plain.folders {
     expect now.folders.all(

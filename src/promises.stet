@@ -56,6 +56,18 @@ pub spec fn are_alike(one: [u8], other: [u8]) -> Bool {
   one == other or one == other + ['/'] or one + ['/'] == other
 }
 
+// The current table sends a listed page and its other form to the same place, with or without a
+// last slash. So that table has no separate use for the form.
+pub spec fn is_tied(listed: Lists, now: Current, form: Str) -> Bool {
+  not listed.names(form) and any page: Text, one: Text, other: Text {
+    listed.names(page)
+      and other_form(page.bytes) == form.bytes
+      and now.sends(page, one)
+      and now.sends(form, other)
+      and are_alike(one.bytes, other.bytes)
+  }
+}
+
 // One redirect takes `form` to `end`, with or without a last slash, and it stays there.
 pub spec fn arrives(table_text: [u8], form: [u8], end: [u8]) -> Bool {
   resolve(table_text, form) is some(next)
@@ -64,13 +76,13 @@ pub spec fn arrives(table_text: [u8], form: [u8], end: [u8]) -> Bool {
 }
 
 // With `--either-slash`, each old path's other form follows it, unless the lists name that form or
-// the current table has a use for it.
+// the current table has a separate use for it.
 pub spec fn forms_follow(table_text: [u8], listed: Lists, now: Current) -> Bool {
   every from, _ in listed.moves {
     every form: Text {
       if other_form(from.bytes) == form.bytes
           and not listed.names(form)
-          and not now.involves(form) {
+          and (is_tied(listed, now, form) or not now.involves(form)) {
         any end: Text {
           ends_at(listed.moves, from, end) and arrives(table_text, form.bytes, end.bytes)
         }
@@ -80,14 +92,14 @@ pub spec fn forms_follow(table_text: [u8], listed: Lists, now: Current) -> Bool 
 }
 
 // Likewise, the other form of each live page and final destination isn't redirected, unless the
-// lists name that form or the current table redirects it.
+// lists name that form or the current table redirects it apart from its page.
 pub spec fn forms_stay(table_text: [u8], listed: Lists, now: Current) -> Bool {
   every page: Text, form: Text {
     if listed.names(page)
         and not listed.moves.has(page)
         and other_form(page.bytes) == form.bytes
         and not listed.names(form)
-        and not now.redirects(form) {
+        and (is_tied(listed, now, form) or not now.redirects(form)) {
       resolve(table_text, form.bytes) is none
     }
   }
