@@ -64,14 +64,22 @@ pub spec fn includes(carried: Lists, listed: Lists) -> Bool {
 // Whatever is added to the lists comes from the current table.
 pub spec fn adds_only(carried: Lists, listed: Lists, now: Current) -> Bool {
   (every from, to in carried.moves {
-    (listed.names(from) or now.involves(from)) and (listed.names(to) or now.involves(to))
+    (listed.names(from) or now.redirects(from)) and (listed.names(to) or now.involves(to))
   }) and every path in carried.live { listed.names(path) or now.involves(path) }
+}
+
+// A visitor who reaches a tied form goes on with its page if that moved, and otherwise stays.
+fn next_step(listed: Lists, now: Current, tied_forms: Map<Text, Text>, path: Str) -> Text? {
+  page = tied_forms.get(path) else return now.resolve(path)
+  if listed.moves.has(page) { page } else { none }
 }
 
 // Adds a move for each page that the current table redirects, for each old name of a listed page,
 // and for each step from there. So chains and circles through both are found as the lists' own are.
-pub fn into_lists(listed: Lists, now: Current) -> Lists {
-  proved require has_plain_paths(listed)
+//
+// `tied_forms` is from `forms.tied`. Those are left out, unless a page rule leads to them.
+pub fn into_lists(listed: Lists, now: Current, tied_forms: Map<Text, Text> = Map()) -> Lists {
+  proved require has_plain_paths(listed), every form, _ in tied_forms { now.redirects(form) }
   claim has_plain_paths(result)
   claim includes(result, listed)
   claim adds_only(result, listed, now)
@@ -82,9 +90,12 @@ pub fn into_lists(listed: Lists, now: Current) -> Lists {
     invariant has_plain_paths(carried)
     invariant includes(carried, listed) and adds_only(carried, listed, now)
 
+    if tied_forms.has(start) { continue }
     var at = copy start
     spec var hops = -1
-    while not named.has(at) and not carried.moves.has(at) and now.resolve(at) is some(next) {
+    while not named.has(at)
+        and not carried.moves.has(at)
+        and next_step(listed, now, tied_forms, at) is some(next) {
       invariant has_plain_paths(carried) and is_plain(at.bytes)
       invariant includes(carried, listed) and adds_only(carried, listed, now)
       invariant if hops < 0 {

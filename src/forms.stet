@@ -35,6 +35,35 @@ pub fn doubts(listed: Lists) -> List<Text> {
   })
 }
 
+// They differ by a last slash at most.
+pub fn are_alike(one: Str, other: Str) -> Bool {
+  claim result == promises.are_alike(one.bytes, other.bytes)
+
+  one == other or one.strip_suffix("/") == other or other.strip_suffix("/") == one
+}
+
+// The forms that the current table sends to the same place as their pages, with those pages. The
+// lists overrule that table for these forms, as they do for the pages.
+pub fn tied(listed: Lists, now: Current) -> Map<Text, Text> {
+  proved require lists.has_plain_paths(listed)
+  claim every form: Text { result.has(form) == promises.is_tied(listed, now, form) }
+  claim every _, page in result { listed.names(page) }
+
+  named = listed.pages()
+  var found = Map<Text, Text>()
+  for page in named {
+    form = other_form(page) else continue
+    if not named.has(form)
+        and now.resolve(page) is some(one)
+        and now.resolve(form) is some(other)
+        and are_alike(one, other) {
+      found[form] = page
+    }
+  }
+
+  found
+}
+
 pub spec fn are_plain(form_ends: Map<Text, Text>) -> Bool {
   every form, end in form_ends { is_plain(form.bytes) and is_plain(end.bytes) }
 }
@@ -42,33 +71,39 @@ pub spec fn are_plain(form_ends: Map<Text, Text>) -> Bool {
 // Where a listed page's other form should end up. A form that has to stay is its own end.
 fn end_for(site: Site, page: Str, form: Str) -> Text { site.moved.get(page) else form }
 
-// The page's other form is known to the site, or has the end that it should.
-pub spec fn covers(form_ends: Map<Text, Text>, site: Site, page: Str) -> Bool {
+// The page's other form is a page of its own, or has the end that it should.
+pub spec fn covers(
+  form_ends: Map<Text, Text>,
+  site: Site,
+  tied_forms: Map<Text, Text>,
+  page: Str,
+) -> Bool {
   every form: Text {
     if promises.other_form(page.bytes) == form.bytes {
-      site.moved.has(form)
-        or site.staying.has(form)
+      (site.knows(form) and not tied_forms.has(form))
         or form_ends.get(form) == (site.moved.get(page) else form)
     }
   }
 }
 
-// Gives each listed page's other form its end. It leaves out the forms that the site knows, since
-// those are pages of their own, which move or stay as they do without the option.
-pub fn destinations(listed: Lists, site: Site) -> Map<Text, Text> {
+// Gives each listed page's other form its end. A form that the site knows is left out unless it's
+// tied, since it's a page of its own, which moves or stays as it does without the option.
+pub fn destinations(
+  listed: Lists,
+  site: Site,
+  tied_forms: Map<Text, Text> = Map(),
+) -> Map<Text, Text> {
   proved require lists.has_plain_paths(listed)
   claim are_plain(result)
   claim every page: Text {
-    if listed.names(page) { covers(result, site, page) }
+    if listed.names(page) { covers(result, site, tied_forms, page) }
   }
-
-  claim every form, _ in result { not site.moved.has(form) and not site.staying.has(form) }
 
   named = listed.pages()
   var found = Map<Text, Text>()
   for page in named {
     invariant are_plain(found)
-    invariant every done in named { _rest.has(done) or covers(found, site, done) }
+    invariant every done in named { _rest.has(done) or covers(found, site, tied_forms, done) }
 
     form = other_form(page) else continue
     prove every other in named {
@@ -77,16 +112,11 @@ pub fn destinations(listed: Lists, site: Site) -> Map<Text, Text> {
       has_one_page(other.bytes, page.bytes)
     }
 
-    if not site.moved.has(form) and not site.staying.has(form) {
-      found[form] = end_for(site, page, form)
-    }
+    if tied_forms.has(form) or not site.knows(form) { found[form] = end_for(site, page, form) }
   }
 
   found
 }
-
-// They differ by a last slash at most.
-pub fn are_alike(one: Str, other: Str) -> Bool { one.trim_suffix("/") == other.trim_suffix("/") }
 
 pub spec fn is_served(rules: [Rule], form: Str, end: Str) -> Bool {
   if form == end { return redirect(rules, form.bytes) is none }
@@ -97,8 +127,16 @@ pub spec fn is_served(rules: [Rule], form: Str, end: Str) -> Bool {
   }
 }
 
-pub spec fn are_served(rules: [Rule], now: Current, form_ends: Map<Text, Text>) -> Bool {
-  every form, end in form_ends { now.redirects(form) or is_served(rules, form, end) }
+// Only an earlier link that has to be kept can excuse a form.
+pub spec fn are_served(
+  rules: [Rule],
+  now: Current,
+  overruled: Set<Text>,
+  form_ends: Map<Text, Text>,
+) -> Bool {
+  every form, end in form_ends {
+    (now.redirects(form) and not overruled.has(form)) or is_served(rules, form, end)
+  }
 }
 
 // One redirect takes a visitor from `form` to `end`, with or without a last slash, and no further.

@@ -27,8 +27,8 @@ pub spec fn link_is_kept(now: Current, rules: [Rule], path: Str) -> Bool {
   }
 }
 
-pub spec fn are_kept(now: Current, named: Set<Text>, rules: [Rule]) -> Bool {
-  every path: Text { named.has(path) or link_is_kept(now, rules, path) }
+pub spec fn are_kept(now: Current, overruled: Set<Text>, rules: [Rule]) -> Bool {
+  every path: Text { overruled.has(path) or link_is_kept(now, rules, path) }
 }
 
 // Where a visitor ends up. No table that we write takes more redirects than this.
@@ -216,15 +216,15 @@ fn lost_among(pages: [Text], now: Current, new: Lookup) -> Set<Text> {
   found
 }
 
-// `named` has the pages on the lists, which go where those say. Nothing is reported from inside a
+// `overruled` has the paths that go where the lists say. Nothing is reported from inside a
 // lost folder, apart from the current table's own pages.
-pub fn lost(now: Current, named: Set<Text>, new: Lookup) -> Lost {
+pub fn lost(now: Current, overruled: Set<Text>, new: Lookup) -> Lost {
   proved require always_stop(new.rules)
   claim are_plain(result.folders, result.pages)
-  claim if result.is_empty() { are_kept(now, named, new.rules) }
+  claim if result.is_empty() { are_kept(now, overruled, new.rules) }
 
   (folders, suspects) = search(now, new)
-  pages = (now.moves.keys() + suspects.keys()).filter(page => not named.has(page))
+  pages = (now.moves.keys() + suspects.keys()).filter(page => not overruled.has(page))
   Lost { folders, pages: lost_among(pages, now, new) }
 }
 

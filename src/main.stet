@@ -31,7 +31,7 @@ claim before publish(_, table_text) {
       any read_lists(_) returned listed {
         identical(given, options)
           and wrong.is_empty()
-          and promises.links_are_kept(table_text.bytes, listed, now)
+          and promises.links_are_kept(table_text.bytes, listed, now, options.either_slash)
       }
     }
   }
@@ -303,12 +303,19 @@ fn run(options: Options) {
   about_empty = listed.empty.map(list => describe_empty(options.file(list)))
   about_forms = if options.either_slash { forms.doubts(listed) } else { [] }
   refusals = about_empty + about_table + carry.doubts(listed, now) + about_forms
-  carried = carry.into_lists(listed, now)
+  tied_forms = if options.either_slash { forms.tied(listed, now) } else { Map() }
+  carried = carry.into_lists(listed, now, tied_forms)
   site = site_for(listed, carried, refusals)
   if not refusals.is_empty() { fail Failure { cause: :refused, messages: refusals } }
 
-  form_ends = if options.either_slash { forms.destinations(listed, site) } else { Map() }
-  rules = plan.rules_for(site, now, listed.pages(), form_ends)
+  form_ends = if options.either_slash {
+    forms.destinations(listed, site, tied_forms)
+  } else {
+    Map()
+  }
+
+  overruled = listed.pages().union(Set.of(tied_forms.keys()))
+  rules = plan.rules_for(site, now, overruled, form_ends)
   if options.max_rules is some(limit) and rules.size > limit {
     message = "the table needs {rules.size.with_noun("rule")}, but --max-rules is {limit}"
     fail Failure { cause: :refused, messages: [message] }
@@ -322,13 +329,18 @@ fn run(options: Options) {
     redirects.stays_plain(now.folders, path.bytes)
   }
 
-  prove promises.links_are_kept(table_text.bytes, listed, now)
-  prove if options.either_slash { promises.forms_follow(table_text.bytes, listed, now) } by {
+  prove promises.links_are_kept(table_text.bytes, listed, now, options.either_slash)
+  prove if options.either_slash {
+    promises.forms_follow(table_text.bytes, listed, now)
+      and promises.forms_stay(table_text.bytes, listed, now)
+  } by {
     forms.knows_no_more(site, carried, listed, now)
-    forms.all_follow(table_text.bytes, rules, form_ends, site, listed, now)
+    forms.all_follow(table_text.bytes, rules, form_ends, site, listed, now, tied_forms, overruled)
   }
 
-  form_answers = form_ends.map((form, _) => (form, redirects.resolve(rules, form)))
+  form_answers = form_ends.keys()
+    .filter(form => not site.knows(form))
+    .map(form => (form, redirects.resolve(rules, form)))
   reader_check.check(site, table_text, form_answers) catch e {
     fail Failure { cause: :reader_disagrees, messages: [e.message(carried.spellings)] }
   }
@@ -340,7 +352,7 @@ fn run(options: Options) {
   }
 
   moves = site.moved.size.with_noun("move")
-  paths = (site.known_paths().size + form_ends.size).with_noun("known path")
+  paths = (site.known_paths().size + form_answers.size).with_noun("known path")
   say("{rules.size.with_noun("rule")} for {moves}. The old reader passed {paths}.")
 }
 

@@ -730,8 +730,13 @@ test "a page that was carried over has no other form" with scenarios {
 
 test "a form that the current table redirects elsewhere, keeps or ends at is left alone"
     with scenarios {
-  old_table =
-    each("page /blog/a/ /other", "folder /blog/ /news/", "page /blog/a/ keep", "page /x /blog/a/")
+  old_table = each(
+    "page /blog/a/ /other",
+    "page /blog/a /x\nfolder /blog/ /news/",
+    "page /blog/a/ keep",
+    "page /blog/a keep\npage /blog/a/ keep",
+    "page /x /blog/a/",
+  )
   with_table(old_table, "/blog/a /story\n", "/\n", () => {
     command = "{move_again} --either-slash"
     expect_table(command, run_command(move_again).stdout.lines())
@@ -804,7 +809,7 @@ test "the old reader is asked about each form, whether or not it has a rule" wit
   with_table("folder /blog/ /news/\n", moves, "#\n", () => {
     command = "{move_again} --either-slash"
     expect run_command(command).stderr.lines().last()
-      == "redirects: 4 rules for 3 moves. The old reader passed 12 known paths."
+      == "redirects: 5 rules for 3 moves. The old reader passed 12 known paths."
     asked = OldModule.resolve_all.calls[0].args.paths
     expect asked[6..] == ["/a/", "/blog/c/", "/blog/d/", "/b/", "/news/c/", "/story/"]
 
@@ -816,12 +821,14 @@ test "the old reader is asked about each form, whether or not it has a rule" wit
   })
 }
 
-test "in a folder that moves back, a form follows its old destination's form" with scenarios {
+test "in a folder that moves back, a form follows its old destination's form, unless it's tied"
+    with scenarios {
   moves = "/news/a /blog/a\n/news/b /blog/b\n/news/c /blog/c\n/blog/d /story\n/news/d /tale\n"
-  with_table("folder /blog/ /news/\n", moves, "/blog/a\n/blog/b\n/blog/c\n", () => {
+  (page_rule, end) = each(("page /blog/d /x\n", "/tale"), ("", "/story"))
+  with_table("{page_rule}folder /blog/ /news/\n", moves, "/blog/a\n/blog/b\n/blog/c\n", () => {
     expect_table("{move_again} --either-slash", [
       "page /blog/d /story",
-      "page /blog/d/ /tale",
+      "page /blog/d/ {end}",
       "page /news/d /tale",
       "page /news/d/ /tale",
       "folder /news/ /blog/",

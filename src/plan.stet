@@ -86,12 +86,18 @@ spec fn Plan.is_for(self, site: Site) -> Bool {
 }
 
 // Adds a rule for each link that's lost. Returns none unless that takes fewer than `to_beat` rules.
-fn mended(take site: Site, now: Current, named: Set<Text>, chosen: [Rule], to_beat: Int) -> Plan? {
+fn mended(
+  take site: Site,
+  now: Current,
+  overruled: Set<Text>,
+  chosen: [Rule],
+  to_beat: Int,
+) -> Plan? {
   proved require is_settled(chosen), are_writable(chosen)
   claim if result is some(plan) {
     plan.is_for(old site)
       and is_sound(plan.rules, old site)
-      and links.are_kept(now, named, plan.rules)
+      and links.are_kept(now, overruled, plan.rules)
   }
 
   var map = FolderMap()
@@ -122,7 +128,7 @@ fn mended(take site: Site, now: Current, named: Set<Text>, chosen: [Rule], to_be
     if rules.size >= to_beat { return none }
 
     new = Lookup(rules)
-    lost = links.lost(now, named, new)
+    lost = links.lost(now, overruled, new)
     if lost.is_empty() { return Plan { site, folder_rules, rules } }
     mend_pages(edit site, now, new, lost.pages)
   }
@@ -136,14 +142,20 @@ fn passes_through(new: Lookup, path: Str, place: Str) -> Bool {
   true
 }
 
-// The next of the forms that aren't earlier links to get page rules, with where to.
-fn fresh_forms(now: Current, rules: [Rule], form_ends: Map<Text, Text>) -> Map<Text, Text> {
+// The next forms to get page rules, with where to, among those with no earlier link to keep.
+fn fresh_forms(
+  now: Current,
+  overruled: Set<Text>,
+  rules: [Rule],
+  form_ends: Map<Text, Text>,
+) -> Map<Text, Text> {
   proved require forms.are_plain(form_ends)
   claim forms.are_plain(result)
-  claim if result.is_empty() { forms.are_served(rules, now, form_ends) }
+  claim if result.is_empty() { forms.are_served(rules, now, overruled, form_ends) }
 
   unserved = form_ends.filter(
-    (form, end) => now.resolve(form) is none and not forms.arrives(rules, form, end)
+    (form, end) => (overruled.has(form) or now.resolve(form) is none)
+      and not forms.arrives(rules, form, end)
   )
 
   // Those that stay come first, since a folder rule may take the others to them.
@@ -179,27 +191,27 @@ fn earlier_forms(now: Current, new: Lookup, form_ends: Map<Text, Text>) -> Map<T
 fn with_forms(
   take site: Site,
   now: Current,
-  named: Set<Text>,
+  overruled: Set<Text>,
   folder_rules: [Rule],
   form_ends: Map<Text, Text>,
 ) -> List<Rule>? {
   proved require is_settled(folder_rules), are_writable(folder_rules), forms.are_plain(form_ends)
   claim if result is some(rules) {
     is_sound(rules, old site)
-      and links.are_kept(now, named, rules)
-      and forms.are_served(rules, now, form_ends)
+      and links.are_kept(now, overruled, rules)
+      and forms.are_served(rules, now, overruled, form_ends)
   }
 
   for _ in 0..max_rounds {
     invariant site.includes(old site)
 
     rules = redirects.with_page_rules(site, folder_rules)
-    var next_forms = fresh_forms(now, rules, form_ends)
+    var next_forms = fresh_forms(now, overruled, rules, form_ends)
 
     // The earlier links wait, since they may have to follow the others.
     if next_forms.is_empty() {
       new = Lookup(rules)
-      lost = links.lost(now, named, new)
+      lost = links.lost(now, overruled, new)
       if not lost.is_empty() {
         mend_pages(edit site, now, new, lost.pages)
         continue
@@ -217,16 +229,17 @@ fn with_forms(
   none
 }
 
-// `named` has the pages on the lists, and `form_ends` is from `forms.destinations`.
+// `overruled` has the paths whose earlier links needn't be kept, which are the listed pages and any
+// tied forms. `form_ends` is from `forms.destinations`.
 pub fn rules_for(
   site: Site,
   now: Current,
-  named: Set<Text>,
+  overruled: Set<Text>,
   form_ends: Map<Text, Text> = Map(),
 ) -> List<Rule> {
   proved require forms.are_plain(form_ends)
-  claim is_sound(result, site) and links.are_kept(now, named, result)
-  claim forms.are_served(result, now, form_ends)
+  claim is_sound(result, site) and links.are_kept(now, overruled, result)
+  claim forms.are_served(result, now, overruled, form_ends)
 
   var fixed = Set.of(now.folders.filter_map(rule => rule.target))
   first_choice = folders.choose_rules(site, now.folders, fixed)
@@ -243,7 +256,7 @@ pub fn rules_for(
     fewer = fixed.difference(Set.of(group))
     choice = folders.choose_rules(site, now.folders, fewer)
     if choice == best_choice { continue }
-    if mended(copy site, now, named, choice, best.size) is some(shorter) {
+    if mended(copy site, now, overruled, choice, best.size) is some(shorter) {
       fixed = fewer
       best_choice = choice
       best = shorter.rules
@@ -254,7 +267,7 @@ pub fn rules_for(
     }
   }
 
-  if not links.lost(now, named, Lookup(best)).is_empty() {
+  if not links.lost(now, overruled, Lookup(best)).is_empty() {
     panic("a table that keeps the earlier folder rules loses no link")
   }
 
@@ -263,10 +276,10 @@ pub fn rules_for(
   // The forms come last, so that they have no say in the folder rules, unless no table with those
   // can serve them.
   if take best_plan is some(plan)
-      and with_forms(plan.site, now, named, plan.folder_rules, form_ends) is some(rules) {
+      and with_forms(plan.site, now, overruled, plan.folder_rules, form_ends) is some(rules) {
     return rules
   }
 
-  with_forms(copy site, now, named, first_choice, form_ends)
+  with_forms(copy site, now, overruled, first_choice, form_ends)
     else panic("a table that keeps the earlier folder rules can serve the forms")
 }

@@ -263,8 +263,10 @@ test "a rule that mends a link leaves the kept folders below it alone" {
 // Returns the table, and the messages about its forms.
 fn with_either_slash(old_text: Str, listed: Lists) -> (Text, List<Text>) {
   now = current.read(old_text)
-  site = Site(carry.into_lists(listed, now))
-  rules = rules_for(site, now, listed.pages(), forms.destinations(listed, site))
+  tied_forms = forms.tied(listed, now)
+  site = Site(carry.into_lists(listed, now, tied_forms))
+  overruled = listed.pages().union(Set.of(tied_forms.keys()))
+  rules = rules_for(site, now, overruled, forms.destinations(listed, site, tied_forms))
   (redirects.table_text(rules), forms.notices(listed, site, rules))
 }
 

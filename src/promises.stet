@@ -37,9 +37,18 @@ pub spec fn are_kept(table_text: [u8], listed: Lists) -> Bool {
 
 // No earlier link is lost: unless the lists name it, any path that the current table redirects ends
 // up where its old destination now ends up. By `never_loops`, no more redirects follow these.
-pub spec fn links_are_kept(table_text: [u8], listed: Lists, now: Current) -> Bool {
+// With `--either-slash`, a tied form goes with its page instead.
+pub spec fn links_are_kept(
+  table_text: [u8],
+  listed: Lists,
+  now: Current,
+  either_slash: Bool,
+) -> Bool {
   every path: Text, next: Text {
-    if is_plain(path.bytes) and not listed.names(path) and now.sends(path, next) {
+    if is_plain(path.bytes)
+        and not listed.names(path)
+        and not (either_slash and is_tied(listed, now, path))
+        and now.sends(path, next) {
       after(table_text, path.bytes, path.size + 2) == after(table_text, next.bytes, next.size + 2)
     }
   }

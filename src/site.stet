@@ -90,6 +90,8 @@ pub fn Site.add_live(edit self, path: Str) {
   if not @moved.has(path) { @staying.add(path) }
 }
 
+pub fn Site.knows(self, path: Str) -> Bool { @moved.has(path) or @staying.has(path) }
+
 // Every path that either list names, once.
 pub fn Site.known_paths(self) -> List<Text> {
   claim every path: Text { result.has(path) == (@moved.has(path) or @staying.has(path)) }

@@ -48,14 +48,26 @@ pub proof fn all_follow(
   site: Site,
   listed: Lists,
   now: Current,
+  tied_forms: Map<Text, Text>,
+  overruled: Set<Text>,
 ) {
   require redirects.are_writable(rules), reads_as(table_text, rules)
   require site.covers(listed), is_accounted_for(site, listed, now)
-  require are_plain(form_ends), are_served(rules, now, form_ends)
-  require every from, _ in listed.moves { covers(form_ends, site, from) }
+  require are_plain(form_ends), are_served(rules, now, overruled, form_ends)
+  require every page: Text {
+    if listed.names(page) { covers(form_ends, site, tied_forms, page) }
+  }
+
+  require every form: Text {
+    if promises.is_tied(listed, now, form) { tied_forms.has(form) and overruled.has(form) }
+  }
+
   claim promises.forms_follow(table_text, listed, now)
+  claim promises.forms_stay(table_text, listed, now)
 
   prove every form, end in form_ends {
-    if not now.redirects(form) { promises.arrives(table_text, form.bytes, end.bytes) }
+    if form != end and is_served(rules, form, end) {
+      promises.arrives(table_text, form.bytes, end.bytes)
+    }
   }
 }
