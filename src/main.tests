@@ -990,3 +990,24 @@ test "such a form's earlier rule has no say in the folders, and keeps no page li
     ])
   })
 }
+
+fn numbered_moves(from: Str, to: Str) -> Text {
+  List.filled_by(300, i => "{from}p{i + 1} {to}p{i + 1}\n").join("")
+}
+
+test "when a subfolder moves again, its old name takes one rule" with scenarios {
+  moves = numbered_moves("/news/2020/", "/archive/")
+  with_table("folder /blog/ /news/\n", moves, "/news/index\n", () => {
+    expect_table("{move_again} --max-rules 50", [
+      "folder /blog/2020/ /archive/",
+      "folder /news/2020/ /archive/",
+      "folder /blog/ /news/",
+    ])
+  })
+}
+
+test "moves that are run again on their own table add one rule" with scenarios {
+  with_table("folder /en/ /\n", numbered_moves("/en/", "/"), "# none\n", () => {
+    expect_table(move_again, ["folder /en/en/ /", "folder /en/ /"])
+  })
+}
