@@ -239,6 +239,35 @@ test "any folder that moves twice gets a rule for both of its old names" {
   expect [first, second].all(name => redirects.resolve(rules, "{name}x") == "{third}x")
 }
 
+// Pages that all moved together need no rules of their own, under any of their names.
+fn expect_only_folders(lines: [Text]) {
+  expect lines.filter(rule => rule.starts_with("page")).is_empty()
+}
+
+test "wherever a subfolder of a moved folder goes, its pages need no rules" {
+  set_time_limit(120s)
+
+  (first, second) = (each(Folder.all).path, each(Folder.all).path)
+  if first == second { return }
+  old_text = table_after("#", lists.read(whole_move(first, second) + "{first} {second}", "#"))
+  (from, to) = ("{second}s/", "{second}{each("t/", "s/old/", "t/u/", "")}")
+  moves = whole_move(from, to) + "{from}4 {to}4\n{from}5 {to}5"
+  expect_only_folders(lines_after(["folder /other/ {second}", old_text], moves))
+}
+
+test "however often a folder's move is run on its own table, its pages need no rules" {
+  set_time_limit(120s)
+
+  (from, to) = (each(Folder.all).path, each(Folder.all).path)
+  if from == to { return }
+  var table_text = "#"
+  for _ in 0..4 {
+    lines = lines_after([table_text], whole_move(from, to) + "{from} {to}")
+    expect_only_folders(lines)
+    table_text = lines.join("\n")
+  }
+}
+
 test "a folder whose links can't be mended doesn't hold another back" {
   moves = whole_move("/a/", "/b/") + whole_move("/q/", "/r/")
   rules = lines_after(["folder /a/a/ /a/", "folder /p/ /q/"], moves, "/b/a/live")
