@@ -3,6 +3,7 @@
 // It's always right to leave the current table's folder rules as they are, with their targets in
 // place. But if one of those targets has moved on, each of its pages then takes two rules or more.
 // So we also try letting the rules follow their targets, and mend the links that this loses.
+// Then the same goes for the old names of subfolders that have moved on.
 import ./current { Current }
 import ./folder_map { FolderMap }
 import ./folders
@@ -12,6 +13,7 @@ import ./lists { is_plain }
 import ./lookup { Lookup }
 import ./redirects { Rule, always_stop, are_writable, is_folder, is_settled, serves }
 import ./site { Site }
+import ./subfolders
 
 // A round mends one more step of each chain of earlier rules. Longer chains get the longer table.
 const max_rounds = 12
@@ -92,8 +94,10 @@ fn mended(
   overruled: Set<Text>,
   chosen: [Rule],
   to_beat: Int,
+  shortcuts: [Rule] = [],
 ) -> Plan? {
   proved require is_settled(chosen), are_writable(chosen)
+  proved require are_writable(shortcuts), every rule in shortcuts { rule.kind == :folder }
   claim if result is some(plan) {
     plan.is_for(old site)
       and is_sound(plan.rules, old site)
@@ -109,6 +113,8 @@ fn mended(
     proof redirects.stays_plain(chosen, kept.source.bytes)
     map.send(kept.source, redirects.resolve(chosen, kept.source) else kept.source)
   }
+
+  map.add(shortcuts)
 
   for _ in 0..max_rounds {
     invariant site.includes(old site)
@@ -134,6 +140,25 @@ fn mended(
   }
 
   none
+}
+
+// Gives subfolders' old names their own rules, where that's shorter. If it isn't for a group of
+// subfolders, each half is tried.
+fn with_shortcuts(take plan: Plan, now: Current, overruled: Set<Text>) -> Plan {
+  all = subfolders.shortcuts(plan.site, now, Lookup(plan.folder_rules), Lookup(plan.rules))
+  var groups = [all].filter(group => not group.is_empty())
+  while groups.pop() is some(group) {
+    shortcuts = group.join([])
+    if mended(copy plan.site, now, overruled, plan.folder_rules, plan.rules.size, shortcuts)
+        is some(shorter) {
+      plan = shorter
+    } else if group.size > 1 {
+      groups.push(group[group.size / 2..])
+      groups.push(group[..group.size / 2])
+    }
+  }
+
+  plan
 }
 
 fn passes_through(new: Lookup, path: Str, place: Str) -> Bool {
@@ -243,43 +268,49 @@ pub fn rules_for(
 
   var fixed = Set.of(now.folders.filter_map(rule => rule.target))
   first_choice = folders.choose_rules(site, now.folders, fixed)
-  var best_choice = copy first_choice
-  var best = redirects.with_page_rules(site, best_choice)
-  var best_plan: Plan? = none
+  first = Plan {
+    site,
+    folder_rules: first_choice,
+    rules: redirects.with_page_rules(site, first_choice),
+  }
+
+  var best_choice = copy first_choice, best = copy first
 
   // Lets a group of targets move. If that doesn't pay, each half is tried, so that one awkward
   // folder doesn't hold the others back.
   var groups = [fixed.keys().sorted()].filter(group => not group.is_empty())
   while groups.pop() is some(group) {
-    invariant if best_plan is some(plan) { plan.is_for(site) }
+    invariant best.is_for(site)
 
     fewer = fixed.difference(Set.of(group))
     choice = folders.choose_rules(site, now.folders, fewer)
     if choice == best_choice { continue }
-    if mended(copy site, now, overruled, choice, best.size) is some(shorter) {
+    if mended(copy site, now, overruled, choice, best.rules.size) is some(shorter) {
       fixed = fewer
       best_choice = choice
-      best = shorter.rules
-      best_plan = shorter
+      best = shorter
     } else if group.size > 1 {
       groups.push(group[group.size / 2..])
       groups.push(group[..group.size / 2])
     }
   }
 
-  if not links.lost(now, overruled, Lookup(best)).is_empty() {
+  // With its shortcuts, the table that leaves the targets in place may be the shorter after all.
+  best = with_shortcuts(best, now, overruled)
+  if best_choice != first_choice {
+    in_place = with_shortcuts(first, now, overruled)
+    if in_place.rules.size <= best.rules.size { best = in_place }
+  }
+
+  if not links.lost(now, overruled, Lookup(best.rules)).is_empty() {
     panic("a table that keeps the earlier folder rules loses no link")
   }
 
-  if form_ends.is_empty() { return best }
+  if form_ends.is_empty() { return best.rules }
 
   // The forms come last, so that they have no say in the folder rules, unless no table with those
   // can serve them.
-  if take best_plan is some(plan)
-      and with_forms(plan.site, now, overruled, plan.folder_rules, form_ends) is some(rules) {
-    return rules
-  }
-
-  with_forms(copy site, now, overruled, first_choice, form_ends)
+  with_forms(best.site, now, overruled, best.folder_rules, form_ends)
+    else with_forms(copy site, now, overruled, first_choice, form_ends)
     else panic("a table that keeps the earlier folder rules can serve the forms")
 }
