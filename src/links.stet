@@ -166,34 +166,62 @@ fn suspects_in(earlier: Lookup, new: Lookup, folder: Str) -> Suspects? {
   suspects
 }
 
-// Returns the folders that are lost, and every page outside those that may be.
-fn search(now: Current, new: Lookup) -> (Set<Text>, Set<Text>) {
+// The first place on the folder's trail where a deeper rule may part its paths, or else the last.
+fn first_fork(new: Lookup, folder: Str) -> Text {
+  proved require is_folder(folder.bytes)
+
+  places = trail(new, folder)
+  places.first_where(place => new.has_rules_inside(place)) else places[max_hops]
+}
+
+// Two folders with the same route are twins: paths of the same name in them fare alike. That's what
+// ends the search with `folder /en/en/ /` and `folder /en/ /`, where /en/en/en/en/ is a twin of
+// /en/en/. Each earlier rule has its own routes, since its links are mended separately.
+data Route { earlier_rule: Int, link_fork: Text, destination_fork: Text }
+
+// Returns none unless one earlier rule redirects all of the folder.
+fn route_of(earlier: Lookup, new: Lookup, folder: Str) -> Route? {
+  proved require is_settled(earlier.rules), is_folder(folder.bytes)
+
+  if earlier.has_rules_inside(folder) { return none }
+  proof redirects.stays_plain(earlier.rules, folder.bytes)
+  next = try earlier.resolve(folder)
+  Route {
+    earlier_rule: try earlier.first_folder(folder),
+    link_fork: first_fork(new, folder),
+    destination_fork: first_fork(new, next),
+  }
+}
+
+// Returns the folders that are lost, and the pages outside those that may be. It doesn't look
+// inside a folder's twins, unless the folder has one of `special`, whose links aren't like others.
+fn search(now: Current, new: Lookup, special: [Text]) -> (Set<Text>, Set<Text>) {
   proved require always_stop(new.rules)
   claim are_plain(result.0, result.1)
-  claim every path: Text {
-    if result.0.is_empty() and path.starts_with("/") {
-      result.1.has(path) or folder_link_is_kept(now.folders, new.rules, path)
-    }
-  }
 
   earlier = Lookup(now.folders)
-  var folders = Set<Text>(), pages = Set<Text>(), waiting: List<Text> = ["/"]
-  while waiting.pop() is some(folder) {
-    invariant are_plain(folders, pages) and every each in waiting { is_folder(each.bytes) }
-    invariant every path: Text {
-      if folders.is_empty() and path.starts_with("/") {
-        pages.has(path)
-          or folder_link_is_kept(now.folders, new.rules, path)
-          or any each in waiting { path.starts_with(each) }
-      }
+  var folders = Set<Text>(), pages = Set<Text>(), searched = Map<Route, Text>()
+
+  // The shallowest folders come first, so that the deeper ones are found to be their twins.
+  var queue: List<Text> = ["/"], done = 0
+  while done < queue.size {
+    folder = copy queue[done]
+    done += 1
+
+    route = route_of(earlier, new, folder)
+    if route is some(key) and searched.get(key) is some(twin) and twin.size <= folder.size {
+      continue
     }
 
-    match suspects_in(earlier, new, folder) {
-      some(suspects) => {
-        waiting.append(suspects.folders.keys())
-        pages.add_all(suspects.pages)
-      }
-      none => folders.add(folder)
+    suspects = suspects_in(earlier, new, folder) else {
+      folders.add(folder)
+      continue
+    }
+
+    queue.append(suspects.folders.keys())
+    pages.add_all(suspects.pages)
+    if route is some(key) and not special.any(page => page.starts_with(folder)) {
+      searched[key] = folder
     }
   }
 
@@ -223,7 +251,7 @@ pub fn lost(now: Current, overruled: Set<Text>, new: Lookup) -> Lost {
   claim are_plain(result.folders, result.pages)
   claim if result.is_empty() { are_kept(now, overruled, new.rules) }
 
-  (folders, suspects) = search(now, new)
+  (folders, suspects) = search(now, new, overruled.keys() + now.moves.keys() + now.kept.keys())
   pages = (now.moves.keys() + suspects.keys()).filter(page => not overruled.has(page))
   Lost { folders, pages: lost_among(pages, now, new) }
 }
@@ -234,5 +262,5 @@ pub fn lost_folders(now: Current, folders_only: Lookup) -> Set<Text> {
   claim every folder in result { is_folder(folder.bytes) }
 
   proof redirects.settled_rules_stop(folders_only.rules)
-  search(now, folders_only).0
+  search(now, folders_only, special: []).0
 }

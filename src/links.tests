@@ -37,3 +37,25 @@ test "a page rule is lost, unless the lists name its page" {
   expect lost_between("page /a /b", "page /b /c") == ([], ["/a"])
   expect lost_between("page /a /b", "page /b /c", named: ["/a"]) == ([], [])
 }
+
+test "a rule may skip a step of a chain that has no end" {
+  new_text = "folder /en/en/ /\nfolder /en/ /"
+  expect lost_between("folder /en/ /", new_text) == ([], [])
+  expect lost_between("page /en/x /y\nfolder /en/ /", "page /en/x /y\n{new_text}").1.has("/en/en/x")
+}
+
+test "a listed page's twin has a link to lose, though the page doesn't" {
+  new_text = """
+    page /c/k/1 keep
+    folder /b/x/k/ /d/
+    folder /b/y/k/ /d/
+    folder /a/x/ /c/
+    folder /a/y/ /c/
+    folder /b/x/ /c/
+    folder /b/y/ /c/
+    folder /c/k/ /d/
+    folder /a/ /b/
+    """
+  (listed, twin) = each(("/a/x/k/1", "/a/y/k/1"), ("/a/y/k/1", "/a/x/k/1"))
+  expect lost_between("folder /a/ /b/", new_text, named: ["{listed}"]) == ([], ["{twin}"])
+}

@@ -108,3 +108,9 @@ pub fn Lookup.rules_inside(self, folder: Str) -> List<Rule> {
   found = @inside.get(folder) else return []
   found.map(at => @rules[at])
 }
+
+pub fn Lookup.has_rules_inside(self, folder: Str) -> Bool {
+  claim result or every rule in @rules { not is_inside(rule, folder.bytes) }
+
+  @inside.has(folder)
+}
