@@ -268,6 +268,55 @@ test "however often a folder's move is run on its own table, its pages need no r
   }
 }
 
+test "an old name gets a shortcut only if that's shorter, with the exceptions that it repeats" {
+  moves = whole_move("/b/a/", "/c/") + whole_move("/b/b/", "/d/")
+  old_lines = ["page /b/a/x /y", "folder /a/ /b/"]
+  expect lines_after(old_lines, moves) == [
+    "page /a/a/x /y",
+    "page /b/a/x /y",
+    "folder /a/a/ /c/",
+    "folder /a/b/ /d/",
+    "folder /b/a/ /c/",
+    "folder /b/b/ /d/",
+    "folder /a/ /b/",
+  ]
+
+  second_exception = each("page /b/a/z /y", "folder /b/a/z/ /y/")
+  rules = lines_after([second_exception] + old_lines, moves)
+  expect not rules.has("folder /a/a/ /c/") and rules.has("folder /a/b/ /d/")
+}
+
+test "a subfolder's subfolder can have a shortcut alone" {
+  moves = whole_move("/b/a/", "/c/") + whole_move("/b/a/a/", "/d/")
+  rules = lines_after(["page /b/a/x /y", "page /b/a/z /y", "folder /a/ /b/"], moves)
+  expect rules.filter(rule => rule.starts_with("folder /a/"))
+    == ["folder /a/a/a/ /d/", "folder /a/ /b/"]
+}
+
+test "an old name's page rules fold into a shortcut on a later run" {
+  folder_lines = ["folder /b/a/ /c/", "folder /a/ /b/"]
+  expect lines_after(["page /a/a/1 /c/1", "page /a/a/2 /c/2"] + folder_lines, "")
+    == ["folder /a/a/ /c/", "folder /b/a/ /c/", "folder /a/ /b/"]
+}
+
+test "a shortcut leaves a kept folder and a live page under the old name alone" {
+  old_lines = ["folder /a/a/a/ keep", "folder /a/ /b/"]
+  expect lines_after(old_lines, whole_move("/b/a/", "/c/"), "/a/a/x") == [
+    "page /a/a/x keep",
+    "folder /a/a/a/ keep",
+    "folder /a/a/ /c/",
+    "folder /b/a/ /c/",
+    "folder /a/ /b/",
+  ]
+}
+
+test "a folder stays if that's shorter, once its subfolder's old name has a shortcut" {
+  old_lines = ["page /b/w /y", "page /b/x /y", "page /b/z /y", "folder /a/ /b/"]
+  moves = "/b/1 /c/1\n/b/2 /c/2\n" + whole_move("/b/a/", "/d/")
+  expect lines_after(old_lines, moves).filter(rule => rule.starts_with("folder"))
+    == ["folder /a/a/ /d/", "folder /b/a/ /d/", "folder /a/ /b/"]
+}
+
 test "a folder whose links can't be mended doesn't hold another back" {
   moves = whole_move("/a/", "/b/") + whole_move("/q/", "/r/")
   rules = lines_after(["folder /a/a/ /a/", "folder /p/ /q/"], moves, "/b/a/live")

@@ -55,6 +55,12 @@ for move in '/blog/ /blog/posts/' '/blog/ /news/' '/blog/ /' '/ /en/'; do
   done
 done
 
+# A subfolder of that blog moves away, which takes one rule for each of its 121 names.
+posts 10 | awk '{ print "folder /blog/" $1 "/ /blog/" }' | uniq > table
+seq 300 | sed 's|.*|/blog/talks/p& /talks/p&|' > moves
+echo /blog/ > live
+move_again 'a subfolder' --max-rules 241
+
 # Each of 300 products dropped its /v1/, and moves on to a folder that has a live page under /v1/.
 seq 300 | sed 's|.*|folder /d&/v1/ /d&/|' > table
 seq 300 | sed 's|.*|/h&/v1/k|' > live
