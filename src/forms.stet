@@ -52,6 +52,16 @@ pub fn tied(listed: Lists, now: Current) -> Map<Text, Text> {
   named = listed.pages()
   var found = Map<Text, Text>()
   for page in named {
+    invariant every form, tied_to in found {
+      listed.names(tied_to) and promises.is_tied(listed, now, form)
+    }
+
+    invariant every done in named {
+      _rest.has(done) or every form: Text {
+        if promises.is_tied_to(now, form, done) and not listed.names(form) { found.has(form) }
+      }
+    }
+
     form = other_form(page) else continue
     if not named.has(form)
         and now.resolve(page) is some(one)
@@ -151,6 +161,9 @@ pub fn arrives(rules: [Rule], form: Str, end: Str) -> Bool {
 // Names each form that doesn't do what its page does, though the lists don't name that form. Only
 // the current table can be the cause.
 pub fn notices(listed: Lists, site: Site, rules: [Rule]) -> List<Text> {
+  proved require lists.has_plain_paths(listed)
+  claim are_served_or_named(rules, site, listed, result)
+
   named = listed.pages()
   named.keys().filter_map(page => {
     form = try other_form(page)

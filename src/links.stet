@@ -101,6 +101,7 @@ fn Suspects.add(edit self, table: Lookup, folder: Str, place: Str) {
   proved require are_plain(@folders, @pages)
   claim are_plain(@folders, @pages)
   claim @includes(old self)
+  claim if (old self).are_below(folder) { @are_below(folder) }
   claim every path: Text {
     if path.starts_with(folder) {
       @cover(path) or is_clear(table.rules, place.bytes, path.bytes[folder.size..])
@@ -129,7 +130,10 @@ fn Suspects.add(edit self, table: Lookup, folder: Str, place: Str) {
 // Returns none if the folder itself is lost. `earlier` has the current table's folder rules.
 fn suspects_in(earlier: Lookup, new: Lookup, folder: Str) -> Suspects? {
   proved require is_settled(earlier.rules), is_folder(folder.bytes), always_stop(new.rules)
-  claim if result is some(found) { are_plain(found.folders, found.pages) }
+  claim if result is some(found) {
+    are_plain(found.folders, found.pages) and found.are_below(folder)
+  }
+
   claim if result is some(found) {
     every path: Text {
       if path.starts_with(folder) {
@@ -168,10 +172,13 @@ fn suspects_in(earlier: Lookup, new: Lookup, folder: Str) -> Suspects? {
 
 // The first place on the folder's trail where a deeper rule may part its paths, or else the last.
 fn first_fork(new: Lookup, folder: Str) -> Text {
-  proved require is_folder(folder.bytes)
+  proved require is_folder(folder.bytes), always_stop(new.rules)
+  claim all_reach(new.rules, folder.bytes, result.bytes)
 
   places = trail(new, folder)
-  places.first_where(place => new.has_rules_inside(place)) else places[max_hops]
+  hops = places.find_where(place => new.has_rules_inside(place)) else max_hops
+  proof reaches_fork(new.rules, places, hops)
+  places[hops]
 }
 
 // Two folders with the same route are twins: paths of the same name in them fare alike. That's what
@@ -181,7 +188,8 @@ data Route { earlier_rule: Int, link_fork: Text, destination_fork: Text }
 
 // Returns none unless one earlier rule redirects all of the folder.
 fn route_of(earlier: Lookup, new: Lookup, folder: Str) -> Route? {
-  proved require is_settled(earlier.rules), is_folder(folder.bytes)
+  proved require is_settled(earlier.rules), is_folder(folder.bytes), always_stop(new.rules)
+  claim if result is some(route) { has_route(earlier.rules, new.rules, folder, route) }
 
   if earlier.has_rules_inside(folder) { return none }
   proof redirects.stays_plain(earlier.rules, folder.bytes)
@@ -198,6 +206,13 @@ fn route_of(earlier: Lookup, new: Lookup, folder: Str) -> Route? {
 fn search(now: Current, new: Lookup, special: [Text]) -> (Set<Text>, Set<Text>) {
   proved require always_stop(new.rules)
   claim are_plain(result.0, result.1)
+  claim if result.0.is_empty() and are_kept_among(now.folders, new.rules, special, result.1) {
+    every path: Text {
+      if path.starts_with("/") {
+        special.has(path) or folder_link_is_kept(now.folders, new.rules, path)
+      }
+    }
+  }
 
   earlier = Lookup(now.folders)
   var folders = Set<Text>(), pages = Set<Text>(), searched = Map<Route, Text>()
@@ -205,6 +220,20 @@ fn search(now: Current, new: Lookup, special: [Text]) -> (Set<Text>, Set<Text>) 
   // The shallowest folders come first, so that the deeper ones are found to be their twins.
   var queue: List<Text> = ["/"], done = 0
   while done < queue.size {
+    invariant 0 <= done <= queue.size and queue.size > 0 and queue[0] == "/"
+    invariant are_plain(folders, pages) and every each in queue { is_folder(each.bytes) }
+    invariant every key, twin in searched {
+      has_route(now.folders, new.rules, twin, key)
+        and has_none(twin, special)
+        and is_searched(now.folders, new.rules, pages, queue, twin)
+    }
+
+    invariant every each in queue[..done] {
+      not folders.is_empty()
+        or is_searched(now.folders, new.rules, pages, queue, each)
+        or has_twin(now.folders, new.rules, searched, each)
+    }
+
     folder = copy queue[done]
     done += 1
 
@@ -222,6 +251,34 @@ fn search(now: Current, new: Lookup, special: [Text]) -> (Set<Text>, Set<Text>) 
     pages.add_all(suspects.pages)
     if route is some(key) and not special.any(page => page.starts_with(folder)) {
       searched[key] = folder
+    }
+  }
+
+  prove if folders.is_empty() and are_kept_among(now.folders, new.rules, special, pages) {
+    every path: Text {
+      if path.starts_with("/") {
+        special.has(path) or folder_link_is_kept(now.folders, new.rules, path)
+      }
+    }
+  } by {
+    prove every path: Text {
+      if path.starts_with("/") {
+        special.has(path) or folder_link_is_kept(now.folders, new.rules, path)
+      }
+    } by {
+      if not special.has(path) {
+        search_is_complete(
+          now.folders,
+          new.rules,
+          special,
+          pages,
+          queue,
+          searched,
+          queue[0],
+          path,
+          false,
+        )
+      }
     }
   }
 
@@ -251,9 +308,26 @@ pub fn lost(now: Current, overruled: Set<Text>, new: Lookup) -> Lost {
   claim are_plain(result.folders, result.pages)
   claim if result.is_empty() { are_kept(now, overruled, new.rules) }
 
-  (folders, suspects) = search(now, new, overruled.keys() + now.moves.keys() + now.kept.keys())
+  special = overruled.keys() + now.moves.keys() + now.kept.keys()
+  (folders, suspects) = search(now, new, special)
   pages = (now.moves.keys() + suspects.keys()).filter(page => not overruled.has(page))
-  Lost { folders, pages: lost_among(pages, now, new) }
+  lost_pages = lost_among(pages, now, new)
+  prove every path: Text {
+    special.has(path) == (overruled.has(path) or now.moves.has(path) or now.kept.has(path))
+  }
+
+  prove if lost_pages.is_empty() {
+    every page in pages { link_is_kept(now, new.rules, page) }
+  }
+
+  prove if lost_pages.is_empty() { are_kept_among(now.folders, new.rules, special, suspects) }
+  prove if lost_pages.is_empty() and folders.is_empty() {
+    every path: Text {
+      if not special.has(path) { folder_link_is_kept(now.folders, new.rules, path) }
+    }
+  }
+
+  Lost { folders, pages: lost_pages }
 }
 
 // The folders that are lost, whichever page rules come before these rules.

@@ -82,6 +82,16 @@ pub fn Lookup.first_folder(self, path: Str) -> Int? {
 
   var first: Int? = none
   for end, byte in path.bytes {
+    invariant if first is some(at) {
+      0 <= at < @rules.size and @rules[at].kind == :folder and applies(@rules[at], path.bytes)
+    }
+
+    invariant every at, rule in @rules {
+      if rule.kind == :folder and applies(rule, path.bytes) and rule.source.size <= end {
+        first is some(found) and found <= at
+      }
+    }
+
     if byte == '/' and @folders.get(path[..end + 1]) is some(at) { first = min(at, first else at) }
   }
 
@@ -100,7 +110,7 @@ pub fn Lookup.resolve(self, path: Str) -> Text? {
 
 // The rules for the pages and subfolders in `folder`, at any depth.
 pub fn Lookup.rules_inside(self, folder: Str) -> List<Rule> {
-  claim are_writable(result)
+  claim every rule in result { @rules.has(rule) }
   claim every rule in @rules {
     if is_inside(rule, folder.bytes) { result.has(rule) }
   }

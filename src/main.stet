@@ -43,10 +43,7 @@ claim before publish(_, table_text) {
     any read_current(given) returned (now, _) {
       any read_lists(_) returned listed {
         identical(given, options)
-          and if options.either_slash {
-            promises.forms_follow(table_text.bytes, listed, now)
-              and promises.forms_stay(table_text.bytes, listed, now)
-          }
+          and if options.either_slash { promises.forms_work(table_text.bytes, listed, now) }
       }
     }
   }
@@ -280,6 +277,58 @@ fn site_for(listed: Lists, carried: Lists, refusals: [Text]) -> Site {
   site
 }
 
+// `form_answers` has the other forms that the site doesn't know, with where the table sends each.
+type NewTable {
+  text: Text,
+  rule_count: Int,
+  form_answers: List<(Text, Text?)>,
+  form_notices: List<Text>,
+}
+
+fn table_for(
+  site: Site,
+  listed: Lists,
+  now: Current,
+  tied_forms: Map<Text, Text>,
+  either_slash: Bool,
+) -> NewTable {
+  proved require lists.has_plain_paths(listed), site.covers(listed)
+  proved require forms.is_accounted_for(site, listed, now)
+  proved require every form: Text {
+    tied_forms.has(form) == (either_slash and promises.is_tied(listed, now, form))
+  }
+
+  claim promises.are_kept(result.text.bytes, listed)
+  claim promises.links_are_kept(result.text.bytes, listed, now, either_slash)
+  claim if either_slash { promises.forms_work(result.text.bytes, listed, now) }
+  claim if either_slash {
+    promises.forms_work_or_are_named(result.text.bytes, listed, result.form_notices)
+  }
+
+  form_ends = if either_slash { forms.destinations(listed, site, tied_forms) } else { Map() }
+  overruled = listed.pages().union(Set.of(tied_forms.keys()))
+  rules = plan.rules_for(site, now, overruled, form_ends)
+  text = redirects.table_text(rules)
+  form_notices = if either_slash { forms.notices(listed, site, rules) } else { [] }
+
+  prove every path: Text, next: Text {
+    if lists.is_plain(path.bytes) and now.sends(path, next) { lists.is_plain(next.bytes) }
+  } by {
+    redirects.stays_plain(now.folders, path.bytes)
+  }
+
+  prove forms.belong_together(text.bytes, rules, site, listed, now)
+  proof if either_slash {
+    forms.all_work(text.bytes, rules, site, listed, now, form_ends, tied_forms, overruled)
+    forms.none_fails_silently(text.bytes, rules, site, listed, now, form_notices)
+  }
+
+  form_answers = form_ends.keys()
+    .filter(form => not site.knows(form))
+    .map(form => (form, redirects.resolve(rules, form)))
+  NewTable { text, rule_count: rules.size, form_answers, form_notices }
+}
+
 fn run(options: Options) {
   claim never uses Stdout except [publish]
   claim if succeeds { publish returned _ }
@@ -296,6 +345,17 @@ fn run(options: Options) {
     }
   }
 
+  // Each form that doesn't work is named.
+  claim if succeeds and options.either_slash {
+    any publish(_, table_text) returned _ {
+      any read_lists(_) returned listed {
+        any say_all(messages) returned _ {
+          promises.forms_work_or_are_named(table_text.bytes, listed, messages)
+        }
+      }
+    }
+  }
+
   check_out_is_not_a_list(options)
   (now, about_table) = read_current(options)
   listed = read_lists(options) catch e { fail Failure { ..e, messages: e.messages + about_table } }
@@ -308,52 +368,25 @@ fn run(options: Options) {
   site = site_for(listed, carried, refusals)
   if not refusals.is_empty() { fail Failure { cause: :refused, messages: refusals } }
 
-  form_ends = if options.either_slash {
-    forms.destinations(listed, site, tied_forms)
-  } else {
-    Map()
-  }
-
-  overruled = listed.pages().union(Set.of(tied_forms.keys()))
-  rules = plan.rules_for(site, now, overruled, form_ends)
-  if options.max_rules is some(limit) and rules.size > limit {
-    message = "the table needs {rules.size.with_noun("rule")}, but --max-rules is {limit}"
+  proof forms.knows_no_more(site, carried, listed, now)
+  new = table_for(site, listed, now, tied_forms, options.either_slash)
+  rules = new.rule_count.with_noun("rule")
+  if options.max_rules is some(limit) and new.rule_count > limit {
+    message = "the table needs {rules}, but --max-rules is {limit}"
     fail Failure { cause: :refused, messages: [message] }
   }
 
-  table_text = redirects.table_text(rules)
-  prove promises.are_kept(table_text.bytes, listed)
-  prove every path: Text, next: Text {
-    if lists.is_plain(path.bytes) and now.sends(path, next) { lists.is_plain(next.bytes) }
-  } by {
-    redirects.stays_plain(now.folders, path.bytes)
-  }
-
-  prove promises.links_are_kept(table_text.bytes, listed, now, options.either_slash)
-  prove if options.either_slash {
-    promises.forms_follow(table_text.bytes, listed, now)
-      and promises.forms_stay(table_text.bytes, listed, now)
-  } by {
-    forms.knows_no_more(site, carried, listed, now)
-    forms.all_follow(table_text.bytes, rules, form_ends, site, listed, now, tied_forms, overruled)
-  }
-
-  form_answers = form_ends.keys()
-    .filter(form => not site.knows(form))
-    .map(form => (form, redirects.resolve(rules, form)))
-  reader_check.check(site, table_text, form_answers) catch e {
+  reader_check.check(site, new.text, new.form_answers) catch e {
     fail Failure { cause: :reader_disagrees, messages: [e.message(carried.spellings)] }
   }
 
-  publish(options.out?.path(), table_text)
-  for notice in carry.notices(listed, now) { say(notice) }
-  if options.either_slash {
-    for notice in forms.notices(listed, site, rules) { say(notice) }
-  }
+  publish(options.out?.path(), new.text)
+  say_all(carry.notices(listed, now))
+  say_all(new.form_notices)
 
   moves = site.moved.size.with_noun("move")
-  paths = (site.known_paths().size + form_answers.size).with_noun("known path")
-  say("{rules.size.with_noun("rule")} for {moves}. The old reader passed {paths}.")
+  paths = (site.known_paths().size + new.form_answers.size).with_noun("known path")
+  say("{rules} for {moves}. The old reader passed {paths}.")
 }
 
 fn say(message: Str) {
@@ -362,14 +395,21 @@ fn say(message: Str) {
   io.print_error("redirects: {message}")
 }
 
+fn say_all(messages: [Text]) {
+  claim every message in messages {
+    any say(said) returned _ { said == message }
+  }
+
+  for message in messages { say(message) }
+}
+
 fn report(failure: Failure) -> u8 {
   claim result == failure.cause.exit_code
   claim every message in failure.messages {
     any say(said) returned _ { said == message }
   }
 
-  for message in failure.messages { say(message) }
-
+  say_all(failure.messages)
   failure.cause.exit_code
 }
 

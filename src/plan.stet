@@ -81,11 +81,8 @@ spec fn is_sound(rules: [Rule], site: Site) -> Bool {
 }
 
 // A table, with what it was built from. `site` also has the moves that mend its links.
-data Plan { site: Site, folder_rules: List<Rule>, rules: List<Rule> }
-
-spec fn Plan.is_for(self, site: Site) -> Bool {
-  @site.includes(site) and is_settled(@folder_rules) and are_writable(@folder_rules)
-}
+type Plan { site: Site, folder_rules: List<Rule>, rules: List<Rule> }
+  claim is_settled(@folder_rules) and are_writable(@folder_rules) and is_sound(@rules, @site)
 
 // Adds a rule for each link that's lost. Returns none unless that takes fewer than `to_beat` rules.
 fn mended(
@@ -98,11 +95,7 @@ fn mended(
 ) -> Plan? {
   proved require is_settled(chosen), are_writable(chosen)
   proved require are_writable(shortcuts), every rule in shortcuts { rule.kind == :folder }
-  claim if result is some(plan) {
-    plan.is_for(old site)
-      and is_sound(plan.rules, old site)
-      and links.are_kept(now, overruled, plan.rules)
-  }
+  claim if result is some(plan) { plan.site.includes(old site) }
 
   var map = FolderMap()
   map.add(chosen)
@@ -145,9 +138,14 @@ fn mended(
 // Gives subfolders' old names their own rules, where that's shorter. If it isn't for a group of
 // subfolders, each half is tried.
 fn with_shortcuts(take plan: Plan, now: Current, overruled: Set<Text>) -> Plan {
+  claim result.site.includes((old plan).site)
+
   all = subfolders.shortcuts(plan.site, now, Lookup(plan.folder_rules), Lookup(plan.rules))
   var groups = [all].filter(group => not group.is_empty())
   while groups.pop() is some(group) {
+    invariant plan.site.includes((old plan).site)
+    invariant every each in groups { subfolders.are_for_folders(each) }
+
     shortcuts = group.join([])
     if mended(copy plan.site, now, overruled, plan.folder_rules, plan.rules.size, shortcuts)
         is some(shorter) {
@@ -280,7 +278,7 @@ pub fn rules_for(
   // folder doesn't hold the others back.
   var groups = [fixed.keys().sorted()].filter(group => not group.is_empty())
   while groups.pop() is some(group) {
-    invariant best.is_for(site)
+    invariant best.site.includes(site)
 
     fewer = fixed.difference(Set.of(group))
     choice = folders.choose_rules(site, now.folders, fewer)

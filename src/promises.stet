@@ -29,6 +29,7 @@ spec fn never_loops(table_text: [u8]) -> Bool {
 }
 
 pub spec fn are_kept(table_text: [u8], listed: Lists) -> Bool {
+  opaque
   can_read(table_text)
     and moves_take_one_redirect(table_text, listed.moves)
     and live_pages_stay(table_text, listed.live)
@@ -44,6 +45,7 @@ pub spec fn links_are_kept(
   now: Current,
   either_slash: Bool,
 ) -> Bool {
+  opaque
   every path: Text, next: Text {
     if is_plain(path.bytes)
         and not listed.names(path)
@@ -65,16 +67,16 @@ pub spec fn are_alike(one: [u8], other: [u8]) -> Bool {
   one == other or one == other + ['/'] or one + ['/'] == other
 }
 
-// The current table sends a listed page and its other form to the same place, with or without a
-// last slash. So that table has no separate use for the form.
-pub spec fn is_tied(listed: Lists, now: Current, form: Str) -> Bool {
-  not listed.names(form) and any page: Text, one: Text, other: Text {
-    listed.names(page)
-      and other_form(page.bytes) == form.bytes
-      and now.sends(page, one)
-      and now.sends(form, other)
-      and are_alike(one.bytes, other.bytes)
+// The current table sends a page and its other form to the same place, with or without a last
+// slash. So that table has no separate use for the form.
+pub spec fn is_tied_to(now: Current, form: Str, page: Str) -> Bool {
+  other_form(page.bytes) == form.bytes and any one: Text, other: Text {
+    now.sends(page, one) and now.sends(form, other) and are_alike(one.bytes, other.bytes)
   }
+}
+
+pub spec fn is_tied(listed: Lists, now: Current, form: Str) -> Bool {
+  not listed.names(form) and any page: Text { listed.names(page) and is_tied_to(now, form, page) }
 }
 
 // One redirect takes `form` to `end`, with or without a last slash, and it stays there.
@@ -84,32 +86,47 @@ pub spec fn arrives(table_text: [u8], form: [u8], end: [u8]) -> Bool {
     and resolve(table_text, next) is none
 }
 
-// With `--either-slash`, each old path's other form follows it, unless the lists name that form or
-// the current table has a separate use for it.
-pub spec fn forms_follow(table_text: [u8], listed: Lists, now: Current) -> Bool {
-  every from, _ in listed.moves {
-    every form: Text {
-      if other_form(from.bytes) == form.bytes
-          and not listed.names(form)
-          and (is_tied(listed, now, form) or not now.involves(form)) {
-        any end: Text {
-          ends_at(listed.moves, from, end) and arrives(table_text, form.bytes, end.bytes)
-        }
-      }
+// The lists name the page, and not its other form.
+pub spec fn is_form_of(listed: Lists, form: Str, page: Str) -> Bool {
+  listed.names(page) and other_form(page.bytes) == form.bytes and not listed.names(form)
+}
+
+// A link to the form does what one to its listed page does.
+pub spec fn form_works(table_text: [u8], listed: Lists, page: Str, form: Str) -> Bool {
+  if not listed.moves.has(page) { return resolve(table_text, form.bytes) is none }
+  any end: Text {
+    ends_at(listed.moves, page, end) and arrives(table_text, form.bytes, end.bytes)
+  }
+}
+
+// With `--either-slash`, each listed page's other form works, unless the lists name it or the
+// current table has a separate use for it. For a page that stays, that can only be a redirect.
+pub spec fn forms_work(table_text: [u8], listed: Lists, now: Current) -> Bool {
+  opaque
+  every page: Text, form: Text {
+    if is_form_of(listed, form, page) and not is_held_back(listed, now, form, page) {
+      form_works(table_text, listed, page, form)
     }
   }
 }
 
-// Likewise, the other form of each live page and final destination isn't redirected, unless the
-// lists name that form or the current table redirects it apart from its page.
-pub spec fn forms_stay(table_text: [u8], listed: Lists, now: Current) -> Bool {
+pub spec fn is_held_back(listed: Lists, now: Current, form: Str, page: Str) -> Bool {
+  not is_tied(listed, now, form)
+    and if listed.moves.has(page) { now.involves(form) } else { now.redirects(form) }
+}
+
+// One of the messages starts with the form, as a whole word.
+pub spec fn is_named(form: Str, messages: [Text]) -> Bool {
+  any message in messages { (form.bytes + [' ']).is_prefix_of(message.bytes) }
+}
+
+// Whatever the current table says, a link to a moved or live page works with or without its last
+// slash, unless the lists or a message name that form.
+pub spec fn forms_work_or_are_named(table_text: [u8], listed: Lists, messages: [Text]) -> Bool {
+  opaque
   every page: Text, form: Text {
-    if listed.names(page)
-        and not listed.moves.has(page)
-        and other_form(page.bytes) == form.bytes
-        and not listed.names(form)
-        and (is_tied(listed, now, form) or not now.redirects(form)) {
-      resolve(table_text, form.bytes) is none
+    if is_form_of(listed, form, page) {
+      is_named(form, messages) or form_works(table_text, listed, page, form)
     }
   }
 }

@@ -6,22 +6,36 @@
 import ./current { Current }
 import ./folder_map { folder_rule }
 import ./links { last_stop }
+import ./lists { is_plain }
 import ./lookup { Lookup }
 import ./redirects { Rule, are_writable, is_folder, is_settled }
 import ./site { Site }
 
-fn one_step(table: Lookup, path: Str) -> Text { table.resolve(path) else path }
+fn one_step(table: Lookup, path: Str) -> Text {
+  proved require is_plain(path.bytes)
+  claim is_plain(result.bytes)
+  claim if is_settled(table.rules) and is_folder(path.bytes) { is_folder(result.bytes) }
+
+  proof redirects.stays_plain(table.rules, path.bytes)
+  table.resolve(path) else path
+}
 
 // How many page rules each old name's shortcut would save, among the paths that it would decide.
 fn pages_saved(site: Site, earlier: Lookup, folders: Lookup) -> Map<Text, Int> {
+  claim every name, _ in result { is_folder(name.bytes) }
+
   var saved = Map<Text, Int>()
   for path in site.known_paths() {
+    invariant every name, _ in saved { is_folder(name.bytes) }
+
     rule = earlier.rules[earlier.first_folder(path) else continue]
     target = rule.target else continue
     next = target + path[rule.source.size..]
+    proof redirects.moves_to_plain(path.bytes, rule.source.bytes, target.bytes)
     subfolder = folders.rules[folders.first_folder(next) else continue].source
     if subfolder.size <= target.size { continue }
 
+    proof redirects.moves_to_plain(subfolder.bytes, target.bytes, rule.source.bytes)
     end = site.moved.get(path) else path
     edit count = saved.get_or_insert(rule.source + subfolder[target.size..], 0)
     if one_step(folders, path) != end { count += 1 }
@@ -37,7 +51,6 @@ fn exceptions(folders: Lookup, new: Lookup) -> Map<Text, List<Text>> {
   for rule in new.rules {
     if rule.kind != :page { continue }
     folder = folders.rules[folders.first_folder(rule.source) else continue].source
-    proof redirects.stays_plain(folders.rules, rule.source.bytes)
     if last_stop(new, rule.source) != last_stop(new, one_step(folders, rule.source)) {
       found.get_or_insert(folder, []).push(rule.source)
     }
@@ -46,11 +59,18 @@ fn exceptions(folders: Lookup, new: Lookup) -> Map<Text, List<Text>> {
   found
 }
 
+spec fn are_folder_rules(rules: [Rule]) -> Bool {
+  are_writable(rules) and every rule in rules { rule.kind == :folder }
+}
+
+pub spec fn are_for_folders(groups: [List<Rule>]) -> Bool {
+  every rules in groups { are_folder_rules(rules) }
+}
+
 // Returns the shortcuts that should make the table shorter, with a list for each subfolder.
 pub fn shortcuts(site: Site, now: Current, folders: Lookup, new: Lookup) -> List<List<Rule>> {
-  claim every group in result {
-    are_writable(group) and every rule in group { rule.kind == :folder }
-  }
+  proved require is_settled(folders.rules)
+  claim are_for_folders(result)
 
   earlier = Lookup(now.folders)
   saved = pages_saved(site, earlier, folders)
@@ -59,10 +79,15 @@ pub fn shortcuts(site: Site, now: Current, folders: Lookup, new: Lookup) -> List
 
   // The deepest come first, since a shortcut has to repeat each rule inside its subfolder.
   for name in reverse saved.keys().sorted() {
+    invariant every _, rules in found { are_folder_rules(rules) }
+
     if has_rule.has(name) or saved[name] <= 1 { continue }
+    proof redirects.stays_plain(earlier.rules, name.bytes)
     subfolder = earlier.resolve(name) else panic("an old name is redirected")
-    var gain = 0, needed = List<(Text, Text)>()
+    var gain = 0, needed = List<Rule>()
     for place in [subfolder] + folders.rules_inside(subfolder).map(rule => rule.source) {
+      invariant are_folder_rules(needed)
+
       old_name = name + place[subfolder.size..]
       if has_rule.has(old_name) or earlier.resolve(old_name) != place { continue }
       repeats = (left_out.get(place) else []).count(page => {
@@ -73,14 +98,12 @@ pub fn shortcuts(site: Site, now: Current, folders: Lookup, new: Lookup) -> List
       gain += (saved.get(old_name) else 0) - 1 - repeats
 
       // One with no known path may not need its rule, so that's left to the check of the links.
-      if saved.has(old_name) { needed.push((old_name, one_step(folders, place))) }
+      if saved.has(old_name) { needed.push(folder_rule(old_name, one_step(folders, place))) }
     }
 
     if gain <= 0 { continue }
-    for (old_name, target) in needed {
-      has_rule.add(old_name)
-      found.get_or_insert(subfolder, []).push(folder_rule(old_name, target))
-    }
+    has_rule.extend(needed.map(rule => rule.source))
+    found.get_or_insert(subfolder, []).append(needed)
   }
 
   found.values()

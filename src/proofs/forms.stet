@@ -29,31 +29,89 @@ pub spec fn reads_as(table_text: [u8], rules: [Rule]) -> Bool {
   }
 }
 
-// Each path that the site knows comes from the lists or from the current table.
+// The site moves the listed pages that the lists move, and has the rest from the current table.
 pub spec fn is_accounted_for(site: Site, listed: Lists, now: Current) -> Bool {
   every path: Text {
-    if site.moved.has(path) or site.staying.has(path) { listed.names(path) or now.involves(path) }
+    if listed.names(path) {
+      site.moved.has(path) == listed.moves.has(path)
+    } else {
+      (if site.moved.has(path) { now.redirects(path) })
+        and if site.staying.has(path) { now.involves(path) }
+    }
   }
 }
 
 pub proof fn knows_no_more(site: Site, carried: Lists, listed: Lists, now: Current) {
-  require site.is_within(carried), carry.adds_only(carried, listed, now)
+  require site.is_within(carried), site.covers(listed)
+  require carry.adds_only(carried, listed, now), carry.includes(carried, listed)
   claim is_accounted_for(site, listed, now)
 }
 
-pub proof fn all_follow(
+// The text and the site are for these rules and lists.
+pub spec fn belong_together(
   table_text: [u8],
   rules: [Rule],
-  form_ends: Map<Text, Text>,
   site: Site,
   listed: Lists,
   now: Current,
+) -> Bool {
+  redirects.are_writable(rules)
+    and redirects.serves(rules, site)
+    and reads_as(table_text, rules)
+    and lists.has_plain_paths(listed)
+    and site.covers(listed)
+    and is_accounted_for(site, listed, now)
+}
+
+proof fn stays_listed(listed: Lists, page: Text, steps: Int) {
+  require listed.names(page)
+  claim listed.names(chains.after(listed.moves, page, steps))
+
+  if steps > 0 { stays_listed(listed, page, steps - 1) }
+}
+
+proof fn served_form_works(
+  table_text: [u8],
+  rules: [Rule],
+  site: Site,
+  listed: Lists,
+  now: Current,
+  page: Text,
+  form: Text,
+) {
+  require belong_together(table_text, rules, site, listed, now),
+    promises.is_form_of(listed, form, page)
+  require is_served(rules, form, site.moved.get(page) else form)
+  claim promises.form_works(table_text, listed, page, form)
+
+  prove is_plain(page.bytes) and is_plain(form.bytes)
+
+  redirects.stays_plain(rules, form.bytes)
+  if site.moved.get(page) is some(end) {
+    prove chains.ends_at(listed.moves, page, end)
+    prove every steps: chains.Steps {
+      listed.names(chains.after(listed.moves, page, steps.count))
+    } by {
+      stays_listed(listed, page, steps.count)
+    }
+
+    prove listed.names(end)
+    prove promises.arrives(table_text, form.bytes, end.bytes)
+  }
+}
+
+pub proof fn all_work(
+  table_text: [u8],
+  rules: [Rule],
+  site: Site,
+  listed: Lists,
+  now: Current,
+  form_ends: Map<Text, Text>,
   tied_forms: Map<Text, Text>,
   overruled: Set<Text>,
 ) {
-  require redirects.are_writable(rules), reads_as(table_text, rules)
-  require site.covers(listed), is_accounted_for(site, listed, now)
-  require are_plain(form_ends), are_served(rules, now, overruled, form_ends)
+  require belong_together(table_text, rules, site, listed, now)
+  require are_served(rules, now, overruled, form_ends)
   require every page: Text {
     if listed.names(page) { covers(form_ends, site, tied_forms, page) }
   }
@@ -62,12 +120,55 @@ pub proof fn all_follow(
     if promises.is_tied(listed, now, form) { tied_forms.has(form) and overruled.has(form) }
   }
 
-  claim promises.forms_follow(table_text, listed, now)
-  claim promises.forms_stay(table_text, listed, now)
+  claim promises.forms_work(table_text, listed, now)
 
-  prove every form, end in form_ends {
-    if form != end and is_served(rules, form, end) {
-      promises.arrives(table_text, form.bytes, end.bytes)
+  prove every page: Text, form: Text {
+    if promises.is_form_of(listed, form, page)
+        and not promises.is_held_back(listed, now, form, page) {
+      promises.form_works(table_text, listed, page, form)
     }
+  } by {
+    prove covers(form_ends, site, tied_forms, page)
+    if tied_forms.has(form) or not site.knows(form) {
+      prove form_ends.get(form) == (site.moved.get(page) else form)
+    } else {
+      prove not listed.moves.has(page) and site.staying.has(form)
+    }
+
+    served_form_works(table_text, rules, site, listed, now, page, form)
+  }
+}
+
+pub spec fn are_served_or_named(
+  rules: [Rule],
+  site: Site,
+  listed: Lists,
+  messages: [Text],
+) -> Bool {
+  every page: Text, form: Text {
+    if promises.is_form_of(listed, form, page) {
+      is_served(rules, form, site.moved.get(page) else form) or promises.is_named(form, messages)
+    }
+  }
+}
+
+pub proof fn none_fails_silently(
+  table_text: [u8],
+  rules: [Rule],
+  site: Site,
+  listed: Lists,
+  now: Current,
+  messages: [Text],
+) {
+  require belong_together(table_text, rules, site, listed, now)
+  require are_served_or_named(rules, site, listed, messages)
+  claim promises.forms_work_or_are_named(table_text, listed, messages)
+
+  prove every page: Text, form: Text {
+    if promises.is_form_of(listed, form, page) and not promises.is_named(form, messages) {
+      promises.form_works(table_text, listed, page, form)
+    }
+  } by {
+    served_form_works(table_text, rules, site, listed, now, page, form)
   }
 }
