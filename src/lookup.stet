@@ -42,8 +42,6 @@ fn firsts_of(rules: [Rule], kind: Kind) -> Map<Text, Int> {
 
   var firsts = Map<Text, Int>()
   for at, rule in rules {
-    invariant has_firsts(rules[..at], kind, firsts)
-
     if rule.kind == kind and not firsts.has(rule.source) { firsts[rule.source] = at }
   }
 
@@ -55,8 +53,6 @@ fn insides_of(rules: [Rule]) -> Map<Text, List<Int>> {
 
   var inside = Map<Text, List<Int>>()
   for at, rule in rules {
-    invariant has_insides(rules[..at], inside)
-
     for end, byte in rule.source.bytes {
       if byte == '/' and (rule.kind == :page or end + 1 < rule.source.size) {
         inside.get_or_insert(rule.source[..end + 1], []).push(at)

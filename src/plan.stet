@@ -194,8 +194,6 @@ fn earlier_forms(now: Current, new: Lookup, form_ends: Map<Text, Text>) -> Map<T
 
   var found = Map<Text, Text>()
   for form, end in form_ends {
-    invariant forms.are_plain(found)
-
     next = now.resolve(form) else continue
     if forms.arrives(new.rules, form, end) { continue }
     stop = last_stop(new, next)

@@ -88,15 +88,11 @@ proof fn served_form_works(
 
   redirects.stays_plain(rules, form.bytes)
   if site.moved.get(page) is some(end) {
-    prove chains.ends_at(listed.moves, page, end)
     prove every steps: chains.Steps {
       listed.names(chains.after(listed.moves, page, steps.count))
     } by {
       stays_listed(listed, page, steps.count)
     }
-
-    prove listed.names(end)
-    prove promises.arrives(table_text, form.bytes, end.bytes)
   }
 }
 
@@ -128,13 +124,6 @@ pub proof fn all_work(
       promises.form_works(table_text, listed, page, form)
     }
   } by {
-    prove covers(form_ends, site, tied_forms, page)
-    if tied_forms.has(form) or not site.knows(form) {
-      prove form_ends.get(form) == (site.moved.get(page) else form)
-    } else {
-      prove not listed.moves.has(page) and site.staying.has(form)
-    }
-
     served_form_works(table_text, rules, site, listed, now, page, form)
   }
 }

@@ -150,11 +150,6 @@ spec fn are_none_inside(rules: [Rule], folder: [u8]) -> Bool {
   every rule in rules { not lookup.is_inside(rule, folder) }
 }
 
-proof fn clear_if_none_inside(rules: [Rule], folder: [u8], rest: [u8]) {
-  require folder.ends_with("/"), are_none_inside(rules, folder)
-  claim is_clear(rules, folder, rest)
-}
-
 proof fn reaches_fork(rules: [Rule], places: [Text], hops: Int) {
   require always_stop(rules), is_trail(rules, places), 0 <= hops < places.size
   require every i in 0..hops {
@@ -170,14 +165,9 @@ proof fn reaches_fork(rules: [Rule], places: [Text], hops: Int) {
     }
   } by {
     rest = path.bytes[places[0].size..]
-    prove every i in 0..hops { is_clear(rules, places[i].bytes, rest) } by {
-      clear_if_none_inside(rules, places[i].bytes, rest)
-    }
 
-    prove path.bytes == places[0].bytes + rest
     follows_trail(rules, places, rest, hops)
     hops_add_up(rules, path.bytes, hops, plenty)
-    prove redirects.stops_within(rules, path.bytes, path.size + 2)
     goes_no_further(rules, path.bytes, path.size + 2, hops + plenty)
   }
 }
@@ -223,15 +213,9 @@ proof fn takes_route(earlier: [Rule], rules: [Rule], route: Route, folder: Str, 
 
   rest = path.bytes[folder.size..]
   prove path.bytes == folder.bytes + rest
-  clear_if_none_inside(earlier, folder.bytes, rest)
   goes_with_folder(earlier, folder.bytes, rest)
   destination = sent_by(earlier[route.earlier_rule], folder.bytes)
   prove redirects.redirect(earlier, path.bytes) == destination + rest
-  prove every next: Text {
-    if next.bytes == destination + rest {
-      destination.is_prefix_of(next.bytes) and next.bytes[destination.size..] == rest
-    }
-  }
 }
 
 proof fn link_ends_alike(earlier: [Rule], rules: [Rule], path: Text, next: Text) {
