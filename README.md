@@ -23,7 +23,7 @@ That prints this table, in which the first match decides and `keep` means no red
 
 - The lists are UTF-8 text. Spaces or a tab separate the two paths of a move. Blank lines, and lines that start with #, are ignored.
 - **A path that's on neither list moves with its folder.** So list everything that has to stay, including pictures and downloads.
-- **List each form of a path that visitors use.** `/blog`, `/blog/` and `/Blog` are three pages. For the last slash of a moved page, `--either-slash` does that for you.
+- **List each form of a path that visitors use.** `/blog`, `/blog/` and `/Blog` are three pages. For the last slash, `--either-slash` does that for you.
 - A path stands for what a browser sends for it, and the table uses only that spelling, since the server doesn't decode paths. Each character outside ASCII, and each of `"`, `<`, `>`, `{`, `}` and the backtick, becomes its UTF-8 bytes, each as % and two upper-case hex digits. So `/café` and `/caf%C3%A9` are one page.
 - Everything else stays as typed, including `%`, `^`, `|` and escapes. So `/caf%c3%a9` is another page, and so is `/café` typed as an e and a combining accent. List those too if visitors use them.
 - A list that's empty or has only blank lines is refused, since a failed export leaves one. If it's meant to be empty, give it a comment, such as `# none`.
@@ -59,12 +59,13 @@ That leaves this in table.txt, so links to /blog/ still work:
 - **If a move ends at a page that the table redirects, list that page as live,** or the run is refused. So to move a folder back, list its pages as live under their first names.
 - Any other path that the table redirects ends up where its old destination now does. That takes one redirect if it had a page rule or was sent straight to a listed page, and otherwise may take more. A circle that the lists don't break is refused.
 - A page with `keep` counts as live. A folder with `keep` stays, unless it goes along with pages that moved from inside it.
+- If a subfolder moves again, its old names follow it where that's shorter. So after `folder /blog/ /news/`, moving /news/2020/ to /archive/ also adds `folder /blog/2020/ /archive/`.
 - `--max-rules` counts the whole new table.
 - Update a table from one run at a time. If two runs read it at once, the later save loses the other's moves.
-- 50,000 moves on top of a table of 200 rules take 8 seconds.
+- 50,000 moves on top of a table of 200 rules take 8 seconds. The old reader is asked about each listed page under each of its old names, so 360 moves out of a folder that 120 rules lead to take 5 seconds.
 
 ## With or without the last slash
-If your site answers both /about and /about/, add `--either-slash`. Each old path in the list of moves then has an other form, which goes to the same final destination. So the moves `/about /about-us` and `/team/ /people/` give:
+If your site answers both /about and /about/, add `--either-slash`. Each listed page then has an other form. An old path's goes to the same final destination, and a live page's or a final destination's stays. So the moves `/about /about-us` and `/team/ /people/` give:
 
     page /about /about-us
     page /about/ /about-us
@@ -72,12 +73,14 @@ If your site answers both /about and /about/, add `--either-slash`. Each old pat
     page /team/ /people/
 
 - A path that ends with a slash loses it, and any other gains one. `/` has no other form, and nor has a path whose last part has a dot, such as /guide.pdf.
-- A form gets no rule if the table already takes it to that destination, with or without a last slash. So `folder /blog/ /news/` is enough for /blog/a/ when /blog/a moves to /news/a.
+- A form gets no rule if the table already takes it to that destination, with or without a last slash. So `folder /blog/ /news/` is enough for /blog/a/ when /blog/a moves to /news/a. A form that stays gets `keep` only if it would otherwise be redirected.
 - **A form that the lists name does what they say.** If /about/ is live, is a destination or has a move of its own, the option leaves it alone.
-- **The current table's links and pages come before a form.** If that table sends a form somewhere else, keeps it with a page rule or has a page rule that ends there, the form is left alone and named on standard error. To have it follow the page, list it as moved.
+- **If a move ends at another old path's form, list that destination as live,** or the run is refused. The moves `/old /team/` and `/team /people` don't say whether /team/ is a new page. A page may move to its own form, as in `/about /about/`.
+- **A form that went with its page still does.** If the current table redirects both to the same place, with or without a last slash, the form does what the lists now say of the page. Earlier links to it end up where it does.
+- **Otherwise the current table's links and pages come before a form.** If that table sends a form somewhere else, the form is left alone and named on standard error. So is an old path's form that it keeps with a page rule, or that a page rule ends at. To overrule the table, list the form as moved or live.
 - Paths that `--current` carries over have no other form, but an earlier link to a form may get a rule so that it isn't lost.
 - `--max-rules` counts the forms' rules.
-- There are twice as many old paths to test, so 100,000 moves take 7 seconds.
+- There are twice as many paths to test, so 100,000 moves take 7 seconds.
 
 legacy/redirect_table.py is the old module, and describes the format. NOTES.md has the open questions and the smaller rules.
 
@@ -88,6 +91,8 @@ These hold for lists of any length, with or without `--current` and `--either-sl
 - The old reader can read the new table.
 - Every listed old path reaches the end of its chain in one redirect, and isn't redirected from there.
 - A page listed as live is never redirected.
+- With `--either-slash`, each listed page's other form works, unless the lists name that form or the run prints a message that starts with it. An old path's form takes one redirect to its final destination, with or without a last slash, and isn't redirected from there. Any other page's form isn't redirected.
+- With `--either-slash`, no table is written if a final destination is an old path's other form, unless it's listed as live or is that path's own destination.
 - No path, listed or not, is redirected forever.
 - A circle of listed moves is refused: the run exits with 1, writes no table, and names each circle's paths as the lists spell them. If a file can't be read or a list has a wrong line, you hear of that first, and of the circles once it's mended.
 - No table is written if either list, or the current table, is empty or has only blank lines.
@@ -97,7 +102,7 @@ These hold for lists of any length, with or without `--current` and `--either-sl
 src/promises.stet states the rules for a table, src/main.stet claims them of whatever it writes, and src/browser.stet states what a browser sends.
 
 ## Where the proofs stop
-- **At the exact path.** A rule about a listed path covers just what a browser sends for that path. So listing /blog/about as live doesn't protect /blog/about/, even with `--either-slash`. Like any unlisted path, that moves with its folder.
+- **At the exact path.** A rule about a listed path covers just what a browser sends for that path. So listing /blog/about as live doesn't protect /blog/About, or /blog/about/ without `--either-slash`. Like any unlisted path, those move with their folder.
 - **At the Python.** The proofs are about src/reader_model.stet, a model of the old reader. That the real one agrees with it is only tested, and checked for the known paths on every run.
 - **At the browser.** Which characters it escapes is taken from the rule above, and no real browser is asked.
 - **At the save.** The printed text is proved to be the table. For `--out`, the one line that passes the table to the saving function is only tested, as is surviving a crash or a failing disk.
@@ -107,20 +112,21 @@ src/promises.stet states the rules for a table, src/main.stet claims them of wha
 ## What's checked on every run
 The old reader resolves each old path, final destination and live page from the table's own text. It's proved that no table is written unless all of its answers were right. With `--current`, it's also asked about the table's pages and their final destinations, and the paths that it sent straight to a listed page. With `--either-slash`, it's asked about each form. It isn't asked about other paths.
 
-**No earlier link is lost:** unless the lists name it, any path that the current table redirects ends up where its old destination now ends up. src/links.stet checks this of each new table. It's proved that the check covers every path with no space or line break, listed anywhere or not, and that no table is written unless it passes. The check only says that the link and its old destination end up together. It's only tested that they end up at the right page, where the lists don't name that destination.
+**No earlier link is lost:** unless the lists name it, any path that the current table redirects ends up where its old destination now ends up. With `--either-slash`, that leaves out a form which the table sends to the same place as its listed page, but not the links to that form. src/links.stet checks this of each new table. It's proved that the check covers every path with no space or line break, listed anywhere or not, and that no table is written unless it passes. The check only says that the link and its old destination end up together. It's only tested that they end up at the right page, where the lists don't name that destination.
 
-**With `--either-slash`, each other form takes one redirect** to its old path's final destination, with or without a last slash, and isn't redirected from there. src/plan.stet checks this of each new table, and it's proved that no table is written unless it holds. It leaves out two kinds of form:
-- One that the lists name, even just as a destination. With the moves `/old /team/` and `/team /people`, /team/ doesn't go to /people, and no message says so.
-- One that the current table redirects, keeps with a page rule, or reaches from a page rule.
+**With `--either-slash`, only the current table holds a form back.** src/plan.stet checks this of each new table, and it's proved that no table is written unless each form works, apart from these:
+- One that the lists name.
+- One that the current table redirects, unless it sends the page to the same place.
+- An old path's form that the current table keeps with a page rule, or reaches from one, with the same exception.
 
 ## What's only tested
 - That the table's text is the same whichever spelling each line uses, and that it has only the browser's.
 - That every wrong line is reported, with its number, and that no circle is reported twice.
-- The messages, apart from a circle's paths, and the exit codes, apart from a circle's. That includes those for an empty list.
+- The messages, apart from a circle's paths and a form's name, and the exit codes, apart from a circle's. That includes those for an empty list.
 - `--max-rules`, and that `--out` can't name one of the lists.
 - That the root folder only gets a rule if the home page moved, and the order of the rules.
-- That the table is short. It isn't always the shortest possible where pages both enter and leave a folder. With `--current` it can be far longer: if only a subfolder moves again, each of its listed pages takes a rule under its old name (see REVIEWS.md).
-- With `--current`: which lines of the table are wrong, that its circles and doubtful destinations are refused, and the messages about live pages. That carried pages and the old names of listed pages take one redirect, that they're all among the paths that the old reader is asked about, and that pages and folders with `keep` stay. That a folder's old names follow it when all of it moves again, and that rules which aren't needed go.
-- With `--either-slash`: that the table only gains the page rules that it needs, that those spell the destination as the lists do, that each form is among the paths that the old reader is asked about, and the messages. That a form which the current table redirects takes one redirect to its old path's destination wherever that loses no link. That without the option, no form gets a rule.
+- That the table is short. It isn't always the shortest possible where pages both enter and leave a folder. With `--current` it can be far longer, in the cases that NOTES.md gives.
+- With `--current`: which lines of the table are wrong, that its circles and doubtful destinations are refused, and the messages about live pages. That carried pages and the old names of listed pages take one redirect, that they're all among the paths that the old reader is asked about, and that pages and folders with `keep` stay. That the old names of a folder or a subfolder follow it when it moves again, and that rules which aren't needed go. That a second move takes seconds.
+- With `--either-slash`: that the table only gains the page rules that it needs, that those spell the destination as the lists do, that each form is among the paths that the old reader is asked about, and the rest of the messages. That a destination is only refused for being a form as described above, and that each such pair is named. That a form which the current table redirects takes one redirect to its old path's destination wherever that loses no link. That without the option, no form gets a rule.
 - That a table with no rules is `# none`.
 - The Python module.
