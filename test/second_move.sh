@@ -23,8 +23,16 @@ posts() {
   }'
 }
 
-# A blog drops the dates from its posts, and later moves them into a subfolder.
+# A blog drops the dates from ten years of posts, and runs the same lists again.
 echo / > live
+posts 10 | awk '{ print "/blog/" $1 "/" $2, "/blog/" $2 }' > moves
+"$PROGRAM" moves live > table
+move_again 'the same lists' --max-rules 120
+cmp table new-table
+move_again 'the same lists, with either slash' --max-rules 120 --either-slash
+cmp table new-table
+
+# It later moves the posts into a subfolder.
 for years in 7 10; do
   posts "$years" | awk '{ print "/blog/" $1 "/" $2, "/blog/" $2 }' > moves
   "$PROGRAM" moves live > table
