@@ -29,7 +29,13 @@ fn last_stops(table_text: Str, paths: [Text]) -> List<Text> {
   panic("a visitor is redirected forever")
 }
 
-// This is written from the ticket, and has the old reader say what each table does.
+// The listed old paths that the table sends straight to their final destinations.
+fn made_moves(table_text: Str, listed: Lists) -> List<Text> {
+  listed.moves.keys()
+    .filter(from => one_redirect(table_text, from) == sample_sites.last_place(listed, from))
+}
+
+// This is written from the tickets, and has the old reader say what each table does.
 fn expect_carried_over(
   old_text: Str,
   listed: Lists,
@@ -51,8 +57,17 @@ fn expect_carried_over(
 
   now = current.read(old_text)
   moved = listed.moves.keys() + now.moves.keys()
+  made = made_moves(old_text, listed)
+
+  // The next move can start from this table.
+  new = current.read(new_text)
   for i, path in paths {
-    if now.moves.has(path) or named.has(old_places[i]) { expect after[i] == ends[i] }
+    if now.moves.has(path) or (named.has(old_places[i]) and not made.has(old_places[i])) {
+      expect after[i] == ends[i]
+    } else if made.has(old_places[i]) and redirects.resolve(new.folders, path) == old_places[i] {
+      expect not new.moves.has(path) or other_forms.has(path)
+    }
+
     if now.kept.has(path) { expect after[i] is none }
     if before[i] is none and now.folders.first_where(rule => rule.matches(path)) is some(kept) {
       expect after[i] is none
@@ -60,9 +75,6 @@ fn expect_carried_over(
         or other_forms.has(path)
     }
   }
-
-  // The next move can start from this table.
-  _ = current.read(new_text)
 }
 
 // Lists each destination that the table redirects as live, as staff are told to.
@@ -135,6 +147,61 @@ test "a site can move again and again" (
     expect_carried_over(old_text, listed, new_text)
     old_text = new_text
   }
+}
+
+fn rule_count(table_text: Str) -> Int {
+  table_text.lines().count(line => not line.starts_with("#"))
+}
+
+fn expect_reruns_no_longer(old_text: Str, listed: Lists) {
+  var table_text = table_after(old_text, listed)
+  for _ in 0..2 {
+    again = table_after(table_text, listed)
+    expect rule_count(again) <= rule_count(table_text)
+    table_text = again
+  }
+}
+
+// Most of a folder's pages move, which few drawn changes do.
+fn folder_move(from: Folder, to: Folder) -> Change {
+  :move_pages(from, to, [:index, :one, :two, :three, :like_a_folder])
+}
+
+test "the same lists never make their own table longer" (
+  lines: List<Line>,
+  from: Folder,
+  to: Folder,
+  changes: List<Change>,
+) {
+  set_time_limit(120s)
+
+  old_text = by_hand(lines)
+  listed = sample_sites.lists_after([folder_move(from, to)] + changes)
+  expect_reruns_no_longer(old_text, confirmed(old_text, listed))
+}
+
+test "nor does any folder's move, after any other" {
+  set_time_limit(120s)
+
+  first = sample_sites.lists_after([folder_move(each(Folder.all), each(Folder.all))])
+  old_text = table_after("#", first)
+  for from in Folder.all {
+    for to in Folder.all {
+      listed = sample_sites.lists_after([folder_move(from, to)])
+      expect_reruns_no_longer(old_text, confirmed(old_text, listed))
+    }
+  }
+}
+
+test "lists that have gained lines can be run on their own table" (
+  first: List<Change>,
+  added: List<Change>,
+) {
+  set_time_limit(120s)
+
+  old_text = table_after("#", sample_sites.lists_after(first))
+  listed = confirmed(old_text, sample_sites.lists_after(first + added))
+  expect_carried_over(old_text, listed, table_after(old_text, listed))
 }
 
 // Three pages move from one folder to another.
@@ -255,17 +322,20 @@ test "wherever a subfolder of a moved folder goes, its pages need no rules" {
   expect_only_folders(lines_after(["folder /other/ {second}", old_text], moves))
 }
 
-test "however often a folder's move is run on its own table, its pages need no rules" {
+test "however often a folder's move is run on its own table, it gains no rule" {
   set_time_limit(120s)
 
   (from, to) = (each(Folder.all).path, each(Folder.all).path)
   if from == to { return }
-  var table_text = "#"
-  for _ in 0..4 {
-    lines = lines_after([table_text], whole_move(from, to) + "{from} {to}")
-    expect_only_folders(lines)
-    table_text = lines.join("\n")
-  }
+  moves = whole_move(from, to) + "{from} {to}"
+  lines = lines_after(["#"], moves)
+  expect_only_folders(lines)
+  expect lines_after([lines.join("\n")], moves) == lines
+}
+
+test "a table that grew from being run again grows no more" {
+  old_lines = ["folder /a/a/a/ /", "folder /a/a/ /", "folder /a/ /"][each(0, 1)..]
+  expect lines_after(old_lines, whole_move("/a/", "/")) == old_lines.map(line => "{line}")
 }
 
 test "an old name gets a shortcut only if that's shorter, with the exceptions that it repeats" {
