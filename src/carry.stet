@@ -52,6 +52,13 @@ fn old_names(pages: Set<Text>, now: Current) -> List<Text> {
   names
 }
 
+// The listed old paths that the current table sends straight to their final destinations.
+fn already_made(listed: Lists, now: Current) -> Set<Text> {
+  claim every from in result { listed.moves.has(from) }
+
+  Set.of(chains.follow(listed.moves).ends.filter((from, end) => now.resolve(from) == end).keys())
+}
+
 // The lists come first: each of their chains is as it was, and so is how it's spelled.
 pub spec fn includes(carried: Lists, listed: Lists) -> Bool {
   (every from, to in listed.moves {
@@ -77,6 +84,9 @@ fn next_step(listed: Lists, now: Current, tied_forms: Map<Text, Text>, path: Str
 // Adds a move for each page that the current table redirects, for each old name of a listed page,
 // and for each step from there. So chains and circles through both are found as the lists' own are.
 //
+// The old names of a move that's already made are left out. They may take two redirects, since
+// the rules that saved them one would give the page more old names on each run.
+//
 // `tied_forms` is from `forms.tied`. Those are left out, unless a page rule leads to them.
 pub fn into_lists(listed: Lists, now: Current, tied_forms: Map<Text, Text> = Map()) -> Lists {
   proved require has_plain_paths(listed), every form, _ in tied_forms { now.redirects(form) }
@@ -84,9 +94,9 @@ pub fn into_lists(listed: Lists, now: Current, tied_forms: Map<Text, Text> = Map
   claim includes(result, listed)
   claim adds_only(result, listed, now)
 
-  named = listed.pages()
+  (named, made) = (listed.pages(), already_made(listed, now))
   var carried = copy listed
-  for start in now.moves.keys() + old_names(named, now) {
+  for start in now.moves.keys() + old_names(named.difference(made), now) {
     invariant has_plain_paths(carried)
     invariant includes(carried, listed) and adds_only(carried, listed, now)
 
@@ -108,8 +118,16 @@ pub fn into_lists(listed: Lists, now: Current, tied_forms: Map<Text, Text> = Map
       prove named.has(next) or now.leads_to(next, hops)
       spec steps = chains.Steps { count: hops }
       prove named.has(next) or now.leads_to(next, steps.count)
-      carried.moves[at] = next
       carried.spellings.adopt(now.spellings, at)
+
+      // A page rule that leads to one of those old names steps over it.
+      is_by_folder = not named.has(next) and not tied_forms.has(next) and not now.moves.has(next)
+      if is_by_folder and now.resolve(next) is some(page) and made.has(page) {
+        carried.moves[at] = page
+        break
+      }
+
+      carried.moves[at] = next
       at = next
     }
   }
