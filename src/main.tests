@@ -1116,3 +1116,39 @@ test "a made move's old name gets a rule if its link would be lost" with scenari
     ])
   })
 }
+
+test "with either slash, a rerun doesn't take folder rules whose forms cost more" with scenarios {
+  (old_table, moves, live) = each(
+    ("folder /a/ /\n", moves_between("/a/a/", "/", ["", "1", "2", "3", "a"]), "#"),
+    ("folder /a/ /\n", moves_between("/", "/b/", ["", "4", "a"]), "#"),
+    (
+      "page /a /\npage /b /\nfolder /a/ /\nfolder /b/ /\n",
+      "/ /b/\n/1 /b/1\n/2 /b/1\n",
+      "/b/\n/b/1\n",
+    ),
+  )
+  with_table(old_table, moves, live, () => {
+    command = "{move_again} --either-slash"
+    first = run_command(command).stdout
+    write_file("table", first)
+    expect_table(command, first.lines())
+  })
+}
+
+test "a form that was held back may gain its rule on a rerun, and nothing else does"
+    with scenarios {
+  with_table("page /about/ keep\nfolder /blog/ /\n", "/about /company\n", "/\n", () => {
+    command = "{move_again} --either-slash"
+    first = run_command(command)
+    expect first.stderr.starts_with("redirects: /about/ doesn't follow")
+    expect first.stdout == "page /about /company\npage /blog/about /company\nfolder /blog/ /\n"
+
+    write_file("table", first.stdout)
+    expect_table(command, [
+      "page /about /company",
+      "page /about/ /company",
+      "page /blog/about /company",
+      "folder /blog/ /",
+    ])
+  })
+}
