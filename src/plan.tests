@@ -153,12 +153,20 @@ fn rule_count(table_text: Str) -> Int {
   table_text.lines().count(line => not line.starts_with("#"))
 }
 
+// With `--either-slash`, a form that was named as held back may gain its rule.
 fn expect_reruns_no_longer(old_text: Str, listed: Lists) {
-  var table_text = table_after(old_text, listed)
+  var plain_text = table_after(old_text, listed), either = with_either_slash(old_text, listed)
   for _ in 0..2 {
-    again = table_after(table_text, listed)
-    expect rule_count(again) <= rule_count(table_text)
-    table_text = again
+    again = table_after(plain_text, listed)
+    expect rule_count(again) <= rule_count(plain_text)
+    plain_text = again
+
+    (either_text, notices) = copy either
+    either = with_either_slash(either_text, listed)
+    gained = notices
+      .map(notice => "page {notice.cut(' ').0} ")
+      .count(rule => either.0.contains(rule) and not either_text.contains(rule))
+    expect rule_count(either.0) <= rule_count(either_text) + gained
   }
 }
 
@@ -555,6 +563,17 @@ test "with either slash, a site can move again" (first: List<Change>, second: Li
 
   (old_text, _) = with_either_slash("# none\n", sample_sites.lists_after(first))
   _ = expect_either_slash(old_text, confirmed(old_text, sample_sites.lists_after(second)))
+}
+
+test "with either slash, lists that may have gained lines can be run on their own table" (
+  first: List<Change>,
+  added: List<Change>,
+) {
+  set_time_limit(120s)
+
+  (old_text, _) = with_either_slash("# none\n", sample_sites.lists_after(first))
+  listed = sample_sites.lists_after(first + each(added, []))
+  _ = expect_either_slash(old_text, confirmed(old_text, listed))
 }
 
 test "with either slash, any folder can move twice and leave a page out" {
