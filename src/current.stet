@@ -24,6 +24,8 @@ pub fn Current.new() -> Current {
   Current { moves: Map(), kept: Set(), folders: [], spellings: Spellings() }
 }
 
+pub fn Current.rule_count(self) -> Int { @moves.size + @kept.size + @folders.size }
+
 // What the table means: one redirect takes a visitor from `path` to `next`.
 pub spec fn Current.sends(self, path: Str, next: Str) -> Bool {
   match @moves.get(path) {

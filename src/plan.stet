@@ -250,13 +250,12 @@ fn with_forms(
   none
 }
 
-// `overruled` has the paths whose earlier links needn't be kept, which are the listed pages and any
-// tied forms. `form_ends` is from `forms.destinations`.
-pub fn rules_for(
+// Chooses the folder rules afresh, and adds the page rules that they need.
+fn planned(
   site: Site,
   now: Current,
   overruled: Set<Text>,
-  form_ends: Map<Text, Text> = Map(),
+  form_ends: Map<Text, Text>,
 ) -> List<Rule> {
   proved require forms.are_plain(form_ends)
   claim is_sound(result, site) and links.are_kept(now, overruled, result)
@@ -309,4 +308,31 @@ pub fn rules_for(
   with_forms(best.site, now, overruled, best.folder_rules, form_ends)
     else with_forms(copy site, now, overruled, first_choice, form_ends)
     else panic("a table that keeps the earlier folder rules can serve the forms")
+}
+
+// `overruled` has the paths whose earlier links needn't be kept, which are the listed pages and any
+// tied forms. `form_ends` is from `forms.destinations`.
+pub fn rules_for(
+  site: Site,
+  now: Current,
+  overruled: Set<Text>,
+  form_ends: Map<Text, Text> = Map(),
+) -> List<Rule> {
+  proved require forms.are_plain(form_ends)
+  claim is_sound(result, site) and links.are_kept(now, overruled, result)
+  claim forms.are_served(result, now, overruled, form_ends)
+
+  rules = planned(site, now, overruled, form_ends)
+
+  // Folder rules that look shorter may turn out longer, once the forms have their rules. If nothing
+  // has moved, the current ones need no new rule, except for a form that doesn't work yet.
+  if rules.size > now.rule_count()
+      and site.known_paths().all(path => now.resolve(path) == site.moved.get(path))
+      and mended(copy site, now, overruled, now.folders, rules.size + 1) is some(as_is)
+      and with_forms(as_is.site, now, overruled, as_is.folder_rules, form_ends) is some(unchanged)
+      and unchanged.size <= rules.size {
+    return unchanged
+  }
+
+  rules
 }
