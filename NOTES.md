@@ -5,8 +5,8 @@
 - **How many rules does it hold?** SPEC.md says "few" and gives no number. So we keep the table short, and there's no limit unless `--max-rules` gives one.
 - **Is the list of live pages complete?** We assume so. A path that's on neither list, such as a picture, moves with its folder. An export that was only cut short can't be told from a whole one.
 - **Can a page move to another host, or have a query?** SPEC.md speaks only of paths, so both are refused.
-- **When does the current table send a page and its form "to the same place"?** We take it to mean that it redirects both, and compare where one redirect takes each. So a form is held back, and named, if the two only meet after more redirects, or if the table keeps both. After `page /about keep` and `page /about/ keep`, the move `/about /company` leaves /about/ where it is.
-- **Do links that never existed need one redirect?** We assume so, as for any path that a folder rule sends straight to a listed page. So a table grows if moves up a level are run again on it. `folder /en/ /` gains one rule each time, but 12 rules like `folder /blog/2026/01/ /blog/` become 156, and then 5,340.
+- **When is a final destination "spelled the same", so that its move is already made?** We compare the browser's spellings, as rule 7 needs, so /café is /caf%C3%A9. But /story isn't /story/, even with `--either-slash`.
+- **Should a table shrink if reruns once made it grow?** We assume not, since `folder /en/en/ /` can't be told from a rule that staff need. It stays as long as it is, until they delete those rules or go back to the table from before.
 
 ## Rules that must always hold
 1. When a browser asks for a listed old path, it reaches its final destination in one redirect.
@@ -19,6 +19,7 @@
 8. An empty file never produces a table or replaces one.
 9. No earlier link is lost: unless the lists name it, any path that the current table redirects ends up where its old destination now ends up. Links that probably never existed count too, such as /docs/v1/v1/x under `folder /docs/v1/ /docs/`. The one exception is with `--either-slash`: a form that the table sends to the same place as its listed page does what the lists say of that page.
 10. With `--either-slash`, a link to a listed old path, final destination or live page works with or without its last slash, unless the lists or a message name that form. `/` and paths like /guide.pdf have no other form.
+11. Running the same lists and options again on the table that they gave never makes it longer, apart from the rule for a form that the first run named as held back.
 
 Rules 1 to 8 hold whatever the current table says, and also when `--out` names it.
 
@@ -47,7 +48,8 @@ Rules 1 to 8 hold whatever the current table says, and also when `--out` names i
 - A rule that an earlier one hides has no effect, so it's only a wrong line if it's malformed or has a flaw.
 - The table's wrong lines are reported along with whatever is wrong with the lists. Once it has none, so are its circles, and each final destination that it redirects.
 - A page rule counts as a move, and a page with `keep` as live, unless the lists name that page. The rule's final destination is treated as live.
-- A path that a folder rule sent straight to a listed page reaches that page's final destination in one redirect. Other paths that a folder rule redirected may take more.
+- A path that a folder rule sent straight to a listed page reaches that page's final destination in one redirect, unless the page's move is already made. Then it only gets a rule if its link would be lost, even if a page rule led to it. Other paths that a folder rule redirected may take more.
+- If the current table already sends every known path to the right place at once, and the new one would be longer, the current folder rules stay unless others give a shorter table. The forms' rules count in that.
 - A folder that the table redirects only goes where its old destination goes. Listed pages that go somewhere else from there get page rules, however many they are. So do pages that move into it, unless the folder is moving back.
 - When a subfolder has a rule, each of its old names gets one to the same place if that makes the table shorter, counting the exceptions that it has to repeat. On a tie it gets none.
 - A folder with `keep` stays, unless the pages that moved from inside it would earn it a rule by themselves.
@@ -60,9 +62,10 @@ Rules 1 to 8 hold whatever the current table says, and also when `--out` names i
 
 ## Other rules with `--either-slash`
 - Each old path in the list of moves has an other form, even in the middle of a chain. Only a typed dot counts as a dot, so `/a%2Eb` gains a slash.
-- Forms have no say in which folders get rules. But a form that one of the current table's page rules leads to is carried over with that rule, as any other step would be. If it follows its page, it does so to just that page's destination, even where that takes a rule of its own.
+- Forms have no say in which folders get rules, except to keep the current ones when nothing has moved. But a form that one of the current table's page rules leads to is carried over with that rule, as any other step would be. If it follows its page, it does so to just that page's destination, even where that takes a rule of its own.
 - A move that ends at another old path's form is reported along with any circles.
 - A folder rule is only enough for a form if the visitor stays where it leads. So /blog/a/ does get a rule if /news/a/ is itself redirected.
+- The current table sends a page and its form to the same place if it redirects both, and one redirect takes them there. So a form is held back, and named, if the two only meet after more redirects, or if the table keeps both. After `page /about keep` and `page /about/ keep`, the move `/about /company` leaves /about/ where it is.
 - If the current table redirects a form apart from its page, the form ends up where its old destination does. If that's the old path's final destination, with or without a last slash, it gets there in one redirect. A live page's form stays if that destination now leads back to it.
 - If a form's rule would part an earlier link from its old destination, that link gets a page rule too. After `folder /blog/ /news/`, when /news/ moves to /press/ and /news/d to /story, both /news/d/ and /blog/d/ go to /story. If /news/about is live, /blog/about/ goes to /news/about/.
 - If we find no such rules, all the earlier folder rules and their targets stay as they are, and the pages get page rules. That's rare, and we've only seen it where one of a folder's names is inside another.

@@ -58,11 +58,12 @@ That leaves this in table.txt, so links to /blog/ still work:
 - **The lists come first.** A listed old path goes where they say. A live page stays, and if the table redirected it, it's named on standard error with where it used to go.
 - **If a move ends at a page that the table redirects, list that page as live,** or the run is refused. So to move a folder back, list its pages as live under their first names.
 - Any other path that the table redirects ends up where its old destination now does. That takes one redirect if it had a page rule or was sent straight to a listed page, and otherwise may take more. A circle that the lists don't break is refused.
+- **You can run the same lists again on their own table,** and it gets no longer. A listed move is already made if the table sends its old path straight to its final destination. A path that a folder rule sends to that old path still ends up in the right place, but gets no rule to save it a redirect. A line that you add or correct gets its rules under each old name.
 - A page with `keep` counts as live. A folder with `keep` stays, unless it goes along with pages that moved from inside it.
 - If a subfolder moves again, its old names follow it where that's shorter. So after `folder /blog/ /news/`, moving /news/2020/ to /archive/ also adds `folder /blog/2020/ /archive/`.
 - `--max-rules` counts the whole new table.
 - Update a table from one run at a time. If two runs read it at once, the later save loses the other's moves.
-- 50,000 moves on top of a table of 200 rules take 8 seconds. The old reader is asked about each listed page under each of its old names, so 360 moves out of a folder that 120 rules lead to take 5 seconds.
+- 50,000 moves on top of a table of 200 rules take 8 seconds. The old reader is asked about the listed pages under each of their old names, so 360 moves out of a folder that 120 rules lead to take 5 seconds. Running the list that gave those 120 rules again takes a second.
 
 ## With or without the last slash
 If your site answers both /about and /about/, add `--either-slash`. Each listed page then has an other form. An old path's goes to the same final destination, and a live page's or a final destination's stays. So the moves `/about /about-us` and `/team/ /people/` give:
@@ -79,6 +80,7 @@ If your site answers both /about and /about/, add `--either-slash`. Each listed 
 - **A form that went with its page still does.** If the current table redirects both to the same place, with or without a last slash, the form does what the lists now say of the page. Earlier links to it end up where it does.
 - **Otherwise the current table's links and pages come before a form.** If that table sends a form somewhere else, the form is left alone and named on standard error. So is an old path's form that it keeps with a page rule, or that a page rule ends at. To overrule the table, list the form as moved or live.
 - Paths that `--current` carries over have no other form, but an earlier link to a form may get a rule so that it isn't lost.
+- A form that was named as held back may get its rule if you run the lists again, since the new table may have no use for it.
 - `--max-rules` counts the forms' rules.
 - There are twice as many paths to test, so 100,000 moves take 7 seconds.
 
@@ -110,7 +112,7 @@ src/promises.stet states the rules for a table, src/main.stet claims them of wha
 - **At getting a table at all.** The proofs say that any table that's written keeps the rules above. It's only tested that good lists and a good current table do get one, without a hang, a panic or some other refusal.
 
 ## What's checked on every run
-The old reader resolves each old path, final destination and live page from the table's own text. It's proved that no table is written unless all of its answers were right. With `--current`, it's also asked about the table's pages and their final destinations, and the paths that it sent straight to a listed page. With `--either-slash`, it's asked about each form. It isn't asked about other paths.
+The old reader resolves each old path, final destination and live page from the table's own text. It's proved that no table is written unless all of its answers were right. With `--current`, it's also asked about the table's pages and their final destinations, and the paths that it sent straight to a listed page, unless that page's move is already made. With `--either-slash`, it's asked about each form. It isn't asked about other paths.
 
 **No earlier link is lost:** unless the lists name it, any path that the current table redirects ends up where its old destination now ends up. With `--either-slash`, that leaves out a form which the table sends to the same place as its listed page, but not the links to that form. src/links.stet checks this of each new table. It's proved that the check covers every path with no space or line break, listed anywhere or not, and that no table is written unless it passes. The check only says that the link and its old destination end up together. It's only tested that they end up at the right page, where the lists don't name that destination.
 
@@ -126,7 +128,8 @@ The old reader resolves each old path, final destination and live page from the 
 - `--max-rules`, and that `--out` can't name one of the lists.
 - That the root folder only gets a rule if the home page moved, and the order of the rules.
 - That the table is short. It isn't always the shortest possible where pages both enter and leave a folder. With `--current` it can be far longer, in the cases that NOTES.md gives.
-- With `--current`: which lines of the table are wrong, that its circles and doubtful destinations are refused, and the messages about live pages. That carried pages and the old names of listed pages take one redirect, that they're all among the paths that the old reader is asked about, and that pages and folders with `keep` stay. That the old names of a folder or a subfolder follow it when it moves again, and that rules which aren't needed go. That a second move takes seconds.
+- With `--current`: which lines of the table are wrong, that its circles and doubtful destinations are refused, and the messages about live pages. That carried pages and the old names of listed pages take one redirect, unless the page's move is already made, that they're all among the paths that the old reader is asked about, and that pages and folders with `keep` stay. That the old names of a folder or a subfolder follow it when it moves again, and that rules which aren't needed go. That a second move takes seconds.
+- That running the same lists and options again never makes their table longer, apart from a held-back form's rule. Which moves are already made, and that their old names get no needless rule.
 - With `--either-slash`: that the table only gains the page rules that it needs, that those spell the destination as the lists do, that each form is among the paths that the old reader is asked about, and the rest of the messages. That a destination is only refused for being a form as described above, and that each such pair is named. That a form which the current table redirects takes one redirect to its old path's destination wherever that loses no link. That without the option, no form gets a rule.
 - That a table with no rules is `# none`.
 - The Python module.
