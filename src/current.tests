@@ -1,4 +1,5 @@
 import ./old_module { OldModule }
+import ./sample_tables { Place }
 
 fn mistakes_in(text: Str) -> List<Text> {
   _ = read(text) catch e {
@@ -55,24 +56,21 @@ test "a table with only blank lines is refused, and one with only a comment isn'
   expect read("# none").resolve("/") is none
 }
 
-table Place | path: Str {
-  root      | "/"
-  a         | "/a/"
-  ab        | "/ab/"
-  a_in_a    | "/a/a/"
-  b         | "/b/"
-}
+// The old reader doesn't respell a path as `read` does, so both are given the browser's spelling.
+fn as_requested(place: Place) -> Text { browser.request_for(place.path) }
 
 test "in any order, the rules mean what they do to the old reader" (
   drawn: List<(Kind, Place, Place?)>,
 ) {
   var paths: List<Text> = ["/a"]
-  for place in Place.all { paths.append([place.path, "{place.path}page"]) }
+  for place in Place.all {
+    paths.append([as_requested(place), "{as_requested(place)}page"])
+  }
 
   // A line that would be wrong is left out, so that long tables are tried too.
   var text = "# drawn\n"
   for (kind, source, target) in drawn {
-    line = "{kind.name} {source.path} {target?.path else "keep"}\n"
+    line = "{kind.name} {as_requested(source)} {target.map(as_requested) else "keep"}\n"
     if mistakes_in(text + line).is_empty() { text.add(line) }
   }
 

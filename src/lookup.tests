@@ -1,17 +1,5 @@
 import ./sample_sites { Folder, Page }
-
-type Line = folder(Folder, Folder?) | page(Folder, Page, Folder?)
-
-fn Line.rule(self) -> Rule {
-  match self {
-    :folder(from, to) => Rule { kind: :folder, source: from.path, target: to?.path }
-    :page(folder, page, to) => Rule {
-      kind: :page,
-      source: folder.path + page.text,
-      target: to?.path,
-    }
-  }
-}
+import ./sample_tables { Line }
 
 test "the first match decides, whatever order the rules are in" (lines: List<Line>) {
   rules = lines.map(line => line.rule())
@@ -29,7 +17,7 @@ test "a folder's own page is inside it, and its own rule isn't" {
     :page(:a, :index, none),
     :folder(:b_in_a, :b),
     :folder(:a, :b),
-    :page(:b, :one, :a),
+    :page(:b, :one, (:a, :index)),
   ]
   rules = lines.map(line => line.rule())
   expect Lookup(rules).rules_inside("/a/") == rules[..2]

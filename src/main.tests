@@ -4,10 +4,20 @@ import server/scenarios {
   CommandResult, check_all_or_nothing, read_file, run_command, start_command, write_file,
 }
 import ./old_module { OldModule }
-import ./sample_sites { Change }
+import ./sample_sites { Change, moves_between, numbered_names }
+
+const move_again = "moves live --current table"
+const either_slash = "moves live --either-slash"
 
 fn with_lists(moves: Str, live: Str, scene: fn()) {
   scenarios.run(main, autostart: false, files: [("moves", moves), ("live", live)], scene)
+}
+
+fn with_table(table_text: Str, moves: Str, live: Str, scene: fn()) {
+  with_lists(moves, live, () => {
+    write_file("table", table_text)
+    scene()
+  })
 }
 
 fn list_of(lines: [Text]) -> Text {
@@ -16,6 +26,13 @@ fn list_of(lines: [Text]) -> Text {
 
 fn failure(exit_code: u8, messages: [Str]) -> CommandResult {
   CommandResult { exit_code, stderr: messages.map(message => "redirects: {message}\n").join("") }
+}
+
+// The command succeeds and prints just these rules.
+fn expect_table(command: Str, rules: [Str]) {
+  written = run_command(command)
+  expect written.exit_code == 0
+  expect written.stdout == rules.join("\n") + "\n"
 }
 
 test "a chain takes one redirect" with scenarios {
@@ -72,8 +89,7 @@ test "a line of the wrong shape is told what's expected" with scenarios {
 }
 
 test "a live page isn't lost when a soft line break follows a comment" with scenarios {
-  moves = "/blog/a /news/a\n/blog/b /news/b\n/blog/c /news/c\n"
-  with_lists(moves, "# still live\u{2028}/blog/about\n", () => {
+  with_lists(moves_between("/blog/", "/news/"), "# still live\u{2028}/blog/about\n", () => {
     expect run_command("moves live") is CommandResult { exit_code: 1, stdout: "", .. }
   })
 }
@@ -185,7 +201,7 @@ test "hundreds of lines give just the rules that they need, printed or saved" wi
   }
 
   with_lists(moves, live, () => {
-    expect run_command("moves live").stdout == page_rules + folder_rules
+    expect_table("moves live", (page_rules + folder_rules).lines())
     expect run_command("moves live --out table").exit_code == 0
     expect read_file("table") == page_rules + folder_rules
   })
@@ -211,7 +227,7 @@ test "a list that isn't UTF-8 is refused, and not read in part" with scenarios {
 
 test "a table may have as many rules as --max-rules, and no more" with scenarios {
   with_lists("/a /b\n/c /d\n", "# none\n", () => {
-    expect run_command("moves live --max-rules 2").stdout == "page /a /b\npage /c /d\n"
+    expect_table("moves live --max-rules 2", ["page /a /b", "page /c /d"])
     expect run_command("moves live --max-rules 1")
       == failure(1, ["the table needs 2 rules, but --max-rules is 1"])
     expect run_command("moves live --max-rules 0").exit_code == 2
@@ -258,12 +274,10 @@ test "after a crash or a failing disk, the table is the old one or the new one" 
 test "pages with accents get rules for what a browser sends" with scenarios {
   moves = "/blog/a /news/a\n/blog/b /news/b\n/blog/c /news/c\n/menü /food\n"
   with_lists(moves, "/blog/café\n", () => {
-    written = run_command("moves live")
-    expect OldModule.resolve_all(written.stdout, ["/blog/caf%C3%A9", "/men%C3%BC"])
+    rules = ["page /blog/caf%C3%A9 keep", "page /men%C3%BC /food", "folder /blog/ /news/"]
+    expect_table("moves live", rules)
+    expect OldModule.resolve_all(rules.join("\n"), ["/blog/caf%C3%A9", "/men%C3%BC"])
       == [none, some("/food")]
-    expect written.exit_code == 0
-    expect written.stdout
-      == "page /blog/caf%C3%A9 keep\npage /men%C3%BC /food\nfolder /blog/ /news/\n"
   })
 }
 
@@ -278,16 +292,13 @@ test "two spellings are one page in chains, folders, repeated lines and the coun
 
 test "the table is sorted by the browser's spelling, which keeps escapes as typed" with scenarios {
   with_lists("/z /1\n/a\{b} /<2>\n/caf%c3%a9 /3\n/日 /4\n/100%|^ /5\n", "/café\n", () => {
-    written = run_command("moves live")
-    expect written.exit_code == 0
-    expect written.stdout == """
-      page /%E6%97%A5 /4
-      page /100%|^ /5
-      page /a%7Bb%7D /%3C2%3E
-      page /caf%c3%a9 /3
-      page /z /1
-
-      """
+    expect_table("moves live", [
+      "page /%E6%97%A5 /4",
+      "page /100%|^ /5",
+      "page /a%7Bb%7D /%3C2%3E",
+      "page /caf%c3%a9 /3",
+      "page /z /1",
+    ])
   })
 }
 
@@ -449,19 +460,9 @@ test "an empty list is reported along with whatever else is wrong" with scenario
 
 test "a list with only comments is accepted" with scenarios {
   with_lists("/blog/a /news/a\n/blog/b /news/b\n/blog/c /news/c\n", "# none\n", () => {
-    expect run_command("moves live")
-      is CommandResult { exit_code: 0, stdout: "folder /blog/ /news/\n", .. }
+    expect_table("moves live", ["folder /blog/ /news/"])
   })
 }
-
-fn with_table(table_text: Str, moves: Str, live: Str, scene: fn()) {
-  with_lists(moves, live, () => {
-    write_file("table", table_text)
-    scene()
-  })
-}
-
-const move_again = "moves live --current table"
 
 test "carried page rules take one redirect, and fold into folder rules" with scenarios {
   blog = "page /blog/a /news/a\npage /blog/b /news/b\npage /blog/c /news/c\n"
@@ -494,17 +495,14 @@ test "the lists come before a table that was written by hand" with scenarios {
 
     """
   with_table(by_hand, "/a /b\n", "/shop/cart\n", () => {
-    written = run_command(move_again)
-    expect written.exit_code == 0
-    expect written.stdout == """
-      page /a /b
-      page /sale /store/offers
-      page /shop/cart keep
-      folder /shop/img/ keep
-      folder /shop/ /store/
-
-      """
-    expect written.stderr.lines()[0]
+    expect_table(move_again, [
+      "page /a /b",
+      "page /sale /store/offers",
+      "page /shop/cart keep",
+      "folder /shop/img/ keep",
+      "folder /shop/ /store/",
+    ])
+    expect run_command(move_again).stderr.lines()[0]
       == "redirects: /shop/cart is listed as live, so it no longer goes to /store/cart"
   })
 }
@@ -517,7 +515,7 @@ test "a destination that the table redirects is refused, until it's listed as li
     ])
 
     write_file("live", "/team\n")
-    expect run_command(move_again).stdout == "page /staff /team\n"
+    expect_table(move_again, ["page /staff /team"])
   })
 }
 
@@ -607,10 +605,10 @@ test "a folder that moves again keeps both of its old names, in place too" with 
       """
     expect run_command("{move_again} --out table") is CommandResult { exit_code: 0, stdout: "", .. }
     expect read_file("table") == new_table
-    expect run_command(move_again).stdout == new_table
+    expect_table(move_again, new_table.lines())
 
     write_file("moves", "# none\n")
-    expect run_command(move_again).stdout == new_table
+    expect_table(move_again, new_table.lines())
   })
 }
 
@@ -618,9 +616,9 @@ test "when a folder moves back, its earlier rule goes, and so do its exceptions"
   (moves, live) =
     ("/news/a /blog/a\n/news/b /blog/b\n/news/c /blog/c\n", "/blog/a\n/blog/b\n/blog/c\n")
   with_table("page /blog/about keep\nfolder /blog/ /news/\n", moves, live, () => {
-    written = run_command(move_again)
-    expect written.exit_code == 0 and written.stdout == "folder /news/ /blog/\n"
-    expect written.stderr.contains("/blog/b is listed as live, so it no longer goes to /news/b\n")
+    expect_table(move_again, ["folder /news/ /blog/"])
+    expect run_command(move_again).stderr
+      .contains("/blog/b is listed as live, so it no longer goes to /news/b\n")
   })
 }
 
@@ -628,16 +626,8 @@ test "a table with no rules can be the current one" with scenarios {
   with_table("page /x /y\n", "# none\n", "/x\n", () => {
     expect run_command("{move_again} --out table") is CommandResult { exit_code: 0, stdout: "", .. }
     expect read_file("table") == "# none\n"
-    expect run_command(move_again) is CommandResult { exit_code: 0, stdout: "# none\n", .. }
+    expect_table(move_again, ["# none"])
   })
-}
-
-const either_slash = "moves live --either-slash"
-
-fn expect_table(command: Str, rules: [Str]) {
-  written = run_command(command)
-  expect written.exit_code == 0
-  expect written.stdout == rules.join("\n") + "\n"
 }
 
 test "each form goes to its old path's final destination, as that's spelled" with scenarios {
@@ -836,11 +826,6 @@ test "in a folder that moves back, a form follows its old destination's form, un
   })
 }
 
-// Pages that keep their names as they move from one folder to another.
-fn moves_between(from: Str, to: Str, names: [Str]) -> Text {
-  names.map(name => "{from}{name} {to}{name}\n").join("")
-}
-
 test "a live page's or a destination's form is kept, where it would be redirected" with scenarios {
   moves = moves_between("/blog/", "/news/", ["a", "b", "c", "d", "e", "f"]) + "/x /blog/new\n"
   with_lists(moves, "/blog/about\n/blog/team/\n/blog/cv.pdf\n/contact\n", () => {
@@ -879,9 +864,9 @@ test "an earlier link to a live page's form still reaches it" with scenarios {
 test "a live page's form is named if the current table still redirects it" with scenarios {
   old_table = "page /blog/about keep\nfolder /blog/ /news/\n"
   with_table(old_table, "#\n", "/blog/about\n", () => {
-    written = run_command("{move_again} --either-slash")
-    expect written.stdout == old_table
-    expect written.stderr.lines()[0]
+    command = "{move_again} --either-slash"
+    expect_table(command, old_table.lines())
+    expect run_command(command).stderr.lines()[0]
       == "redirects: /blog/about/ doesn't stay with /blog/about, "
         + "since the current table redirects it, so list it as live if it should"
   })
@@ -907,7 +892,7 @@ test "a chain that breaks at a slash is refused, until its end is listed as live
   })
 }
 
-test "each such pair is named as it's typed, along with any circle" with scenarios {
+test "each break at a slash is named as it's typed, along with any circle" with scenarios {
   with_lists("/é /b/\n/b /é/\n", "/\n", () => {
     expect run_command(either_slash)
       == failure(1, [unclear_end("/é/", "/é"), unclear_end("/b/", "/b")])
@@ -947,7 +932,7 @@ test "a form follows a correction, if the table sent it where it sent its page" 
   })
 }
 
-test "such a form stays with a page that's live again" with scenarios {
+test "a tied form stays with a page that's live again" with scenarios {
   old_table = "page /blog/about keep\npage /shop /store\npage /shop/ /store\nfolder /blog/ /news/\n"
   with_table(old_table, "# none\n", "/blog/about\n/blog/back\n/shop\n", () => {
     command = "{move_again} --either-slash"
@@ -961,7 +946,7 @@ test "such a form stays with a page that's live again" with scenarios {
   })
 }
 
-test "earlier links to such a form end up where it does" with scenarios {
+test "earlier links to a tied form end up where it does" with scenarios {
   old_table = "page /a /old\npage /a/ /old/\npage /x /y\npage /y /a/\n"
   with_table(old_table, "/a /new\n", "/\n", () => {
     command = "{move_again} --either-slash"
@@ -975,7 +960,7 @@ test "earlier links to such a form end up where it does" with scenarios {
   })
 }
 
-test "such a form's earlier rule has no say in the folders, and keeps no page live" with scenarios {
+test "a tied form's earlier rule has no say in the folders, and keeps no page live" with scenarios {
   old_table = ["a", "a/", "b", "b/"]
     .map(name => "page /shop/{name} /store/{name.trim_suffix("/")}/\n")
     .join("")
@@ -991,12 +976,8 @@ test "such a form's earlier rule has no say in the folders, and keeps no page li
   })
 }
 
-fn numbered_moves(from: Str, to: Str) -> Text {
-  List.filled_by(300, i => "{from}p{i + 1} {to}p{i + 1}\n").join("")
-}
-
 test "when a subfolder moves again, its old name takes one rule" with scenarios {
-  moves = numbered_moves("/news/2020/", "/archive/")
+  moves = moves_between("/news/2020/", "/archive/", numbered_names(300))
   with_table("folder /blog/ /news/\n", moves, "/news/index\n", () => {
     expect_table("{move_again} --max-rules 50", [
       "folder /blog/2020/ /archive/",
@@ -1007,7 +988,8 @@ test "when a subfolder moves again, its old name takes one rule" with scenarios 
 }
 
 test "moves that are run again on their own table add no rule" with scenarios {
-  with_table("folder /en/ /\n", numbered_moves("/en/", "/"), each("/\n", "# none\n"), () => {
+  moves = moves_between("/en/", "/", numbered_names(300))
+  with_table("folder /en/ /\n", moves, each("/\n", "# none\n"), () => {
     expect_table(move_again, ["folder /en/ /"])
   })
 }
@@ -1017,7 +999,7 @@ fn undated_posts(first_year: Int, months: Int) -> (Text, List<Text>) {
   dates = List.filled_by(months, i => "{first_year + i / 12}/{(i % 12 + 1).zero_pad(2)}/")
   moves = dates.map(date => {
     names = ["1", "2", "3"].map(post => "p{date.replace("/", "")}{post}")
-    moves_between("/blog/{date}", "/blog/", names.map(name => name[..]))
+    moves_between("/blog/{date}", "/blog/", names)
   })
 
   (moves.join(""), dates.map(date => "folder /blog/{date} /blog/"))
@@ -1075,7 +1057,8 @@ test "a move isn't already made if its chain now goes further" with scenarios {
   })
 }
 
-test "nor if it takes two redirects, or ends at the other form" with scenarios {
+test "a move isn't already made if it takes two redirects, or ends at the other form"
+    with scenarios {
   old_rules = each("page /news/d /x\npage /x /story\n", "page /news/d /story/\n")
   with_table("{old_rules}folder /blog/ /news/\n", "/news/d /story\n", "/\n", () => {
     written = run_command("{move_again}{each("", " --either-slash")}")

@@ -1,7 +1,8 @@
 import ./carry
 import ./lists { Lists }
 import ./old_module { OldModule }
-import ./sample_sites { Change, Folder, Page }
+import ./sample_sites { Change, Folder, moves_between }
+import ./sample_tables { Line }
 
 fn table_after(old_text: Str, listed: Lists) -> Text {
   now = current.read(old_text)
@@ -85,16 +86,6 @@ fn confirmed(old_text: Str, take listed: Lists) -> Lists {
   }
 
   listed
-}
-
-type Line = folder(Folder, Folder?) | page(Folder, Page, (Folder, Page)?)
-
-fn Line.text(self) -> Text {
-  match self {
-    :folder(from, to) => "folder {from.path} {to?.path else "keep"}\n"
-    :page(folder, page, none) => "page {folder.path}{page.text} keep\n"
-    :page(folder, page, some((to, new))) => "page {folder.path}{page.text} {to.path}{new.text}\n"
-  }
 }
 
 // A table is refused for a circle just if the old reader would send a visitor around one.
@@ -188,7 +179,7 @@ test "the same lists never make their own table longer" (
   expect_reruns_no_longer(old_text, confirmed(old_text, listed))
 }
 
-test "nor does any folder's move, after any other" {
+test "no folder's move, after any other, makes its own table longer" {
   set_time_limit(120s)
 
   first = sample_sites.lists_after([folder_move(each(Folder.all), each(Folder.all))])
@@ -212,11 +203,6 @@ test "lists that have gained lines can be run on their own table" (
   expect_carried_over(old_text, listed, table_after(old_text, listed))
 }
 
-// Three pages move from one folder to another.
-fn whole_move(from: Str, to: Str) -> Text {
-  ["1", "2", "3"].map(page => "{from}{page} {to}{page}\n").join("")
-}
-
 fn lines_after(old_lines: [Str], moves: Str, live: Str = "") -> List<Text> {
   old_text = old_lines.join("\n")
   listed = confirmed(old_text, lists.read(moves, live))
@@ -226,7 +212,7 @@ fn lines_after(old_lines: [Str], moves: Str, live: Str = "") -> List<Text> {
 }
 
 test "each old name of a folder follows it, with its exceptions" {
-  moves = whole_move("/b/", "/c/") + "/b/4 /c/4\n/b/5 /c/5\n/b/6 /c/6"
+  moves = moves_between("/b/", "/c/") + "/b/4 /c/4\n/b/5 /c/5\n/b/6 /c/6"
   expect lines_after(
     ["page /b/x /y", "folder /b/a/ keep", "folder /b/b/ /d/", "folder /a/ /b/"],
     moves,
@@ -244,7 +230,7 @@ test "each old name of a folder follows it, with its exceptions" {
 }
 
 test "a rule follows its target when a folder above that moves" {
-  expect lines_after(["folder /a/ /b/a/"], whole_move("/b/", "/c/"))
+  expect lines_after(["folder /a/ /b/a/"], moves_between("/b/", "/c/"))
     == ["folder /a/ /c/a/", "folder /b/ /c/"]
 }
 
@@ -259,12 +245,12 @@ test "one page doesn't move its folder, though it has two names" {
 }
 
 test "a subfolder can move back alone" {
-  expect lines_after(["folder /a/ /b/"], whole_move("/b/a/", "/a/a/"))
+  expect lines_after(["folder /a/ /b/"], moves_between("/b/a/", "/a/a/"))
     == ["folder /a/a/ keep", "folder /b/a/ /a/a/", "folder /a/ /b/"]
 }
 
 test "when a folder moves back, its other old names follow it" {
-  expect lines_after(["folder /a/ /b/", "folder /c/ /b/"], whole_move("/b/", "/a/"))
+  expect lines_after(["folder /a/ /b/", "folder /c/ /b/"], moves_between("/b/", "/a/"))
     == ["folder /b/ /a/", "folder /c/ /a/"]
 }
 
@@ -278,16 +264,16 @@ test "a folder that many rules lead to stays, if their exceptions would cost mor
 
 test "a site that moved into a folder can move to another, or back" {
   old_lines = ["folder /a/ keep", "folder / /a/"]
-  expect lines_after(old_lines, whole_move("/a/", "/b/"))
+  expect lines_after(old_lines, moves_between("/a/", "/b/"))
     == ["folder /b/b/ /b/", "folder /a/ /b/", "folder /b/ keep", "folder / /b/"]
-  expect lines_after(old_lines, whole_move("/a/", "/")) == ["folder /a/ /"]
+  expect lines_after(old_lines, moves_between("/a/", "/")) == ["folder /a/ /"]
 }
 
 test "a folder that moved up a level can move again, or back" {
   old_lines = ["folder /a/a/ /a/"]
-  expect lines_after(old_lines, whole_move("/a/", "/b/"))
+  expect lines_after(old_lines, moves_between("/a/", "/b/"))
     == ["folder /a/a/ /b/", "folder /b/a/ /b/", "folder /a/ /b/"]
-  expect lines_after(old_lines, whole_move("/a/", "/b/") + "/a/x /story") == [
+  expect lines_after(old_lines, moves_between("/a/", "/b/") + "/a/x /story") == [
     "page /a/a/x /story",
     "page /a/x /story",
     "page /b/a/x /story",
@@ -295,12 +281,12 @@ test "a folder that moved up a level can move again, or back" {
     "folder /b/a/ /b/",
     "folder /a/ /b/",
   ]
-  expect lines_after(old_lines, whole_move("/a/", "/a/a/"))
+  expect lines_after(old_lines, moves_between("/a/", "/a/a/"))
     == ["folder /a/a/a/ /a/a/", "folder /a/a/ keep", "folder /a/ /a/a/"]
 }
 
 test "a folder that has a live page isn't redirected to mend a link" {
-  rules = lines_after(["folder /a/a/ /a/"], whole_move("/a/", "/b/"), "/b/a/live")
+  rules = lines_after(["folder /a/a/ /a/"], moves_between("/a/", "/b/"), "/b/a/live")
   expect rules.filter(rule => rule.starts_with("folder")) == ["folder /a/a/ /a/"]
 }
 
@@ -308,8 +294,8 @@ test "any folder that moves twice gets a rule for both of its old names" {
   (first, second, third) =
     (each(Folder.all).path, each(Folder.all).path, each("/c/", "/a/c/", "/b/c/"))
   if first == second { return }
-  old_text = table_after("#", lists.read(whole_move(first, second) + "{first} {second}", "#"))
-  new_lines = lines_after([old_text], whole_move(second, third) + "{second} {third}")
+  old_text = table_after("#", lists.read(moves_between(first, second) + "{first} {second}", "#"))
+  new_lines = lines_after([old_text], moves_between(second, third) + "{second} {third}")
   rules = current.read(new_lines.join("\n")).folders
   expect [first, second].all(name => redirects.resolve(rules, "{name}x") == "{third}x")
 }
@@ -324,9 +310,9 @@ test "wherever a subfolder of a moved folder goes, its pages need no rules" {
 
   (first, second) = (each(Folder.all).path, each(Folder.all).path)
   if first == second { return }
-  old_text = table_after("#", lists.read(whole_move(first, second) + "{first} {second}", "#"))
+  old_text = table_after("#", lists.read(moves_between(first, second) + "{first} {second}", "#"))
   (from, to) = ("{second}s/", "{second}{each("t/", "s/old/", "t/u/", "")}")
-  moves = whole_move(from, to) + "{from}4 {to}4\n{from}5 {to}5"
+  moves = moves_between(from, to) + "{from}4 {to}4\n{from}5 {to}5"
   expect_only_folders(lines_after(["folder /other/ {second}", old_text], moves))
 }
 
@@ -335,7 +321,7 @@ test "however often a folder's move is run on its own table, it gains no rule" {
 
   (from, to) = (each(Folder.all).path, each(Folder.all).path)
   if from == to { return }
-  moves = whole_move(from, to) + "{from} {to}"
+  moves = moves_between(from, to) + "{from} {to}"
   lines = lines_after(["#"], moves)
   expect_only_folders(lines)
   expect lines_after([lines.join("\n")], moves) == lines
@@ -343,11 +329,11 @@ test "however often a folder's move is run on its own table, it gains no rule" {
 
 test "a table that grew from being run again grows no more" {
   old_lines = ["folder /a/a/a/ /", "folder /a/a/ /", "folder /a/ /"][each(0, 1)..]
-  expect lines_after(old_lines, whole_move("/a/", "/")) == old_lines.map(line => "{line}")
+  expect lines_after(old_lines, moves_between("/a/", "/")) == old_lines.map(line => "{line}")
 }
 
 test "an old name gets a shortcut only if that's shorter, with the exceptions that it repeats" {
-  moves = whole_move("/b/a/", "/c/") + whole_move("/b/b/", "/d/")
+  moves = moves_between("/b/a/", "/c/") + moves_between("/b/b/", "/d/")
   old_lines = ["page /b/a/x /y", "folder /a/ /b/"]
   expect lines_after(old_lines, moves) == [
     "page /a/a/x /y",
@@ -365,7 +351,7 @@ test "an old name gets a shortcut only if that's shorter, with the exceptions th
 }
 
 test "a subfolder's subfolder can have a shortcut alone" {
-  moves = whole_move("/b/a/", "/c/") + whole_move("/b/a/a/", "/d/")
+  moves = moves_between("/b/a/", "/c/") + moves_between("/b/a/a/", "/d/")
   rules = lines_after(["page /b/a/x /y", "page /b/a/z /y", "folder /a/ /b/"], moves)
   expect rules.filter(rule => rule.starts_with("folder /a/"))
     == ["folder /a/a/a/ /d/", "folder /a/ /b/"]
@@ -379,7 +365,7 @@ test "an old name's page rules fold into a shortcut on a later run" {
 
 test "a shortcut leaves a kept folder and a live page under the old name alone" {
   old_lines = ["folder /a/a/a/ keep", "folder /a/ /b/"]
-  expect lines_after(old_lines, whole_move("/b/a/", "/c/"), "/a/a/x") == [
+  expect lines_after(old_lines, moves_between("/b/a/", "/c/"), "/a/a/x") == [
     "page /a/a/x keep",
     "folder /a/a/a/ keep",
     "folder /a/a/ /c/",
@@ -390,20 +376,20 @@ test "a shortcut leaves a kept folder and a live page under the old name alone" 
 
 test "a folder stays if that's shorter, once its subfolder's old name has a shortcut" {
   old_lines = ["page /b/w /y", "page /b/x /y", "page /b/z /y", "folder /a/ /b/"]
-  moves = "/b/1 /c/1\n/b/2 /c/2\n" + whole_move("/b/a/", "/d/")
+  moves = "/b/1 /c/1\n/b/2 /c/2\n" + moves_between("/b/a/", "/d/")
   expect lines_after(old_lines, moves).filter(rule => rule.starts_with("folder"))
     == ["folder /a/a/ /d/", "folder /b/a/ /d/", "folder /a/ /b/"]
 }
 
 test "a folder whose links can't be mended doesn't hold another back" {
-  moves = whole_move("/a/", "/b/") + whole_move("/q/", "/r/")
+  moves = moves_between("/a/", "/b/") + moves_between("/q/", "/r/")
   rules = lines_after(["folder /a/a/ /a/", "folder /p/ /q/"], moves, "/b/a/live")
   expect rules.filter(rule => rule.starts_with("folder"))
     == ["folder /a/a/ /a/", "folder /p/ /r/", "folder /q/ /r/"]
 }
 
 test "folders that moved up into one share the rules that mend their links" {
-  moves = whole_move("/a/", "/b/") + "/a/4 /b/4\n/a/5 /b/5\n/a/x /story"
+  moves = moves_between("/a/", "/b/") + "/a/4 /b/4\n/a/5 /b/5\n/a/x /story"
   pages = lines_after(["folder /a/a/ /a/", "folder /a/b/ /a/"], moves)
     .filter(rule => rule.starts_with("page"))
   expect pages.map(rule => "{rule.words().list()[1]}")
@@ -412,7 +398,7 @@ test "folders that moved up into one share the rules that mend their links" {
 
 test "a rule that mends a link leaves the kept folders below it alone" {
   old_lines = ["folder /a/a/a/ keep", "folder /a/ /b/", "folder /b/a/ keep"]
-  expect lines_after(old_lines, whole_move("/b/", "/a/"))
+  expect lines_after(old_lines, moves_between("/b/", "/a/"))
     == ["folder /a/a/a/ keep", "folder /a/a/ /b/a/", "folder /b/a/ keep", "folder /b/ /a/"]
 }
 
@@ -582,8 +568,8 @@ test "with either slash, any folder can move twice and leave a page out" {
   (first, second, third) =
     (each(Folder.all).path, each(Folder.all).path, each("/c/", "/a/c/", "/b/c/"))
   if first == second { return }
-  old_text = table_after("#", lists.read(whole_move(first, second) + "{first} {second}", "#"))
-  moves = whole_move(second, third) + "{second} {third}\n{second}x /story"
+  old_text = table_after("#", lists.read(moves_between(first, second) + "{first} {second}", "#"))
+  moves = moves_between(second, third) + "{second} {third}\n{second}x /story"
   _ = expect_either_slash(old_text, confirmed(old_text, lists.read(moves, "#")))
 }
 

@@ -1,5 +1,6 @@
 // No proof can see into Python, so these tests are what tie the model to the real reader.
 import ./old_module { OldModule }
+import ./sample_tables { Place }
 
 type Answer = unreadable | stays | goes_to(Text)
 
@@ -41,15 +42,6 @@ test "the model leaves alone what could lead to another host" {
   path = each("/a//b", `/a/\b`)
   expect ask_reader("folder /a/ /\n", path) == :stays
   claim model_gives(:stays, "folder /a/ /\n", path)
-}
-
-table Place | path: Str {
-  root      | "/"
-  a         | "/a/"
-  capital   | "/A/"
-  ab        | "/ab/"
-  a_in_a    | "/a/a/"
-  accent    | "/é/"
 }
 
 type Rules = List<(Bool, Place, Place?)> where it.size <= 5

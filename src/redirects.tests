@@ -1,5 +1,6 @@
 import ./lists
 import ./old_module { OldModule }
+import ./sample_tables { Place }
 
 test "a page rule is added for each path that the folder rules get wrong" {
   listed = lists.read("/z /y\n/a/1 /b/1\n/a/2 /a/new", "/a/live\n/home")
@@ -12,14 +13,6 @@ test "a page rule is added for each path that the folder rules get wrong" {
     folder /a/ /b/
 
     """
-}
-
-table Place | path: Str {
-  root      | "/"
-  a         | "/a/"
-  ab        | "/ab/"
-  a_in_a    | "/a/a/"
-  accent    | "/é/"
 }
 
 // The proofs are about `redirect`, which `resolve` is proved to follow. This ties both to the

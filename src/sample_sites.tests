@@ -55,3 +55,10 @@ pub fn lists_after(changes: [Change]) -> Lists {
 
   listed
 }
+
+// The lines for pages that keep their names as they move from one folder to another.
+pub fn moves_between(from: Str, to: Str, names: [Text] = ["1", "2", "3"]) -> Text {
+  names.map(name => "{from}{name} {to}{name}\n").join("")
+}
+
+pub fn numbered_names(count: Int) -> List<Text> { List.filled_by(count, i => "p{i + 1}") }
