@@ -1,4 +1,5 @@
-// These tests run the real main on a simulated machine, with the real Python module.
+// Runs the real main on a simulated machine, with the real Python module. This file has the helpers
+// for that, and the tests of the arguments. Each other subject has a file in command/.
 import random
 import server/scenarios {
   CommandResult, check_all_or_nothing, read_file, run_command, start_command, write_file,
@@ -6,92 +7,33 @@ import server/scenarios {
 import ./old_module { OldModule }
 import ./sample_sites { Change, moves_between, numbered_names }
 
-const move_again = "moves live --current table"
-const either_slash = "moves live --either-slash"
+pub const move_again = "moves live --current table"
+pub const either_slash = "moves live --either-slash"
 
-fn with_lists(moves: Str, live: Str, scene: fn()) {
+pub fn with_lists(moves: Str, live: Str, scene: fn()) {
   scenarios.run(main, autostart: false, files: [("moves", moves), ("live", live)], scene)
 }
 
-fn with_table(table_text: Str, moves: Str, live: Str, scene: fn()) {
+pub fn with_table(table_text: Str, moves: Str, live: Str, scene: fn()) {
   with_lists(moves, live, () => {
     write_file("table", table_text)
     scene()
   })
 }
 
-fn list_of(lines: [Text]) -> Text {
+pub fn list_of(lines: [Text]) -> Text {
   if lines.is_empty() { "# none" } else { lines.join("\n") }
 }
 
-fn failure(exit_code: u8, messages: [Str]) -> CommandResult {
+pub fn failure(exit_code: u8, messages: [Str]) -> CommandResult {
   CommandResult { exit_code, stderr: messages.map(message => "redirects: {message}\n").join("") }
 }
 
 // The command succeeds and prints just these rules.
-fn expect_table(command: Str, rules: [Str]) {
+pub fn expect_table(command: Str, rules: [Str]) {
   written = run_command(command)
   expect written.exit_code == 0
   expect written.stdout == rules.join("\n") + "\n"
-}
-
-test "a chain takes one redirect" with scenarios {
-  with_lists("/a /b\n/b /c\n", "/\n", () => {
-    expect run_command("moves live") == CommandResult {
-      stdout: "page /a /c\npage /b /c\n",
-      stderr: "redirects: 2 rules for 2 moves. The old reader passed 4 known paths.\n",
-    }
-  })
-}
-
-test "no moves need no rules" with scenarios {
-  with_lists("# none\n", "# none\n", () => {
-    expect run_command("moves live") == CommandResult {
-      stdout: "# none\n",
-      stderr: "redirects: 0 rules for 0 moves. The old reader passed 0 known paths.\n",
-    }
-  })
-}
-
-test "a circle is refused, with each of its paths" with scenarios {
-  with_lists("/in /a\n/a /b\n/b /c\n/c /a\n", "# none\n", () => {
-    expect run_command("moves live")
-      == failure(1, ["these moves go in a circle: /a -> /b -> /c -> /a"])
-  })
-}
-
-test "wrong lines are named by file and number, and made safe to show" with scenarios {
-  with_lists("/a /b\n/a /c\n", "/ok\n/bell\x07\n", () => {
-    expect run_command("moves live") == failure(1, [
-      "moves:2: /a moves to /c, but it already moved to /b",
-      `live:2: /bell\x07 has an invisible character`,
-    ])
-  })
-}
-
-test "a color code in a path is shown, so it can't hide the messages after it" with scenarios {
-  with_lists("/a\x1b[8m /b\n/c d\n", "# none\n", () => {
-    expect run_command("moves live") == failure(1, [
-      `moves:1: /a\x1b[8m has an invisible character`,
-      "moves:2: d doesn't start with /",
-    ])
-  })
-}
-
-test "a line of the wrong shape is told what's expected" with scenarios {
-  with_lists("/a\n", "/a /b\n# live\r/b/about\r", () => {
-    expect run_command("moves live") == failure(1, [
-      "moves:1: expected an old path and a new path, with spaces or a tab between them",
-      "live:1: expected one path",
-      "live:2: has a line break inside it, but lines have to end with LF or CR LF",
-    ])
-  })
-}
-
-test "a live page isn't lost when a soft line break follows a comment" with scenarios {
-  with_lists(moves_between("/blog/", "/news/"), "# still live\u{2028}/blog/about\n", () => {
-    expect run_command("moves live") is CommandResult { exit_code: 1, stdout: "", .. }
-  })
 }
 
 test "the list of live pages can't be left out" with scenarios {
@@ -121,116 +63,6 @@ test "output that's lost is reported" with scenarios {
     process = start_command("moves live")
     process.close_output()
     expect process.wait_for_exit(1m) == 3
-  })
-}
-
-test "a folder that moved takes one rule, after an exception for its live page" with scenarios {
-  with_lists("/blog/a /news/a\n/blog/b /news/b\n/blog/c /news/c\n", "/blog/about\n", () => {
-    expect run_command("moves live") == CommandResult {
-      stdout: "page /blog/about keep\nfolder /blog/ /news/\n",
-      stderr: "redirects: 2 rules for 3 moves. The old reader passed 7 known paths.\n",
-    }
-  })
-}
-
-test "one redirect goes where all the old writer's went, and live pages stay" (
-  changes: List<Change>,
-) with scenarios {
-  listed = sample_sites.lists_after(changes)
-  old_paths = listed.moves.keys()
-  old_table = OldModule.write_table(listed.moves.map((from, to) => (from, to)))
-  var last_places = copy old_paths
-  for _ in old_paths {
-    for i, next in OldModule.resolve_all(old_table, copy last_places) {
-      if next is some(place) { last_places[i] = place }
-    }
-  }
-
-  moves_text = list_of(listed.moves.map((from, to) => "{from} {to}"))
-  with_lists(moves_text, list_of(listed.live.keys()), () => {
-    written = run_command("moves live")
-    expect written.exit_code == 0
-    expect OldModule.resolve_all(written.stdout, old_paths) == last_places.map(place => some(place))
-    expect OldModule.resolve_all(written.stdout, listed.live.keys() + last_places)
-      .all(to => to is none)
-  })
-}
-
-test "the order of the lines doesn't change the table" (changes: List<Change>) with scenarios {
-  listed = sample_sites.lists_after(changes)
-  moves = listed.moves.map((from, to) => "{from} {to}")
-  with_lists(list_of(moves), list_of(listed.live.keys()), () => {
-    forward = run_command("moves live")
-    write_file("moves", list_of(moves.reversed()))
-    write_file("live", list_of(listed.live.keys().reversed()))
-    expect run_command("moves live") == forward
-  })
-}
-
-test "the real reader sends no unlisted path around forever" (changes: List<Change>)
-    with scenarios {
-  listed = sample_sites.lists_after(changes)
-  moves_text = list_of(listed.moves.map((from, to) => "{from} {to}"))
-  with_lists(moves_text, list_of(listed.live.keys()), () => {
-    written = run_command("moves live")
-    expect written.exit_code == 0
-
-    // Each redirect after the first uses up one of a path's folders, and these have at most four.
-    var visitors =
-      sample_sites.Folder.all.flat_map(folder => ["{folder.path}x", "{folder.path}a/b/x"])
-    for _ in 0..6 {
-      visitors = OldModule.resolve_all(written.stdout, copy visitors).filter_map(to => to)
-    }
-
-    expect visitors.is_empty()
-  })
-}
-
-test "hundreds of lines give just the rules that they need, printed or saved" with scenarios {
-  var moves = "", live = "", page_rules = "", folder_rules = ""
-  for number in 0..each(1, 15, 150) {
-    (old_folder, new_folder) = ("/Old{number.zero_pad(3)}/", "/new/é{number}/")
-    for page in ["about", "Index.html", "caf%C3%A9"] {
-      moves.add("{old_folder}{page} {new_folder}{page}\n")
-    }
-
-    live.add("{new_folder}about\n{old_folder}About\n")
-    moves.add("{old_folder} {new_folder}\n")
-    page_rules.add("page {old_folder}About keep\n")
-    folder_rules.add("folder {old_folder} /new/%C3%A9{number}/\n")
-  }
-
-  with_lists(moves, live, () => {
-    expect_table("moves live", (page_rules + folder_rules).lines())
-    expect run_command("moves live --out table").exit_code == 0
-    expect read_file("table") == page_rules + folder_rules
-  })
-}
-
-test "every circle is shown, and no table is written" with scenarios {
-  with_lists("/a /b\n/x /y\n/b /a\n/in /y\n/y /z\n/z /x\n/ok /new\n", "/ok\n", () => {
-    expect run_command("moves live --out table") == failure(1, [
-      "these moves go in a circle: /a -> /b -> /a",
-      "these moves go in a circle: /x -> /y -> /z -> /x",
-      "/ok is listed both as moved and as still live",
-    ])
-    expect read_file("table") is none
-  })
-}
-
-test "a list that isn't UTF-8 is refused, and not read in part" with scenarios {
-  with_lists("/a /b\n", "# none\n", () => {
-    write_file("live", concat(["/caf", [0xe9], "\n"]))
-    expect run_command("moves live") is CommandResult { exit_code: 2, stdout: "", .. }
-  })
-}
-
-test "a table may have as many rules as --max-rules, and no more" with scenarios {
-  with_lists("/a /b\n/c /d\n", "# none\n", () => {
-    expect_table("moves live --max-rules 2", ["page /a /b", "page /c /d"])
-    expect run_command("moves live --max-rules 1")
-      == failure(1, ["the table needs 2 rules, but --max-rules is 1"])
-    expect run_command("moves live --max-rules 0").exit_code == 2
   })
 }
 
@@ -393,77 +225,6 @@ test "a path that the old reader gets wrong is named as it's typed" with scenari
   })
 }
 
-fn is_empty_message(file: Str) -> Text {
-  "{file} is empty, but a list that's meant to be empty needs a comment, such as `# none`"
-}
-
-test "an empty list of live pages doesn't let them move with their folder" with scenarios {
-  with_lists("/blog/a /news/a\n/blog/b /news/b\n/blog/c /news/c\n", "", () => {
-    expect run_command("moves live") == failure(1, [is_empty_message("live")])
-  })
-}
-
-test "an empty list of moves doesn't replace a working table" with scenarios {
-  with_lists(each("", "\n  \r\n"), "/\n", () => {
-    write_file("table", "page /a /b\n")
-    refused = run_command("moves live --out table")
-    expect read_file("table") == "page /a /b\n"
-    expect refused == failure(1, [is_empty_message("moves")])
-  })
-}
-
-table Blank | text: Str {
-  space     | " "
-  tab       | "\t"
-  line_feed | "\n"
-  windows   | "\r\n"
-}
-
-test "a list of only blank lines is refused, until it has a comment" (
-  has_mark: Bool,
-  blanks: List<Blank>,
-) with scenarios {
-  text = (if has_mark { "\u{feff}" } else { "" }) + blanks.map(blank => blank.text).join("")
-  (file, new_table) = each(("moves", "# none\n"), ("live", "page /a /b\n"))
-  with_lists("/a /b\n", "/\n", () => {
-    write_file("table", "page /old /older\n")
-    write_file(file, text)
-    expect run_command("moves live") == failure(1, [is_empty_message(file)])
-    expect run_command("moves live --out table") == failure(1, [is_empty_message(file)])
-    expect read_file("table") == "page /old /older\n"
-
-    write_file(file, text + "#")
-    expect run_command("moves live --out table").exit_code == 0
-    expect read_file("table") == new_table
-  })
-}
-
-test "an empty list is reported along with whatever else is wrong" with scenarios {
-  with_lists("", "\u{feff}", () => {
-    expect run_command("moves live")
-      == failure(1, [is_empty_message("moves"), is_empty_message("live")])
-
-    write_file("moves", "/a /b\n/b /a\n")
-    expect run_command("moves live")
-      == failure(1, [is_empty_message("live"), "these moves go in a circle: /a -> /b -> /a"])
-
-    write_file("moves", "/a b\n")
-    expect run_command("moves live")
-      == failure(1, [is_empty_message("live"), "moves:1: b doesn't start with /"])
-
-    write_file("moves", "\n")
-    write_file("live", "/a /b\n")
-    expect run_command("moves live")
-      == failure(1, [is_empty_message("moves"), "live:1: expected one path"])
-  })
-}
-
-test "a list with only comments is accepted" with scenarios {
-  with_lists("/blog/a /news/a\n/blog/b /news/b\n/blog/c /news/c\n", "# none\n", () => {
-    expect_table("moves live", ["folder /blog/ /news/"])
-  })
-}
-
 test "carried page rules take one redirect, and fold into folder rules" with scenarios {
   blog = "page /blog/a /news/a\npage /blog/b /news/b\npage /blog/c /news/c\n"
   with_table(blog + "page /menü /food\npage /food /eat\n", "/eat /dine\n", "/blog/about\n", () => {
@@ -550,22 +311,6 @@ test "the table's wrong lines are reported along with whatever else is wrong" wi
   })
 }
 
-test "an empty or unreadable table is treated as such a list is" with scenarios {
-  with_table(each("", "\n \r\n"), "/a /b\n", "/\n", () => {
-    expect run_command(move_again) == failure(1, [
-      "table is empty, but a table that's meant to be empty needs a comment, such as `# none`",
-    ])
-    expect run_command("moves live --current typo")
-      == failure(2, [`"typo": no such file or folder`])
-
-    write_file("table", concat(["page /caf", [0xe9], " /a\n"]))
-    expect run_command(move_again) is CommandResult { exit_code: 2, stdout: "", .. }
-
-    write_file("table", "# none\n")
-    expect run_command(move_again) == run_command("moves live")
-  })
-}
-
 test "the old reader is asked about what was carried over" with scenarios {
   with_table("page /a /b\npage /k keep\nfolder /blog/ /news/\n", "/news/d /story\n", "#\n", () => {
     expect run_command(move_again).exit_code == 0
@@ -619,14 +364,6 @@ test "when a folder moves back, its earlier rule goes, and so do its exceptions"
     expect_table(move_again, ["folder /news/ /blog/"])
     expect run_command(move_again).stderr
       .contains("/blog/b is listed as live, so it no longer goes to /news/b\n")
-  })
-}
-
-test "a table with no rules can be the current one" with scenarios {
-  with_table("page /x /y\n", "# none\n", "/x\n", () => {
-    expect run_command("{move_again} --out table") is CommandResult { exit_code: 0, stdout: "", .. }
-    expect read_file("table") == "# none\n"
-    expect_table(move_again, ["# none"])
   })
 }
 
