@@ -1,6 +1,5 @@
 // Runs the real main on a simulated machine, with the real Python module. This file has the helpers
 // for that, and the tests of the arguments. Each other subject has a file in command/.
-import random
 import server/scenarios {
   CommandResult, check_all_or_nothing, read_file, run_command, start_command, write_file,
 }
@@ -40,188 +39,6 @@ test "the list of live pages can't be left out" with scenarios {
   with_lists("/a /b\n", "# none\n", () => {
     expect run_command("moves").exit_code == 2
     expect run_command("moves typo") == failure(2, [`"typo": no such file or folder`])
-  })
-}
-
-test "a table that the old reader disagrees with isn't written" with scenarios {
-  with_lists("/a /b\n", "# none\n", () => {
-    OldModule.resolve_all.answer_next([none, none])
-    expect run_command("moves live")
-      == failure(4, ["the old reader says that /a stays, but the lists say it goes to /b"])
-  })
-}
-
-test "a table that the old reader can't read isn't written" with scenarios {
-  with_lists("/a /b\n", "# none\n", () => {
-    OldModule.resolve_all.answer_next(old_module.UnreadableTable { message: "line 1" })
-    expect run_command("moves live") == failure(4, ["the old reader can't read the table: line 1"])
-  })
-}
-
-test "output that's lost is reported" with scenarios {
-  with_lists("/a /b\n", "# none\n", () => {
-    process = start_command("moves live")
-    process.close_output()
-    expect process.wait_for_exit(1m) == 3
-  })
-}
-
-test "--out saves the table, and a run that fails leaves it as it was" with scenarios {
-  with_lists("/a /b\n", "# none\n", () => {
-    expect run_command("moves live --out table") is CommandResult { exit_code: 0, stdout: "", .. }
-    expect read_file("table") == "page /a /b\n"
-
-    write_file("moves", "/c /d\n/d /c\n")
-    expect run_command("moves live --out table").exit_code == 1
-    write_file("moves", "/c /d\n/e /f\n")
-    expect run_command("moves live --out table --max-rules 1").exit_code == 1
-    OldModule.resolve_all.answer_next([])
-    expect run_command("moves live --out table").exit_code == 4
-    expect read_file("table") == "page /a /b\n"
-  })
-}
-
-test "--out can't be one of the lists" with scenarios {
-  with_lists("/a /b\n", "/\n", () => {
-    list = each("moves", "live")
-    expect run_command("moves live --out ./{list}") == failure(2, ["--out would overwrite {list}"])
-    expect read_file("moves") == "/a /b\n" and read_file("live") == "/\n"
-  })
-}
-
-test "a table that can't be saved is reported" with scenarios {
-  with_lists("/a /b\n", "# none\n", () => {
-    expect run_command("moves live --out missing/table")
-      == failure(3, [`couldn't write the table: "missing/table": no such file or folder`])
-  })
-}
-
-test "after a crash or a failing disk, the table is the old one or the new one" with scenarios {
-  with_lists("/a /b\n", "# none\n", () => {
-    write_file("table", "page /old /older\n")
-    check_all_or_nothing("moves live --out table")
-  })
-}
-
-test "pages with accents get rules for what a browser sends" with scenarios {
-  moves = "/blog/a /news/a\n/blog/b /news/b\n/blog/c /news/c\n/menü /food\n"
-  with_lists(moves, "/blog/café\n", () => {
-    rules = ["page /blog/caf%C3%A9 keep", "page /men%C3%BC /food", "folder /blog/ /news/"]
-    expect_table("moves live", rules)
-    expect OldModule.resolve_all(rules.join("\n"), ["/blog/caf%C3%A9", "/men%C3%BC"])
-      == [none, some("/food")]
-  })
-}
-
-test "two spellings are one page in chains, folders, repeated lines and the counts" with scenarios {
-  with_lists("/é/a /ü/a\n/%C3%A9/a /%C3%BC/a\n/%C3%A9/b /ü/b\n/old /%C3%A9/a\n", "/\n", () => {
-    expect run_command("moves live") == CommandResult {
-      stdout: "page /old /%C3%BC/a\nfolder /%C3%A9/ /%C3%BC/\n",
-      stderr: "redirects: 2 rules for 3 moves. The old reader passed 6 known paths.\n",
-    }
-  })
-}
-
-test "the table is sorted by the browser's spelling, which keeps escapes as typed" with scenarios {
-  with_lists("/z /1\n/a\{b} /<2>\n/caf%c3%a9 /3\n/日 /4\n/100%|^ /5\n", "/café\n", () => {
-    expect_table("moves live", [
-      "page /%E6%97%A5 /4",
-      "page /100%|^ /5",
-      "page /a%7Bb%7D /%3C2%3E",
-      "page /caf%c3%a9 /3",
-      "page /z /1",
-    ])
-  })
-}
-
-// The sample sites' paths are made of a, b, 1, 2 and 3, so each can stand for a harder name.
-table Name | plain: Char | typed: Str    | sent: Str {
-  accent   | 'a'         | "é"           | "%C3%A9"
-  marks    | 'b'         | "<\"`\{}>"    | "%3C%22%60%7B%7D%3E"
-  mixed    | '1'         | "日%E6%9C%AC" | "%E6%97%A5%E6%9C%AC"
-  emoji    | '2'         | "%^|🙂"       | "%^|%F0%9F%99%82"
-}
-
-fn with_hard_names(path: Str, spell: fn(Name) -> Text) -> Text {
-  var spelled = ""
-  for char in path.chars {
-    match Name.all.first_where(name => name.plain == char) {
-      some(name) => spelled.add(spell(name))
-      none => spelled.push_char(char)
-    }
-  }
-
-  spelled
-}
-
-fn as_requested(path: Str) -> Text { with_hard_names(path, name => name.sent) }
-
-test "however each line spells a page, the table is the same, and right for a browser" (
-  changes: List<Change>,
-  seed: u64,
-) with scenarios {
-  listed = sample_sites.lists_after(changes)
-  moves = list_of(listed.moves.map((from, to) => "{from} {to}"))
-  live = list_of(listed.live.keys())
-  with_lists(as_requested(moves), as_requested(live), () => {
-    all_escaped = run_command("moves live")
-    var rng = random.new(seed)
-    for (file, text) in [("moves", moves), ("live", live)] {
-      write_file(file, with_hard_names(text, name => if rng.below(2) == 0 {
-        name.typed
-      } else {
-        name.sent
-      }))
-    }
-
-    written = run_command("moves live")
-    expect written.exit_code == 0 and written == all_escaped
-
-    paths = listed.moves.keys() + listed.live.keys()
-    expect OldModule.resolve_all(written.stdout, paths.map(path => as_requested(path)))
-      == paths.map(path => {
-        if listed.moves.has(path) {
-          some(as_requested(sample_sites.last_place(listed, path)))
-        } else {
-          none
-        }
-      })
-  })
-}
-
-test "a circle through two spellings is refused, and shown as it's typed" with scenarios {
-  with_lists("/été /über\n/%C3%BCber /été\n/café /caf%C3%A9\n/%C3%B1 /%C3%B1\n", "/\n", () => {
-    expect run_command("moves live") == failure(1, [
-      "these moves go in a circle: /été -> /über -> /été",
-      "these moves go in a circle: /café -> /café",
-      "these moves go in a circle: /%C3%B1 -> /%C3%B1",
-    ])
-  })
-}
-
-test "a page can't be moved in one spelling and live in another" with scenarios {
-  (moved, live) = each(("/caf%C3%A9", "/café"), ("/café", "/caf%C3%A9"), ("/café", "/café"))
-  with_lists("{moved} /coffee\n", "{live}\n", () => {
-    expect run_command("moves live")
-      == failure(1, ["/café is listed both as moved and as still live"])
-  })
-}
-
-test "a wrong line names its paths as they're typed" with scenarios {
-  with_lists("/é /\"ü\"\n/%C3%A9 /ñ\n/é /%22%C3%BC%22\n/ö /ä?\n", "/\n", () => {
-    expect run_command("moves live") == failure(1, [
-      `moves:2: /%C3%A9 moves to /ñ, but it already moved to /"ü"`,
-      "moves:4: /ä? has a ? or a #, but rules only match paths",
-    ])
-  })
-}
-
-test "a path that the old reader gets wrong is named as it's typed" with scenarios {
-  with_lists("/é /ü\n", "/ñ\n", () => {
-    OldModule.resolve_all.answer_next([some("/%C3%B1"), none, none])
-    expect run_command("moves live")
-      == failure(4, ["the old reader says that /é goes to /ñ, but the lists say it goes to /ü"])
-    expect OldModule.resolve_all.calls[0].args.paths == ["/%C3%A9", "/%C3%B1", "/%C3%BC"]
   })
 }
 
@@ -308,32 +125,6 @@ test "the table's wrong lines are reported along with whatever else is wrong" wi
       "moves:1: y doesn't start with /",
       `table:2: /a\x1b[8m has an invisible character`,
     ])
-  })
-}
-
-test "the old reader is asked about what was carried over" with scenarios {
-  with_table("page /a /b\npage /k keep\nfolder /blog/ /news/\n", "/news/d /story\n", "#\n", () => {
-    expect run_command(move_again).exit_code == 0
-    expect OldModule.resolve_all.calls[0].args.paths.sorted()
-      == ["/a", "/b", "/blog/d", "/k", "/news/d", "/story"]
-  })
-}
-
-test "a refused run leaves the current table as it was" with scenarios {
-  in_place = "{move_again} --out table"
-  with_table("page /a /b\n", "/c /d\n", "/\n", () => {
-    expect run_command("{in_place} --max-rules 1").exit_code == 1
-    OldModule.resolve_all.answer_next([])
-    expect run_command(in_place).exit_code == 4
-    write_file("moves", each("/c /a\n", "/c /c\n", "/c\n", ""))
-    expect run_command(in_place).exit_code == 1
-    expect read_file("table") == "page /a /b\n"
-  })
-}
-
-test "after a crash, a table that's updated in place is the old one or the new one" with scenarios {
-  with_table("page /a /b\n", "/b /c\n", "/\n", () => {
-    check_all_or_nothing("{move_again} --out table")
   })
 }
 
@@ -528,23 +319,6 @@ test "a form in a folder that moves back has no earlier link to lose" with scena
       "page /blog/d/ /story",
       "folder /news/ /blog/",
     ])
-  })
-}
-
-test "the old reader is asked about each form, whether or not it has a rule" with scenarios {
-  moves = "/a /b\n/blog/c /news/c\n/blog/d /story\n"
-  with_table("folder /blog/ /news/\n", moves, "#\n", () => {
-    command = "{move_again} --either-slash"
-    expect run_command(command).stderr.lines().last()
-      == "redirects: 5 rules for 3 moves. The old reader passed 12 known paths."
-    asked = OldModule.resolve_all.calls[0].args.paths
-    expect asked[6..] == ["/a/", "/blog/c/", "/blog/d/", "/b/", "/news/c/", "/story/"]
-
-    var answers = OldModule.resolve_all(run_command(command).stdout, copy asked)
-    answers[6] = none
-    OldModule.resolve_all.answer_next(answers)
-    expect run_command(command)
-      == failure(4, ["the old reader says that /a/ stays, but the lists say it goes to /b"])
   })
 }
 
