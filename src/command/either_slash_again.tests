@@ -32,6 +32,14 @@ test "a form that the current table redirects elsewhere, keeps or ends at is lef
   })
 }
 
+test "a form stays behind if the current table keeps both it and its page" with scenarios {
+  with_table("page /about keep\npage /about/ keep\n", "/about /company\n", "/\n", () => {
+    command = "{move_again} --either-slash"
+    expect_table(command, ["page /about /company"])
+    expect run_command(command).stderr.starts_with("redirects: /about/ doesn't follow")
+  })
+}
+
 test "a live page's form is named if the current table still redirects it" with scenarios {
   old_table = "page /blog/about keep\nfolder /blog/ /news/\n"
   with_table(old_table, "#\n", "/blog/about\n", () => {

@@ -119,6 +119,18 @@ test "when a folder moves back, its earlier rule goes, and so do its exceptions"
   })
 }
 
+test "a site that moved into a folder can move to another" with scenarios {
+  moves = moves_between("/en/", "/de/", ["", "a", "b", "c"])
+  with_table("folder /en/ keep\nfolder / /en/\n", moves, "/de/\n/de/a\n/de/b\n/de/c\n", () => {
+    expect_table(move_again, [
+      "folder /de/de/ /de/",
+      "folder /de/ keep",
+      "folder /en/ /de/",
+      "folder / /de/",
+    ])
+  })
+}
+
 test "when a subfolder moves again, its old name takes one rule" with scenarios {
   moves = moves_between("/news/2020/", "/archive/", numbered_names(300))
   with_table("folder /blog/ /news/\n", moves, "/news/index\n", () => {

@@ -35,7 +35,8 @@ test "a refused run leaves the current table as it was" with scenarios {
 test "--out can't be one of the lists" with scenarios {
   with_lists("/a /b\n", "/\n", () => {
     list = each("moves", "live")
-    expect run_command("moves live --out ./{list}") == failure(2, ["--out would overwrite {list}"])
+    out = each("./", "") + list
+    expect run_command("moves live --out {out}") == failure(2, ["--out would overwrite {list}"])
     expect read_file("moves") == "/a /b\n" and read_file("live") == "/\n"
   })
 }

@@ -2,7 +2,7 @@
 import server/scenarios { CommandResult, read_file, run_command, write_file }
 import ../main { expect_table, failure, list_of, with_lists }
 import ../old_module { OldModule }
-import ../sample_sites { Change }
+import ../sample_sites { Change, moves_between }
 
 test "a chain takes one redirect" with scenarios {
   with_lists("/a /b\n/b /c\n", "/\n", () => {
@@ -28,6 +28,37 @@ test "a folder that moved takes one rule, after an exception for its live page" 
       stdout: "page /blog/about keep\nfolder /blog/ /news/\n",
       stderr: "redirects: 2 rules for 3 moves. The old reader passed 7 known paths.\n",
     }
+  })
+}
+
+test "a subfolder of live pages takes one exception" with scenarios {
+  moves = moves_between("/blog/", "/news/", ["a", "b", "c", "d"])
+  with_lists(moves, "/blog/about\n/blog/team/ann\n/blog/team/bob\n", () => {
+    expect_table("moves live", [
+      "page /blog/about keep",
+      "folder /blog/team/ keep",
+      "folder /blog/ /news/",
+    ])
+  })
+}
+
+test "a whole site can move into a folder" with scenarios {
+  with_lists(moves_between("/", "/en/", ["", "a", "b", "c"]), "# none\n", () => {
+    expect_table("moves live", ["folder /en/ keep", "folder / /en/"])
+  })
+}
+
+test "pages that enter a redirected folder get page rules" with scenarios {
+  moves = moves_between("/docs/", "/archive/", ["a", "b", "c", "d"])
+    + moves_between("/beta/", "/docs/", ["x", "y"])
+  with_lists(moves, "/\n", () => {
+    expect_table("moves live", [
+      "page /beta/x /docs/x",
+      "page /beta/y /docs/y",
+      "page /docs/x keep",
+      "page /docs/y keep",
+      "folder /docs/ /archive/",
+    ])
   })
 }
 

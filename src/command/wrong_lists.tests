@@ -30,6 +30,15 @@ test "wrong lines are named by file and number, and made safe to show" with scen
   })
 }
 
+test "a wrong line doesn't hide a later one" with scenarios {
+  with_lists("/a /b\n/c /d?x=1\n/a /e\n", "/\n", () => {
+    expect run_command("moves live") == failure(1, [
+      "moves:2: /d?x=1 has a ? or a #, but rules only match paths",
+      "moves:3: /a moves to /e, but it already moved to /b",
+    ])
+  })
+}
+
 test "a color code in a path is shown, so it can't hide the messages after it" with scenarios {
   with_lists("/a\x1b[8m /b\n/c d\n", "# none\n", () => {
     expect run_command("moves live") == failure(1, [
