@@ -42,9 +42,8 @@ fn old_names(pages: Set<Text>, now: Current) -> List<Text> {
   for rule in now.folders {
     target = rule.target else continue
     for page in pages {
-      rest = page.strip_prefix(target) else continue
-      name = rule.source + rest
-      proof redirects.moves_to_plain(page.bytes, target.bytes, rule.source.bytes)
+      if not page.starts_with(target) { continue }
+      name = redirects.rebased(page, target, rule.source)
       if now.resolve(name) == page { names.push(name) }
     }
   }

@@ -25,7 +25,7 @@ pub fn FolderMap.add(edit self, folder_rules: [Rule]) {
 fn FolderMap.inherited(self, folder: Str) -> Text {
   for at in reverse 0..folder.size - 1 {
     if folder[at] == '/' and @targets.get(folder[..at + 1]) is some(target) {
-      return target + folder[at + 1..]
+      return redirects.rebased(folder, folder[..at + 1], target)
     }
   }
 
@@ -36,13 +36,16 @@ pub fn folder_rule(folder: Str, target: Str) -> Rule {
   Rule { kind: :folder, source: folder, target: if target == folder { none } else { target } }
 }
 
-// Leaves out the rules that change nothing. The deepest folders come first, so that the first match
-// is the closest one.
+// In this order, the first rule that matches a path is that of the closest folder above it.
+pub fn deepest_first(folder_rules: [Rule]) -> List<Rule> {
+  folder_rules.sorted_by(rule => -rule.source.count("/"))
+}
+
+// Leaves out the rules that change nothing.
 pub fn FolderMap.rules(self) -> List<Rule> {
   claim every rule in result { rule.kind == :folder }
   claim are_writable(result)
 
   needed = @targets.keys().sorted().filter(folder => @targets[folder] != @inherited(folder))
-  rules = needed.map(folder => folder_rule(folder, @targets[folder]))
-  rules.sorted_by(rule => -rule.source.count("/"))
+  deepest_first(needed.map(folder => folder_rule(folder, @targets[folder])))
 }

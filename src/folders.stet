@@ -9,7 +9,7 @@
 //
 // `earlier` is the current table's folder rules. A folder that they redirect takes no part in the
 // vote, since its unlisted paths have to end up where their old destinations do.
-import ./folder_map { FolderMap, folder_rule }
+import ./folder_map { FolderMap, deepest_first, folder_rule }
 import ./lists { is_plain }
 import ./redirects { Rule, are_writable, is_folder }
 import ./site { Site }
@@ -168,7 +168,6 @@ fn best_target(folder: Str, votes: Votes, inherited: Str, may_go_to: fn(Str) -> 
   if saved > 1 or (saved == 1 and best == folder) { best } else { inherited }
 }
 
-// The deepest folders come first, so that the first match is the closest one.
 fn shortest_rules(
   site: Site,
   earlier: [Rule],
@@ -204,7 +203,7 @@ fn shortest_rules(
     targets[folder] = target
   }
 
-  rules.sorted_by(rule => -rule.source.count("/"))
+  deepest_first(rules)
 }
 
 // How many rules a folder saves by going to its best target, and not staying where it is.

@@ -56,8 +56,7 @@ fn hop(new: Lookup, folder: Str) -> Text {
   claim is_folder(result.bytes) and result.bytes == hop_of(new.rules, folder.bytes)
 
   first = new.first_folder(folder) else return folder
-  target = new.rules[first].target else return folder
-  target + folder[new.rules[first].source.size..]
+  new.rules[first].destination(folder) else folder
 }
 
 // A folder whose visitors haven't met by then counts as lost, which keeps the search finite.

@@ -100,8 +100,7 @@ pub fn Lookup.resolve(self, path: Str) -> Text? {
 
   folder = @first_folder(path)
   first = if @pages.get(path) is some(page) { min(page, folder else page) } else { try folder }
-  target = try @rules[first].target
-  target + path[@rules[first].source.size..]
+  @rules[first].destination(path)
 }
 
 // The rules for the pages and subfolders in `folder`, at any depth.

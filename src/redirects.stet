@@ -80,6 +80,24 @@ pub fn Rule.matches(self, path: Str) -> Bool {
   }
 }
 
+// Where `path` is once `from`, which it starts with, has moved to `to`.
+pub fn rebased(path: Str, from: Str, to: Str) -> Text {
+  require path.starts_with(from)
+  claim result.bytes == to.bytes + path.bytes[from.size..]
+  claim if is_plain(path.bytes) and is_folder(from.bytes) and is_folder(to.bytes) {
+    is_plain(result.bytes) and if is_folder(path.bytes) { is_folder(result.bytes) }
+  }
+
+  proof if is_plain(path.bytes) and is_folder(from.bytes) and is_folder(to.bytes) {
+    moves_to_plain(path.bytes, from.bytes, to.bytes)
+  }
+
+  to + path[from.size..]
+}
+
+// Where this rule sends a path that it matches, or none if it keeps it.
+pub fn Rule.destination(self, path: Str) -> Text? { rebased(path, @source, try @target) }
+
 pub fn resolve(rules: [Rule], path: Str) -> Text? {
   claim match result {
     some(to) => redirect(rules, path.bytes) == to.bytes
@@ -87,8 +105,7 @@ pub fn resolve(rules: [Rule], path: Str) -> Text? {
   }
 
   first = try rules.find_where(rule => rule.matches(path))
-  target = try rules[first].target
-  target + path[rules[first].source.size..]
+  rules[first].destination(path)
 }
 
 pub fn unsettled(folder_rules: [Rule]) -> List<Rule> {

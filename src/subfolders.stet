@@ -8,7 +8,7 @@ import ./folder_map { folder_rule }
 import ./links { last_stop }
 import ./lists { is_plain }
 import ./lookup { Lookup }
-import ./redirects { Rule, are_writable, is_folder, is_settled }
+import ./redirects { Rule, are_writable, is_folder, is_settled, rebased }
 import ./site { Site }
 
 fn one_step(table: Lookup, path: Str) -> Text {
@@ -30,14 +30,12 @@ fn pages_saved(site: Site, earlier: Lookup, folders: Lookup) -> Map<Text, Int> {
 
     rule = earlier.rules[earlier.first_folder(path) else continue]
     target = rule.target else continue
-    next = target + path[rule.source.size..]
-    proof redirects.moves_to_plain(path.bytes, rule.source.bytes, target.bytes)
+    next = rebased(path, rule.source, target)
     subfolder = folders.rules[folders.first_folder(next) else continue].source
     if subfolder.size <= target.size { continue }
 
-    proof redirects.moves_to_plain(subfolder.bytes, target.bytes, rule.source.bytes)
     end = site.moved.get(path) else path
-    edit count = saved.get_or_insert(rule.source + subfolder[target.size..], 0)
+    edit count = saved.get_or_insert(rebased(subfolder, target, rule.source), 0)
     if one_step(folders, path) != end { count += 1 }
     if one_step(folders, next) != end { count -= 1 }
   }
@@ -88,10 +86,10 @@ pub fn shortcuts(site: Site, now: Current, folders: Lookup, new: Lookup) -> List
     for place in [subfolder] + folders.rules_inside(subfolder).map(rule => rule.source) {
       invariant are_folder_rules(needed)
 
-      old_name = name + place[subfolder.size..]
+      old_name = rebased(place, subfolder, name)
       if has_rule.has(old_name) or earlier.resolve(old_name) != place { continue }
       repeats = (left_out.get(place) else []).count(page => {
-        link = old_name + page[place.size..]
+        link = rebased(page, place, old_name)
         not site.knows(link) and now.resolve(link) == page
       })
 
