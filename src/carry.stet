@@ -39,7 +39,7 @@ fn old_names(pages: Set<Text>, now: Current) -> List<Text> {
   }
 
   var names = List<Text>()
-  for rule in now.folders {
+  for rule in now.folders.rules {
     target = rule.target else continue
     for page in pages {
       if not page.starts_with(target) { continue }

@@ -2,6 +2,7 @@
 import ./browser { as_sent }
 import ./chains
 import ./lists { is_plain }
+import ./lookup { Lookup }
 import ./redirects { Kind, Rule, are_writable, is_settled }
 import ./spellings { Spellings }
 
@@ -12,30 +13,31 @@ part proofs/current
 pub type Current {
   pub readonly moves: Map<Text, Text>,
   pub readonly kept: Set<Text>,
-  pub readonly folders: List<Rule>,
+  pub readonly folders: Lookup,
   pub readonly spellings: Spellings,
 }
   claim every from, to in @moves { is_plain(from.bytes) and is_plain(to.bytes) }
   claim every path in @kept { is_plain(path.bytes) }
-  claim are_writable(@folders) and is_settled(@folders)
+  claim is_settled(@folders.rules)
 
 // The table of a site that has no redirects.
 pub fn Current.new() -> Current {
-  Current { moves: Map(), kept: Set(), folders: [], spellings: Spellings() }
+  Current { moves: Map(), kept: Set(), folders: Lookup([]), spellings: Spellings() }
 }
 
-pub fn Current.rule_count(self) -> Int { @moves.size + @kept.size + @folders.size }
+pub fn Current.rule_count(self) -> Int { @moves.size + @kept.size + @folders.rules.size }
 
 // What the table means: one redirect takes a visitor from `path` to `next`.
 pub spec fn Current.sends(self, path: Str, next: Str) -> Bool {
   match @moves.get(path) {
     some(to) => to == next
-    none => not @kept.has(path) and redirects.redirect(@folders, path.bytes) == next.bytes
+    none => not @kept.has(path) and redirects.redirect(@folders.rules, path.bytes) == next.bytes
   }
 }
 
 pub spec fn Current.redirects(self, path: Str) -> Bool {
-  @moves.has(path) or (not @kept.has(path) and redirects.redirect(@folders, path.bytes) is not none)
+  @moves.has(path)
+    or (not @kept.has(path) and redirects.redirect(@folders.rules, path.bytes) is not none)
 }
 
 // One of the page rules leads to `path`, after this many more redirects.
@@ -54,15 +56,15 @@ pub spec fn Current.involves(self, path: Str) -> Bool {
     or any hops: chains.Steps { hops.count >= 0 and @leads_to(path, hops.count) }
 }
 
-// Where one redirect sends `path`, or none if it isn't redirected.
+// Where one redirect sends `path`, or none if it isn't redirected. To leave out the page rules, ask
+// `folders`.
 pub fn Current.resolve(self, path: Str) -> Text? {
   claim every next: Text { @sends(path, next) == (result == next) }
   claim @redirects(path) == (result is not none)
   claim if is_plain(path.bytes) and result is some(to) { is_plain(to.bytes) }
 
-  proof if is_plain(path.bytes) { redirects.stays_plain(@folders, path.bytes) }
   if @moves.get(path) is some(to) { return to }
-  if @kept.has(path) { none } else { redirects.resolve(@folders, path) }
+  if @kept.has(path) { none } else { @folders.resolve(path) }
 }
 
 spec fn line_matches(line: Str, path: [u8]) -> Bool {
@@ -173,10 +175,11 @@ pub fn read(text: Str) -> Current {
     proof if mistakes.is_empty() { adds_line(lines, index, rule, before, draft) }
   }
 
-  Draft { moves, kept, folders } = draft
-  for rule in redirects.unsettled(folders) {
+  Draft { moves, kept, folders: folder_rules } = draft
+  folders = Lookup(folder_rules)
+  for rule in folders.unsettled() {
     target = rule.target else panic("an exception leads nowhere")
-    next = redirects.resolve(folders, target) else panic("its target is redirected")
+    next = folders.resolve(target) else panic("its target is redirected")
     reason = Reason.target_redirected(spellings.of(target), spellings.of(next))
     mistakes.push(Mistake { line_number: folder_lines[rule.source], reason })
   }

@@ -12,7 +12,7 @@ fn mistakes_in(text: Str) -> List<Text> {
 test "a table may have comments, a byte-order mark and Windows line endings" {
   found = read("\u{feff}# May\r\n\r\npage /a /b\r\npage /c keep\r\nfolder /d/ /e/\r")
   expect found.moves == Map.of_pairs([("/a", "/b")]) and found.kept.keys() == ["/c"]
-  expect found.folders == [Rule { kind: :folder, source: "/d/", target: "/e/" }]
+  expect found.folders.rules == [Rule { kind: :folder, source: "/d/", target: "/e/" }]
 }
 
 test "paths take the browser's spelling, and the first rule for a page decides" {
@@ -48,7 +48,7 @@ test "a folder rule can't lead where the folder rules redirect" {
 }
 
 test "a rule that never matches has no effect, wherever it leads" {
-  expect read("folder /a/ /b/\nfolder /a/x/ /a/\nfolder /a/ keep").folders.size == 1
+  expect read("folder /a/ /b/\nfolder /a/x/ /a/\nfolder /a/ keep").folders.rules.size == 1
 }
 
 test "a table with only blank lines is refused, and one with only a comment isn't" {

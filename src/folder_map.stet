@@ -1,4 +1,5 @@
-// Folder rules in a form that's easy to change, since it has no order.
+// Collects folder rules, which is easier with no order. To see where they send a path, put
+// `rules()` in a Lookup.
 import ./redirects { Rule, are_writable, is_folder }
 
 // A path goes with the closest folder above it that's here. A folder that stays is its own target.

@@ -11,6 +11,7 @@
 // vote, since its unlisted paths have to end up where their old destinations do.
 import ./folder_map { FolderMap, deepest_first, folder_rule }
 import ./lists { is_plain }
+import ./lookup { Lookup }
 import ./redirects { Rule, are_writable, is_folder }
 import ./site { Site }
 
@@ -67,12 +68,10 @@ fn is_allowed(site: Site, roles: Roles, folder: Str, target: Str) -> Bool {
   roles.get(folder) != :destination and roles.get(target) != :source
 }
 
-fn is_redirected(earlier: [Rule], folder: Str) -> Bool {
-  redirects.resolve(earlier, folder) is not none
-}
+fn is_redirected(earlier: Lookup, folder: Str) -> Bool { earlier.resolve(folder) is not none }
 
-fn is_kept(earlier: [Rule], folder: Str) -> Bool {
-  earlier.any(rule => rule.source == folder and rule.target is none)
+fn is_kept(earlier: Lookup, folder: Str) -> Bool {
+  earlier.folder_rule(folder) is some(rule) and rule.source == folder and rule.target is none
 }
 
 fn add_folders_of(edit folders: Map<Text, Votes>, path: Str) {
@@ -86,8 +85,7 @@ fn add_folders_of(edit folders: Map<Text, Votes>, path: Str) {
 
 // Returns the pages' votes, for every folder that has a known path or one of the earlier rules'
 // folders anywhere below it.
-fn page_votes(site: Site, earlier: [Rule]) -> Map<Text, Votes> {
-  proved require are_writable(earlier)
+fn page_votes(site: Site, earlier: Lookup) -> Map<Text, Votes> {
   claim has_only_folders(result)
 
   var folders = Map<Text, Votes>()
@@ -99,7 +97,7 @@ fn page_votes(site: Site, earlier: [Rule]) -> Map<Text, Votes> {
     vote(edit folders[folder], name, site.moved.get(path) else path, 1)
   }
 
-  for rule in earlier {
+  for rule in earlier.rules {
     invariant has_only_folders(folders)
 
     add_folders_of(edit folders, rule.source)
@@ -111,7 +109,7 @@ fn page_votes(site: Site, earlier: [Rule]) -> Map<Text, Votes> {
 
 fn with_subfolder_votes(
   site: Site,
-  earlier: [Rule],
+  earlier: Lookup,
   pages: Map<Text, Votes>,
   roles: Roles,
 ) -> Map<Text, Votes> {
@@ -170,7 +168,7 @@ fn best_target(folder: Str, votes: Votes, inherited: Str, may_go_to: fn(Str) -> 
 
 fn shortest_rules(
   site: Site,
-  earlier: [Rule],
+  earlier: Lookup,
   folders: Map<Text, Votes>,
   roles: Roles,
 ) -> List<Rule> {
@@ -238,7 +236,7 @@ fn role_costs(
 // another free, so those with the most at stake come first.
 fn assign_roles(
   site: Site,
-  earlier: [Rule],
+  earlier: Lookup,
   folders: Map<Text, Votes>,
   edit roles: Roles,
   unsettled: [Rule],
@@ -258,30 +256,30 @@ fn assign_roles(
 
 // The rule leads back along an earlier one, to a folder that was sent to this rule's own, or into
 // it.
-fn is_move_back(earlier: [Rule], fixed: Set<Text>, rule: Rule) -> Bool {
+fn is_move_back(earlier: Lookup, fixed: Set<Text>, rule: Rule) -> Bool {
   target = rule.target else return false
-  old_target = earlier.first_where(each => each.matches(target))?.target else return false
+  old_target = earlier.folder_rule(target)?.target else return false
   not fixed.has(old_target)
     and rule.source.starts_with(old_target)
-    and redirects.resolve(earlier, target) is some(sent_to)
+    and earlier.resolve(target) is some(sent_to)
     and sent_to.starts_with(rule.source)
 }
 
 // Each earlier rule now leads to wherever `chosen` sends its target.
-fn merged(earlier: [Rule], chosen: [Rule], fixed: Set<Text>) -> List<Rule> {
-  proved require redirects.is_settled(earlier), are_writable(earlier), are_writable(chosen)
-  proved require every rule in chosen { rule.kind == :folder }
+fn merged(earlier: Lookup, chosen: Lookup, fixed: Set<Text>) -> List<Rule> {
+  proved require redirects.is_settled(earlier.rules)
+  proved require every rule in chosen.rules { rule.kind == :folder }
   claim every rule in result { rule.kind == :folder }
   claim are_writable(result)
 
   var map = FolderMap()
-  for rule in earlier {
+  for rule in earlier.rules {
     target = rule.target else continue
-    map.send(rule.source, redirects.resolve(chosen, target) else target)
+    map.send(rule.source, chosen.next_stop(target))
   }
 
-  map.add(chosen)
-  for rule in chosen {
+  map.add(chosen.rules)
+  for rule in chosen.rules {
     target = rule.target else continue
     if is_move_back(earlier, fixed, rule) { map.send(target, target) }
   }
@@ -294,9 +292,9 @@ fn merged(earlier: [Rule], chosen: [Rule], fixed: Set<Text>) -> List<Rule> {
 // the rules are chosen again. Each round gives a new folder its role, so the rounds end.
 //
 // `fixed` has the earlier rules' targets that mustn't move, so that those rules stay as they are.
-pub fn choose_rules(site: Site, earlier: [Rule] = [], fixed: Set<Text> = Set()) -> List<Rule> {
-  proved require redirects.is_settled(earlier), are_writable(earlier)
-  claim redirects.is_settled(result) and are_writable(result)
+pub fn choose_rules(site: Site, earlier: Lookup = Lookup([]), fixed: Set<Text> = Set()) -> Lookup {
+  proved require redirects.is_settled(earlier.rules)
+  claim redirects.is_settled(result.rules)
 
   pages = page_votes(site, earlier)
   var roles: Roles = Map()
@@ -304,16 +302,17 @@ pub fn choose_rules(site: Site, earlier: [Rule] = [], fixed: Set<Text> = Set()) 
 
   loop {
     folders = with_subfolder_votes(site, earlier, pages, roles)
-    rules = merged(earlier, shortest_rules(site, earlier, folders, roles), fixed)
-    unsettled = redirects.unsettled(rules)
-    if unsettled.is_empty() { return rules }
+    shortest = Lookup(shortest_rules(site, earlier, folders, roles))
+    chosen = Lookup(merged(earlier, shortest, fixed))
+    unsettled = chosen.unsettled()
+    if unsettled.is_empty() { return chosen }
 
     new_rules = unsettled.filter(rule => not is_redirected(earlier, rule.source))
     assign_roles(site, earlier, folders, edit roles, new_rules)
 
     // Only earlier rules are left, which followed their targets there. So those targets stay.
     if new_rules.is_empty() {
-      for target in unsettled.filter_map(rule => redirects.resolve(earlier, rule.source)) {
+      for target in unsettled.filter_map(rule => earlier.resolve(rule.source)) {
         roles[target] = :destination
       }
     }

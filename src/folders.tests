@@ -1,16 +1,24 @@
 import ./current
 import ./lists
+import ./page_rules { with_page_rules }
 import ./sample_sites { Change }
+import ./sample_tables { first_match }
 
 // Returns the lines of the whole table.
 fn table_for(moves: [Text], live: [Str] = []) -> List<Text> {
   site = Site(lists.read(moves.join("\n"), live.join("\n")))
-  rules = redirects.with_page_rules(site, choose_rules(site))
+  rules = with_page_rules(site, choose_rules(site))
   redirects.table_text(rules).lines().map(line => "{line}")
 }
 
 fn rules_under(site: Site, roles: Roles) -> List<Rule> {
-  shortest_rules(site, [], with_subfolder_votes(site, [], page_votes(site, []), roles), roles)
+  earlier = Lookup([])
+  shortest_rules(
+    site,
+    earlier,
+    with_subfolder_votes(site, earlier, page_votes(site, earlier), roles),
+    roles,
+  )
 }
 
 test "a folder that moved takes one rule, with its own page and its subfolders" {
@@ -128,13 +136,13 @@ test "three folders that passed pages around don't trap an unlisted path" {
 
   site = Site(lists.read(moves.join("\n"), ""))
   shortest = rules_under(site, roles: Map())
-  expect redirects.resolve(shortest, "/a/unlisted") == "/b/unlisted"
-  expect redirects.resolve(shortest, "/b/unlisted") == "/c/unlisted"
-  expect redirects.resolve(shortest, "/c/unlisted") == "/a/unlisted"
+  expect first_match(shortest, "/a/unlisted") == "/b/unlisted"
+  expect first_match(shortest, "/b/unlisted") == "/c/unlisted"
+  expect first_match(shortest, "/c/unlisted") == "/a/unlisted"
 
   chosen = choose_rules(site)
-  expect redirects.resolve(chosen, "/c/unlisted") == "/a/unlisted"
-  expect redirects.resolve(chosen, each("/a/unlisted", "/b/unlisted")) is none
+  expect chosen.resolve("/c/unlisted") == "/a/unlisted"
+  expect chosen.resolve(each("/a/unlisted", "/b/unlisted")) is none
 }
 
 fn folders_above(path: Str) -> List<Text> {
@@ -200,7 +208,7 @@ test "whatever roles the folders have, no table is shorter" (
   loop {
     rules = rules_under(site, roles)
     model = Model(site, roles)
-    page_rules = model.wanted.count((path, to) => (redirects.resolve(rules, path) else path) != to)
+    page_rules = model.wanted.count((path, to) => (first_match(rules, path) else path) != to)
     expect rules.size + page_rules == model.fewest_rules("/", "/")
 
     target = rules.filter_map(rule => rule.target).first_where(to => not roles.has(to)) else break
@@ -211,8 +219,8 @@ test "whatever roles the folders have, no table is shorter" (
 // Tries every table that has at most one rule for each folder, and none into a redirected folder.
 fn shortest_settled_size(site: Site, folders: [Str], rules: [Rule]) -> Int {
   [folder, ..] = folders else {
-    return if redirects.unsettled(rules).is_empty() {
-      redirects.with_page_rules(site, rules).size
+    return if Lookup(rules).unsettled().is_empty() {
+      with_page_rules(site, Lookup(rules)).size
     } else {
       Int.max_value()
     }
@@ -237,14 +245,14 @@ test "if pages both enter and leave one folder, no table without loops is shorte
   for page in 0..each(0, 1) { live.push("/docs/live{page}") }
 
   site = Site(lists.read(moves.join("\n"), live.join("\n")))
-  expect redirects.with_page_rules(site, choose_rules(site)).size
+  expect with_page_rules(site, choose_rules(site)).size
     == shortest_settled_size(site, ["/a/", "/b/", "/docs/"], [])
 }
 
 // Returns the lines of just the folder rules.
 fn folders_after(table_text: Str, moves: [Text], live: [Str] = []) -> List<Text> {
   site = Site(lists.read(moves.join("\n"), live.join("\n")))
-  rules = choose_rules(site, current.read(table_text).folders)
+  rules = choose_rules(site, current.read(table_text).folders).rules
   redirects.table_text(rules).lines().map(line => "{line}")
 }
 

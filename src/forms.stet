@@ -3,6 +3,7 @@ import ./carry
 import ./chains
 import ./current { Current }
 import ./lists { Lists, is_plain }
+import ./lookup { Lookup }
 import ./promises
 import ./reader_model
 import ./redirects { Rule, redirect }
@@ -151,24 +152,24 @@ pub spec fn are_served(
 
 // One redirect takes a visitor from `form` to `end`, with or without a last slash, and no further.
 // A form that's its own end takes none.
-pub fn arrives(rules: [Rule], form: Str, end: Str) -> Bool {
-  claim if result { is_served(rules, form, end) }
+pub fn arrives(new: Lookup, form: Str, end: Str) -> Bool {
+  claim if result { is_served(new.rules, form, end) }
 
-  next = redirects.resolve(rules, form) else return form == end
-  form != end and are_alike(next, end) and redirects.resolve(rules, next) is none
+  next = new.resolve(form) else return form == end
+  form != end and are_alike(next, end) and new.resolve(next) is none
 }
 
 // Names each form that doesn't do what its page does, though the lists don't name that form. Only
 // the current table can be the cause.
-pub fn notices(listed: Lists, site: Site, rules: [Rule]) -> List<Text> {
+pub fn notices(listed: Lists, site: Site, new: Lookup) -> List<Text> {
   proved require lists.has_plain_paths(listed)
-  claim are_served_or_named(rules, site, listed, result)
+  claim are_served_or_named(new.rules, site, listed, result)
 
   named = listed.pages()
   named.keys().filter_map(page => {
     form = try other_form(page)
     end = end_for(site, page, form)
-    if named.has(form) or arrives(rules, form, end) { return none }
+    if named.has(form) or arrives(new, form, end) { return none }
     if form == end {
       "{form} doesn't stay with {listed.spellings.of(page)}, "
         + "since the current table redirects it, so list it as live if it should"

@@ -31,32 +31,12 @@ pub spec fn are_kept(now: Current, overruled: Set<Text>, rules: [Rule]) -> Bool 
   every path: Text { overruled.has(path) or link_is_kept(now, rules, path) }
 }
 
-// Where a visitor ends up. No table that we write takes more redirects than this.
-pub fn last_stop(new: Lookup, path: Str) -> Text {
-  proved require is_plain(path.bytes)
-  claim result.bytes == after(new.rules, path.bytes, path.size + 2)
-  claim is_plain(result.bytes)
-  claim if is_settled(new.rules) and is_folder(path.bytes) { is_folder(result.bytes) }
-
-  var at = copy path
-  for done in 0..path.size + 2 {
-    invariant after(new.rules, at.bytes, path.size + 2 - done)
-      == after(new.rules, path.bytes, path.size + 2)
-
-    proof redirects.stays_plain(new.rules, at.bytes)
-    at = new.resolve(at) else break
-  }
-
-  at
-}
-
 // Where one redirect takes the folder's unlisted paths, which may be nowhere else.
 fn hop(new: Lookup, folder: Str) -> Text {
   proved require is_folder(folder.bytes)
   claim is_folder(result.bytes) and result.bytes == hop_of(new.rules, folder.bytes)
 
-  first = new.first_folder(folder) else return folder
-  new.rules[first].destination(folder) else folder
+  new.folder_rule(folder)?.destination(folder) else folder
 }
 
 // A folder whose visitors haven't met by then counts as lost, which keeps the search finite.
@@ -141,7 +121,6 @@ fn suspects_in(earlier: Lookup, new: Lookup, folder: Str) -> Suspects? {
     }
   }
 
-  proof redirects.stays_plain(earlier.rules, folder.bytes)
   var suspects = Suspects {}
   suspects.add(earlier, folder, folder)
   next = earlier.resolve(folder) else return suspects
@@ -191,7 +170,6 @@ fn route_of(earlier: Lookup, new: Lookup, folder: Str) -> Route? {
   claim if result is some(route) { has_route(earlier.rules, new.rules, folder, route) }
 
   if earlier.has_rules_inside(folder) { return none }
-  proof redirects.stays_plain(earlier.rules, folder.bytes)
   next = try earlier.resolve(folder)
   Route {
     earlier_rule: try earlier.first_folder(folder),
@@ -205,15 +183,14 @@ fn route_of(earlier: Lookup, new: Lookup, folder: Str) -> Route? {
 fn search(now: Current, new: Lookup, special: [Text]) -> (Set<Text>, Set<Text>) {
   proved require always_stop(new.rules)
   claim are_plain(result.0, result.1)
-  claim if result.0.is_empty() and are_kept_among(now.folders, new.rules, special, result.1) {
+  claim if result.0.is_empty() and are_kept_among(now.folders.rules, new.rules, special, result.1) {
     every path: Text {
       if path.starts_with("/") {
-        special.has(path) or folder_link_is_kept(now.folders, new.rules, path)
+        special.has(path) or folder_link_is_kept(now.folders.rules, new.rules, path)
       }
     }
   }
 
-  earlier = Lookup(now.folders)
   var folders = Set<Text>(), pages = Set<Text>(), searched = Map<Route, Text>()
 
   // The shallowest folders come first, so that the deeper ones are found to be their twins.
@@ -222,26 +199,26 @@ fn search(now: Current, new: Lookup, special: [Text]) -> (Set<Text>, Set<Text>) 
     invariant 0 <= done <= queue.size and queue.size > 0 and queue[0] == "/"
     invariant are_plain(folders, pages) and every each in queue { is_folder(each.bytes) }
     invariant every key, twin in searched {
-      has_route(now.folders, new.rules, twin, key)
+      has_route(now.folders.rules, new.rules, twin, key)
         and has_none(twin, special)
-        and is_searched(now.folders, new.rules, pages, queue, twin)
+        and is_searched(now.folders.rules, new.rules, pages, queue, twin)
     }
 
     invariant every each in queue[..done] {
       not folders.is_empty()
-        or is_searched(now.folders, new.rules, pages, queue, each)
-        or has_twin(now.folders, new.rules, searched, each)
+        or is_searched(now.folders.rules, new.rules, pages, queue, each)
+        or has_twin(now.folders.rules, new.rules, searched, each)
     }
 
     folder = copy queue[done]
     done += 1
 
-    route = route_of(earlier, new, folder)
+    route = route_of(now.folders, new, folder)
     if route is some(key) and searched.get(key) is some(twin) and twin.size <= folder.size {
       continue
     }
 
-    suspects = suspects_in(earlier, new, folder) else {
+    suspects = suspects_in(now.folders, new, folder) else {
       folders.add(folder)
       continue
     }
@@ -253,21 +230,21 @@ fn search(now: Current, new: Lookup, special: [Text]) -> (Set<Text>, Set<Text>) 
     }
   }
 
-  prove if folders.is_empty() and are_kept_among(now.folders, new.rules, special, pages) {
+  prove if folders.is_empty() and are_kept_among(now.folders.rules, new.rules, special, pages) {
     every path: Text {
       if path.starts_with("/") {
-        special.has(path) or folder_link_is_kept(now.folders, new.rules, path)
+        special.has(path) or folder_link_is_kept(now.folders.rules, new.rules, path)
       }
     }
   } by {
     prove every path: Text {
       if path.starts_with("/") {
-        special.has(path) or folder_link_is_kept(now.folders, new.rules, path)
+        special.has(path) or folder_link_is_kept(now.folders.rules, new.rules, path)
       }
     } by {
       if not special.has(path) {
         search_is_complete(
-          now.folders,
+          now.folders.rules,
           new.rules,
           special,
           pages,
@@ -294,7 +271,7 @@ fn lost_among(pages: [Text], now: Current, new: Lookup) -> Set<Text> {
     invariant every each in pages[..done] { found.has(each) or link_is_kept(now, new.rules, each) }
 
     next = now.resolve(page) else continue
-    if last_stop(new, page) != last_stop(new, next) { found.add(page) }
+    if new.last_stop(page) != new.last_stop(next) { found.add(page) }
   }
 
   found
@@ -319,10 +296,13 @@ pub fn lost(now: Current, overruled: Set<Text>, new: Lookup) -> Lost {
     every page in pages { link_is_kept(now, new.rules, page) }
   }
 
-  prove if lost_pages.is_empty() { are_kept_among(now.folders, new.rules, special, suspects) }
+  prove if lost_pages.is_empty() {
+    are_kept_among(now.folders.rules, new.rules, special, suspects)
+  }
+
   prove if lost_pages.is_empty() and folders.is_empty() {
     every path: Text {
-      if not special.has(path) { folder_link_is_kept(now.folders, new.rules, path) }
+      if not special.has(path) { folder_link_is_kept(now.folders.rules, new.rules, path) }
     }
   }
 

@@ -2,7 +2,7 @@ fn lost_between(old_text: Str, new_text: Str, named: [Text] = []) -> (List<Text>
   new = current.read(new_text)
   rules = new.moves.map((source, to) => Rule { kind: :page, source, target: to })
     + new.kept.map(source => Rule { kind: :page, source, target: none })
-    + new.folders
+    + new.folders.rules
   found = lost(current.read(old_text), Set.of(named), Lookup(rules))
   (found.folders.keys(), found.pages.keys())
 }

@@ -1,6 +1,7 @@
-// Finds a table's rules by their paths. A table may have thousands of rules, and far more earlier
-// links to check, so trying each rule on each link would take minutes.
-import ./redirects { Kind, Rule, applies, are_writable, redirect }
+// The one way for code to find a path's rule. A table may have thousands of rules, and far more
+// earlier links to check, so trying each rule on each link would take minutes.
+import ./lists { is_plain }
+import ./redirects { Kind, Rule, after, applies, are_writable, is_folder, is_settled, redirect }
 
 // The maps hold positions in `rules`: of the first rule for each page and each folder, and of all
 // the rules for anything inside each folder.
@@ -9,10 +10,12 @@ pub type Lookup {
   pages: Map<Text, Int>,
   folders: Map<Text, Int>,
   inside: Map<Text, List<Int>>,
+  longest: Int,  // No folder rule has a longer source, so the rest of a path needn't be read.
 }
   claim are_writable(@rules)
   claim has_firsts(@rules, :page, @pages) and has_firsts(@rules, :folder, @folders)
   claim has_insides(@rules, @inside)
+  claim every folder, _ in @folders { folder.size <= @longest }
 
 spec fn has_firsts(rules: [Rule], kind: Kind, firsts: Map<Text, Int>) -> Bool {
   (every at, rule in rules {
@@ -69,7 +72,14 @@ pub fn Lookup.new(take rules: List<Rule>) -> Lookup {
 
   (pages, folders) = (firsts_of(rules, :page), firsts_of(rules, :folder))
   inside = insides_of(rules)
-  Lookup { rules, pages, folders, inside }
+  longest = folders.map((folder, _) => folder.size).max() else 0
+  Lookup { rules, pages, folders, inside, longest }
+}
+
+// A plain path leads to a plain one, and if there are only folder rules, a folder to a folder.
+pub spec fn Lookup.keeps_shape(self, path: Str, next: Str) -> Bool {
+  (if is_plain(path.bytes) { is_plain(next.bytes) })
+    and if is_settled(@rules) and is_folder(path.bytes) { is_folder(next.bytes) }
 }
 
 // The position of the first folder rule that matches `path`.
@@ -88,19 +98,56 @@ pub fn Lookup.first_folder(self, path: Str) -> Int? {
       }
     }
 
+    if end >= @longest { break }
     if byte == '/' and @folders.get(path[..end + 1]) is some(at) { first = min(at, first else at) }
   }
 
   first
 }
 
+pub fn Lookup.folder_rule(self, path: Str) -> read Rule? { @rules[try @first_folder(path)] }
+
 // Where one redirect sends `path`, or none if it isn't redirected.
 pub fn Lookup.resolve(self, path: Str) -> Text? {
   claim result?.bytes == redirect(@rules, path.bytes)
+  claim if result is some(next) { @keeps_shape(path, next) }
 
+  proof if is_plain(path.bytes) { redirects.stays_plain(@rules, path.bytes) }
   folder = @first_folder(path)
   first = if @pages.get(path) is some(page) { min(page, folder else page) } else { try folder }
   @rules[first].destination(path)
+}
+
+// Where a visitor is after one redirect, if there is one.
+pub fn Lookup.next_stop(self, path: Str) -> Text {
+  claim @keeps_shape(path, result)
+
+  @resolve(path) else path
+}
+
+// Where a visitor ends up. No table that we write takes more redirects than this.
+pub fn Lookup.last_stop(self, path: Str) -> Text {
+  proved require is_plain(path.bytes)
+  claim result.bytes == after(@rules, path.bytes, path.size + 2)
+  claim @keeps_shape(path, result)
+
+  var at = copy path
+  for done in 0..path.size + 2 {
+    invariant after(@rules, at.bytes, path.size + 2 - done)
+      == after(@rules, path.bytes, path.size + 2)
+
+    at = @resolve(at) else break
+  }
+
+  at
+}
+
+// The rules that lead into a folder that's redirected.
+pub fn Lookup.unsettled(self) -> List<Rule> {
+  proved require every rule in @rules { rule.kind == :folder }
+  claim result.is_empty() == is_settled(@rules)
+
+  @rules.filter(rule => rule.target is some(to) and @resolve(to) is not none)
 }
 
 // The rules for the pages and subfolders in `folder`, at any depth.

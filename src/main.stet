@@ -307,14 +307,15 @@ fn table_for(
 
   form_ends = if either_slash { forms.destinations(listed, site, tied_forms) } else { Map() }
   overruled = listed.pages().union(Set.of(tied_forms.keys()))
-  rules = plan.rules_for(site, now, overruled, form_ends)
+  new = plan.rules_for(site, now, overruled, form_ends)
+  rules = new.rules
   text = redirects.table_text(rules)
-  form_notices = if either_slash { forms.notices(listed, site, rules) } else { [] }
+  form_notices = if either_slash { forms.notices(listed, site, new) } else { [] }
 
   prove every path: Text, next: Text {
     if lists.is_plain(path.bytes) and now.sends(path, next) { lists.is_plain(next.bytes) }
   } by {
-    redirects.stays_plain(now.folders, path.bytes)
+    redirects.stays_plain(now.folders.rules, path.bytes)
   }
 
   prove forms.belong_together(text.bytes, rules, site, listed, now)
@@ -323,9 +324,8 @@ fn table_for(
     forms.none_fails_silently(text.bytes, rules, site, listed, now, form_notices)
   }
 
-  form_answers = form_ends.keys()
-    .filter(form => not site.knows(form))
-    .map(form => (form, redirects.resolve(rules, form)))
+  form_answers =
+    form_ends.keys().filter(form => not site.knows(form)).map(form => (form, new.resolve(form)))
   NewTable { text, rule_count: rules.size, form_answers, form_notices }
 }
 

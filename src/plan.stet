@@ -8,9 +8,10 @@ import ./current { Current }
 import ./folder_map { FolderMap }
 import ./folders
 import ./forms
-import ./links { last_stop }
+import ./links
 import ./lists { is_plain }
 import ./lookup { Lookup }
+import ./page_rules { with_page_rules }
 import ./redirects { Rule, always_stop, are_writable, is_folder, is_settled, serves }
 import ./site { Site }
 import ./subfolders
@@ -20,8 +21,7 @@ const max_rounds = 12
 
 // A rule for this path, or the paths below it, would disturb nothing that we know of.
 fn is_spare(site: Site, now: Current, path: Str) -> Bool {
-  is_kept =
-    now.folders.first_where(rule => rule.matches(path)) is some(rule) and rule.target is none
+  is_kept = now.folders.folder_rule(path) is some(rule) and rule.target is none
   not is_kept and not site.moved.has(path) and not site.staying.any(page => page.starts_with(path))
 }
 
@@ -34,8 +34,7 @@ fn path_to_mend(site: Site, now: Current, new: Lookup, path: Str, next: Str) -> 
   claim is_plain(result.bytes)
   claim if is_settled(new.rules) and is_folder(path.bytes) { is_folder(result.bytes) }
 
-  proof redirects.stays_plain(new.rules, path.bytes)
-  is_endless = now.folders.first_where(rule => rule.matches(next)) is some(rule)
+  is_endless = now.folders.folder_rule(next) is some(rule)
     and rule.target is some(target)
     and rule.source.starts_with(target)
   if is_endless and new.resolve(path) is some(first) and is_spare(site, now, first) { return first }
@@ -46,9 +45,8 @@ fn path_to_mend(site: Site, now: Current, new: Lookup, path: Str, next: Str) -> 
 fn mend_folder(edit map: FolderMap, site: Site, now: Current, folders_only: Lookup, folder: Str) {
   proved require is_settled(folders_only.rules), is_folder(folder.bytes)
 
-  proof redirects.stays_plain(now.folders, folder.bytes)
-  next = redirects.resolve(now.folders, folder) else panic("only a redirected folder is lost")
-  end = last_stop(folders_only, next)
+  next = now.folders.resolve(folder) else panic("only a redirected folder is lost")
+  end = folders_only.last_stop(next)
 
   // After / has moved to /en/ and that to /de/, /de/ has to stay. Its old destination was /en/de/,
   // so that has to come back to it from /de/de/.
@@ -70,7 +68,7 @@ fn mend_pages(edit site: Site, now: Current, new: Lookup, lost: Set<Text>) {
 
     next = now.resolve(page) else panic("only a redirected page is lost")
     if lost.has(next) { continue }
-    moves[path_to_mend(site, now, new, page, next)] = last_stop(new, next)
+    moves[path_to_mend(site, now, new, page, next)] = new.last_stop(next)
   }
 
   for from, to in moves { site.add_move(from, to) }
@@ -81,30 +79,29 @@ spec fn is_sound(rules: [Rule], site: Site) -> Bool {
 }
 
 // A table, with what it was built from. `site` also has the moves that mend its links.
-type Plan { site: Site, folder_rules: List<Rule>, rules: List<Rule> }
-  claim is_settled(@folder_rules) and are_writable(@folder_rules) and is_sound(@rules, @site)
+type Plan { site: Site, folders: Lookup, table: Lookup }
+  claim is_settled(@folders.rules) and is_sound(@table.rules, @site)
 
 // Adds a rule for each link that's lost. Returns none unless that takes fewer than `to_beat` rules.
 fn mended(
   take site: Site,
   now: Current,
   overruled: Set<Text>,
-  chosen: [Rule],
+  chosen: Lookup,
   to_beat: Int,
   shortcuts: [Rule] = [],
 ) -> Plan? {
-  proved require is_settled(chosen), are_writable(chosen)
+  proved require is_settled(chosen.rules)
   proved require are_writable(shortcuts), every rule in shortcuts { rule.kind == :folder }
   claim if result is some(plan) { plan.site.includes(old site) }
 
   var map = FolderMap()
-  map.add(chosen)
+  map.add(chosen.rules)
 
   // A kept folder may need no rule yet, but one that's added above it mustn't take it along.
-  for kept in now.folders {
+  for kept in now.folders.rules {
     if kept.target is not none { continue }
-    proof redirects.stays_plain(chosen, kept.source.bytes)
-    map.send(kept.source, redirects.resolve(chosen, kept.source) else kept.source)
+    map.send(kept.source, chosen.next_stop(kept.source))
   }
 
   map.add(shortcuts)
@@ -113,22 +110,22 @@ fn mended(
     invariant site.includes(old site)
 
     folder_rules = map.rules()
-    if not redirects.unsettled(folder_rules).is_empty() { return none }
     if folder_rules.size >= to_beat { return none }
+    folders_only = Lookup(folder_rules)
+    if not folders_only.unsettled().is_empty() { return none }
 
     // The folders come first, since one rule for a lost folder may save thousands for its pages.
     // And a page's rule is never changed, so the way from its old destination has to be right.
-    folders_only = Lookup(folder_rules)
     lost_folders = links.lost_folders(now, folders_only)
     for folder in lost_folders { mend_folder(edit map, site, now, folders_only, folder) }
     if not lost_folders.is_empty() { continue }
 
-    rules = redirects.with_page_rules(site, folder_rules)
+    rules = with_page_rules(site, folders_only)
     if rules.size >= to_beat { return none }
 
     new = Lookup(rules)
     lost = links.lost(now, overruled, new)
-    if lost.is_empty() { return Plan { site, folder_rules, rules } }
+    if lost.is_empty() { return Plan { site, folders: folders_only, table: new } }
     mend_pages(edit site, now, new, lost.pages)
   }
 
@@ -140,14 +137,14 @@ fn mended(
 fn with_shortcuts(take plan: Plan, now: Current, overruled: Set<Text>) -> Plan {
   claim result.site.includes((old plan).site)
 
-  all = subfolders.shortcuts(plan.site, now, Lookup(plan.folder_rules), Lookup(plan.rules))
+  all = subfolders.shortcuts(plan.site, now, plan.folders, plan.table)
   var groups = [all].filter(group => not group.is_empty())
   while groups.pop() is some(group) {
     invariant plan.site.includes((old plan).site)
     invariant every each in groups { subfolders.are_for_folders(each) }
 
     shortcuts = group.join([])
-    if mended(copy plan.site, now, overruled, plan.folder_rules, plan.rules.size, shortcuts)
+    if mended(copy plan.site, now, overruled, plan.folders, plan.table.rules.size, shortcuts)
         is some(shorter) {
       plan = shorter
     } else if group.size > 1 {
@@ -169,16 +166,16 @@ fn passes_through(new: Lookup, path: Str, place: Str) -> Bool {
 fn fresh_forms(
   now: Current,
   overruled: Set<Text>,
-  rules: [Rule],
+  new: Lookup,
   form_ends: Map<Text, Text>,
 ) -> Map<Text, Text> {
   proved require forms.are_plain(form_ends)
   claim forms.are_plain(result)
-  claim if result.is_empty() { forms.are_served(rules, now, overruled, form_ends) }
+  claim if result.is_empty() { forms.are_served(new.rules, now, overruled, form_ends) }
 
   unserved = form_ends.filter(
     (form, end) => (overruled.has(form) or now.resolve(form) is none)
-      and not forms.arrives(rules, form, end)
+      and not forms.arrives(new, form, end)
   )
 
   // Those that stay come first, since a folder rule may take the others to them.
@@ -195,8 +192,8 @@ fn earlier_forms(now: Current, new: Lookup, form_ends: Map<Text, Text>) -> Map<T
   var found = Map<Text, Text>()
   for form, end in form_ends {
     next = now.resolve(form) else continue
-    if forms.arrives(new.rules, form, end) { continue }
-    stop = last_stop(new, next)
+    if forms.arrives(new, form, end) { continue }
+    stop = new.last_stop(next)
     if form != end and forms.are_alike(stop, end) {
       found[form] = stop
     } else if passes_through(new, next, form) {
@@ -213,25 +210,24 @@ fn with_forms(
   take site: Site,
   now: Current,
   overruled: Set<Text>,
-  folder_rules: [Rule],
+  folders: Lookup,
   form_ends: Map<Text, Text>,
-) -> List<Rule>? {
-  proved require is_settled(folder_rules), are_writable(folder_rules), forms.are_plain(form_ends)
-  claim if result is some(rules) {
-    is_sound(rules, old site)
-      and links.are_kept(now, overruled, rules)
-      and forms.are_served(rules, now, overruled, form_ends)
+) -> Lookup? {
+  proved require is_settled(folders.rules), forms.are_plain(form_ends)
+  claim if result is some(new) {
+    is_sound(new.rules, old site)
+      and links.are_kept(now, overruled, new.rules)
+      and forms.are_served(new.rules, now, overruled, form_ends)
   }
 
   for _ in 0..max_rounds {
     invariant site.includes(old site)
 
-    rules = redirects.with_page_rules(site, folder_rules)
-    var next_forms = fresh_forms(now, overruled, rules, form_ends)
+    new = Lookup(with_page_rules(site, folders))
+    var next_forms = fresh_forms(now, overruled, new, form_ends)
 
     // The earlier links wait, since they may have to follow the others.
     if next_forms.is_empty() {
-      new = Lookup(rules)
       lost = links.lost(now, overruled, new)
       if not lost.is_empty() {
         mend_pages(edit site, now, new, lost.pages)
@@ -239,7 +235,7 @@ fn with_forms(
       }
 
       next_forms = earlier_forms(now, new, form_ends)
-      if next_forms.is_empty() { return rules }
+      if next_forms.is_empty() { return new }
     }
 
     for form, to in next_forms {
@@ -251,23 +247,14 @@ fn with_forms(
 }
 
 // Chooses the folder rules afresh, and adds the page rules that they need.
-fn planned(
-  site: Site,
-  now: Current,
-  overruled: Set<Text>,
-  form_ends: Map<Text, Text>,
-) -> List<Rule> {
+fn planned(site: Site, now: Current, overruled: Set<Text>, form_ends: Map<Text, Text>) -> Lookup {
   proved require forms.are_plain(form_ends)
-  claim is_sound(result, site) and links.are_kept(now, overruled, result)
-  claim forms.are_served(result, now, overruled, form_ends)
+  claim is_sound(result.rules, site) and links.are_kept(now, overruled, result.rules)
+  claim forms.are_served(result.rules, now, overruled, form_ends)
 
-  var fixed = Set.of(now.folders.filter_map(rule => rule.target))
+  var fixed = Set.of(now.folders.rules.filter_map(rule => rule.target))
   first_choice = folders.choose_rules(site, now.folders, fixed)
-  first = Plan {
-    site,
-    folder_rules: first_choice,
-    rules: redirects.with_page_rules(site, first_choice),
-  }
+  first = Plan { site, folders: first_choice, table: Lookup(with_page_rules(site, first_choice)) }
 
   var best_choice = copy first_choice, best = copy first
 
@@ -279,8 +266,8 @@ fn planned(
 
     fewer = fixed.difference(Set.of(group))
     choice = folders.choose_rules(site, now.folders, fewer)
-    if choice == best_choice { continue }
-    if mended(copy site, now, overruled, choice, best.rules.size) is some(shorter) {
+    if choice.rules == best_choice.rules { continue }
+    if mended(copy site, now, overruled, choice, best.table.rules.size) is some(shorter) {
       fixed = fewer
       best_choice = choice
       best = shorter
@@ -292,20 +279,20 @@ fn planned(
 
   // With its shortcuts, the table that leaves the targets in place may be the shorter after all.
   best = with_shortcuts(best, now, overruled)
-  if best_choice != first_choice {
+  if best_choice.rules != first_choice.rules {
     in_place = with_shortcuts(first, now, overruled)
-    if in_place.rules.size <= best.rules.size { best = in_place }
+    if in_place.table.rules.size <= best.table.rules.size { best = in_place }
   }
 
-  if not links.lost(now, overruled, Lookup(best.rules)).is_empty() {
+  if not links.lost(now, overruled, best.table).is_empty() {
     panic("a table that keeps the earlier folder rules loses no link")
   }
 
-  if form_ends.is_empty() { return best.rules }
+  if form_ends.is_empty() { return best.table }
 
   // The forms come last, so that they have no say in the folder rules, unless no table with those
   // can serve them.
-  with_forms(best.site, now, overruled, best.folder_rules, form_ends)
+  with_forms(best.site, now, overruled, best.folders, form_ends)
     else with_forms(copy site, now, overruled, first_choice, form_ends)
     else panic("a table that keeps the earlier folder rules can serve the forms")
 }
@@ -317,22 +304,22 @@ pub fn rules_for(
   now: Current,
   overruled: Set<Text>,
   form_ends: Map<Text, Text> = Map(),
-) -> List<Rule> {
+) -> Lookup {
   proved require forms.are_plain(form_ends)
-  claim is_sound(result, site) and links.are_kept(now, overruled, result)
-  claim forms.are_served(result, now, overruled, form_ends)
+  claim is_sound(result.rules, site) and links.are_kept(now, overruled, result.rules)
+  claim forms.are_served(result.rules, now, overruled, form_ends)
 
-  rules = planned(site, now, overruled, form_ends)
+  new = planned(site, now, overruled, form_ends)
 
   // Folder rules that look shorter may turn out longer, once the forms have their rules. If nothing
   // has moved, the current ones need no new rule, except for a form that doesn't work yet.
-  if rules.size > now.rule_count()
+  if new.rules.size > now.rule_count()
       and site.known_paths().all(path => now.resolve(path) == site.moved.get(path))
-      and mended(copy site, now, overruled, now.folders, rules.size + 1) is some(as_is)
-      and with_forms(as_is.site, now, overruled, as_is.folder_rules, form_ends) is some(unchanged)
-      and unchanged.size <= rules.size {
+      and mended(copy site, now, overruled, now.folders, new.rules.size + 1) is some(as_is)
+      and with_forms(as_is.site, now, overruled, as_is.folders, form_ends) is some(unchanged)
+      and unchanged.rules.size <= new.rules.size {
     return unchanged
   }
 
-  rules
+  new
 }

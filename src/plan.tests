@@ -2,11 +2,11 @@ import ./carry
 import ./lists { Lists }
 import ./old_module { OldModule }
 import ./sample_sites { Change, Folder, moves_between }
-import ./sample_tables { Line }
+import ./sample_tables { Line, first_match }
 
 fn table_after(old_text: Str, listed: Lists) -> Text {
   now = current.read(old_text)
-  redirects.table_text(rules_for(Site(carry.into_lists(listed, now)), now, listed.pages()))
+  redirects.table_text(rules_for(Site(carry.into_lists(listed, now)), now, listed.pages()).rules)
 }
 
 // The sample sites' pages and an unlisted one, in each of their folders and in some below those.
@@ -65,12 +65,13 @@ fn expect_carried_over(
   for i, path in paths {
     if now.moves.has(path) or (named.has(old_places[i]) and not made.has(old_places[i])) {
       expect after[i] == ends[i]
-    } else if made.has(old_places[i]) and redirects.resolve(new.folders, path) == old_places[i] {
+    } else if made.has(old_places[i]) and first_match(new.folders.rules, path) == old_places[i] {
       expect not new.moves.has(path) or other_forms.has(path)
     }
 
     if now.kept.has(path) { expect after[i] is none }
-    if before[i] is none and now.folders.first_where(rule => rule.matches(path)) is some(kept) {
+    if before[i] is none
+        and now.folders.rules.first_where(rule => rule.matches(path)) is some(kept) {
       expect after[i] is none
         or moved.any(page => page.starts_with(kept.source))
         or other_forms.has(path)
@@ -296,8 +297,8 @@ test "any folder that moves twice gets a rule for both of its old names" {
   if first == second { return }
   old_text = table_after("#", lists.read(moves_between(first, second) + "{first} {second}", "#"))
   new_lines = lines_after([old_text], moves_between(second, third) + "{second} {third}")
-  rules = current.read(new_lines.join("\n")).folders
-  expect [first, second].all(name => redirects.resolve(rules, "{name}x") == "{third}x")
+  rules = current.read(new_lines.join("\n")).folders.rules
+  expect [first, second].all(name => first_match(rules, "{name}x") == "{third}x")
 }
 
 // Pages that all moved together need no rules of their own, under any of their names.
@@ -409,7 +410,7 @@ fn with_either_slash(old_text: Str, listed: Lists) -> (Text, List<Text>) {
   site = Site(carry.into_lists(listed, now, tied_forms))
   overruled = listed.pages().union(Set.of(tied_forms.keys()))
   rules = rules_for(site, now, overruled, forms.destinations(listed, site, tied_forms))
-  (redirects.table_text(rules), forms.notices(listed, site, rules))
+  (redirects.table_text(rules.rules), forms.notices(listed, site, rules))
 }
 
 fn one_redirect(table_text: Str, path: Str) -> Text? {
@@ -496,9 +497,9 @@ fn expect_either_slash(old_text: Str, listed: Lists) -> Text {
   // Otherwise the table only gains page rules, unless the earlier folder rules had to stay as they
   // were.
   (plain, new) = (current.read(plain_text), current.read(new_text))
-  if new.folders != plain.folders {
-    expect now.folders.all(
-      rule => rule.target is none or redirects.resolve(new.folders, rule.source) == rule.target
+  if new.folders.rules != plain.folders.rules {
+    expect now.folders.rules.all(
+      rule => rule.target is none or first_match(new.folders.rules, rule.source) == rule.target
     )
     return new_text
   }
@@ -513,7 +514,7 @@ fn expect_either_slash(old_text: Str, listed: Lists) -> Text {
   expect new.kept == plain.kept.union(Set.of(keeps))
   expect plain.moves.all((from, to) => new.moves.get(from) == to)
   expect new.moves.keys().is_sorted()
-  if now.folders.is_empty() {
+  if now.folders.rules.is_empty() {
     with_keeps = keeps.map(form => "page {form} keep\n").join("") + plain_text
     needed = ends.filter(
       (form, end) => not pages.has(form)

@@ -1,4 +1,5 @@
-// Redirect tables, in the format that legacy/redirect_table.py reads.
+// Redirect tables, in the format that legacy/redirect_table.py reads. `redirect` says what a table
+// means, for the proofs, and code asks a Lookup.
 import ./lists { is_one_field, is_plain }
 import ./reader_model
 import ./site { Site }
@@ -97,68 +98,6 @@ pub fn rebased(path: Str, from: Str, to: Str) -> Text {
 
 // Where this rule sends a path that it matches, or none if it keeps it.
 pub fn Rule.destination(self, path: Str) -> Text? { rebased(path, @source, try @target) }
-
-pub fn resolve(rules: [Rule], path: Str) -> Text? {
-  claim match result {
-    some(to) => redirect(rules, path.bytes) == to.bytes
-    none => redirect(rules, path.bytes) is none
-  }
-
-  first = try rules.find_where(rule => rule.matches(path))
-  rules[first].destination(path)
-}
-
-pub fn unsettled(folder_rules: [Rule]) -> List<Rule> {
-  proved require every rule in folder_rules { rule.kind == :folder }
-  claim result.is_empty() == is_settled(folder_rules)
-
-  folder_rules.filter(rule => rule.target is some(to) and resolve(folder_rules, to) is not none)
-}
-
-// Puts a page rule in front of `folder_rules` for each known path that they get wrong. So the table
-// is right whichever folder rules were chosen, and a poor choice only makes it longer.
-pub fn with_page_rules(site: Site, folder_rules: [Rule]) -> List<Rule> {
-  proved require is_settled(folder_rules), are_writable(folder_rules)
-  claim are_writable(result)
-  claim serves(result, site)
-
-  // Nobody is redirected forever, even from a path that's on neither list.
-  claim every path: Text { stops_within(result, path.bytes, path.size + 2) }
-
-  missed =
-    site.known_paths().sorted().filter(path => resolve(folder_rules, path) != site.moved.get(path))
-  page_rules = missed.map(path => Rule { kind: :page, source: path, target: site.moved.get(path) })
-  spec rules = page_rules + folder_rules
-
-  // A page rule has only the site's own paths, which are plain.
-  prove every path in missed { is_plain(path.bytes) }
-  prove every _, to in site.moved { is_plain(to.bytes) }
-  prove are_writable(page_rules) and are_writable(rules)
-
-  prove every path, to in site.moved { redirect(rules, path.bytes) == to.bytes } by {
-    page_rules_come_first(site, missed, page_rules, folder_rules, path)
-  }
-
-  prove every path in site.staying { redirect(rules, path.bytes) is none } by {
-    prove site.moved.get(path) is none
-    prove site.known_paths().has(path)
-    prove missed.has(path) or resolve(folder_rules, path) is none
-    page_rules_come_first(site, missed, page_rules, folder_rules, path)
-  }
-
-  // A page rule leads to a final destination, so only folder rules could keep a visitor going.
-  prove pages_are_final(page_rules, folder_rules) by {
-    prove every rule in page_rules {
-      if rule.target is some(to) { site.staying.has(to) }
-    }
-  }
-
-  prove every path: Text { stops_within(rules, path.bytes, path.size + 2) } by {
-    every_path_stops(page_rules, folder_rules, path.bytes)
-  }
-
-  page_rules + folder_rules
-}
 
 pub fn table_text(rules: [Rule]) -> Text {
   proved require are_writable(rules)

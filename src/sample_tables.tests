@@ -31,3 +31,14 @@ pub table Place | path: Str {
   b             | "/b/"
   accent        | "/é/"
 }
+
+// The slow model of a Lookup, which tries each rule in turn.
+pub fn first_match(rules: [Rule], path: Str) -> Text? {
+  for rule in rules {
+    if path == rule.source or (rule.kind == :folder and path.starts_with(rule.source)) {
+      return (try rule.target) + path[rule.source.size..]
+    }
+  }
+
+  none
+}

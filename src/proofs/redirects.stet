@@ -1,27 +1,7 @@
 part of redirects
 
-proof fn page_rules_come_first(
-  site: Site,
-  missed: [Text],
-  page_rules: [Rule],
-  folder_rules: [Rule],
-  path: Str,
-) {
-  require page_rules.size == missed.size
-  require every i, rule in page_rules {
-    rule.kind == :page and rule.source == missed[i] and rule.target == site.moved.get(missed[i])
-  }
-
-  claim redirect(page_rules + folder_rules, path.bytes)
-    == if missed.has(path) {
-      site.moved.get(path)?.bytes
-    } else {
-      redirect(folder_rules, path.bytes)
-    }
-}
-
 // The page rules match one path each, and lead to paths that the whole table leaves alone.
-spec fn pages_are_final(page_rules: [Rule], folder_rules: [Rule]) -> Bool {
+pub spec fn pages_are_final(page_rules: [Rule], folder_rules: [Rule]) -> Bool {
   every rule in page_rules {
     rule.kind == :page
       and if rule.target is some(to) { redirect(page_rules + folder_rules, to.bytes) is none }
@@ -57,7 +37,7 @@ proof fn stops_below(
   }
 }
 
-proof fn every_path_stops(page_rules: [Rule], folder_rules: [Rule], path: [u8]) {
+pub proof fn every_path_stops(page_rules: [Rule], folder_rules: [Rule], path: [u8]) {
   require pages_are_final(page_rules, folder_rules), is_settled(folder_rules)
   claim stops_within(page_rules + folder_rules, path, path.size + 2)
 
