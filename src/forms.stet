@@ -2,6 +2,7 @@
 import ./carry
 import ./chains
 import ./current { Current }
+import ./links { EarlierLinks }
 import ./lists { Lists, is_plain }
 import ./lookup { Lookup }
 import ./promises
@@ -139,14 +140,9 @@ pub spec fn is_served(rules: [Rule], form: Str, end: Str) -> Bool {
 }
 
 // Only an earlier link that has to be kept can excuse a form.
-pub spec fn are_served(
-  rules: [Rule],
-  now: Current,
-  overruled: Set<Text>,
-  form_ends: Map<Text, Text>,
-) -> Bool {
+pub spec fn are_served(rules: [Rule], to_keep: EarlierLinks, form_ends: Map<Text, Text>) -> Bool {
   every form, end in form_ends {
-    (now.redirects(form) and not overruled.has(form)) or is_served(rules, form, end)
+    (to_keep.now.redirects(form) and not to_keep.overruled.has(form)) or is_served(rules, form, end)
   }
 }
 

@@ -27,8 +27,18 @@ pub spec fn link_is_kept(now: Current, rules: [Rule], path: Str) -> Bool {
   }
 }
 
-pub spec fn are_kept(now: Current, overruled: Set<Text>, rules: [Rule]) -> Bool {
-  every path: Text { overruled.has(path) or link_is_kept(now, rules, path) }
+// The links that a new table has to keep. Those are all that the current table has, apart from the
+// `overruled` paths, which go where the lists say.
+pub data EarlierLinks { now: read Current, overruled: Set<Text> }
+
+pub fn EarlierLinks.has(self, path: Str) -> Bool {
+  claim result == (@now.redirects(path) and not @overruled.has(path))
+
+  not @overruled.has(path) and @now.resolve(path) is not none
+}
+
+pub spec fn EarlierLinks.are_kept_by(self, rules: [Rule]) -> Bool {
+  every path: Text { @overruled.has(path) or link_is_kept(@now, rules, path) }
 }
 
 // Where one redirect takes the folder's unlisted paths, which may be nowhere else.
@@ -277,32 +287,31 @@ fn lost_among(pages: [Text], now: Current, new: Lookup) -> Set<Text> {
   found
 }
 
-// `overruled` has the paths that go where the lists say. Nothing is reported from inside a
-// lost folder, apart from the current table's own pages.
-pub fn lost(now: Current, overruled: Set<Text>, new: Lookup) -> Lost {
+// Nothing is reported from inside a lost folder, apart from the current table's own pages.
+pub fn EarlierLinks.lost_by(self, new: Lookup) -> Lost {
   proved require always_stop(new.rules)
   claim are_plain(result.folders, result.pages)
-  claim if result.is_empty() { are_kept(now, overruled, new.rules) }
+  claim if result.is_empty() { @are_kept_by(new.rules) }
 
-  special = overruled.keys() + now.moves.keys() + now.kept.keys()
-  (folders, suspects) = search(now, new, special)
-  pages = (now.moves.keys() + suspects.keys()).filter(page => not overruled.has(page))
-  lost_pages = lost_among(pages, now, new)
+  special = @overruled.keys() + @now.moves.keys() + @now.kept.keys()
+  (folders, suspects) = search(@now, new, special)
+  pages = (@now.moves.keys() + suspects.keys()).filter(page => not @overruled.has(page))
+  lost_pages = lost_among(pages, @now, new)
   prove every path: Text {
-    special.has(path) == (overruled.has(path) or now.moves.has(path) or now.kept.has(path))
+    special.has(path) == (@overruled.has(path) or @now.moves.has(path) or @now.kept.has(path))
   }
 
   prove if lost_pages.is_empty() {
-    every page in pages { link_is_kept(now, new.rules, page) }
+    every page in pages { link_is_kept(@now, new.rules, page) }
   }
 
   prove if lost_pages.is_empty() {
-    are_kept_among(now.folders.rules, new.rules, special, suspects)
+    are_kept_among(@now.folders.rules, new.rules, special, suspects)
   }
 
   prove if lost_pages.is_empty() and folders.is_empty() {
     every path: Text {
-      if not special.has(path) { folder_link_is_kept(now.folders.rules, new.rules, path) }
+      if not special.has(path) { folder_link_is_kept(@now.folders.rules, new.rules, path) }
     }
   }
 

@@ -3,7 +3,8 @@ fn lost_between(old_text: Str, new_text: Str, named: [Text] = []) -> (List<Text>
   rules = new.moves.map((source, to) => Rule { kind: :page, source, target: to })
     + new.kept.map(source => Rule { kind: :page, source, target: none })
     + new.folders.rules
-  found = lost(current.read(old_text), Set.of(named), Lookup(rules))
+  now = current.read(old_text)
+  found = EarlierLinks { now, overruled: Set.of(named) }.lost_by(Lookup(rules))
   (found.folders.keys(), found.pages.keys())
 }
 

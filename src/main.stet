@@ -8,6 +8,7 @@ import ./carry
 import ./chains
 import ./current { Current }
 import ./forms
+import ./links { EarlierLinks }
 import ./lists { Lists }
 import ./plan
 import ./promises
@@ -306,8 +307,8 @@ fn table_for(
   }
 
   form_ends = if either_slash { forms.destinations(listed, site, tied_forms) } else { Map() }
-  overruled = listed.pages().union(Set.of(tied_forms.keys()))
-  new = plan.rules_for(site, now, overruled, form_ends)
+  to_keep = EarlierLinks { now, overruled: listed.pages().union(Set.of(tied_forms.keys())) }
+  new = plan.rules_for(site, to_keep, form_ends)
   rules = new.rules
   text = redirects.table_text(rules)
   form_notices = if either_slash { forms.notices(listed, site, new) } else { [] }
@@ -320,7 +321,7 @@ fn table_for(
 
   prove forms.belong_together(text.bytes, rules, site, listed, now)
   proof if either_slash {
-    forms.all_work(text.bytes, rules, site, listed, now, form_ends, tied_forms, overruled)
+    forms.all_work(text.bytes, rules, site, listed, now, form_ends, tied_forms, to_keep)
     forms.none_fails_silently(text.bytes, rules, site, listed, now, form_notices)
   }
 

@@ -8,7 +8,7 @@ import ./current { Current }
 import ./folder_map { FolderMap }
 import ./folders
 import ./forms
-import ./links
+import ./links { EarlierLinks }
 import ./lists { is_plain }
 import ./lookup { Lookup }
 import ./page_rules { with_page_rules }
@@ -85,8 +85,7 @@ type Plan { site: Site, folders: Lookup, table: Lookup }
 // Adds a rule for each link that's lost. Returns none unless that takes fewer than `to_beat` rules.
 fn mended(
   take site: Site,
-  now: Current,
-  overruled: Set<Text>,
+  to_keep: EarlierLinks,
   chosen: Lookup,
   to_beat: Int,
   shortcuts: [Rule] = [],
@@ -99,7 +98,7 @@ fn mended(
   map.add(chosen.rules)
 
   // A kept folder may need no rule yet, but one that's added above it mustn't take it along.
-  for kept in now.folders.rules {
+  for kept in to_keep.now.folders.rules {
     if kept.target is not none { continue }
     map.send(kept.source, chosen.next_stop(kept.source))
   }
@@ -116,17 +115,20 @@ fn mended(
 
     // The folders come first, since one rule for a lost folder may save thousands for its pages.
     // And a page's rule is never changed, so the way from its old destination has to be right.
-    lost_folders = links.lost_folders(now, folders_only)
-    for folder in lost_folders { mend_folder(edit map, site, now, folders_only, folder) }
+    lost_folders = links.lost_folders(to_keep.now, folders_only)
+    for folder in lost_folders {
+      mend_folder(edit map, site, to_keep.now, folders_only, folder)
+    }
+
     if not lost_folders.is_empty() { continue }
 
     rules = with_page_rules(site, folders_only)
     if rules.size >= to_beat { return none }
 
     new = Lookup(rules)
-    lost = links.lost(now, overruled, new)
+    lost = to_keep.lost_by(new)
     if lost.is_empty() { return Plan { site, folders: folders_only, table: new } }
-    mend_pages(edit site, now, new, lost.pages)
+    mend_pages(edit site, to_keep.now, new, lost.pages)
   }
 
   none
@@ -134,17 +136,17 @@ fn mended(
 
 // Gives subfolders' old names their own rules, where that's shorter. If it isn't for a group of
 // subfolders, each half is tried.
-fn with_shortcuts(take plan: Plan, now: Current, overruled: Set<Text>) -> Plan {
+fn with_shortcuts(take plan: Plan, to_keep: EarlierLinks) -> Plan {
   claim result.site.includes((old plan).site)
 
-  all = subfolders.shortcuts(plan.site, now, plan.folders, plan.table)
+  all = subfolders.shortcuts(plan.site, to_keep.now, plan.folders, plan.table)
   var groups = [all].filter(group => not group.is_empty())
   while groups.pop() is some(group) {
     invariant plan.site.includes((old plan).site)
     invariant every each in groups { subfolders.are_for_folders(each) }
 
     shortcuts = group.join([])
-    if mended(copy plan.site, now, overruled, plan.folders, plan.table.rules.size, shortcuts)
+    if mended(copy plan.site, to_keep, plan.folders, plan.table.rules.size, shortcuts)
         is some(shorter) {
       plan = shorter
     } else if group.size > 1 {
@@ -163,20 +165,13 @@ fn passes_through(new: Lookup, path: Str, place: Str) -> Bool {
 }
 
 // The next forms to get page rules, with where to, among those with no earlier link to keep.
-fn fresh_forms(
-  now: Current,
-  overruled: Set<Text>,
-  new: Lookup,
-  form_ends: Map<Text, Text>,
-) -> Map<Text, Text> {
+fn fresh_forms(to_keep: EarlierLinks, new: Lookup, form_ends: Map<Text, Text>) -> Map<Text, Text> {
   proved require forms.are_plain(form_ends)
   claim forms.are_plain(result)
-  claim if result.is_empty() { forms.are_served(new.rules, now, overruled, form_ends) }
+  claim if result.is_empty() { forms.are_served(new.rules, to_keep, form_ends) }
 
-  unserved = form_ends.filter(
-    (form, end) => (overruled.has(form) or now.resolve(form) is none)
-      and not forms.arrives(new, form, end)
-  )
+  unserved =
+    form_ends.filter((form, end) => not to_keep.has(form) and not forms.arrives(new, form, end))
 
   // Those that stay come first, since a folder rule may take the others to them.
   staying = unserved.filter((form, end) => form == end)
@@ -208,33 +203,32 @@ fn earlier_forms(now: Current, new: Lookup, form_ends: Map<Text, Text>) -> Map<T
 // form. Returns none if some link can't be mended.
 fn with_forms(
   take site: Site,
-  now: Current,
-  overruled: Set<Text>,
+  to_keep: EarlierLinks,
   folders: Lookup,
   form_ends: Map<Text, Text>,
 ) -> Lookup? {
   proved require is_settled(folders.rules), forms.are_plain(form_ends)
   claim if result is some(new) {
     is_sound(new.rules, old site)
-      and links.are_kept(now, overruled, new.rules)
-      and forms.are_served(new.rules, now, overruled, form_ends)
+      and to_keep.are_kept_by(new.rules)
+      and forms.are_served(new.rules, to_keep, form_ends)
   }
 
   for _ in 0..max_rounds {
     invariant site.includes(old site)
 
     new = Lookup(with_page_rules(site, folders))
-    var next_forms = fresh_forms(now, overruled, new, form_ends)
+    var next_forms = fresh_forms(to_keep, new, form_ends)
 
     // The earlier links wait, since they may have to follow the others.
     if next_forms.is_empty() {
-      lost = links.lost(now, overruled, new)
+      lost = to_keep.lost_by(new)
       if not lost.is_empty() {
-        mend_pages(edit site, now, new, lost.pages)
+        mend_pages(edit site, to_keep.now, new, lost.pages)
         continue
       }
 
-      next_forms = earlier_forms(now, new, form_ends)
+      next_forms = earlier_forms(to_keep.now, new, form_ends)
       if next_forms.is_empty() { return new }
     }
 
@@ -247,13 +241,13 @@ fn with_forms(
 }
 
 // Chooses the folder rules afresh, and adds the page rules that they need.
-fn planned(site: Site, now: Current, overruled: Set<Text>, form_ends: Map<Text, Text>) -> Lookup {
+fn planned(site: Site, to_keep: EarlierLinks, form_ends: Map<Text, Text>) -> Lookup {
   proved require forms.are_plain(form_ends)
-  claim is_sound(result.rules, site) and links.are_kept(now, overruled, result.rules)
-  claim forms.are_served(result.rules, now, overruled, form_ends)
+  claim is_sound(result.rules, site) and to_keep.are_kept_by(result.rules)
+  claim forms.are_served(result.rules, to_keep, form_ends)
 
-  var fixed = Set.of(now.folders.rules.filter_map(rule => rule.target))
-  first_choice = folders.choose_rules(site, now.folders, fixed)
+  var fixed = Set.of(to_keep.now.folders.rules.filter_map(rule => rule.target))
+  first_choice = folders.choose_rules(site, to_keep.now.folders, fixed)
   first = Plan { site, folders: first_choice, table: Lookup(with_page_rules(site, first_choice)) }
 
   var best_choice = copy first_choice, best = copy first
@@ -265,9 +259,9 @@ fn planned(site: Site, now: Current, overruled: Set<Text>, form_ends: Map<Text, 
     invariant best.site.includes(site)
 
     fewer = fixed.difference(Set.of(group))
-    choice = folders.choose_rules(site, now.folders, fewer)
+    choice = folders.choose_rules(site, to_keep.now.folders, fewer)
     if choice.rules == best_choice.rules { continue }
-    if mended(copy site, now, overruled, choice, best.table.rules.size) is some(shorter) {
+    if mended(copy site, to_keep, choice, best.table.rules.size) is some(shorter) {
       fixed = fewer
       best_choice = choice
       best = shorter
@@ -278,13 +272,13 @@ fn planned(site: Site, now: Current, overruled: Set<Text>, form_ends: Map<Text, 
   }
 
   // With its shortcuts, the table that leaves the targets in place may be the shorter after all.
-  best = with_shortcuts(best, now, overruled)
+  best = with_shortcuts(best, to_keep)
   if best_choice.rules != first_choice.rules {
-    in_place = with_shortcuts(first, now, overruled)
+    in_place = with_shortcuts(first, to_keep)
     if in_place.table.rules.size <= best.table.rules.size { best = in_place }
   }
 
-  if not links.lost(now, overruled, best.table).is_empty() {
+  if not to_keep.lost_by(best.table).is_empty() {
     panic("a table that keeps the earlier folder rules loses no link")
   }
 
@@ -292,31 +286,25 @@ fn planned(site: Site, now: Current, overruled: Set<Text>, form_ends: Map<Text, 
 
   // The forms come last, so that they have no say in the folder rules, unless no table with those
   // can serve them.
-  with_forms(best.site, now, overruled, best.folders, form_ends)
-    else with_forms(copy site, now, overruled, first_choice, form_ends)
+  with_forms(best.site, to_keep, best.folders, form_ends)
+    else with_forms(copy site, to_keep, first_choice, form_ends)
     else panic("a table that keeps the earlier folder rules can serve the forms")
 }
 
-// `overruled` has the paths whose earlier links needn't be kept, which are the listed pages and any
-// tied forms. `form_ends` is from `forms.destinations`.
-pub fn rules_for(
-  site: Site,
-  now: Current,
-  overruled: Set<Text>,
-  form_ends: Map<Text, Text> = Map(),
-) -> Lookup {
+// `form_ends` is from `forms.destinations`.
+pub fn rules_for(site: Site, to_keep: EarlierLinks, form_ends: Map<Text, Text> = Map()) -> Lookup {
   proved require forms.are_plain(form_ends)
-  claim is_sound(result.rules, site) and links.are_kept(now, overruled, result.rules)
-  claim forms.are_served(result.rules, now, overruled, form_ends)
+  claim is_sound(result.rules, site) and to_keep.are_kept_by(result.rules)
+  claim forms.are_served(result.rules, to_keep, form_ends)
 
-  new = planned(site, now, overruled, form_ends)
+  new = planned(site, to_keep, form_ends)
 
   // Folder rules that look shorter may turn out longer, once the forms have their rules. If nothing
   // has moved, the current ones need no new rule, except for a form that doesn't work yet.
-  if new.rules.size > now.rule_count()
-      and site.known_paths().all(path => now.resolve(path) == site.moved.get(path))
-      and mended(copy site, now, overruled, now.folders, new.rules.size + 1) is some(as_is)
-      and with_forms(as_is.site, now, overruled, as_is.folders, form_ends) is some(unchanged)
+  if new.rules.size > to_keep.now.rule_count()
+      and site.known_paths().all(path => to_keep.now.resolve(path) == site.moved.get(path))
+      and mended(copy site, to_keep, to_keep.now.folders, new.rules.size + 1) is some(as_is)
+      and with_forms(as_is.site, to_keep, as_is.folders, form_ends) is some(unchanged)
       and unchanged.rules.size <= new.rules.size {
     return unchanged
   }

@@ -6,7 +6,12 @@ import ./sample_tables { Line, first_match }
 
 fn table_after(old_text: Str, listed: Lists) -> Text {
   now = current.read(old_text)
-  redirects.table_text(rules_for(Site(carry.into_lists(listed, now)), now, listed.pages()).rules)
+  redirects.table_text(
+    rules_for(Site(carry.into_lists(listed, now)), EarlierLinks {
+      now,
+      overruled: listed.pages(),
+    }).rules
+  )
 }
 
 // The sample sites' pages and an unlisted one, in each of their folders and in some below those.
@@ -409,7 +414,8 @@ fn with_either_slash(old_text: Str, listed: Lists) -> (Text, List<Text>) {
   tied_forms = forms.tied(listed, now)
   site = Site(carry.into_lists(listed, now, tied_forms))
   overruled = listed.pages().union(Set.of(tied_forms.keys()))
-  rules = rules_for(site, now, overruled, forms.destinations(listed, site, tied_forms))
+  rules =
+    rules_for(site, EarlierLinks { now, overruled }, forms.destinations(listed, site, tied_forms))
   (redirects.table_text(rules.rules), forms.notices(listed, site, rules))
 }
 

@@ -104,16 +104,16 @@ pub proof fn all_work(
   now: Current,
   form_ends: Map<Text, Text>,
   tied_forms: Map<Text, Text>,
-  overruled: Set<Text>,
+  to_keep: EarlierLinks,
 ) {
   require belong_together(table_text, rules, site, listed, now)
-  require are_served(rules, now, overruled, form_ends)
+  require identical(to_keep.now, now), are_served(rules, to_keep, form_ends)
   require every page: Text {
     if listed.names(page) { covers(form_ends, site, tied_forms, page) }
   }
 
   require every form: Text {
-    if promises.is_tied(listed, now, form) { tied_forms.has(form) and overruled.has(form) }
+    if promises.is_tied(listed, now, form) { tied_forms.has(form) and to_keep.overruled.has(form) }
   }
 
   claim promises.forms_work(table_text, listed, now)
