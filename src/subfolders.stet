@@ -1,12 +1,13 @@
-// Finds the old names of subfolders that are worth a rule of their own.
+// Gives the old names of subfolders a rule of their own, where that's worth it.
 //
 // After `folder /blog/ /news/`, /blog/2020/ is an old name of /news/2020/. If that subfolder moves,
 // its old name can reach it in two redirects. But the old names of known pages have to take one,
 // which costs a rule for each unless the old name has a shortcut to where the subfolder went.
 import ./current { Current }
 import ./folder_map { folder_rule }
-import ./links
+import ./links { EarlierLinks }
 import ./lookup { Lookup }
+import ./mending { Plan, mended }
 import ./redirects { Rule, are_writable, is_folder, is_settled, rebased }
 import ./site { Site }
 
@@ -51,12 +52,12 @@ spec fn are_folder_rules(rules: [Rule]) -> Bool {
   are_writable(rules) and every rule in rules { rule.kind == :folder }
 }
 
-pub spec fn are_for_folders(groups: [List<Rule>]) -> Bool {
+spec fn are_for_folders(groups: [List<Rule>]) -> Bool {
   every rules in groups { are_folder_rules(rules) }
 }
 
 // Returns the shortcuts that should make the table shorter, with a list for each subfolder.
-pub fn shortcuts(site: Site, now: Current, folders: Lookup, new: Lookup) -> List<List<Rule>> {
+fn shortcuts(site: Site, now: Current, folders: Lookup, new: Lookup) -> List<List<Rule>> {
   proved require is_settled(folders.rules)
   claim are_for_folders(result)
 
@@ -94,4 +95,27 @@ pub fn shortcuts(site: Site, now: Current, folders: Lookup, new: Lookup) -> List
   }
 
   found.values()
+}
+
+// Gives subfolders' old names their own rules, where that's shorter. If it isn't for a group of
+// subfolders, each half is tried.
+pub fn with_shortcuts(take plan: Plan, to_keep: EarlierLinks) -> Plan {
+  claim result.site.includes((old plan).site)
+
+  all = shortcuts(plan.site, to_keep.now, plan.folders, plan.table)
+  var groups = [all].filter(group => not group.is_empty())
+  while groups.pop() is some(group) {
+    invariant plan.site.includes((old plan).site)
+    invariant every each in groups { are_for_folders(each) }
+
+    added = group.join([])
+    if mended(copy plan.site, to_keep, plan.folders, plan.rule_count(), added) is some(shorter) {
+      plan = shorter
+    } else if group.size > 1 {
+      groups.push(group[group.size / 2..])
+      groups.push(group[..group.size / 2])
+    }
+  }
+
+  plan
 }
