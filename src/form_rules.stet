@@ -4,9 +4,9 @@ import ./current { Current }
 import ./forms
 import ./links { EarlierLinks }
 import ./lookup { Lookup }
-import ./mending { is_sound, max_rounds, mend_pages }
+import ./mending { Plan, is_sound, max_rounds, mend_pages }
 import ./page_rules { with_page_rules }
-import ./redirects { is_settled }
+import ./redirects { Rule }
 import ./site { Site }
 
 fn passes_through(new: Lookup, path: Str, place: Str) -> Bool {
@@ -50,25 +50,29 @@ fn earlier_forms(now: Current, new: Lookup, form_ends: Map<Text, Text>) -> Map<T
   found
 }
 
+// The table serves the site and its forms, never loops, and keeps every earlier link.
+pub spec fn is_finished(
+  rules: [Rule],
+  site: Site,
+  to_keep: EarlierLinks,
+  form_ends: Map<Text, Text>,
+) -> Bool {
+  is_sound(rules, site)
+    and to_keep.are_kept_by(rules)
+    and forms.are_served(rules, to_keep, form_ends)
+}
+
 // Adds a page rule for each form that needs one, and for each earlier link that has to follow a
 // form. Returns none if some link can't be mended.
-pub fn with_forms(
-  take site: Site,
-  to_keep: EarlierLinks,
-  folders: Lookup,
-  form_ends: Map<Text, Text>,
-) -> Lookup? {
-  proved require is_settled(folders.rules), forms.are_plain(form_ends)
-  claim if result is some(new) {
-    is_sound(new.rules, old site)
-      and to_keep.are_kept_by(new.rules)
-      and forms.are_served(new.rules, to_keep, form_ends)
-  }
+pub fn with_forms(plan: Plan, to_keep: EarlierLinks, form_ends: Map<Text, Text>) -> Lookup? {
+  proved require forms.are_plain(form_ends)
+  claim if result is some(new) { is_finished(new.rules, plan.site, to_keep, form_ends) }
 
+  var site = copy plan.site
   for _ in 0..max_rounds {
-    invariant site.includes(old site)
+    invariant site.includes(plan.site)
 
-    new = Lookup(with_page_rules(site, folders))
+    new = Lookup(with_page_rules(site, plan.folders))
     var next_forms = fresh_forms(to_keep, new, form_ends)
 
     // The earlier links wait, since they may have to follow the others.

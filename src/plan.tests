@@ -2,7 +2,6 @@ import ./carry
 import ./current
 import ./lists { Lists }
 import ./old_module { OldModule }
-import ./redirects
 import ./sample_sites { Change, Folder, moves_between }
 import ./sample_tables { Line, first_match }
 

@@ -5,6 +5,7 @@
 // which costs a rule for each unless the old name has a shortcut to where the subfolder went.
 import ./current { Current }
 import ./folder_map { folder_rule }
+import ./halves { try_in_halves }
 import ./links { EarlierLinks }
 import ./lookup { Lookup }
 import ./mending { Plan, mended }
@@ -52,14 +53,13 @@ spec fn are_folder_rules(rules: [Rule]) -> Bool {
   are_writable(rules) and every rule in rules { rule.kind == :folder }
 }
 
-spec fn are_for_folders(groups: [List<Rule>]) -> Bool {
-  every rules in groups { are_folder_rules(rules) }
-}
+// The rules for one subfolder's old names, which are tried together.
+type Shortcuts { rules: List<Rule> }
+  claim are_folder_rules(@rules)
 
-// Returns the shortcuts that should make the table shorter, with a list for each subfolder.
-fn shortcuts(site: Site, now: Current, folders: Lookup, new: Lookup) -> List<List<Rule>> {
+// Returns the shortcuts that should make the table shorter.
+fn shortcuts(site: Site, now: Current, folders: Lookup, new: Lookup) -> List<Shortcuts> {
   proved require is_settled(folders.rules)
-  claim are_for_folders(result)
 
   earlier = now.folders
   saved = pages_saved(site, earlier, folders)
@@ -94,28 +94,20 @@ fn shortcuts(site: Site, now: Current, folders: Lookup, new: Lookup) -> List<Lis
     found.get_or_insert(subfolder, []).append(needed)
   }
 
-  found.values()
+  found.map((_, rules) => Shortcuts { rules })
 }
 
-// Gives subfolders' old names their own rules, where that's shorter. If it isn't for a group of
-// subfolders, each half is tried.
+// Adds the shortcuts that do make the table shorter, once their links have been mended.
 pub fn with_shortcuts(take plan: Plan, to_keep: EarlierLinks) -> Plan {
   claim result.site.includes((old plan).site)
 
-  all = shortcuts(plan.site, to_keep.now, plan.folders, plan.table)
-  var groups = [all].filter(group => not group.is_empty())
-  while groups.pop() is some(group) {
+  try_in_halves(shortcuts(plan.site, to_keep.now, plan.folders, plan.table), group => {
     invariant plan.site.includes((old plan).site)
-    invariant every each in groups { are_for_folders(each) }
 
-    added = group.join([])
-    if mended(copy plan.site, to_keep, plan.folders, plan.rule_count(), added) is some(shorter) {
-      plan = shorter
-    } else if group.size > 1 {
-      groups.push(group[group.size / 2..])
-      groups.push(group[..group.size / 2])
-    }
-  }
+    added = group.flat_map(each => each.rules)
+    plan = mended(copy plan.site, to_keep, plan.folders, plan.rule_count(), added) else return false
+    true
+  })
 
   plan
 }
