@@ -86,7 +86,7 @@ fn next_step(listed: Lists, now: Current, tied_forms: Map<Text, Text>, path: Str
 // The old names of a move that's already made are left out. They may take two redirects, since
 // the rules that saved them one would give the page more old names on each run.
 //
-// `tied_forms` is from `forms.tied`. Those are left out, unless a page rule leads to them.
+// `tied_forms` is from `Forms`. Those are left out, unless a page rule leads to them.
 pub fn into_lists(listed: Lists, now: Current, tied_forms: Map<Text, Text> = Map()) -> Lists {
   proved require has_plain_paths(listed), every form, _ in tied_forms { now.redirects(form) }
   claim has_plain_paths(result)

@@ -23,7 +23,7 @@ pub fn other_form(path: Str) -> Text? {
 }
 
 // Names each final destination that may not exist, since its page moved somewhere else.
-pub fn doubts(listed: Lists) -> List<Text> {
+fn doubts(listed: Lists) -> List<Text> {
   proved require lists.has_plain_paths(listed)
   claim if result.is_empty() { promises.ends_are_clear(listed) }
 
@@ -44,78 +44,42 @@ pub fn are_alike(one: Str, other: Str) -> Bool {
   one == other or one.strip_suffix("/") == other or other.strip_suffix("/") == one
 }
 
-// The forms that the current table sends to the same place as their pages, with those pages. The
-// lists overrule that table for these forms, as they do for the pages.
-pub fn tied(listed: Lists, now: Current) -> Map<Text, Text> {
-  proved require lists.has_plain_paths(listed)
-  claim every form: Text { result.has(form) == promises.is_tied(listed, now, form) }
-  claim every _, page in result { listed.names(page) }
+// All that `--either-slash` adds to a run. Without that option there are no forms.
+pub type Forms {
+  pub readonly pages: Map<Text, Text>,  // each form that the lists don't name, with its listed page
+  pub readonly tied: Map<Text, Text>,   // those that the current table sends where their pages go
+  pub readonly doubts: List<Text>,      // why the lists have to be refused, if they do
+}
+  claim are_plain(@pages)
 
-  named = listed.pages()
-  var found = Map<Text, Text>()
-  for page in named {
-    invariant every form, tied_to in found {
-      listed.names(tied_to) and promises.is_tied(listed, now, form)
-    }
-
-    invariant every done in named {
-      _rest.has(done) or every form: Text {
-        if promises.is_tied_to(now, form, done) and not listed.names(form) { found.has(form) }
-      }
-    }
-
-    form = other_form(page) else continue
-    if not named.has(form)
-        and now.resolve(page) is some(one)
-        and now.resolve(form) is some(other)
-        and are_alike(one, other) {
-      found[form] = page
-    }
-  }
-
-  found
+pub spec fn Forms.are_for(self, listed: Lists, now: Current, either_slash: Bool) -> Bool {
+  (every form: Text, page: Text {
+    (@pages.get(form) == page) == (either_slash and promises.is_form_of(listed, form, page))
+  })
+    and (every form: Text {
+      @tied.has(form) == (either_slash and promises.is_tied(listed, now, form))
+    })
+    and (every _, page in @tied { listed.names(page) })
+    and if either_slash and @doubts.is_empty() { promises.ends_are_clear(listed) }
 }
 
-pub spec fn are_plain(form_ends: Map<Text, Text>) -> Bool {
-  every form, end in form_ends { is_plain(form.bytes) and is_plain(end.bytes) }
-}
-
-// Where a listed page's other form should end up. A form that has to stay is its own end.
-fn end_for(site: Site, page: Str, form: Str) -> Text { site.moved.get(page) else form }
-
-// The page's other form is a page of its own, or has the end that it should.
-pub spec fn covers(
-  form_ends: Map<Text, Text>,
-  site: Site,
-  tied_forms: Map<Text, Text>,
-  page: Str,
-) -> Bool {
-  every form: Text {
-    if promises.other_form(page.bytes) == form.bytes {
-      (site.knows(form) and not tied_forms.has(form))
-        or form_ends.get(form) == (site.moved.get(page) else form)
-    }
-  }
-}
-
-// Gives each listed page's other form its end. A form that the site knows is left out unless it's
-// tied, since it's a page of its own, which moves or stays as it does without the option.
-pub fn destinations(
-  listed: Lists,
-  site: Site,
-  tied_forms: Map<Text, Text> = Map(),
-) -> Map<Text, Text> {
+fn pages_by_form(listed: Lists) -> Map<Text, Text> {
   proved require lists.has_plain_paths(listed)
   claim are_plain(result)
-  claim every page: Text {
-    if listed.names(page) { covers(result, site, tied_forms, page) }
+  claim every form: Text, page: Text {
+    (result.get(form) == page) == promises.is_form_of(listed, form, page)
   }
 
   named = listed.pages()
-  var found = Map<Text, Text>()
+  var pages = Map<Text, Text>()
   for page in named {
-    invariant are_plain(found)
-    invariant every done in named { _rest.has(done) or covers(found, site, tied_forms, done) }
+    invariant every form, its_page in pages { promises.is_form_of(listed, form, its_page) }
+    invariant are_plain(pages)
+    invariant every done in named {
+      _rest.has(done) or every form: Text {
+        if promises.is_form_of(listed, form, done) { pages.get(form) == done }
+      }
+    }
 
     form = other_form(page) else continue
     prove every other in named {
@@ -124,10 +88,67 @@ pub fn destinations(
       has_one_page(other.bytes, page.bytes)
     }
 
-    if tied_forms.has(form) or not site.knows(form) { found[form] = end_for(site, page, form) }
+    if not named.has(form) { pages[form] = page }
   }
 
-  found
+  pages
+}
+
+fn are_sent_alike(now: Current, form: Str, page: Str) -> Bool {
+  claim if promises.other_form(page.bytes) == form.bytes {
+    result == promises.is_tied_to(now, form, page)
+  }
+
+  now.resolve(page) is some(one) and now.resolve(form) is some(other) and are_alike(one, other)
+}
+
+pub fn Forms.new(listed: Lists, now: Current, either_slash: Bool) -> Forms {
+  proved require lists.has_plain_paths(listed)
+  claim result.are_for(listed, now, either_slash)
+
+  if not either_slash { return Forms { pages: Map(), tied: Map(), doubts: [] } }
+  pages = pages_by_form(listed)
+  tied = pages.filter((form, page) => are_sent_alike(now, form, page))
+  Forms { pages, tied, doubts: doubts(listed) }
+}
+
+// The lists overrule the current table for a tied form, as they do for its page.
+pub fn Forms.links_to_keep(self, listed: Lists, now: Current) -> EarlierLinks {
+  from now
+  claim identical(result.now, now)
+  claim every path: Text {
+    result.overruled.has(path) == (listed.names(path) or @tied.has(path))
+  }
+
+  EarlierLinks { now, overruled: listed.pages().union(Set.of(@tied.keys())) }
+}
+
+pub spec fn are_plain(by_form: Map<Text, Text>) -> Bool {
+  every form, path in by_form { is_plain(form.bytes) and is_plain(path.bytes) }
+}
+
+// Where a listed page's other form should end up. A form that has to stay is its own end.
+fn end_for(site: Site, page: Str, form: Str) -> Text { site.moved.get(page) else form }
+
+// Each form is a page of its own, or has the end that it should.
+pub spec fn Forms.end_as_in(self, site: Site, form_ends: Map<Text, Text>) -> Bool {
+  every form, page in @pages {
+    (site.knows(form) and not @tied.has(form))
+      or form_ends.get(form) == (site.moved.get(page) else form)
+  }
+}
+
+// Gives each form its end. A form that the site knows is left out unless it's tied, since it's a
+// page of its own, which moves or stays as it does without the option.
+pub fn Forms.ends(self, site: Site) -> Map<Text, Text> {
+  claim are_plain(result) and @end_as_in(site, result)
+
+  var ends = Map<Text, Text>()
+  for form, page in @pages {
+    if @tied.has(form) or not site.knows(form) { ends[form] = end_for(site, page, form) }
+  }
+
+  ends
 }
 
 pub spec fn is_served(rules: [Rule], form: Str, end: Str) -> Bool {
@@ -155,17 +176,13 @@ pub fn arrives(new: Lookup, form: Str, end: Str) -> Bool {
   form != end and are_alike(next, end) and new.resolve(next) is none
 }
 
-// Names each form that doesn't do what its page does, though the lists don't name that form. Only
-// the current table can be the cause.
-pub fn notices(listed: Lists, site: Site, new: Lookup) -> List<Text> {
-  proved require lists.has_plain_paths(listed)
-  claim are_served_or_named(new.rules, site, listed, result)
+// Names each form that doesn't do what its page does. Only the current table can be the cause.
+pub fn Forms.notices(self, listed: Lists, site: Site, new: Lookup) -> List<Text> {
+  claim @are_served_or_named(new.rules, site, result)
 
-  named = listed.pages()
-  named.keys().filter_map(page => {
-    form = try other_form(page)
+  @pages.filter_map((form, page) => {
     end = end_for(site, page, form)
-    if named.has(form) or arrives(new, form, end) { return none }
+    if arrives(new, form, end) { return none }
     if form == end {
       "{form} doesn't stay with {listed.spellings.of(page)}, "
         + "since the current table redirects it, so list it as live if it should"

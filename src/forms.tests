@@ -10,13 +10,13 @@ test "only a dot in the last part keeps a path from gaining a slash" {
   expect other_form("/a%2Eb") == "/a%2Eb/"
 }
 
-fn destinations_for(moves: Str, live: Str = "") -> Map<Text, Text> {
+fn ends_for(moves: Str, live: Str = "") -> Map<Text, Text> {
   listed = lists.read(moves, live)
-  destinations(listed, Site(listed))
+  Forms(listed, Current(), either_slash: true).ends(Site(listed))
 }
 
 test "each form gets its old path's final destination, even in the middle of a chain" {
-  expect destinations_for("/a /b/\n/b/ /c\n/ /home\n/d.pdf /e") == Map.of_pairs([
+  expect ends_for("/a /b/\n/b/ /c\n/ /home\n/d.pdf /e") == Map.of_pairs([
     ("/a/", "/c"),
     ("/b", "/c"),
     ("/c/", "/c/"),
@@ -26,14 +26,13 @@ test "each form gets its old path's final destination, even in the middle of a c
 }
 
 test "a live page's form is its own end" {
-  expect destinations_for("", "/\n/a\n/b/\n/c.pdf") == Map.of_pairs([("/a/", "/a/"), ("/b", "/b")])
+  expect ends_for("", "/\n/a\n/b/\n/c.pdf") == Map.of_pairs([("/a/", "/a/"), ("/b", "/b")])
 }
 
 test "a form that the lists name is left out" {
-  expect destinations_for(each("/a /a/", "/a/ /a", "/a /\n/a/ /c.pdf", "/a /\n/c.pdf /a/"))
-    .is_empty()
-  expect destinations_for("/a /", "/a/").is_empty()
-  expect destinations_for("", "/a\n/a/").is_empty()
+  expect ends_for(each("/a /a/", "/a/ /a", "/a /\n/a/ /c.pdf", "/a /\n/c.pdf /a/")).is_empty()
+  expect ends_for("/a /", "/a/").is_empty()
+  expect ends_for("", "/a\n/a/").is_empty()
 }
 
 test "a form arrives where it's sent, with or without a last slash, unless it's sent on" {

@@ -7,8 +7,7 @@ import system
 import ./carry
 import ./chains
 import ./current { Current }
-import ./forms
-import ./links { EarlierLinks }
+import ./forms { Forms }
 import ./lists { Lists }
 import ./plan
 import ./promises
@@ -290,14 +289,12 @@ fn table_for(
   site: Site,
   listed: Lists,
   now: Current,
-  tied_forms: Map<Text, Text>,
+  other_forms: Forms,
   either_slash: Bool,
 ) -> NewTable {
   proved require lists.has_plain_paths(listed), site.covers(listed)
   proved require forms.is_accounted_for(site, listed, now)
-  proved require every form: Text {
-    tied_forms.has(form) == (either_slash and promises.is_tied(listed, now, form))
-  }
+  proved require other_forms.are_for(listed, now, either_slash)
 
   claim promises.are_kept(result.text.bytes, listed)
   claim promises.links_are_kept(result.text.bytes, listed, now, either_slash)
@@ -306,12 +303,12 @@ fn table_for(
     promises.forms_work_or_are_named(result.text.bytes, listed, result.form_notices)
   }
 
-  form_ends = if either_slash { forms.destinations(listed, site, tied_forms) } else { Map() }
-  to_keep = EarlierLinks { now, overruled: listed.pages().union(Set.of(tied_forms.keys())) }
+  form_ends = other_forms.ends(site)
+  to_keep = other_forms.links_to_keep(listed, now)
   new = plan.rules_for(site, to_keep, form_ends)
   rules = new.rules
   text = redirects.table_text(rules)
-  form_notices = if either_slash { forms.notices(listed, site, new) } else { [] }
+  form_notices = other_forms.notices(listed, site, new)
 
   prove every path: Text, next: Text {
     if lists.is_plain(path.bytes) and now.sends(path, next) { lists.is_plain(next.bytes) }
@@ -321,8 +318,8 @@ fn table_for(
 
   prove forms.belong_together(text.bytes, rules, site, listed, now)
   proof if either_slash {
-    forms.all_work(text.bytes, rules, site, listed, now, form_ends, tied_forms, to_keep)
-    forms.none_fails_silently(text.bytes, rules, site, listed, now, form_notices)
+    forms.all_work(text.bytes, rules, site, listed, now, form_ends, other_forms, to_keep)
+    forms.none_fails_silently(text.bytes, rules, site, listed, now, other_forms, form_notices)
   }
 
   form_answers =
@@ -362,15 +359,14 @@ fn run(options: Options) {
   listed = read_lists(options) catch e { fail Failure { ..e, messages: e.messages + about_table } }
 
   about_empty = listed.empty.map(list => describe_empty(options.file(list)))
-  about_forms = if options.either_slash { forms.doubts(listed) } else { [] }
-  refusals = about_empty + about_table + carry.doubts(listed, now) + about_forms
-  tied_forms = if options.either_slash { forms.tied(listed, now) } else { Map() }
-  carried = carry.into_lists(listed, now, tied_forms)
+  other_forms = Forms(listed, now, options.either_slash)
+  refusals = about_empty + about_table + carry.doubts(listed, now) + other_forms.doubts
+  carried = carry.into_lists(listed, now, other_forms.tied)
   site = site_for(listed, carried, refusals)
   if not refusals.is_empty() { fail Failure { cause: :refused, messages: refusals } }
 
   proof forms.knows_no_more(site, carried, listed, now)
-  new = table_for(site, listed, now, tied_forms, options.either_slash)
+  new = table_for(site, listed, now, other_forms, options.either_slash)
   rules = new.rule_count.with_noun("rule")
   if options.max_rules is some(limit) and new.rule_count > limit {
     message = "the table needs {rules}, but --max-rules is {limit}"

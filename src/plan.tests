@@ -412,12 +412,10 @@ test "a rule that mends a link leaves the kept folders below it alone" {
 // Returns the table, and the messages about its forms.
 fn with_either_slash(old_text: Str, listed: Lists) -> (Text, List<Text>) {
   now = current.read(old_text)
-  tied_forms = forms.tied(listed, now)
-  site = Site(carry.into_lists(listed, now, tied_forms))
-  overruled = listed.pages().union(Set.of(tied_forms.keys()))
-  rules =
-    rules_for(site, EarlierLinks { now, overruled }, forms.destinations(listed, site, tied_forms))
-  (redirects.table_text(rules.rules), forms.notices(listed, site, rules))
+  other_forms = forms.Forms(listed, now, either_slash: true)
+  site = Site(carry.into_lists(listed, now, other_forms.tied))
+  new = rules_for(site, other_forms.links_to_keep(listed, now), other_forms.ends(site))
+  (redirects.table_text(new.rules), other_forms.notices(listed, site, new))
 }
 
 fn one_redirect(table_text: Str, path: Str) -> Text? {

@@ -103,19 +103,13 @@ pub proof fn all_work(
   listed: Lists,
   now: Current,
   form_ends: Map<Text, Text>,
-  tied_forms: Map<Text, Text>,
+  forms: Forms,
   to_keep: EarlierLinks,
 ) {
   require belong_together(table_text, rules, site, listed, now)
   require identical(to_keep.now, now), are_served(rules, to_keep, form_ends)
-  require every page: Text {
-    if listed.names(page) { covers(form_ends, site, tied_forms, page) }
-  }
-
-  require every form: Text {
-    if promises.is_tied(listed, now, form) { tied_forms.has(form) and to_keep.overruled.has(form) }
-  }
-
+  require forms.are_for(listed, now, true), forms.end_as_in(site, form_ends)
+  require every form, _ in forms.tied { to_keep.overruled.has(form) }
   claim promises.forms_work(table_text, listed, now)
 
   prove every page: Text, form: Text {
@@ -128,16 +122,9 @@ pub proof fn all_work(
   }
 }
 
-pub spec fn are_served_or_named(
-  rules: [Rule],
-  site: Site,
-  listed: Lists,
-  messages: [Text],
-) -> Bool {
-  every page: Text, form: Text {
-    if promises.is_form_of(listed, form, page) {
-      is_served(rules, form, site.moved.get(page) else form) or promises.is_named(form, messages)
-    }
+pub spec fn Forms.are_served_or_named(self, rules: [Rule], site: Site, messages: [Text]) -> Bool {
+  every form, page in @pages {
+    is_served(rules, form, site.moved.get(page) else form) or promises.is_named(form, messages)
   }
 }
 
@@ -147,10 +134,11 @@ pub proof fn none_fails_silently(
   site: Site,
   listed: Lists,
   now: Current,
+  forms: Forms,
   messages: [Text],
 ) {
   require belong_together(table_text, rules, site, listed, now)
-  require are_served_or_named(rules, site, listed, messages)
+  require forms.are_for(listed, now, true), forms.are_served_or_named(rules, site, messages)
   claim promises.forms_work_or_are_named(table_text, listed, messages)
 
   prove every page: Text, form: Text {
