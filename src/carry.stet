@@ -74,6 +74,19 @@ pub spec fn adds_only(carried: Lists, listed: Lists, now: Current) -> Bool {
   }) and every path in carried.live { listed.names(path) or now.involves(path) }
 }
 
+// The site moves just the listed pages that the lists move, and has the rest from the current
+// table.
+pub spec fn accounts_for(site: Site, listed: Lists, now: Current) -> Bool {
+  every path: Text {
+    if listed.names(path) {
+      site.moved.has(path) == listed.moves.has(path)
+    } else {
+      (if site.moved.has(path) { now.redirects(path) })
+        and if site.staying.has(path) { now.involves(path) }
+    }
+  }
+}
+
 // A visitor who reaches a tied form goes on with its page if that moved, and otherwise stays.
 fn next_step(listed: Lists, now: Current, tied_forms: Map<Text, Text>, path: Str) -> Text? {
   page = tied_forms.get(path) else return now.resolve(path)

@@ -7,13 +7,10 @@ import system
 import ./carry
 import ./chains
 import ./current { Current }
-import ./forms { Forms }
+import ./job { Job }
 import ./lists { Lists }
-import ./plan
 import ./promises
 import ./reader_check
-import ./redirects
-import ./site { Site }
 
 // Whatever is published keeps the promises, for the lists in the files that the user named.
 claim before publish(_, table_text) {
@@ -230,103 +227,6 @@ fn publish(out: Path?, table_text: Str) {
   }
 }
 
-// `refusals` says what else is wrong, to be shown along with anything that's found here.
-fn site_for(listed: Lists, carried: Lists, refusals: [Text]) -> Site {
-  proved require lists.has_plain_paths(carried), carry.includes(carried, listed)
-  claim if succeeds {
-    result.covers(listed) and result.covers(carried) and result.is_within(carried)
-  }
-
-  claim if fails Failure { cause, .. } { cause == :refused }
-  claim every circle: List<Text> {
-    if chains.is_circle(listed.moves, circle) {
-      fails Failure { cause: :refused, messages }
-        and any message in messages { promises.shows(message.bytes, circle, listed.spellings) }
-    }
-  }
-
-  prove every circle: List<Text> {
-    if chains.is_circle(listed.moves, circle) {
-      chains.is_circle(carried.moves, circle)
-        and every path in circle { carried.spellings.of(path) == listed.spellings.of(path) }
-    }
-  } by {
-    carry.still_a_circle(carried, listed, circle)
-  }
-
-  site = Site(carried) catch e {
-    messages = refusals + e.messages(carried.spellings)
-    prove every circle: List<Text> {
-      if chains.is_circle(listed.moves, circle) {
-        any message in messages { promises.shows(message.bytes, circle, listed.spellings) }
-      }
-    } by {
-      if e.circles.first_where(shown => circle.all(path => shown.has(path))) is some(shown) {
-        prove every message in messages {
-          if promises.shows(message.bytes, shown, carried.spellings) {
-            promises.shows(message.bytes, circle, listed.spellings)
-          }
-        }
-      }
-    }
-
-    fail Failure { cause: :refused, messages }
-  }
-
-  proof carry.still_covers(site, carried, listed)
-  site
-}
-
-// `form_answers` has the other forms that the site doesn't know, with where the table sends each.
-type NewTable {
-  text: Text,
-  rule_count: Int,
-  form_answers: List<(Text, Text?)>,
-  form_notices: List<Text>,
-}
-
-fn table_for(
-  site: Site,
-  listed: Lists,
-  now: Current,
-  other_forms: Forms,
-  either_slash: Bool,
-) -> NewTable {
-  proved require lists.has_plain_paths(listed), site.covers(listed)
-  proved require forms.is_accounted_for(site, listed, now)
-  proved require other_forms.are_for(listed, now, either_slash)
-
-  claim promises.are_kept(result.text.bytes, listed)
-  claim promises.links_are_kept(result.text.bytes, listed, now, either_slash)
-  claim if either_slash { promises.forms_work(result.text.bytes, listed, now) }
-  claim if either_slash {
-    promises.forms_work_or_are_named(result.text.bytes, listed, result.form_notices)
-  }
-
-  form_ends = other_forms.ends(site)
-  to_keep = other_forms.links_to_keep(listed, now)
-  new = plan.rules_for(site, to_keep, form_ends)
-  rules = new.rules
-  text = redirects.table_text(rules)
-  form_notices = other_forms.notices(listed, site, new)
-
-  prove every path: Text, next: Text {
-    if lists.is_plain(path.bytes) and now.sends(path, next) { lists.is_plain(next.bytes) }
-  } by {
-    redirects.stays_plain(now.folders.rules, path.bytes)
-  }
-
-  prove forms.belong_together(text.bytes, rules, site, listed, now)
-  proof if either_slash {
-    forms.all_work(text.bytes, rules, site, listed, now, form_ends, other_forms, to_keep)
-    forms.none_fails_silently(text.bytes, rules, site, listed, now, other_forms, form_notices)
-  }
-
-  form_answers =
-    form_ends.keys().filter(form => not site.knows(form)).map(form => (form, new.resolve(form)))
-  NewTable { text, rule_count: rules.size, form_answers, form_notices }
-}
-
 fn run(options: Options) {
   claim never uses Stdout except [publish]
   claim if succeeds { publish returned _ }
@@ -358,31 +258,31 @@ fn run(options: Options) {
   (now, about_table) = read_current(options)
   listed = read_lists(options) catch e { fail Failure { ..e, messages: e.messages + about_table } }
 
-  about_empty = listed.empty.map(list => describe_empty(options.file(list)))
-  other_forms = Forms(listed, now, options.either_slash)
-  refusals = about_empty + about_table + carry.doubts(listed, now) + other_forms.doubts
-  carried = carry.into_lists(listed, now, other_forms.tied)
-  site = site_for(listed, carried, refusals)
+  about_files = listed.empty.map(list => describe_empty(options.file(list))) + about_table
+  job = Job(listed, now, options.either_slash) catch e {
+    fail Failure { cause: :refused, messages: about_files + e.messages }
+  }
+
+  refusals = about_files + job.doubts
   if not refusals.is_empty() { fail Failure { cause: :refused, messages: refusals } }
 
-  proof forms.knows_no_more(site, carried, listed, now)
-  new = table_for(site, listed, now, other_forms, options.either_slash)
+  new = job.new_table()
   rules = new.rule_count.with_noun("rule")
   if options.max_rules is some(limit) and new.rule_count > limit {
     message = "the table needs {rules}, but --max-rules is {limit}"
     fail Failure { cause: :refused, messages: [message] }
   }
 
-  reader_check.check(site, new.text, new.form_answers) catch e {
-    fail Failure { cause: :reader_disagrees, messages: [e.message(carried.spellings)] }
+  reader_check.check(job.site, new.text, new.form_answers) catch e {
+    fail Failure { cause: :reader_disagrees, messages: [e.message(job.spellings)] }
   }
 
   publish(options.out?.path(), new.text)
   say_all(carry.notices(listed, now))
   say_all(new.form_notices)
 
-  moves = site.moved.size.with_noun("move")
-  paths = (site.known_paths().size + new.form_answers.size).with_noun("known path")
+  moves = job.site.moved.size.with_noun("move")
+  paths = (job.site.known_paths().size + new.form_answers.size).with_noun("known path")
   say("{rules} for {moves}. The old reader passed {paths}.")
 }
 

@@ -96,7 +96,7 @@ fn is_rerun(site: Site, now: Current) -> Bool {
 }
 
 // `form_ends` says where each form should end up, and is empty without `--either-slash`.
-pub fn rules_for(site: Site, to_keep: EarlierLinks, form_ends: Map<Text, Text> = Map()) -> Lookup {
+pub fn rules_for(site: Site, to_keep: EarlierLinks, form_ends: Map<Text, Text>) -> Lookup {
   proved require forms.are_plain(form_ends)
   claim is_finished(result.rules, site, to_keep, form_ends)
 

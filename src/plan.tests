@@ -1,18 +1,18 @@
 import ./carry
 import ./current
+import ./job { Job, NewTable }
 import ./lists { Lists }
 import ./old_module { OldModule }
 import ./sample_sites { Change, Folder, moves_between }
 import ./sample_tables { Line, first_match }
 
-fn table_after(old_text: Str, listed: Lists) -> Text {
+fn new_table(old_text: Str, listed: Lists, either_slash: Bool) -> NewTable {
   now = current.read(old_text)
-  redirects.table_text(
-    rules_for(Site(carry.into_lists(listed, now)), EarlierLinks {
-      now,
-      overruled: listed.pages(),
-    }).rules
-  )
+  Job(listed, now, either_slash).new_table()
+}
+
+fn table_after(old_text: Str, listed: Lists) -> Text {
+  new_table(old_text, listed, either_slash: false).text
 }
 
 // The sample sites' pages and an unlisted one, in each of their folders and in some below those.
@@ -411,11 +411,8 @@ test "a rule that mends a link leaves the kept folders below it alone" {
 
 // Returns the table, and the messages about its forms.
 fn with_either_slash(old_text: Str, listed: Lists) -> (Text, List<Text>) {
-  now = current.read(old_text)
-  other_forms = forms.Forms(listed, now, either_slash: true)
-  site = Site(carry.into_lists(listed, now, other_forms.tied))
-  new = rules_for(site, other_forms.links_to_keep(listed, now), other_forms.ends(site))
-  (redirects.table_text(new.rules), other_forms.notices(listed, site, new))
+  new = new_table(old_text, listed, either_slash: true)
+  (new.text, new.form_notices)
 }
 
 fn one_redirect(table_text: Str, path: Str) -> Text? {

@@ -37,3 +37,9 @@ pub proof fn still_a_circle(carried: Lists, listed: Lists, circle: [Text]) {
   claim chains.is_circle(carried.moves, circle)
   claim every path in circle { carried.spellings.of(path) == listed.spellings.of(path) }
 }
+
+pub proof fn knows_no_more(site: Site, carried: Lists, listed: Lists, now: Current) {
+  require site.is_within(carried), site.covers(listed)
+  require adds_only(carried, listed, now), includes(carried, listed)
+  claim accounts_for(site, listed, now)
+}

@@ -29,24 +29,6 @@ pub spec fn reads_as(table_text: [u8], rules: [Rule]) -> Bool {
   }
 }
 
-// The site moves the listed pages that the lists move, and has the rest from the current table.
-pub spec fn is_accounted_for(site: Site, listed: Lists, now: Current) -> Bool {
-  every path: Text {
-    if listed.names(path) {
-      site.moved.has(path) == listed.moves.has(path)
-    } else {
-      (if site.moved.has(path) { now.redirects(path) })
-        and if site.staying.has(path) { now.involves(path) }
-    }
-  }
-}
-
-pub proof fn knows_no_more(site: Site, carried: Lists, listed: Lists, now: Current) {
-  require site.is_within(carried), site.covers(listed)
-  require carry.adds_only(carried, listed, now), carry.includes(carried, listed)
-  claim is_accounted_for(site, listed, now)
-}
-
 // The text and the site are for these rules and lists.
 pub spec fn belong_together(
   table_text: [u8],
@@ -60,7 +42,7 @@ pub spec fn belong_together(
     and reads_as(table_text, rules)
     and lists.has_plain_paths(listed)
     and site.covers(listed)
-    and is_accounted_for(site, listed, now)
+    and carry.accounts_for(site, listed, now)
 }
 
 proof fn stays_listed(listed: Lists, page: Text, steps: Int) {
