@@ -87,68 +87,88 @@ pub spec fn accounts_for(site: Site, listed: Lists, now: Current) -> Bool {
   }
 }
 
+// The ways that visitors take through the current table. `tied` is from `Forms`, `named` has the
+// listed pages, and `made` has the old paths of the moves that are already made.
+type Ways {
+  listed: read Lists,
+  now: read Current,
+  tied: read Map<Text, Text>,
+  named: Set<Text>,
+  made: Set<Text>,
+}
+  claim has_plain_paths(@listed) and every path: Text { @named.has(path) == @listed.names(path) }
+  claim every form, page in @tied { @now.redirects(form) and @named.has(page) }
+  claim every from in @made { @named.has(from) }
+
 // A visitor who reaches a tied form goes on with its page if that moved, and otherwise stays.
-fn next_step(listed: Lists, now: Current, tied_forms: Map<Text, Text>, path: Str) -> Text? {
-  page = tied_forms.get(path) else return now.resolve(path)
-  if listed.moves.has(page) { page } else { none }
+fn Ways.next_step(self, path: Str) -> Text? {
+  page = @tied.get(path) else return @now.resolve(path)
+  if @listed.moves.has(page) { page } else { none }
+}
+
+// If `path` is only an old name of a move that's already made, returns that move's old path.
+fn Ways.made_move_of(self, path: Str) -> Text? {
+  if @named.has(path) or @tied.has(path) or @now.moves.has(path) { return none }
+  page = try @now.resolve(path)
+  if @made.has(page) { page } else { none }
+}
+
+// Where `path` is carried over as moving to. The lists come first, so a chain stops at their pages.
+fn Ways.carried_move(self, path: Str) -> Text? {
+  claim if result is some(to) and @is_on_the_way(path) {
+    @is_on_the_way(to) and @may_be_carried(path, to)
+  }
+
+  if @named.has(path) { return none }
+  next = try @next_step(path)
+  proof if @is_on_the_way(path) and @now.sends(path, next) { goes_on(self, path, next) }
+
+  // A carried path has to arrive in one redirect, which would cost a made move's old name a rule,
+  // and make a rerun's table longer. So the chain steps over that name.
+  @made_move_of(next) else next
+}
+
+fn Ways.carry_chain(self, edit carried: Lists, start: Str) {
+  proved require @is_on_the_way(start), is_carried_over(carried, @listed, @now)
+  claim is_carried_over(carried, @listed, @now)
+
+  var at = copy start
+  while not carried.moves.has(at) and @carried_move(at) is some(next) {
+    invariant @is_on_the_way(at) and is_carried_over(carried, @listed, @now)
+
+    carried.spellings.adopt(@now.spellings, at)
+    carried.moves[at] = next
+    at = next
+  }
+}
+
+pub spec fn is_carried_over(carried: Lists, listed: Lists, now: Current) -> Bool {
+  has_plain_paths(carried) and includes(carried, listed) and adds_only(carried, listed, now)
 }
 
 // Adds a move for each page that the current table redirects, for each old name of a listed page,
 // and for each step from there. So chains and circles through both are found as the lists' own are.
 //
-// The old names of a move that's already made are left out. They may take two redirects, since
-// the rules that saved them one would give the page more old names on each run.
-//
-// `tied_forms` is from `Forms`. Those are left out, unless a page rule leads to them.
-pub fn into_lists(listed: Lists, now: Current, tied_forms: Map<Text, Text> = Map()) -> Lists {
-  proved require has_plain_paths(listed), every form, _ in tied_forms { now.redirects(form) }
-  claim has_plain_paths(result)
-  claim includes(result, listed)
-  claim adds_only(result, listed, now)
+// No chain starts at a tied form, which does what its page does. Nor does one start at an old name
+// of a move that's already made, since a rule for it would give the page more old names on each
+// run.
+pub fn into_lists(listed: Lists, now: Current, tied: Map<Text, Text> = Map()) -> Lists {
+  proved require has_plain_paths(listed)
+  proved require every form, page in tied { now.redirects(form) and listed.names(page) }
+  claim is_carried_over(result, listed, now)
 
-  (named, made) = (listed.pages(), already_made(listed, now))
+  ways = Ways { listed, now, tied, named: listed.pages(), made: already_made(listed, now) }
   var carried = copy listed
-  for start in now.moves.keys() + old_names(named.difference(made), now) {
-    invariant has_plain_paths(carried)
-    invariant includes(carried, listed) and adds_only(carried, listed, now)
+  for start in now.moves.keys() + old_names(ways.named.difference(ways.made), now) {
+    invariant is_carried_over(carried, listed, now)
 
-    if tied_forms.has(start) { continue }
-    var at = copy start
-    spec var hops = -1
-    while not named.has(at)
-        and not carried.moves.has(at)
-        and next_step(listed, now, tied_forms, at) is some(next) {
-      invariant has_plain_paths(carried) and is_plain(at.bytes)
-      invariant includes(carried, listed) and adds_only(carried, listed, now)
-      invariant if hops < 0 {
-        hops == -1 and at == start
-      } else {
-        named.has(at) or now.leads_to(at, hops)
-      }
-
-      spec hops += 1
-      prove named.has(next) or now.leads_to(next, hops)
-      spec steps = chains.Steps { count: hops }
-      prove named.has(next) or now.leads_to(next, steps.count)
-      carried.spellings.adopt(now.spellings, at)
-
-      // A page rule that leads to one of those old names steps over it.
-      is_by_folder = not named.has(next) and not tied_forms.has(next) and not now.moves.has(next)
-      if is_by_folder and now.resolve(next) is some(page) and made.has(page) {
-        carried.moves[at] = page
-        break
-      }
-
-      carried.moves[at] = next
-      at = next
-    }
+    if not tied.has(start) { ways.carry_chain(edit carried, start) }
   }
 
   for page in now.kept {
-    invariant has_plain_paths(carried)
-    invariant includes(carried, listed) and adds_only(carried, listed, now)
+    invariant is_carried_over(carried, listed, now)
 
-    if not named.has(page) { carried.live.add(page) }
+    if not ways.named.has(page) { carried.live.add(page) }
   }
 
   carried

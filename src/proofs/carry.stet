@@ -1,5 +1,36 @@
 part of carry
 
+spec fn follows_page_rule(now: Current, path: Str) -> Bool {
+  any hops: chains.Steps { hops.count >= 0 and now.leads_to(path, hops.count) }
+}
+
+// A chain from `path` only meets listed pages, and paths that a page rule leads to.
+spec fn Ways.is_on_the_way(self, path: Str) -> Bool {
+  is_plain(path.bytes)
+    and (@named.has(path)
+      or @now.moves.has(path)
+      or follows_page_rule(@now, path)
+      or any page in @named { @now.sends(path, page) })
+}
+
+spec fn Ways.may_be_carried(self, from: Str, to: Str) -> Bool {
+  not @named.has(from) and @now.redirects(from) and (@named.has(to) or @now.involves(to))
+}
+
+proof fn goes_on(ways: Ways, path: Str, next: Str) {
+  require ways.is_on_the_way(path), not ways.named.has(path), ways.now.sends(path, next)
+  claim ways.named.has(next) or follows_page_rule(ways.now, next)
+
+  first = chains.Steps { count: 0 }
+  prove if ways.now.moves.has(path) { ways.now.leads_to(next, first.count) }
+  prove every hops: chains.Steps {
+    if hops.count >= 0 and ways.now.leads_to(path, hops.count) { follows_page_rule(ways.now, next) }
+  } by {
+    more = chains.Steps { count: hops.count + 1 }
+    prove ways.now.leads_to(next, more.count)
+  }
+}
+
 proof fn same_steps(carried: Lists, listed: Lists, from: Text, steps: Int) {
   require includes(carried, listed), listed.moves.has(from)
   claim chains.after(carried.moves, from, steps) == chains.after(listed.moves, from, steps)
