@@ -59,7 +59,7 @@ fn already_made(listed: Lists, now: Current) -> Set<Text> {
 }
 
 // The lists come first: each of their chains is as it was, and so is how it's spelled.
-pub spec fn includes(carried: Lists, listed: Lists) -> Bool {
+pub spec fn puts_lists_first(carried: Lists, listed: Lists) -> Bool {
   (every from, to in listed.moves {
     carried.moves.get(from) == to
       and carried.moves.has(to) == listed.moves.has(to)
@@ -143,7 +143,7 @@ fn Ways.carry_chain(self, edit carried: Lists, start: Str) {
 }
 
 pub spec fn is_carried_over(carried: Lists, listed: Lists, now: Current) -> Bool {
-  has_plain_paths(carried) and includes(carried, listed) and adds_only(carried, listed, now)
+  has_plain_paths(carried) and puts_lists_first(carried, listed) and adds_only(carried, listed, now)
 }
 
 // Adds a move for each page that the current table redirects, for each old name of a listed page,

@@ -1,36 +1,38 @@
 import ./site { Site }
 
-fn site_for(table_text: Str, moves_text: Str, live_text: Str = "") -> Site {
+fn carried_site(table_text: Str, moves_text: Str, live_text: Str = "") -> Site {
   Site(into_lists(lists.read(moves_text, live_text), current.read(table_text)))
 }
 
 test "a page rule is followed through the table and the lists" {
-  site = site_for("page /a /b/x\nfolder /b/ /c/\npage /c/x /d\npage /k keep", "/d /e")
+  site = carried_site("page /a /b/x\nfolder /b/ /c/\npage /c/x /d\npage /k keep", "/d /e")
   expect site.moved == Map.of_pairs([("/a", "/e"), ("/b/x", "/e"), ("/c/x", "/e"), ("/d", "/e")])
   expect site.staying == Set.of(["/e", "/k"])
 }
 
 test "the lists come first" {
-  site = site_for("page /a /wrong\npage /b keep\npage /c /d\npage /d /wrong", "/a /x\n/b /y", "/d")
+  site =
+    carried_site("page /a /wrong\npage /b keep\npage /c /d\npage /d /wrong", "/a /x\n/b /y", "/d")
   expect site.moved == Map.of_pairs([("/a", "/x"), ("/b", "/y"), ("/c", "/d")])
 }
 
 test "a path that a folder rule sent straight to a listed page goes where that page does" {
-  site = site_for("folder /blog/ /news/", "/news/d /story\n/x /news/e", "/news/f")
+  site = carried_site("folder /blog/ /news/", "/news/d /story\n/x /news/e", "/news/f")
   expect site.moved.filter((from, _) => from.starts_with("/blog/"))
     == Map.of_pairs([("/blog/d", "/story"), ("/blog/e", "/news/e"), ("/blog/f", "/news/f")])
 }
 
 test "a path isn't a listed page's old name if an earlier rule catches it" {
-  site = site_for("folder /blog/x/ {each("keep", "/y/")}\nfolder /blog/ /news/", "/news/x/1 /story")
+  site =
+    carried_site("folder /blog/x/ {each("keep", "/y/")}\nfolder /blog/ /news/", "/news/x/1 /story")
   expect site.moved.keys() == ["/news/x/1"]
 }
 
 test "a circle through a folder rule is found, unless the lists break it" {
   table_text = "page /b/x /a/x\nfolder /a/ /b/"
-  expect site_for(table_text, "") fails site.Contradictions { circles: [["/b/x", "/a/x"]], .. }
-  expect site_for(table_text, "", "/a/x").moved == Map.of_pairs([("/b/x", "/a/x")])
-  expect site_for(table_text, "/a/x /z").moved == Map.of_pairs([("/a/x", "/z"), ("/b/x", "/z")])
+  expect carried_site(table_text, "") fails site.Contradictions { circles: [["/b/x", "/a/x"]], .. }
+  expect carried_site(table_text, "", "/a/x").moved == Map.of_pairs([("/b/x", "/a/x")])
+  expect carried_site(table_text, "/a/x /z").moved == Map.of_pairs([("/a/x", "/z"), ("/b/x", "/z")])
 }
 
 test "a redirected destination is in doubt, unless it's listed as live or moves on" {

@@ -25,12 +25,12 @@ type Votes = Map<Text, Int>
 type Role = source | destination
 type Roles = Map<Text, Role>
 
-spec fn are_for_folders(votes: Votes) -> Bool {
+spec fn has_folder_targets(votes: Votes) -> Bool {
   every target, _ in votes { is_folder(target.bytes) }
 }
 
 spec fn has_only_folders(folders: Map<Text, Votes>) -> Bool {
-  every folder, votes in folders { is_folder(folder.bytes) and are_for_folders(votes) }
+  every folder, votes in folders { is_folder(folder.bytes) and has_folder_targets(votes) }
 }
 
 // Splits a page's path after its last slash. A folder's own page, such as /blog/, has no name.
@@ -47,8 +47,8 @@ fn split_folder(folder: Str) -> (Str, Str)? {
 
 // Something that was renamed as it moved has no vote, since no rule for its folder could serve it.
 fn vote(edit votes: Votes, name: Str, destination: Str, count: Int) {
-  proved require are_for_folders(votes), is_plain(destination.bytes)
-  claim are_for_folders(votes)
+  proved require has_folder_targets(votes), is_plain(destination.bytes)
+  claim has_folder_targets(votes)
 
   if destination.strip_suffix(name) is some(target) and target.ends_with("/") {
     votes.get_or_insert(target, 0) += count
@@ -70,8 +70,8 @@ fn is_allowed(site: Site, roles: Roles, folder: Str, target: Str) -> Bool {
 
 fn is_redirected(earlier: Lookup, folder: Str) -> Bool { earlier.resolve(folder) is not none }
 
-fn is_kept(earlier: Lookup, folder: Str) -> Bool {
-  earlier.folder_rule(folder) is some(rule) and rule.source == folder and rule.target is none
+fn has_keep_rule(earlier: Lookup, folder: Str) -> Bool {
+  earlier.folder_rule_for(folder) is some(rule) and rule.source == folder and rule.target is none
 }
 
 fn add_folders_of(edit folders: Map<Text, Votes>, path: Str) {
@@ -132,7 +132,7 @@ fn with_subfolder_votes(
     }
 
     // A kept folder makes its own choice, whatever its parent does.
-    if is_kept(earlier, folder) {
+    if has_keep_rule(earlier, folder) {
       target =
         best_target(folder, folders[folder], folder, to => is_allowed(site, roles, folder, to))
       vote(edit folders[parent], name, target, 1)
@@ -184,7 +184,7 @@ fn shortest_rules(
 
     // A kept folder only moves with its own pages. It gets a rule here even if it stays, as the
     // folder above it may be redirected.
-    has_rule = is_kept(earlier, folder)
+    has_rule = has_keep_rule(earlier, folder)
     inherited = if not has_rule and split_folder(folder) is some((parent, name)) {
       targets[parent] + name
     } else {
@@ -258,7 +258,7 @@ fn assign_roles(
 // it.
 fn is_move_back(earlier: Lookup, fixed: Set<Text>, rule: Rule) -> Bool {
   target = rule.target else return false
-  old_target = earlier.folder_rule(target)?.target else return false
+  old_target = earlier.folder_rule_for(target)?.target else return false
   not fixed.has(old_target)
     and rule.source.starts_with(old_target)
     and earlier.resolve(target) is some(sent_to)

@@ -2,10 +2,10 @@ import ./current
 import ./lists
 import ./page_rules { with_page_rules }
 import ./sample_sites { Change }
-import ./sample_tables { first_match }
+import ./sample_tables { resolve_slowly }
 
 // Returns the lines of the whole table.
-fn table_for(moves: [Text], live: [Str] = []) -> List<Text> {
+fn table_lines(moves: [Text], live: [Str] = []) -> List<Text> {
   site = Site(lists.read(moves.join("\n"), live.join("\n")))
   rules = with_page_rules(site, choose_rules(site))
   redirects.table_text(rules).lines().map(line => "{line}")
@@ -22,22 +22,24 @@ fn rules_under(site: Site, roles: Roles) -> List<Rule> {
 }
 
 test "a folder that moved takes one rule, with its own page and its subfolders" {
-  expect table_for(["/blog/ /news/", "/blog/a /news/a", "/blog/2020/b /news/2020/b"], ["/blogroll"])
-    == ["folder /blog/ /news/"]
+  expect table_lines(
+    ["/blog/ /news/", "/blog/a /news/a", "/blog/2020/b /news/2020/b"],
+    ["/blogroll"],
+  ) == ["folder /blog/ /news/"]
 }
 
-test "one page doesn't move its folder" { expect table_for(["/a/1 /b/1"]) == ["page /a/1 /b/1"] }
+test "one page doesn't move its folder" { expect table_lines(["/a/1 /b/1"]) == ["page /a/1 /b/1"] }
 
 test "a name has to match as a whole" {
-  expect table_for(["/a/1 /b/x1", "/a/2 /b/x2"]) == ["page /a/1 /b/x1", "page /a/2 /b/x2"]
+  expect table_lines(["/a/1 /b/x1", "/a/2 /b/x2"]) == ["page /a/1 /b/x1", "page /a/2 /b/x2"]
 }
 
 test "the rule goes on the narrowest folder that has all the moves" {
-  expect table_for(["/a/x/1 /b/x/1", "/a/x/2 /b/x/2"]) == ["folder /a/x/ /b/x/"]
+  expect table_lines(["/a/x/1 /b/x/1", "/a/x/2 /b/x/2"]) == ["folder /a/x/ /b/x/"]
 }
 
 test "a folder that moved twice goes straight to its last place" {
-  expect table_for(["/a/1 /b/1", "/a/2 /b/2", "/b/1 /c/1", "/b/2 /c/2"])
+  expect table_lines(["/a/1 /b/1", "/a/2 /b/2", "/b/1 /c/1", "/b/2 /c/2"])
     == ["folder /a/ /c/", "folder /b/ /c/"]
 }
 
@@ -45,7 +47,7 @@ test "exceptions come before their folder's rule" {
   moves: List<Text> = [
     "/a/1 /b/1", "/a/2 /b/2", "/a/3 /b/3", "/a/4 /b/4", "/a/odd /c", "/a/x/1 /d/1", "/a/x/2 /d/2",
   ]
-  expect table_for(moves, ["/a/live", "/a/kept/1"]) == [
+  expect table_lines(moves, ["/a/live", "/a/kept/1"]) == [
     "page /a/live keep",
     "page /a/odd /c",
     "folder /a/kept/ keep",
@@ -55,32 +57,33 @@ test "exceptions come before their folder's rule" {
 }
 
 test "a folder gets no rule unless that saves one" {
-  expect table_for(["/a/1 /b/1", "/a/2 /b/2"], ["/a/live"]) == ["page /a/1 /b/1", "page /a/2 /b/2"]
+  expect table_lines(["/a/1 /b/1", "/a/2 /b/2"], ["/a/live"])
+    == ["page /a/1 /b/1", "page /a/2 /b/2"]
 }
 
 test "a subfolder that's split evenly supports either target" {
-  expect table_for(["/a/1 /b/1", "/a/x/1 /c/x/1", "/a/x/2 /b/x/2"])
+  expect table_lines(["/a/1 /b/1", "/a/x/1 /c/x/1", "/a/x/2 /b/x/2"])
     == ["page /a/x/1 /c/x/1", "folder /a/ /b/"]
-  expect table_for(["/a/1 /c/1", "/a/x/1 /c/x/1", "/a/x/2 /b/x/2"])
+  expect table_lines(["/a/1 /c/1", "/a/x/1 /c/x/1", "/a/x/2 /b/x/2"])
     == ["page /a/x/2 /b/x/2", "folder /a/ /c/"]
 }
 
 test "a folder can move into itself, or up a level" {
-  expect table_for(["/a/1 /a/v1/1", "/a/2 /a/v1/2", "/a/3 /a/v1/3"])
+  expect table_lines(["/a/1 /a/v1/1", "/a/2 /a/v1/2", "/a/3 /a/v1/3"])
     == ["folder /a/v1/ keep", "folder /a/ /a/v1/"]
-  expect table_for(["/old/1 /1", "/old/2 /2"]) == ["folder /old/ /"]
+  expect table_lines(["/old/1 /1", "/old/2 /2"]) == ["folder /old/ /"]
 }
 
 test "the whole site only moves if its home page does" {
-  expect table_for(["/1 /en/1", "/2 /en/2", "/3 /en/3"])
+  expect table_lines(["/1 /en/1", "/2 /en/2", "/3 /en/3"])
     == ["page /1 /en/1", "page /2 /en/2", "page /3 /en/3"]
-  expect table_for(["/1 /en/1", "/2 /en/2", "/ /en/"]) == ["folder /en/ keep", "folder / /en/"]
+  expect table_lines(["/1 /en/1", "/2 /en/2", "/ /en/"]) == ["folder /en/ keep", "folder / /en/"]
 }
 
 test "no rule leads into a folder that's redirected" {
   var moves: List<Text> = ["/beta/x /docs/x", "/beta/y /docs/y"]
   for page in 1..=4 { moves.push("/docs/{page} /v1/{page}") }
-  expect table_for(moves) == [
+  expect table_lines(moves) == [
     "page /beta/x /docs/x",
     "page /beta/y /docs/y",
     "page /docs/x keep",
@@ -97,7 +100,7 @@ test "folders that were merged into one keep their rules, though other pages lef
 
   for page in 0..52 { moves.push("/docs/old{page} /archive/old{page}") }
 
-  expect table_for(moves).size == 10 + 52
+  expect table_lines(moves).size == 10 + 52
 }
 
 test "a folder keeps its rule if the folder that it leads to isn't redirected after all" {
@@ -106,7 +109,7 @@ test "a folder keeps its rule if the folder that it leads to isn't redirected af
     for page in 0..pages { moves.push("/{from}/{from}{page} /{to}/{from}{page}") }
   }
 
-  expect table_for(moves).filter(rule => rule.starts_with("folder"))
+  expect table_lines(moves).filter(rule => rule.starts_with("folder"))
     == ["folder /a/ /b/", "folder /c/ /d/"]
 }
 
@@ -119,7 +122,7 @@ test "a folder gets no rule if its subfolders' exceptions cost more than it save
   // This keeps the subfolders from having rules that lead to /c/.
   for page in 4..=20 { moves.push("/c/{page} /d/{page}") }
 
-  rules = table_for(moves, ["/a/x/live", "/a/y/live", "/a/z/live"])
+  rules = table_lines(moves, ["/a/x/live", "/a/y/live", "/a/z/live"])
   expect rules.filter(rule => rule.starts_with("folder")) == ["folder /c/ /d/"]
 }
 
@@ -136,9 +139,9 @@ test "three folders that passed pages around don't trap an unlisted path" {
 
   site = Site(lists.read(moves.join("\n"), ""))
   shortest = rules_under(site, roles: Map())
-  expect first_match(shortest, "/a/unlisted") == "/b/unlisted"
-  expect first_match(shortest, "/b/unlisted") == "/c/unlisted"
-  expect first_match(shortest, "/c/unlisted") == "/a/unlisted"
+  expect resolve_slowly(shortest, "/a/unlisted") == "/b/unlisted"
+  expect resolve_slowly(shortest, "/b/unlisted") == "/c/unlisted"
+  expect resolve_slowly(shortest, "/c/unlisted") == "/a/unlisted"
 
   chosen = choose_rules(site)
   expect chosen.resolve("/c/unlisted") == "/a/unlisted"
@@ -208,7 +211,7 @@ test "whatever roles the folders have, no table is shorter" (
   loop {
     rules = rules_under(site, roles)
     model = Model(site, roles)
-    page_rules = model.wanted.count((path, to) => (first_match(rules, path) else path) != to)
+    page_rules = model.wanted.count((path, to) => (resolve_slowly(rules, path) else path) != to)
     expect rules.size + page_rules == model.fewest_rules("/", "/")
 
     target = rules.filter_map(rule => rule.target).first_where(to => not roles.has(to)) else break

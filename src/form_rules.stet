@@ -17,8 +17,8 @@ fn passes_through(new: Lookup, path: Str, place: Str) -> Bool {
 
 // The next forms to get page rules, with where to, among those with no earlier link to keep.
 fn fresh_forms(to_keep: EarlierLinks, new: Lookup, form_ends: Map<Text, Text>) -> Map<Text, Text> {
-  proved require forms.are_plain(form_ends)
-  claim forms.are_plain(result)
+  proved require forms.has_plain_forms(form_ends)
+  claim forms.has_plain_forms(result)
   claim if result.is_empty() { forms.are_served(new.rules, to_keep, form_ends) }
 
   unserved =
@@ -32,8 +32,8 @@ fn fresh_forms(to_keep: EarlierLinks, new: Lookup, form_ends: Map<Text, Text>) -
 // An earlier link has to end up where its old destination does. It may get there sooner, or take
 // that destination along if it now leads back here. Returns the forms that can, with where to.
 fn earlier_forms(now: Current, new: Lookup, form_ends: Map<Text, Text>) -> Map<Text, Text> {
-  proved require forms.are_plain(form_ends)
-  claim forms.are_plain(result)
+  proved require forms.has_plain_forms(form_ends)
+  claim forms.has_plain_forms(result)
 
   var found = Map<Text, Text>()
   for form, end in form_ends {
@@ -51,7 +51,7 @@ fn earlier_forms(now: Current, new: Lookup, form_ends: Map<Text, Text>) -> Map<T
 }
 
 // The table serves the site and its forms, never loops, and keeps every earlier link.
-pub spec fn is_finished(
+pub spec fn is_complete(
   rules: [Rule],
   site: Site,
   to_keep: EarlierLinks,
@@ -65,8 +65,8 @@ pub spec fn is_finished(
 // Adds a page rule for each form that needs one, and for each earlier link that has to follow a
 // form. Returns none if some link can't be mended.
 pub fn with_forms(plan: Plan, to_keep: EarlierLinks, form_ends: Map<Text, Text>) -> Lookup? {
-  proved require forms.are_plain(form_ends)
-  claim if result is some(new) { is_finished(new.rules, plan.site, to_keep, form_ends) }
+  proved require forms.has_plain_forms(form_ends)
+  claim if result is some(new) { is_complete(new.rules, plan.site, to_keep, form_ends) }
 
   var site = copy plan.site
   for _ in 0..max_rounds {

@@ -50,7 +50,7 @@ pub type Forms {
   pub readonly tied: Map<Text, Text>,   // those that the current table sends where their pages go
   pub readonly doubts: List<Text>,      // why the lists have to be refused, if they do
 }
-  claim are_plain(@pages)
+  claim has_plain_forms(@pages)
 
 pub spec fn Forms.are_for(self, listed: Lists, now: Current, either_slash: Bool) -> Bool {
   (every form: Text, page: Text {
@@ -65,7 +65,7 @@ pub spec fn Forms.are_for(self, listed: Lists, now: Current, either_slash: Bool)
 
 fn pages_by_form(listed: Lists) -> Map<Text, Text> {
   proved require lists.has_plain_paths(listed)
-  claim are_plain(result)
+  claim has_plain_forms(result)
   claim every form: Text, page: Text {
     (result.get(form) == page) == promises.is_form_of(listed, form, page)
   }
@@ -74,7 +74,7 @@ fn pages_by_form(listed: Lists) -> Map<Text, Text> {
   var pages = Map<Text, Text>()
   for page in named {
     invariant every form, its_page in pages { promises.is_form_of(listed, form, its_page) }
-    invariant are_plain(pages)
+    invariant has_plain_forms(pages)
     invariant every done in named {
       _rest.has(done) or every form: Text {
         if promises.is_form_of(listed, form, done) { pages.get(form) == done }
@@ -123,7 +123,7 @@ pub fn Forms.links_to_keep(self, listed: Lists, now: Current) -> EarlierLinks {
   EarlierLinks { now, overruled: listed.pages().union(Set.of(@tied.keys())) }
 }
 
-pub spec fn are_plain(by_form: Map<Text, Text>) -> Bool {
+pub spec fn has_plain_forms(by_form: Map<Text, Text>) -> Bool {
   every form, path in by_form { is_plain(form.bytes) and is_plain(path.bytes) }
 }
 
@@ -141,7 +141,7 @@ pub spec fn Forms.end_as_in(self, site: Site, form_ends: Map<Text, Text>) -> Boo
 // Gives each form its end. A form that the site knows is left out unless it's tied, since it's a
 // page of its own, which moves or stays as it does without the option.
 pub fn Forms.ends(self, site: Site) -> Map<Text, Text> {
-  claim are_plain(result) and @end_as_in(site, result)
+  claim has_plain_forms(result) and @end_as_in(site, result)
 
   var ends = Map<Text, Text>()
   for form, page in @pages {

@@ -29,7 +29,7 @@ pub data Refusal { messages: List<Text> }
 
 // If the lists contradict themselves, `doubts` are shown first.
 fn checked_site(listed: Lists, carried: Lists, doubts: [Text]) -> Site {
-  proved require lists.has_plain_paths(carried), carry.includes(carried, listed)
+  proved require lists.has_plain_paths(carried), carry.puts_lists_first(carried, listed)
   claim if succeeds {
     result.covers(listed) and result.covers(carried) and result.is_within(carried)
   }
@@ -108,7 +108,7 @@ pub data NewTable {
 }
 
 pub fn Job.new_table(self) -> NewTable {
-  claim promises.are_kept(result.text.bytes, @listed)
+  claim promises.lists_are_obeyed(result.text.bytes, @listed)
   claim promises.links_are_kept(result.text.bytes, @listed, @now, @either_slash)
   claim if @either_slash { promises.forms_work(result.text.bytes, @listed, @now) }
   claim if @either_slash {

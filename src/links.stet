@@ -12,7 +12,7 @@ pub data Lost { folders: Set<Text>, pages: Set<Text> }
 
 pub fn Lost.is_empty(self) -> Bool { @folders.is_empty() and @pages.is_empty() }
 
-pub spec fn are_plain(folders: Set<Text>, pages: Set<Text>) -> Bool {
+pub spec fn are_folders_and_pages(folders: Set<Text>, pages: Set<Text>) -> Bool {
   (every folder in folders { is_folder(folder.bytes) })
     and every page in pages { is_plain(page.bytes) }
 }
@@ -46,7 +46,7 @@ fn hop(new: Lookup, folder: Str) -> Text {
   proved require is_folder(folder.bytes)
   claim is_folder(result.bytes) and result.bytes == hop_of(new.rules, folder.bytes)
 
-  new.folder_rule(folder)?.destination(folder) else folder
+  new.folder_rule_for(folder)?.destination(folder) else folder
 }
 
 // A folder whose visitors haven't met by then counts as lost, which keeps the search finite.
@@ -87,22 +87,22 @@ data Suspects { folders: Set<Text> = Set(), pages: Set<Text> = Set() }
 // Paths in `folder` pass through `place`, where a deeper rule may send some of them another way.
 fn Suspects.add(edit self, table: Lookup, folder: Str, place: Str) {
   proved require is_folder(folder.bytes), is_folder(place.bytes)
-  proved require are_plain(@folders, @pages)
-  claim are_plain(@folders, @pages)
-  claim @includes(old self)
+  proved require are_folders_and_pages(@folders, @pages)
+  claim are_folders_and_pages(@folders, @pages)
+  claim @has_all_of(old self)
   claim if (old self).are_below(folder) { @are_below(folder) }
   claim every path: Text {
     if path.starts_with(folder) {
-      @cover(path) or is_clear(table.rules, place.bytes, path.bytes[folder.size..])
+      @match_path(path) or is_clear(table.rules, place.bytes, path.bytes[folder.size..])
     }
   }
 
   rules = table.rules_inside(place)
   for done, rule in rules {
-    invariant are_plain(@folders, @pages)
+    invariant are_folders_and_pages(@folders, @pages)
     invariant every path: Text {
       if path.starts_with(folder) {
-        @cover(path) or is_clear(rules[..done], place.bytes, path.bytes[folder.size..])
+        @match_path(path) or is_clear(rules[..done], place.bytes, path.bytes[folder.size..])
       }
     }
 
@@ -120,13 +120,13 @@ fn Suspects.add(edit self, table: Lookup, folder: Str, place: Str) {
 fn suspects_in(earlier: Lookup, new: Lookup, folder: Str) -> Suspects? {
   proved require is_settled(earlier.rules), is_folder(folder.bytes), always_stop(new.rules)
   claim if result is some(found) {
-    are_plain(found.folders, found.pages) and found.are_below(folder)
+    are_folders_and_pages(found.folders, found.pages) and found.are_below(folder)
   }
 
   claim if result is some(found) {
     every path: Text {
       if path.starts_with(folder) {
-        found.cover(path) or folder_link_is_kept(earlier.rules, new.rules, path)
+        found.match_path(path) or folder_link_is_kept(earlier.rules, new.rules, path)
       }
     }
   }
@@ -138,7 +138,7 @@ fn suspects_in(earlier: Lookup, new: Lookup, folder: Str) -> Suspects? {
   places = try before_meeting(new, folder, next)
   for done, place in places {
     invariant every path: Text {
-      if path.starts_with(folder) and not suspects.cover(path) {
+      if path.starts_with(folder) and not suspects.match_path(path) {
         is_clear(earlier.rules, folder.bytes, path.bytes[folder.size..])
           and are_clear(new.rules, places[..done], path.bytes[folder.size..])
       }
@@ -148,7 +148,7 @@ fn suspects_in(earlier: Lookup, new: Lookup, folder: Str) -> Suspects? {
   }
 
   prove every path: Text {
-    if path.starts_with(folder) and not suspects.cover(path) {
+    if path.starts_with(folder) and not suspects.match_path(path) {
       folder_link_is_kept(earlier.rules, new.rules, path)
     }
   } by {
@@ -188,15 +188,17 @@ fn route_of(earlier: Lookup, new: Lookup, folder: Str) -> Route? {
   }
 }
 
-// Returns the folders that are lost, and the pages outside those that may be. It doesn't look
-// inside a folder's twins, unless the folder has one of `special`, whose links aren't like others.
-fn search(now: Current, new: Lookup, special: [Text]) -> (Set<Text>, Set<Text>) {
+// Returns the folders that are lost, and the pages outside those that may be.
+//
+// The `exempt` pages needn't go where the earlier folder rules send them, since the lists or a page
+// rule decide those. So it looks inside a folder's twins only if the folder has one.
+fn search(now: Current, new: Lookup, exempt: [Text]) -> (Set<Text>, Set<Text>) {
   proved require always_stop(new.rules)
-  claim are_plain(result.0, result.1)
-  claim if result.0.is_empty() and are_kept_among(now.folders.rules, new.rules, special, result.1) {
+  claim are_folders_and_pages(result.0, result.1)
+  claim if result.0.is_empty() and are_kept_among(now.folders.rules, new.rules, exempt, result.1) {
     every path: Text {
       if path.starts_with("/") {
-        special.has(path) or folder_link_is_kept(now.folders.rules, new.rules, path)
+        exempt.has(path) or folder_link_is_kept(now.folders.rules, new.rules, path)
       }
     }
   }
@@ -207,10 +209,11 @@ fn search(now: Current, new: Lookup, special: [Text]) -> (Set<Text>, Set<Text>) 
   var queue: List<Text> = ["/"], done = 0
   while done < queue.size {
     invariant 0 <= done <= queue.size and queue.size > 0 and queue[0] == "/"
-    invariant are_plain(folders, pages) and every each in queue { is_folder(each.bytes) }
+    invariant are_folders_and_pages(folders, pages)
+      and every each in queue { is_folder(each.bytes) }
     invariant every key, twin in searched {
       has_route(now.folders.rules, new.rules, twin, key)
-        and has_none(twin, special)
+        and has_none(twin, exempt)
         and is_searched(now.folders.rules, new.rules, pages, queue, twin)
     }
 
@@ -235,28 +238,28 @@ fn search(now: Current, new: Lookup, special: [Text]) -> (Set<Text>, Set<Text>) 
 
     queue.append(suspects.folders.keys())
     pages.add_all(suspects.pages)
-    if route is some(key) and not special.any(page => page.starts_with(folder)) {
+    if route is some(key) and not exempt.any(page => page.starts_with(folder)) {
       searched[key] = folder
     }
   }
 
-  prove if folders.is_empty() and are_kept_among(now.folders.rules, new.rules, special, pages) {
+  prove if folders.is_empty() and are_kept_among(now.folders.rules, new.rules, exempt, pages) {
     every path: Text {
       if path.starts_with("/") {
-        special.has(path) or folder_link_is_kept(now.folders.rules, new.rules, path)
+        exempt.has(path) or folder_link_is_kept(now.folders.rules, new.rules, path)
       }
     }
   } by {
     prove every path: Text {
       if path.starts_with("/") {
-        special.has(path) or folder_link_is_kept(now.folders.rules, new.rules, path)
+        exempt.has(path) or folder_link_is_kept(now.folders.rules, new.rules, path)
       }
     } by {
-      if not special.has(path) {
+      if not exempt.has(path) {
         search_is_complete(
           now.folders.rules,
           new.rules,
-          special,
+          exempt,
           pages,
           queue,
           searched,
@@ -290,15 +293,15 @@ fn lost_among(pages: [Text], now: Current, new: Lookup) -> Set<Text> {
 // Nothing is reported from inside a lost folder, apart from the current table's own pages.
 pub fn EarlierLinks.lost_by(self, new: Lookup) -> Lost {
   proved require always_stop(new.rules)
-  claim are_plain(result.folders, result.pages)
+  claim are_folders_and_pages(result.folders, result.pages)
   claim if result.is_empty() { @are_kept_by(new.rules) }
 
-  special = @overruled.keys() + @now.moves.keys() + @now.kept.keys()
-  (folders, suspects) = search(@now, new, special)
+  exempt = @overruled.keys() + @now.moves.keys() + @now.kept.keys()
+  (folders, suspects) = search(@now, new, exempt)
   pages = (@now.moves.keys() + suspects.keys()).filter(page => not @overruled.has(page))
   lost_pages = lost_among(pages, @now, new)
   prove every path: Text {
-    special.has(path) == (@overruled.has(path) or @now.moves.has(path) or @now.kept.has(path))
+    exempt.has(path) == (@overruled.has(path) or @now.moves.has(path) or @now.kept.has(path))
   }
 
   prove if lost_pages.is_empty() {
@@ -306,12 +309,12 @@ pub fn EarlierLinks.lost_by(self, new: Lookup) -> Lost {
   }
 
   prove if lost_pages.is_empty() {
-    are_kept_among(@now.folders.rules, new.rules, special, suspects)
+    are_kept_among(@now.folders.rules, new.rules, exempt, suspects)
   }
 
   prove if lost_pages.is_empty() and folders.is_empty() {
     every path: Text {
-      if not special.has(path) { folder_link_is_kept(@now.folders.rules, new.rules, path) }
+      if not exempt.has(path) { folder_link_is_kept(@now.folders.rules, new.rules, path) }
     }
   }
 
@@ -324,5 +327,5 @@ pub fn lost_folders(now: Current, folders_only: Lookup) -> Set<Text> {
   claim every folder in result { is_folder(folder.bytes) }
 
   proof redirects.settled_rules_stop(folders_only.rules)
-  search(now, folders_only, special: []).0
+  search(now, folders_only, exempt: []).0
 }

@@ -105,7 +105,7 @@ pub fn Lookup.first_folder(self, path: Str) -> Int? {
   first
 }
 
-pub fn Lookup.folder_rule(self, path: Str) -> read Rule? { @rules[try @first_folder(path)] }
+pub fn Lookup.folder_rule_for(self, path: Str) -> read Rule? { @rules[try @first_folder(path)] }
 
 // Where one redirect sends `path`, or none if it isn't redirected.
 pub fn Lookup.resolve(self, path: Str) -> Text? {

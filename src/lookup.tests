@@ -1,5 +1,5 @@
 import ./sample_sites { Folder, Page }
-import ./sample_tables { Line, first_match }
+import ./sample_tables { Line, resolve_slowly }
 
 test "the first match decides, whatever order the rules are in" (lines: List<Line>) {
   rules = lines.map(line => line.rule())
@@ -7,7 +7,7 @@ test "the first match decides, whatever order the rules are in" (lines: List<Lin
   for folder in Folder.all {
     for page in Page.all {
       path = folder.path + page.text
-      expect lookup.resolve(path) == first_match(rules, path)
+      expect lookup.resolve(path) == resolve_slowly(rules, path)
     }
   }
 }

@@ -16,7 +16,7 @@ import ./reader_check
 claim before publish(_, table_text) {
   any cli.read<Options>(_, _, _, _, _) returned options {
     any read_lists(given) returned listed {
-      identical(given, options) and promises.are_kept(table_text.bytes, listed)
+      identical(given, options) and promises.lists_are_obeyed(table_text.bytes, listed)
     }
   }
 }

@@ -14,7 +14,7 @@ pub const max_rounds = 12
 
 // A rule for this path, or the paths below it, would disturb nothing that we know of.
 fn is_spare(site: Site, now: Current, path: Str) -> Bool {
-  is_kept = now.folders.folder_rule(path) is some(rule) and rule.target is none
+  is_kept = now.folders.folder_rule_for(path) is some(rule) and rule.target is none
   not is_kept and not site.moved.has(path) and not site.staying.any(page => page.starts_with(path))
 }
 
@@ -27,7 +27,7 @@ fn path_to_mend(site: Site, now: Current, new: Lookup, path: Str, next: Str) -> 
   claim is_plain(result.bytes)
   claim if is_settled(new.rules) and is_folder(path.bytes) { is_folder(result.bytes) }
 
-  is_endless = now.folders.folder_rule(next) is some(rule)
+  is_endless = now.folders.folder_rule_for(next) is some(rule)
     and rule.target is some(target)
     and rule.source.starts_with(target)
   if is_endless and new.resolve(path) is some(first) and is_spare(site, now, first) { return first }

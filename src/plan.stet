@@ -5,7 +5,7 @@
 // So we also try letting the rules follow their targets, and mend the links that this loses.
 import ./current { Current }
 import ./folders { choose_rules }
-import ./form_rules { is_finished, with_forms }
+import ./form_rules { is_complete, with_forms }
 import ./forms
 import ./halves { try_in_halves }
 import ./links { EarlierLinks }
@@ -62,7 +62,7 @@ fn shortest_plan(in_place: Choice, to_keep: EarlierLinks) -> Plan {
 // The forms come last, so that they have no say in the folder rules, unless no table with those can
 // serve them.
 fn with_new_folders(site: Site, to_keep: EarlierLinks, form_ends: Map<Text, Text>) -> Lookup {
-  proved require forms.are_plain(form_ends)
+  proved require forms.has_plain_forms(form_ends)
 
   in_place = targets_in_place(site, to_keep.now)
   best = shortest_plan(in_place, to_keep)
@@ -83,7 +83,7 @@ fn with_current_folders(
   form_ends: Map<Text, Text>,
   limit: Int,
 ) -> Lookup? {
-  proved require forms.are_plain(form_ends)
+  proved require forms.has_plain_forms(form_ends)
 
   plan = try mended(copy site, to_keep, to_keep.now.folders, to_beat: limit + 1)
   table = try with_forms(plan, to_keep, form_ends)
@@ -97,8 +97,8 @@ fn is_rerun(site: Site, now: Current) -> Bool {
 
 // `form_ends` says where each form should end up, and is empty without `--either-slash`.
 pub fn rules_for(site: Site, to_keep: EarlierLinks, form_ends: Map<Text, Text>) -> Lookup {
-  proved require forms.are_plain(form_ends)
-  claim is_finished(result.rules, site, to_keep, form_ends)
+  proved require forms.has_plain_forms(form_ends)
+  claim is_complete(result.rules, site, to_keep, form_ends)
 
   new = with_new_folders(site, to_keep, form_ends)
 

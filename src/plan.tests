@@ -4,7 +4,7 @@ import ./job { Job, NewTable }
 import ./lists { Lists }
 import ./old_module { OldModule }
 import ./sample_sites { Change, Folder, moves_between }
-import ./sample_tables { Line, first_match }
+import ./sample_tables { Line, resolve_slowly }
 
 fn new_table(old_text: Str, listed: Lists, either_slash: Bool) -> NewTable {
   now = current.read(old_text)
@@ -71,7 +71,7 @@ fn expect_carried_over(
   for i, path in paths {
     if now.moves.has(path) or (named.has(old_places[i]) and not made.has(old_places[i])) {
       expect after[i] == ends[i]
-    } else if made.has(old_places[i]) and first_match(new.folders.rules, path) == old_places[i] {
+    } else if made.has(old_places[i]) and resolve_slowly(new.folders.rules, path) == old_places[i] {
       expect not new.moves.has(path) or other_forms.has(path)
     }
 
@@ -304,7 +304,7 @@ test "any folder that moves twice gets a rule for both of its old names" {
   old_text = table_after("#", lists.read(moves_between(first, second) + "{first} {second}", "#"))
   new_lines = lines_after([old_text], moves_between(second, third) + "{second} {third}")
   rules = current.read(new_lines.join("\n")).folders.rules
-  expect [first, second].all(name => first_match(rules, "{name}x") == "{third}x")
+  expect [first, second].all(name => resolve_slowly(rules, "{name}x") == "{third}x")
 }
 
 // Pages that all moved together need no rules of their own, under any of their names.
@@ -501,7 +501,7 @@ fn expect_either_slash(old_text: Str, listed: Lists) -> Text {
   (plain, new) = (current.read(plain_text), current.read(new_text))
   if new.folders.rules != plain.folders.rules {
     expect now.folders.rules.all(
-      rule => rule.target is none or first_match(new.folders.rules, rule.source) == rule.target
+      rule => rule.target is none or resolve_slowly(new.folders.rules, rule.source) == rule.target
     )
     return new_text
   }

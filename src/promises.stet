@@ -28,7 +28,7 @@ spec fn never_loops(table_text: [u8]) -> Bool {
   every path: Text { stops_within(table_text, path.bytes, path.size + 2) }
 }
 
-pub spec fn are_kept(table_text: [u8], listed: Lists) -> Bool {
+pub spec fn lists_are_obeyed(table_text: [u8], listed: Lists) -> Bool {
   opaque
   can_read(table_text)
     and moves_take_one_redirect(table_text, listed.moves)

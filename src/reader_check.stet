@@ -1,5 +1,5 @@
-// Tests a table's text with the old reader, which is what will serve it. The proofs stop at the
-// rules, so this is what would catch a slip in their text, or a reader that reads them differently.
+// Tests a table's text with the old reader, which is what will serve it. The proofs are about a
+// model of that reader, so this is what would catch the real one reading the text differently.
 import ./old_module { OldModule }
 import ./site { Site }
 import ./spellings { Spellings }

@@ -33,7 +33,7 @@ pub table Place | path: Str {
 }
 
 // The slow model of a Lookup, which tries each rule in turn.
-pub fn first_match(rules: [Rule], path: Str) -> Text? {
+pub fn resolve_slowly(rules: [Rule], path: Str) -> Text? {
   for rule in rules {
     if path == rule.source or (rule.kind == :folder and path.starts_with(rule.source)) {
       return (try rule.target) + path[rule.source.size..]

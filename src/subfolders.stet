@@ -20,10 +20,10 @@ fn pages_saved(site: Site, earlier: Lookup, folders: Lookup) -> Map<Text, Int> {
   for path in site.known_paths() {
     invariant every name, _ in saved { is_folder(name.bytes) }
 
-    rule = earlier.folder_rule(path) else continue
+    rule = earlier.folder_rule_for(path) else continue
     target = rule.target else continue
     next = rebased(path, rule.source, target)
-    subfolder = folders.folder_rule(next)?.source else continue
+    subfolder = folders.folder_rule_for(next)?.source else continue
     if subfolder.size <= target.size { continue }
 
     end = site.moved.get(path) else path
@@ -40,7 +40,7 @@ fn exceptions(folders: Lookup, new: Lookup) -> Map<Text, List<Text>> {
   var found = Map<Text, List<Text>>()
   for rule in new.rules {
     if rule.kind != :page { continue }
-    folder = folders.folder_rule(rule.source)?.source else continue
+    folder = folders.folder_rule_for(rule.source)?.source else continue
     if new.last_stop(rule.source) != new.last_stop(folders.next_stop(rule.source)) {
       found.get_or_insert(folder, []).push(rule.source)
     }

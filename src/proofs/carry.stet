@@ -32,7 +32,7 @@ proof fn goes_on(ways: Ways, path: Str, next: Str) {
 }
 
 proof fn same_steps(carried: Lists, listed: Lists, from: Text, steps: Int) {
-  require includes(carried, listed), listed.moves.has(from)
+  require puts_lists_first(carried, listed), listed.moves.has(from)
   claim chains.after(carried.moves, from, steps) == chains.after(listed.moves, from, steps)
   claim chains.after(listed.moves, from, steps) == from
     or any _, to in listed.moves { to == chains.after(listed.moves, from, steps) }
@@ -41,7 +41,7 @@ proof fn same_steps(carried: Lists, listed: Lists, from: Text, steps: Int) {
 }
 
 proof fn same_end(carried: Lists, listed: Lists, from: Text, end: Text) {
-  require includes(carried, listed), listed.moves.has(from)
+  require puts_lists_first(carried, listed), listed.moves.has(from)
   require chains.ends_at(carried.moves, from, end)
   claim chains.ends_at(listed.moves, from, end)
 
@@ -53,7 +53,7 @@ proof fn same_end(carried: Lists, listed: Lists, from: Text, end: Text) {
 }
 
 pub proof fn still_covers(site: Site, carried: Lists, listed: Lists) {
-  require includes(carried, listed), site.covers(carried)
+  require puts_lists_first(carried, listed), site.covers(carried)
   claim site.covers(listed)
 
   prove every from, _ in listed.moves {
@@ -64,13 +64,13 @@ pub proof fn still_covers(site: Site, carried: Lists, listed: Lists) {
 }
 
 pub proof fn still_a_circle(carried: Lists, listed: Lists, circle: [Text]) {
-  require includes(carried, listed), chains.is_circle(listed.moves, circle)
+  require puts_lists_first(carried, listed), chains.is_circle(listed.moves, circle)
   claim chains.is_circle(carried.moves, circle)
   claim every path in circle { carried.spellings.of(path) == listed.spellings.of(path) }
 }
 
 pub proof fn knows_no_more(site: Site, carried: Lists, listed: Lists, now: Current) {
   require site.is_within(carried), site.covers(listed)
-  require adds_only(carried, listed, now), includes(carried, listed)
+  require adds_only(carried, listed, now), puts_lists_first(carried, listed)
   claim accounts_for(site, listed, now)
 }

@@ -40,7 +40,7 @@ spec fn folder_link_is_kept(earlier: [Rule], rules: [Rule], path: Str) -> Bool {
   }
 }
 
-spec fn Suspects.cover(self, path: Str) -> Bool {
+spec fn Suspects.match_path(self, path: Str) -> Bool {
   @pages.has(path) or any folder in @folders { path.starts_with(folder) }
 }
 
@@ -48,7 +48,7 @@ spec fn Suspects.are_below(self, folder: Str) -> Bool {
   every subfolder in @folders { subfolder.size > folder.size }
 }
 
-spec fn Suspects.includes(self, other: Suspects) -> Bool {
+spec fn Suspects.has_all_of(self, other: Suspects) -> Bool {
   (every folder in other.folders { @folders.has(folder) })
     and every page in other.pages { @pages.has(page) }
 }
@@ -260,9 +260,9 @@ spec fn has_none(folder: Str, pages: [Text]) -> Bool {
   every page in pages { not page.starts_with(folder) }
 }
 
-spec fn are_kept_among(earlier: [Rule], rules: [Rule], special: [Text], pages: Set<Text>) -> Bool {
+spec fn are_kept_among(earlier: [Rule], rules: [Rule], exempt: [Text], pages: Set<Text>) -> Bool {
   every page in pages {
-    special.has(page) or folder_link_is_kept(earlier, rules, page)
+    exempt.has(page) or folder_link_is_kept(earlier, rules, page)
   }
 }
 
@@ -293,17 +293,17 @@ spec fn has_twin(earlier: [Rule], rules: [Rule], searched: Map<Route, Text>, fol
 spec fn is_finished(
   earlier: [Rule],
   rules: [Rule],
-  special: [Text],
+  exempt: [Text],
   pages: Set<Text>,
   queue: [Text],
   searched: Map<Route, Text>,
 ) -> Bool {
   is_settled(earlier)
     and are_writable(earlier)
-    and are_kept_among(earlier, rules, special, pages)
+    and are_kept_among(earlier, rules, exempt, pages)
     and (every route, twin in searched {
       has_route(earlier, rules, twin, route)
-        and has_none(twin, special)
+        and has_none(twin, exempt)
         and is_searched(earlier, rules, pages, queue, twin)
     })
     and every folder in queue {
@@ -317,7 +317,7 @@ spec fn is_finished(
 proof fn search_is_complete(
   earlier: [Rule],
   rules: [Rule],
-  special: [Text],
+  exempt: [Text],
   pages: Set<Text>,
   queue: [Text],
   searched: Map<Route, Text>,
@@ -325,8 +325,8 @@ proof fn search_is_complete(
   path: Text,
   is_direct: Bool,
 ) {
-  require is_finished(earlier, rules, special, pages, queue, searched)
-  require path.starts_with(folder), not special.has(path)
+  require is_finished(earlier, rules, exempt, pages, queue, searched)
+  require path.starts_with(folder), not exempt.has(path)
   require if is_direct {
     is_searched(earlier, rules, pages, queue, folder)
   } else {
@@ -339,7 +339,7 @@ proof fn search_is_complete(
   if is_direct or is_searched(earlier, rules, pages, queue, folder) {
     if queue.first_where(each => each.size > folder.size and path.starts_with(each))
         is some(subfolder) {
-      search_is_complete(earlier, rules, special, pages, queue, searched, subfolder, path, false)
+      search_is_complete(earlier, rules, exempt, pages, queue, searched, subfolder, path, false)
     }
   } else {
     prove every route, twin in searched {
@@ -348,7 +348,7 @@ proof fn search_is_complete(
       }
     } by {
       twin_path: Text = twin + path[folder.size..]
-      search_is_complete(earlier, rules, special, pages, queue, searched, twin, twin_path, true)
+      search_is_complete(earlier, rules, exempt, pages, queue, searched, twin, twin_path, true)
       twins_fare_alike(earlier, rules, route, twin, twin_path, folder, path)
     }
   }
