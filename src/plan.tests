@@ -1,151 +1,7 @@
-import ./carry
-import ./current
-import ./job { Job, NewTable }
+import ./job { by_hand, confirmed, lines_after, table_after, with_either_slash }
 import ./lists { Lists }
-import ./old_module { OldModule }
 import ./sample_sites { Change, Folder, moves_between }
 import ./sample_tables { Line, resolve_slowly }
-
-fn new_table(old_text: Str, listed: Lists, either_slash: Bool) -> NewTable {
-  now = current.read(old_text)
-  Job(listed, now, either_slash).new_table()
-}
-
-fn table_after(old_text: Str, listed: Lists) -> Text {
-  new_table(old_text, listed, either_slash: false).text
-}
-
-// The sample sites' pages and an unlisted one, in each of their folders and in some below those.
-fn visitors() -> List<Text> {
-  subfolders = ["", "a/", "b/", "a/a/", "a/b/", "b/a/", "b/b/"]
-  above = Folder.all.flat_map(folder => subfolders.map(subfolder => folder.path + subfolder))
-  names = ["", "1", "2", "3", "a", "x", "1/", "x/"]
-  Set.of(above.flat_map(folder => names.map(name => folder + name))).keys()
-}
-
-fn last_stops(table_text: Str, paths: [Text]) -> List<Text> {
-  var places = copy paths
-  for _ in 0..20 {
-    answers = OldModule.resolve_all(table_text, places)
-    if answers.all(to => to is none) { return places }
-    for i, next in answers {
-      if next is some(place) { places[i] = place }
-    }
-  }
-
-  panic("a visitor is redirected forever")
-}
-
-// The listed old paths that the table sends straight to their final destinations.
-fn made_moves(table_text: Str, listed: Lists) -> List<Text> {
-  listed.moves.keys()
-    .filter(from => one_redirect(table_text, from) == sample_sites.last_place(listed, from))
-}
-
-// This is written from the tickets, and has the old reader say what each table does.
-fn expect_carried_over(
-  old_text: Str,
-  listed: Lists,
-  new_text: Str,
-  other_forms: [Text] = [],
-  tied: [Text] = [],
-) {
-  named = listed.moves.keys() + listed.moves.values() + listed.live.keys()
-  answer = OldModule.resolve_all(new_text, named)
-  for i, page in named {
-    expect (answer[i] else page) == sample_sites.last_place(listed, page)
-  }
-
-  paths = visitors().filter(path => not named.has(path) and not tied.has(path))
-  (before, after) = (OldModule.resolve_all(old_text, paths), OldModule.resolve_all(new_text, paths))
-  old_places = List.filled_by(paths.size, i => before[i] else paths[i])
-  ends = last_stops(new_text, old_places)
-  expect last_stops(new_text, paths) == ends
-
-  now = current.read(old_text)
-  moved = listed.moves.keys() + now.moves.keys()
-  made = made_moves(old_text, listed)
-
-  // The next move can start from this table.
-  new = current.read(new_text)
-  for i, path in paths {
-    if now.moves.has(path) or (named.has(old_places[i]) and not made.has(old_places[i])) {
-      expect after[i] == ends[i]
-    } else if made.has(old_places[i]) and resolve_slowly(new.folders.rules, path) == old_places[i] {
-      expect not new.moves.has(path) or other_forms.has(path)
-    }
-
-    if now.kept.has(path) { expect after[i] is none }
-    if before[i] is none
-        and now.folders.rules.first_where(rule => rule.matches(path)) is some(kept) {
-      expect after[i] is none
-        or moved.any(page => page.starts_with(kept.source))
-        or other_forms.has(path)
-    }
-  }
-}
-
-// Lists each destination that the table redirects as live, as staff are told to.
-fn confirmed(old_text: Str, take listed: Lists) -> Lists {
-  ends = listed.moves.values().filter(to => not listed.moves.has(to))
-  for i, answer in OldModule.resolve_all(old_text, ends) {
-    if answer is not none { listed.live.add(ends[i]) }
-  }
-
-  listed
-}
-
-// A table is refused for a circle just if the old reader would send a visitor around one.
-fn is_accepted(table_text: Str) -> Bool {
-  now = current.read(table_text) catch _ { return false }
-  carried = carry.into_lists(lists.read("#", "#"), now)
-  _ = Site(carried) catch e {
-    expect not e.circles.is_empty()
-    for circle in e.circles {
-      expect OldModule.resolve_all(table_text, circle)
-        == (circle[1..] + circle[..1]).map(path => some(path))
-    }
-
-    return false
-  }
-
-  _ = last_stops(table_text, now.moves.keys())
-  true
-}
-
-// A line that would be refused is left out, so that long tables are tried too.
-fn by_hand(lines: [Line]) -> Text {
-  var text = "# by hand\n"
-  for line in lines {
-    if is_accepted(text + line.text()) { text.add(line.text()) }
-  }
-
-  text
-}
-
-test "a table written by hand is carried over" (lines: List<Line>, changes: List<Change>) {
-  set_time_limit(120s)
-
-  old_text = by_hand(lines)
-  listed = confirmed(old_text, sample_sites.lists_after(changes))
-  expect_carried_over(old_text, listed, table_after(old_text, listed))
-}
-
-test "a site can move again and again" (
-  first: List<Change>,
-  second: List<Change>,
-  third: List<Change>,
-) {
-  set_time_limit(120s)
-
-  var old_text = "# none\n"
-  for changes in [first, second, third] {
-    listed = confirmed(old_text, sample_sites.lists_after(changes))
-    new_text = table_after(old_text, listed)
-    expect_carried_over(old_text, listed, new_text)
-    old_text = new_text
-  }
-}
 
 fn rule_count(table_text: Str) -> Int {
   table_text.lines().count(line => not line.starts_with("#"))
@@ -197,25 +53,6 @@ test "no folder's move, after any other, makes its own table longer" {
       expect_reruns_no_longer(old_text, confirmed(old_text, listed))
     }
   }
-}
-
-test "lists that have gained lines can be run on their own table" (
-  first: List<Change>,
-  added: List<Change>,
-) {
-  set_time_limit(120s)
-
-  old_text = table_after("#", sample_sites.lists_after(first))
-  listed = confirmed(old_text, sample_sites.lists_after(first + added))
-  expect_carried_over(old_text, listed, table_after(old_text, listed))
-}
-
-fn lines_after(old_lines: [Str], moves: Str, live: Str = "") -> List<Text> {
-  old_text = old_lines.join("\n")
-  listed = confirmed(old_text, lists.read(moves, live))
-  new_text = table_after(old_text, listed)
-  expect_carried_over(old_text, listed, new_text)
-  new_text.lines().map(line => "{line}")
 }
 
 test "each old name of a folder follows it, with its exceptions" {
@@ -407,179 +244,4 @@ test "a rule that mends a link leaves the kept folders below it alone" {
   old_lines = ["folder /a/a/a/ keep", "folder /a/ /b/", "folder /b/a/ keep"]
   expect lines_after(old_lines, moves_between("/b/", "/a/"))
     == ["folder /a/a/a/ keep", "folder /a/a/ /b/a/", "folder /b/a/ keep", "folder /b/ /a/"]
-}
-
-// Returns the table, and the messages about its forms.
-fn with_either_slash(old_text: Str, listed: Lists) -> (Text, List<Text>) {
-  new = new_table(old_text, listed, either_slash: true)
-  (new.text, new.form_notices)
-}
-
-fn one_redirect(table_text: Str, path: Str) -> Text? {
-  OldModule.resolve_all(table_text, ["{path}"])[0]
-}
-
-fn is_either(place: Str, end: Str) -> Bool {
-  place == end or place == "{end}/" or "{place}/" == end
-}
-
-// A form that has to stay is its own `end`.
-fn works_at_once(table_text: Str, form: Str, end: Str) -> Bool {
-  next = one_redirect(table_text, form) else return form == end
-  form != end and is_either(next, end) and one_redirect(table_text, next) is none
-}
-
-// The sample sites' paths have no dots.
-fn form_of(page: Str) -> Text { page.strip_suffix("/") else "{page}/" }
-
-// Where the other form of each listed page should end up, unless the lists name it.
-fn wanted_ends(listed: Lists) -> Map<Text, Text> {
-  named = listed.pages()
-  Map.of(named.keys().filter(page => page != "/" and not named.has(form_of(page))), page => {
-    form = form_of(page)
-    (form, if listed.moves.has(page) { sample_sites.last_place(listed, page) } else { form })
-  })
-}
-
-// The table takes a visitor from `start` to one of `places`, before any listed page.
-fn leads_through(table_text: Str, listed: Lists, start: Str, places: [Text]) -> Bool {
-  var at = "{start}"
-  while not places.has(at) {
-    if listed.pages().has(at) { return false }
-    at = one_redirect(table_text, at) else return false
-  }
-
-  true
-}
-
-// This is written from the tickets and NOTES.md, and has the old reader say what each table does.
-// Returns the table with `--either-slash`.
-fn expect_either_slash(old_text: Str, listed: Lists) -> Text {
-  plain_text = table_after(old_text, listed)
-  (new_text, notices) = with_either_slash(old_text, listed)
-  ends = wanted_ends(listed)
-  tied = ends.keys().filter(
-    form => one_redirect(old_text, form) is some(place)
-      and one_redirect(old_text, form_of(form)) is some(page_place)
-      and is_either(place, page_place)
-  )
-  moved_forms = ends.filter((form, end) => form != end).keys()
-  expect_carried_over(old_text, listed, new_text, moved_forms, tied)
-
-  now = current.read(old_text)
-  carried = now.moves.keys().filter(from => not leads_through(old_text, listed, from, tied))
-  pages = listed.pages().keys() + now.kept.keys() + last_stops(plain_text, carried)
-  expect OldModule.resolve_all(new_text, pages) == OldModule.resolve_all(plain_text, pages)
-
-  // A form works, or else a message names it.
-  held_back = ends.filter((form, end) => not works_at_once(new_text, form, end))
-  expect notices.map(notice => "{notice.cut(' ').0}").sorted() == held_back.keys().sorted()
-
-  // Only an earlier link that has to end up elsewhere excuses a form.
-  for form, end in held_back {
-    expect not tied.has(form)
-    if pages.has(form) { continue }
-    old_place = one_redirect(old_text, form) else panic("{form} doesn't do what its page does")
-    var at = old_place
-    while one_redirect(new_text, at) is some(next) {
-      expect at != form
-      at = next
-    }
-
-    expect at != form and (form == end or not is_either(at, end))
-  }
-
-  // A tied form's earlier rule goes, and what was chosen for its sake may go with it.
-  named = listed.pages()
-  if carried.size < now.moves.size
-      or tied.any(form => named.has(one_redirect(old_text, form) else form)) {
-    return new_text
-  }
-
-  // Otherwise the table only gains page rules, unless the earlier folder rules had to stay as they
-  // were.
-  (plain, new) = (current.read(plain_text), current.read(new_text))
-  if new.folders.rules != plain.folders.rules {
-    expect now.folders.rules.all(
-      rule => rule.target is none or resolve_slowly(new.folders.rules, rule.source) == rule.target
-    )
-    return new_text
-  }
-
-  keeps = ends
-    .filter(
-      (form, end) => form == end
-        and not held_back.has(form)
-        and not works_at_once(plain_text, form, end)
-    )
-    .keys()
-  expect new.kept == plain.kept.union(Set.of(keeps))
-  expect plain.moves.all((from, to) => new.moves.get(from) == to)
-  expect new.moves.keys().is_sorted()
-  if now.folders.rules.is_empty() {
-    with_keeps = keeps.map(form => "page {form} keep\n").join("") + plain_text
-    needed = ends.filter(
-      (form, end) => not pages.has(form)
-        and now.resolve(form) is none
-        and not works_at_once(with_keeps, form, end)
-    )
-    expect new.moves.filter((from, _) => not plain.moves.has(from)) == needed
-  }
-
-  new_text
-}
-
-test "with either slash, a first table gains just the rules that its forms need" (
-  changes: List<Change>,
-) {
-  set_time_limit(120s)
-
-  _ = expect_either_slash("# none\n", sample_sites.lists_after(changes))
-}
-
-test "with either slash, a table written by hand is carried over" (
-  lines: List<Line>,
-  changes: List<Change>,
-) {
-  set_time_limit(120s)
-
-  old_text = by_hand(lines)
-  _ = expect_either_slash(old_text, confirmed(old_text, sample_sites.lists_after(changes)))
-}
-
-test "with either slash, a site can move again" (first: List<Change>, second: List<Change>) {
-  set_time_limit(120s)
-
-  (old_text, _) = with_either_slash("# none\n", sample_sites.lists_after(first))
-  _ = expect_either_slash(old_text, confirmed(old_text, sample_sites.lists_after(second)))
-}
-
-test "with either slash, lists that may have gained lines can be run on their own table" (
-  first: List<Change>,
-  added: List<Change>,
-) {
-  set_time_limit(120s)
-
-  (old_text, _) = with_either_slash("# none\n", sample_sites.lists_after(first))
-  listed = sample_sites.lists_after(first + each(added, []))
-  _ = expect_either_slash(old_text, confirmed(old_text, listed))
-}
-
-test "with either slash, any folder can move twice and leave a page out" {
-  set_time_limit(120s)
-
-  (first, second, third) =
-    (each(Folder.all).path, each(Folder.all).path, each("/c/", "/a/c/", "/b/c/"))
-  if first == second { return }
-  old_text = table_after("#", lists.read(moves_between(first, second) + "{first} {second}", "#"))
-  moves = moves_between(second, third) + "{second} {third}\n{second}x /story"
-  _ = expect_either_slash(old_text, confirmed(old_text, lists.read(moves, "#")))
-}
-
-test "the earlier folder rules stay, if a form would take a mended link somewhere else" {
-  old_text = "folder /a/a/ /b/a/\nfolder /b/ keep\nfolder / /b/a/\n"
-  moves = "/b/a/2 /b/a/\n/b/a/a /a/a\n/b/a/2/ /a/2/\n/b/a/3 /a/3"
-  listed = confirmed(old_text, lists.read(moves, "#"))
-  expect table_after(old_text, listed).ends_with("folder / /a/\n")
-  expect expect_either_slash(old_text, listed).ends_with(old_text)
 }
