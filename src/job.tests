@@ -38,6 +38,11 @@ pub fn lines_after(old_lines: [Str], moves: Str, live: Str = "") -> List<Text> {
   new_text.lines().map(line => "{line}")
 }
 
+// Pages that all moved together need no rules of their own, under any of their names.
+pub fn expect_only_folders(lines: [Text]) {
+  expect lines.filter(rule => rule.starts_with("page")).is_empty()
+}
+
 // A table is refused for a circle just if the old reader would send a visitor around one.
 fn is_accepted(table_text: Str) -> Bool {
   now = current.read(table_text) catch _ { return false }
