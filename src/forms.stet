@@ -23,11 +23,12 @@ pub fn other_form(path: Str) -> Text? {
 }
 
 // Names each final destination that may not exist, since its page moved somewhere else.
-fn doubts(listed: Lists) -> List<Text> {
-  proved require lists.has_plain_paths(listed)
+fn doubts(listed: Lists, named: Set<Text>) -> List<Text> {
+  proved require lists.has_plain_paths(listed),
+    every path: Text { named.has(path) == listed.names(path) }
   claim if result.is_empty() { promises.ends_are_clear(listed) }
 
-  (ends, named) = (chains.follow(listed.moves).ends, listed.pages())
+  ends = chains.follow(listed.moves).ends
   listed.moves.keys().filter_map(from => {
     form = try other_form(from)
     is_end = named.has(form) and not listed.moves.has(form)
@@ -52,25 +53,27 @@ pub type Forms {
 }
   claim has_plain_forms(@pages)
 
-pub spec fn Forms.are_for(self, listed: Lists, now: Current, either_slash: Bool) -> Bool {
-  (every form: Text, page: Text {
-    (@pages.get(form) == page) == (either_slash and promises.is_form_of(listed, form, page))
-  })
-    and (every form: Text {
-      @tied.has(form) == (either_slash and promises.is_tied(listed, now, form))
-    })
-    and (every _, page in @tied { listed.names(page) })
-    and if either_slash and @doubts.is_empty() { promises.ends_are_clear(listed) }
+pub spec fn are_all_forms(pages: Map<Text, Text>, listed: Lists) -> Bool {
+  opaque
+  (every form, page in pages { promises.is_form_of(listed, form, page) })
+    and every page: Text, form: Text {
+      if promises.is_form_of(listed, form, page) { pages.get(form) == page }
+    }
 }
 
-fn pages_by_form(listed: Lists) -> Map<Text, Text> {
-  proved require lists.has_plain_paths(listed)
-  claim has_plain_forms(result)
-  claim every form: Text, page: Text {
-    (result.get(form) == page) == promises.is_form_of(listed, form, page)
-  }
+pub spec fn Forms.are_for(self, listed: Lists, now: Current, either_slash: Bool) -> Bool {
+  if not either_slash { return @pages.is_empty() and @tied.is_empty() }
+  are_all_forms(@pages, listed)
+    and (every form: Text { @tied.has(form) == promises.is_tied(listed, now, form) })
+    and (every _, page in @tied { listed.names(page) })
+    and if @doubts.is_empty() { promises.ends_are_clear(listed) }
+}
 
-  named = listed.pages()
+fn pages_by_form(listed: Lists, named: Set<Text>) -> Map<Text, Text> {
+  proved require lists.has_plain_paths(listed),
+    every path: Text { named.has(path) == listed.names(path) }
+  claim has_plain_forms(result) and are_all_forms(result, listed)
+
   var pages = Map<Text, Text>()
   for page in named {
     invariant every form, its_page in pages { promises.is_form_of(listed, form, its_page) }
@@ -94,12 +97,20 @@ fn pages_by_form(listed: Lists) -> Map<Text, Text> {
   pages
 }
 
-fn are_sent_alike(now: Current, form: Str, page: Str) -> Bool {
-  claim if promises.other_form(page.bytes) == form.bytes {
-    result == promises.is_tied_to(now, form, page)
-  }
+fn tied_among(pages: Map<Text, Text>, listed: Lists, now: Current) -> Map<Text, Text> {
+  proved require are_all_forms(pages, listed)
+  claim every form: Text { result.has(form) == promises.is_tied(listed, now, form) }
+  claim every _, page in result { listed.names(page) }
 
-  now.resolve(page) is some(one) and now.resolve(form) is some(other) and are_alike(one, other)
+  tied = pages.filter(
+    (form, page) => now.resolve(page) is some(one)
+      and now.resolve(form) is some(other)
+      and are_alike(one, other)
+  )
+
+  // Stated for one form at a time, this keeps the proof short.
+  prove every form, page in pages { tied.has(form) == promises.is_tied_to(now, form, page) }
+  tied
 }
 
 pub fn Forms.new(listed: Lists, now: Current, either_slash: Bool) -> Forms {
@@ -107,9 +118,9 @@ pub fn Forms.new(listed: Lists, now: Current, either_slash: Bool) -> Forms {
   claim result.are_for(listed, now, either_slash)
 
   if not either_slash { return Forms { pages: Map(), tied: Map(), doubts: [] } }
-  pages = pages_by_form(listed)
-  tied = pages.filter((form, page) => are_sent_alike(now, form, page))
-  Forms { pages, tied, doubts: doubts(listed) }
+  named = listed.pages()
+  pages = pages_by_form(listed, named)
+  Forms { pages, tied: tied_among(pages, listed, now), doubts: doubts(listed, named) }
 }
 
 // The lists overrule the current table for a tied form, as they do for its page.

@@ -10,12 +10,12 @@ pub type Lookup {
   pages: Map<Text, Int>,
   folders: Map<Text, Int>,
   inside: Map<Text, List<Int>>,
-  longest: Int,  // No folder rule has a longer source, so the rest of a path needn't be read.
+  folder_sizes: List<Int>,  // Only a prefix of one of these sizes can be a folder with a rule.
 }
   claim are_writable(@rules)
   claim has_firsts(@rules, :page, @pages) and has_firsts(@rules, :folder, @folders)
   claim has_insides(@rules, @inside)
-  claim every folder, _ in @folders { folder.size <= @longest }
+  claim every folder, _ in @folders { @folder_sizes.has(folder.size) }
 
 spec fn has_firsts(rules: [Rule], kind: Kind, firsts: Map<Text, Int>) -> Bool {
   (every at, rule in rules {
@@ -72,8 +72,8 @@ pub fn Lookup.new(take rules: List<Rule>) -> Lookup {
 
   (pages, folders) = (firsts_of(rules, :page), firsts_of(rules, :folder))
   inside = insides_of(rules)
-  longest = folders.map((folder, _) => folder.size).max() else 0
-  Lookup { rules, pages, folders, inside, longest }
+  folder_sizes = Set.of(folders.map((folder, _) => folder.size)).keys()
+  Lookup { rules, pages, folders, inside, folder_sizes }
 }
 
 // A plain path leads to a plain one, and if there are only folder rules, a folder to a folder.
@@ -87,19 +87,22 @@ pub fn Lookup.first_folder(self, path: Str) -> Int? {
   claim result == @rules.find_where(rule => rule.kind == :folder and applies(rule, path.bytes))
 
   var first: Int? = none
-  for end, byte in path.bytes {
+  for done, size in @folder_sizes {
     invariant if first is some(at) {
       0 <= at < @rules.size and @rules[at].kind == :folder and applies(@rules[at], path.bytes)
     }
 
     invariant every at, rule in @rules {
-      if rule.kind == :folder and applies(rule, path.bytes) and rule.source.size <= end {
+      if rule.kind == :folder
+          and applies(rule, path.bytes)
+          and @folder_sizes[..done].has(rule.source.size) {
         first is some(found) and found <= at
       }
     }
 
-    if end >= @longest { break }
-    if byte == '/' and @folders.get(path[..end + 1]) is some(at) { first = min(at, first else at) }
+    if path.get(size - 1) == '/' and @folders.get(path[..size]) is some(at) {
+      first = min(at, first else at)
+    }
   }
 
   first

@@ -100,6 +100,9 @@ pub proof fn all_work(
       promises.form_works(table_text, listed, page, form)
     }
   } by {
+    // These two steps shorten the search.
+    prove forms.pages.get(form) == page
+    prove is_served(rules, form, site.moved.get(page) else form)
     served_form_works(table_text, rules, site, listed, now, page, form)
   }
 }
@@ -128,6 +131,7 @@ pub proof fn none_fails_silently(
       promises.form_works(table_text, listed, page, form)
     }
   } by {
+    prove forms.pages.get(form) == page
     served_form_works(table_text, rules, site, listed, now, page, form)
   }
 }
