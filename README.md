@@ -136,4 +136,6 @@ It's proved that no table is written unless it passes these checks.
 - The smaller rules in NOTES.md.
 
 ## Changing the program
-src/main.stet reads the files and writes the table, and each other module begins by saying what it's for. Run `stet test` as you work, and `stet prove --thorough` and `stet test --thorough --scripts` when you're done.
+src/main.stet reads the files and writes the table. src/job.stet does everything in between, so start there. A module's tests are beside it, the whole command's are in src/command/ by subject, and test/ has scripts that run the built program on large inputs.
+
+Run `stet test` as you work, and `stet prove --thorough` and `stet test --thorough --scripts` when you're done.
