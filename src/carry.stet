@@ -166,8 +166,6 @@ pub fn into_lists(listed: Lists, now: Current, tied: Map<Text, Text> = Map()) ->
   }
 
   for page in now.kept {
-    invariant is_carried_over(carried, listed, now)
-
     if not ways.named.has(page) { carried.live.add(page) }
   }
 

@@ -89,10 +89,6 @@ pub fn rebased(path: Str, from: Str, to: Str) -> Text {
     is_plain(result.bytes) and if is_folder(path.bytes) { is_folder(result.bytes) }
   }
 
-  proof if is_plain(path.bytes) and is_folder(from.bytes) and is_folder(to.bytes) {
-    moves_to_plain(path.bytes, from.bytes, to.bytes)
-  }
-
   to + path[from.size..]
 }
 

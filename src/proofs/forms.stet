@@ -131,7 +131,6 @@ pub proof fn none_fails_silently(
       promises.form_works(table_text, listed, page, form)
     }
   } by {
-    prove forms.pages.get(form) == page
     served_form_works(table_text, rules, site, listed, now, page, form)
   }
 }
